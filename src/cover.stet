@@ -1,0 +1,78 @@
+// Finds the smallest set of checkpoints that gives every wanted moment a restart point.
+//
+// That's a weighted hitting set, which is hard in general. But here each moment's candidates are a
+// path in one family tree, and for those a greedy primal-dual method is exact (Hoffman, Kolen and
+// Sakarovitch, "Totally-balanced and greedy matrices", 1985).
+
+// One way to reach a moment: an index into the checkpoints, and the core-seconds from there.
+pub data Restart { checkpoint: Size, cost: Size }
+
+// Every way to reach one moment, from the nearest checkpoint back to the family's first.
+pub type Chain = List<Restart>
+
+// `checkpoint` is the one to keep for `moment`, unless another choice already serves it.
+data Pick { moment: Size, checkpoint: Size }
+
+// No cover takes fewer bytes than `total`, and the picks lead to one that takes just that many.
+data Bidding { total: Int, picks: List<Pick> }
+
+// Each moment bids as many bytes as its cheapest candidate still lacks, and the bid counts toward
+// all of its candidates. Moment m may use the first `reach[m]` restarts of its chain.
+fn bid(sizes: [Size], chains: [Chain], reach: [Size]) -> Bidding {
+  // Those whose candidates end farthest from the family's start have to bid first.
+  var order = List.filled_by(chains.size, moment => moment)
+  order.sort_by_int(moment => reach[moment] - chains[moment].size)
+
+  var unpaid = copy sizes, total = 0, picks = List<Pick>()
+  for moment in order {
+    candidates = chains[moment][..reach[moment]]
+    cheapest = earliest_cheapest(candidates, unpaid)
+    amount = unpaid[cheapest]
+    if amount == 0 { continue }
+
+    pay(edit unpaid, candidates, amount)
+    total += amount
+    picks.push(Pick { moment, checkpoint: cheapest })
+  }
+
+  Bidding { total, picks }
+}
+
+// A tie has to go to the earliest checkpoint, since that can serve the most later bidders.
+fn earliest_cheapest(candidates: [Restart], unpaid: [Size]) -> Size {
+  var cheapest = candidates[0].checkpoint
+  for candidate in candidates {
+    if unpaid[candidate.checkpoint] <= unpaid[cheapest] { cheapest = candidate.checkpoint }
+  }
+
+  cheapest
+}
+
+fn pay(edit unpaid: [Size], candidates: [Restart], amount: Size) {
+  for candidate in candidates { unpaid[candidate.checkpoint] -= amount }
+}
+
+// Returns the fewest bytes that give each moment m one of the first `reach[m]` of its restarts.
+pub fn fewest_bytes(sizes: [Size], chains: [Chain], reach: [Size]) -> Int {
+  bid(sizes, chains, reach).total
+}
+
+// Returns which checkpoints to keep, so as to take `fewest_bytes`. All that take no room are kept.
+pub fn smallest(sizes: [Size], chains: [Chain], reach: [Size]) -> List<Bool> {
+  var kept = sizes.map(size => size == 0)
+  for pick in bid(sizes, chains, reach).picks.reversed() {
+    candidates = chains[pick.moment][..reach[pick.moment]]
+    if not candidates.any(candidate => kept[candidate.checkpoint]) { kept[pick.checkpoint] = true }
+  }
+
+  kept
+}
+
+pub fn bytes_kept(sizes: [Size], kept: [Bool]) -> Int {
+  var total = 0
+  for index, size in sizes {
+    if kept[index] { total += size }
+  }
+
+  total
+}
