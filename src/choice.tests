@@ -1,0 +1,68 @@
+import random
+import ./trees { Tree, all_subsets, random_tree }
+
+// One run, with a checkpoint at each of `spent` and a wanted moment at each of `wanted`.
+fn one_run(spent: [Size], wanted: [Size]) -> List<Chain> {
+  wanted.map(moment => {
+    var chain = List<Restart>()
+    for checkpoint, at in reverse spent {
+      if at <= moment { chain.push(Restart { checkpoint, cost: moment - at }) }
+    }
+
+    chain
+  })
+}
+
+test "survivors crowd into the costly late stretch" {
+  spent: List<Size> = [0, 1, 2, 10, 40, 100]
+  expect choose([1; 6], one_run(spent, spent), 3) == [true, false, false, false, true, true]
+}
+
+test "a moment that has to be costly doesn't excuse the others" {
+  chains = one_run([0, 10, 20], [15, 1000])
+  expect choose([1, 2, 1], chains, 3) == [false, true, true]
+}
+
+test "too little room is refused, with the room that would do" {
+  expect choose([5, 3], one_run([0, 10], [10]), 2) fails TooLittleRoom { needed: 3 }
+}
+
+// Returns each moment's cost, or none if one of them has no restart.
+fn costs_with(tree: Tree, kept: [Bool]) -> List<Size>? {
+  var costs = List<Size>()
+  for chain in tree.chains {
+    usable = chain.filter(restart => kept[restart.checkpoint]).map(restart => restart.cost)
+    costs.push(try usable.min())
+  }
+
+  costs
+}
+
+fn check_against_all_subsets(tree: Tree, room: Int) {
+  affordable = all_subsets(tree.sizes.size).filter(subset => tree.bytes(subset) <= room)
+  rivals = affordable.filter_map(subset => costs_with(tree, subset))
+  if rivals.is_empty() {
+    expect choose(tree.sizes, tree.chains, room) fails TooLittleRoom { .. }
+    return
+  }
+
+  kept = choose(tree.sizes, tree.chains, room)
+  costs = costs_with(tree, kept) else panic("a moment has no restart")
+  expect tree.bytes(kept) <= room
+  expect tree.chains.filter_map(chain => best_restart(chain, kept)?.cost) == costs
+  for rival in rivals {
+    expect (costs.max() else 0) <= (rival.max() else 0)
+
+    // No rival is better for one moment without being worse for another.
+    differences = List.filled_by(costs.size, moment => rival[moment] - costs[moment])
+    expect rival == costs or differences.any(difference => difference > 0)
+  }
+}
+
+test "no subset that fits does better" (seed: u32) {
+  var rng = random.new(seed)
+  for _ in 0..10 {
+    tree = random_tree(edit rng)
+    check_against_all_subsets(tree, rng.below(tree.sizes.sum() + 1))
+  }
+}
