@@ -75,8 +75,14 @@ fn fork_of(family: Family, run: Run) -> Fork? {
 
 fn Timeline.has_begun_by(self, time: Time) -> Bool { @fork is not some(fork) or fork.time <= time }
 
-pub fn Timeline.spent_by(self, time: Time) -> Size {
+fn Timeline.spent_by(self, time: Time) -> Size {
   @costs.spent_by(time) else fail Inconsistency.no_cost(Target { run: @run, time })
+}
+
+// Returns none for a run that didn't branch from another.
+pub fn Timeline.spent_at_fork(self) -> Size? {
+  fork = try @fork
+  @spent_by(fork.time)
 }
 
 fn History.timeline(self, run: Str) -> read Timeline {
