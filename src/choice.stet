@@ -4,7 +4,7 @@ import ./cover { Chain, Restart }
 
 pub data TooLittleRoom { needed: Int }
 
-// Limits a moment to its `reach` nearest restarts, which rules out one that costs `cost`.
+// Limits a moment to its `reach` nearest restarts, which rules out all that cost `cost` or more.
 data Cut { moment: Size, reach: Size, cost: Size }
 
 // Returns which checkpoints to keep. Every chain has to have a restart in it.
@@ -52,8 +52,11 @@ fn shortest_reach(sizes: [Size], chains: [Chain], room: Int) -> List<Size> {
 fn costliest_first(chains: [Chain]) -> List<Cut> {
   var cuts = List<Cut>()
   for moment, chain in chains {
-    // The sort is stable, so a moment's reach only shrinks even where its costs tie.
-    for reach in reverse 1..chain.size { cuts.push(Cut { moment, reach, cost: chain[reach].cost }) }
+    for reach in 1..chain.size {
+      // A cut between equal costs would gain nothing, and could use room that another moment needs.
+      cost = chain[reach].cost
+      if chain[reach - 1].cost < cost { cuts.push(Cut { moment, reach, cost }) }
+    }
   }
 
   cuts.sort_by_int(cut => -cut.cost)

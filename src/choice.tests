@@ -23,6 +23,11 @@ test "a moment that has to be costly doesn't excuse the others" {
   expect choose([1, 2, 1], chains, 3) == [false, true, true]
 }
 
+test "no room is spent on a nearer restart that costs the same" {
+  chains = one_run([0, 1, 10, 10], [1, 100])
+  expect choose([1, 2, 1, 2], chains, 3) == [false, true, true, false]
+}
+
 test "too little room is refused, with the room that would do" {
   expect choose([5, 3], one_run([0, 10], [10]), 2) fails TooLittleRoom { needed: 3 }
 }
