@@ -1,0 +1,20 @@
+// Reads the files of one checkpoint.
+import codec
+import cores
+import io
+import sha256
+import ./manifest { Piece }
+
+// Lists everything below a checkpoint's folder, without following links.
+pub fn list(checkpoint: io.Folder) -> List<io.Entry> { checkpoint.walk(enter: _ => true) }
+
+// Reads the named files to their ends, on all cores.
+pub fn measure(checkpoint: io.Folder, names: [Text]) -> List<Piece> {
+  cores.map(names, name => measure_one(checkpoint, name))
+}
+
+fn measure_one(checkpoint: io.Folder, name: Str) -> Piece {
+  var hash = sha256.Sha256.new()
+  checkpoint.open(name).read_with(chunk => hash.add(chunk))
+  Piece { name, size: hash.size(), sha256: codec.hex(hash.digest()) }
+}
