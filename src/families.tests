@@ -25,7 +25,7 @@ pub fn damaged(path: Str, time: Time, bytes: Size = 10) -> Checkpoint {
 }
 
 pub fn unsealed(path: Str, bytes: Size = 10) -> Checkpoint {
-  Checkpoint { address: address(path), bytes, condition: :unknown("not sealed") }
+  Checkpoint { address: address(path), bytes, condition: :doubtful(none, "not sealed") }
 }
 
 // `hot` branches from base/b, and `cold` from hot/d, which is damaged.

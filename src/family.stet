@@ -8,7 +8,7 @@ pub fn Address.path(self) -> Text { "{@run}/{@name}" }
 pub type Condition =
   | complete(time: Time)              // every piece matches the manifest
   | damaged(time: Time, fault: Text)  // a piece is missing or mismatched
-  | unknown(why: Text)                // there's no telling, and it may still be being written
+  | doubtful(time: Time?, why: Text)  // it may be unfinished, or hold more than a checkpoint
 
 pub data Checkpoint { address: Address, bytes: Size, condition: Condition }
 
@@ -20,20 +20,24 @@ pub data Family { runs: List<Run>, checkpoints: List<Checkpoint> }
 pub fn Checkpoint.time(self) -> Time? {
   match @condition {
     :complete(time) | :damaged(time, _) => time
-    :unknown(_) => none
+    :doubtful(time, _) => time
   }
 }
 
-pub type Protection = branch_point | newest | maybe_unfinished
+pub type Protection = branch_point | newest | in_doubt
 
 // Returns why this checkpoint stays whatever the budget, or none if it may be removed.
 pub fn Family.protection(self, checkpoint: Checkpoint) -> Protection? {
-  if @runs.any(run => run.parent == checkpoint.address) { return :branch_point }
+  if @runs.any(branch => branch.parent == checkpoint.address) { return :branch_point }
 
-  time = checkpoint.time() else return :maybe_unfinished
-  if @has_complete_after(checkpoint.address.run, time) { return none }
+  run = checkpoint.address.run
+  match checkpoint.condition {
+    :complete(time) => if @has_complete_after(run, time) { none } else { :newest }
 
-  if checkpoint.condition is :complete(_) { :newest } else { :maybe_unfinished }
+    // Until a later one is complete, its missing pieces may still be on their way.
+    :damaged(time, _) => if @has_complete_after(run, time) { none } else { :in_doubt }
+    :doubtful(_, _) => :in_doubt
+  }
 }
 
 fn Family.has_complete_after(self, run: Str, time: Time) -> Bool {

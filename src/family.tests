@@ -20,10 +20,9 @@ test "newest goes by simulation time, and every checkpoint in a tie stays" {
 
 test "a damaged checkpoint doesn't displace the newest complete one" {
   expect protections(one_run([damaged("r/a", 1.0), complete("r/b", 2.0), damaged("r/c", 1e300)]))
-    == [none, :newest, :maybe_unfinished]
+    == [none, :newest, :in_doubt]
 }
 
 test "what may still be being written stays" {
-  expect protections(one_run([unsealed("r/a"), damaged("r/b", 1.0)]))
-    == [:maybe_unfinished, :maybe_unfinished]
+  expect protections(one_run([unsealed("r/a"), damaged("r/b", 1.0)])) == [:in_doubt, :in_doubt]
 }

@@ -1,12 +1,18 @@
 // Reads the files of one checkpoint.
 import codec
 import cores
+import file_trees
 import io
 import sha256
 import ./manifest { Piece }
 
 // Lists everything below a checkpoint's folder, without following links.
 pub fn list(checkpoint: io.Folder) -> List<io.Entry> { checkpoint.walk(enter: _ => true) }
+
+// Folders don't count, and nor does the draft of a manifest that a killed seal left behind.
+pub fn is_content(entry: io.Entry) -> Bool {
+  entry.stat.kind != :folder and not file_trees.is_unfinished(entry.name)
+}
 
 // Reads the named files to their ends, on all cores.
 pub fn measure(checkpoint: io.Folder, names: [Text]) -> List<Piece> {

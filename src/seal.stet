@@ -1,5 +1,4 @@
 // Writes the manifest of a checkpoint that a simulation has just finished.
-import file_trees
 import io
 import json
 import ./costs { Time }
@@ -46,9 +45,6 @@ pub fn seal(checkpoint: io.Folder, time: Time, piece_count: PieceCount) {
   checkpoint.save_new(manifest.file_name, json.pretty(contents) + "\n")
 }
 
-// Leaves out the draft of a manifest, which an earlier seal may have left when it was killed.
 fn files_in(checkpoint: io.Folder) -> List<io.Entry> {
-  pieces.list(checkpoint).filter(entry => {
-    entry.stat.kind != :folder and not file_trees.is_unfinished(entry.name)
-  })
+  pieces.list(checkpoint).filter(pieces.is_content)
 }

@@ -1,0 +1,55 @@
+// Finds out whether one checkpoint is complete.
+import io
+import json
+import ./family { Condition }
+import ./manifest { Manifest, Piece }
+import ./pieces
+
+// `entries` is the listing of `checkpoint`. Every byte is read before it's called complete. A read
+// that fails is passed on, since it says nothing about whether the piece is sound.
+pub fn condition_of(checkpoint: io.Folder, entries: [io.Entry]) -> Condition {
+  if not entries.any(entry => entry.name == manifest.file_name) {
+    return :doubtful(none, "not sealed")
+  }
+
+  sealed = json.decode<Manifest>(checkpoint.read(manifest.file_name)) catch json.Error(e) {
+    return :doubtful(none, "{manifest.file_name} is invalid: {e}")
+  }
+
+  if stranger(sealed, entries) is some(name) {
+    return :doubtful(sealed.time, "{name} isn't in its manifest")
+  }
+
+  if fault_in(checkpoint, sealed.pieces, entries) is some(fault) {
+    return :damaged(sealed.time, fault)
+  }
+
+  :complete(sealed.time)
+}
+
+// Returns a file that the manifest doesn't list. It may be a piece of some other checkpoint, which
+// would spoil a restart, or somebody's own work, which mustn't be deleted.
+fn stranger(sealed: Manifest, entries: [io.Entry]) -> Text? {
+  listed = Set.of(sealed.pieces.map(piece => piece.name))
+  found = try entries.first_where(entry => {
+    pieces.is_content(entry) and entry.name != manifest.file_name and not listed.has(entry.name)
+  })
+
+  found.name
+}
+
+fn fault_in(checkpoint: io.Folder, expected: [Piece], entries: [io.Entry]) -> Text? {
+  stats = Map.of(entries, entry => (entry.name, entry.stat))
+  for piece in expected {
+    stat = stats.get(piece.name) else return "{piece.name} is missing"
+    if stat.kind != :file { return "{piece.name} isn't a regular file" }
+    if stat.size != piece.size { return "{piece.name} has the wrong size" }
+  }
+
+  measured = pieces.measure(checkpoint, expected.map(piece => piece.name))
+  for index, piece in expected {
+    if measured[index] != piece { return "{piece.name} has the wrong checksum" }
+  }
+
+  none
+}

@@ -1,0 +1,64 @@
+import file_details
+import system { FakeDisk }
+import ./seal
+
+with Fs, Disk, FileInfo, FileControl = FakeDisk.new()
+
+// Seals a checkpoint of two pieces, lets `change` tamper with it, and inspects it.
+fn after<E>(change: fn() fails E) -> Condition {
+  io.make_folders("c/stars")
+  io.save("c/gas", "abc")
+  io.save("c/stars/0", "def")
+  checkpoint = io.Folder.open_to_edit("c")
+  seal.seal(checkpoint, 2.5, 2)
+  change()
+  condition_of(checkpoint, pieces.list(checkpoint))
+}
+
+test "an untouched checkpoint is complete" {
+  expect after(() => {}) == :complete(2.5)
+}
+
+test "a missing piece" {
+  expect after(() => io.remove("c/stars/0")) == :damaged(2.5, "stars/0 is missing")
+}
+
+test "a piece that's cut short, or has grown" {
+  expect after(() => io.save("c/gas", each("", "ab", "abcd")))
+    == :damaged(2.5, "gas has the wrong size")
+}
+
+test "a piece of the right size with other contents" {
+  expect after(() => io.save("c/stars/0", "abc")) == :damaged(2.5, "stars/0 has the wrong checksum")
+}
+
+test "a link in place of a piece, whose target might be removed" {
+  condition = after(() => {
+    io.rename("c/gas", "gas")
+    file_details.make_symlink("../gas", "c/gas")
+  })
+
+  expect condition == :damaged(2.5, "gas isn't a regular file")
+}
+
+test "a file that the manifest doesn't list" {
+  expect after(() => io.save("c/stars/1", "")) == :doubtful(2.5, "stars/1 isn't in its manifest")
+}
+
+test "no manifest" {
+  expect after(() => io.remove("c/checkpoint.json")) == :doubtful(none, "not sealed")
+}
+
+test "an invalid manifest" {
+  text = each(
+    "",
+    `{"time":1,"pieces":[]}`,
+    `{"time":1e999,"pieces":[]}`,
+    `{"time":1,"pieces":[{"name":"gas","size":3,"sha256":"12"}]}`,
+  )
+  expect after(() => io.save("c/checkpoint.json", text)) is :doubtful(none, _)
+}
+
+test "a piece that can't be read isn't taken for damaged" {
+  expect after(() => file_details.chmod("c/gas", 0)) fails io.Error { reason: :denied, .. }
+}
