@@ -1,0 +1,129 @@
+// Reads a family's folder, in two passes. The first reads every byte, which can take hours while
+// simulations go on writing. The second only lists, so that a plan rests on a fresh view, and it
+// trusts a finding of the first only if that checkpoint hasn't changed since.
+import io
+import sha256
+import ./costs { Costs }
+import ./family { Address, Checkpoint, Condition, Family, Run }
+import ./inspection
+import ./pieces
+
+pub type BadLayout = linked_run(Text) | bad_parent(run: Text) | bad_costs(run: Text, costs.BadLine)
+
+pub fn BadLayout.message(self) -> Text {
+  match self {
+    :linked_run(name) => "{name} is a link, and a run behind one would have no say in what stays"
+    :bad_parent(run) => "{run}/parent.txt has to hold one line, as RUN/CHECKPOINT"
+    :bad_costs(run, line) => "{run}/costs.txt, line {line.line_number}: {line.mistake.message}"
+  }
+}
+
+data Finding { fingerprint: [u8; 32], condition: Condition }
+
+pub type Findings { by_address: Map<Address, Finding> }
+
+// The first pass.
+pub fn inspect(root: io.Folder) -> Findings {
+  var by_address = Map<Address, Finding>()
+  for address in addresses(root, runs(root)) {
+    by_address[address] = inspect_one(root, address) catch e {
+      if e.reason is :missing | :changed { continue }  // The second pass will say that it changed.
+      fail e
+    }
+  }
+
+  Findings { by_address }
+}
+
+fn inspect_one(root: io.Folder, address: Address) -> Finding {
+  folder = root.subfolder(address.path())
+  entries = pieces.list(folder)
+  Finding { fingerprint: fingerprint(entries), condition: inspection.condition_of(folder, entries) }
+}
+
+// The second pass.
+pub fn current_family(root: io.Folder, findings: Findings) -> Family {
+  var checkpoints = List<Checkpoint>()
+  for address in addresses(root, runs(root)) {
+    entries = pieces.list(root.subfolder(address.path())) catch io.Error { reason: :missing, .. } {
+      continue
+    }
+
+    bytes = bytes_in(entries) else fail root.error(address.path(), :too_large)
+    checkpoints.push(Checkpoint { address, bytes, condition: findings.condition(address, entries) })
+  }
+
+  // The runs are read last, so that a branch made during the listing is seen too.
+  Family { runs: runs(root), checkpoints }
+}
+
+fn Findings.condition(self, address: Address, entries: [io.Entry]) -> Condition {
+  if @by_address.get(address) is some(found) and found.fingerprint == fingerprint(entries) {
+    return found.condition
+  }
+
+  :doubtful(none, "changed during the check")
+}
+
+// Stands for a listing, since those of a whole family could be too large to keep.
+fn fingerprint(entries: [io.Entry]) -> [u8; 32] {
+  var hash = sha256.Sha256.new()
+  for entry in entries {
+    stat = entry.stat
+    hash.add("{entry.name}\0{stat.kind} {stat.size} {stat.modified} {stat.inode}\0")
+  }
+
+  hash.digest()
+}
+
+fn bytes_in(entries: [io.Entry]) -> Size? {
+  var total = Size(0)
+  for entry in entries {
+    if entry.stat.kind == :file { total = try Size.of(try entry.stat.size.checked_add(total)) }
+  }
+
+  total
+}
+
+fn is_ignored(name: Str) -> Bool { name.starts_with(".") or name == "lost+found" }
+
+pub fn runs(root: io.Folder) -> List<Run> {
+  var found = List<Run>()
+  for entry in root.list() {
+    if is_ignored(entry.name) { continue }
+    if entry.stat.kind == :link { fail BadLayout.linked_run(entry.name) }
+    if entry.stat.kind != :folder { continue }
+
+    name = entry.name
+    found.push(Run { name, parent: parent_of(root, name), costs: costs_of(root, name) })
+  }
+
+  found
+}
+
+// A link in a run, such as `latest`, is no checkpoint.
+fn addresses(root: io.Folder, all_runs: [Run]) -> List<Address> {
+  var found = List<Address>()
+  for run in all_runs {
+    for entry in root.list(run.name) {
+      if entry.stat.kind == :folder and not is_ignored(entry.name) {
+        found.push(Address { run: run.name, name: entry.name })
+      }
+    }
+  }
+
+  found
+}
+
+fn parent_of(root: io.Folder, run: Str) -> Address? {
+  text = root.read_text("{run}/parent.txt") catch io.Error { reason: :missing, .. } { return none }
+  [line] = text.trim().lines() else fail BadLayout.bad_parent(run)
+  [parent_run, name] = line.trim_suffix("/").split('/').list() else fail BadLayout.bad_parent(run)
+  Address { run: parent_run, name }
+}
+
+// A run that has only just begun may have no costs yet.
+fn costs_of(root: io.Folder, run: Str) -> Costs {
+  text = root.read_text("{run}/costs.txt") catch io.Error { reason: :missing, .. } { "" }
+  costs.parse(text) catch line { fail BadLayout.bad_costs(run, line) }
+}

@@ -1,0 +1,75 @@
+import file_details
+import system { FakeDisk }
+import ./seal
+
+with Fs, Disk, FileInfo, FileControl = FakeDisk.new()
+
+fn add_sealed(name: Str) {
+  io.make_folders("sims/base/{name}")
+  io.save("sims/base/{name}/p0", "abc")
+  seal.seal(io.Folder.open_to_edit("sims/base/{name}"), 1.0, 1)
+}
+
+// Surveys a family with one checkpoint, and lets `change` act between the two passes.
+fn surveyed<E>(change: fn() fails E) -> Family {
+  add_sealed("a")
+  root = io.Folder.open_to_read("sims")
+  findings = inspect(root)
+  change()
+  current_family(root, findings)
+}
+
+fn conditions(found: Family) -> List<Condition> { found.checkpoints.map(each => each.condition) }
+
+test "only a run's own folders are checkpoints, and the manifest counts toward their size" {
+  found = surveyed(() => {
+    io.make_folders("sims/lost+found/x")
+    io.make_folders("sims/.git/x")
+    io.make_folders("sims/base/.hidden")
+    io.save("sims/README", "")
+    io.save("sims/base/log", "")
+    file_details.make_symlink("a", "sims/base/latest")
+  })
+
+  expect found.runs.map(run => run.name) == ["base"]
+  expect conditions(found) == [:complete(1.0)]
+  expect found.checkpoints[0].bytes == 3 + io.read("sims/base/a/checkpoint.json").size
+}
+
+test "a checkpoint that changed or appeared after it would have been read is in doubt" {
+  found = surveyed(() => {
+    io.save("sims/base/a/p0", "xyz")
+    add_sealed("b")
+  })
+
+  changed = Condition.doubtful(none, "changed during the check")
+  expect conditions(found) == [changed, changed]
+}
+
+fn add_branch(parent: Str) {
+  io.make_folders("sims/hot")
+  io.save("sims/hot/parent.txt", parent)
+}
+
+test "a branch that's made while the pieces are being read is seen" {
+  found = surveyed(() => add_branch(each("base/a", "base/a/\r\n")))
+  expect found.runs[1].parent == Address { run: "base", name: "a" }
+}
+
+test "a parent that can't be understood is refused, and not ignored" {
+  parent = each("", "a", "sims/base/a", "base/a\nbase/b")
+  expect surveyed(() => add_branch(parent)) fails BadLayout.bad_parent("hot")
+}
+
+test "a linked run is refused, since its branch point would go unprotected" {
+  expect surveyed(() => file_details.make_symlink("base", "sims/alias")) fails BadLayout.linked_run(
+    "alias"
+  )
+}
+
+test "bad costs are refused" {
+  expect surveyed(() => io.save("sims/base/costs.txt", "0 0\nx")) fails BadLayout.bad_costs(
+    "base",
+    _,
+  )
+}
