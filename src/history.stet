@@ -5,7 +5,16 @@ import ./family { Address, Family, Run }
 
 pub data Target { run: Text, time: Time }
 
-pub fn Target.label(self) -> Text { "{@run}@{@time}" }
+pub Target is Shown, FromText {
+  misfit = "must be RUN@TIME, such as base@2.5"
+
+  fn text(self) -> Text { "{@run}@{@time}" }
+
+  fn read(text: Str) -> Target? {
+    (run, time) = text.cut_last('@')
+    Target { run, time: try costs.parse_time(try time) }
+  }
+}
 
 // A complete checkpoint, by its index in the family, and what its run had spent by then.
 pub data Stop { checkpoint: Size, time: Time, spent: Size }
@@ -36,7 +45,7 @@ pub fn Inconsistency.message(self) -> Text {
     :own_ancestor(run) => "the parents of {run} go round in a circle"
     :before_its_fork(address) => "{address.path()} is earlier than its run's branch point"
     :no_cost(target) => "{target.run}/costs.txt doesn't cover time {target.time}"
-    :cost_overflows(target) => "the cost of reaching {target.label()} is too large to count"
+    :cost_overflows(target) => "the cost of reaching {target} is too large to count"
   }
 }
 

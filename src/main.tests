@@ -56,3 +56,76 @@ test "of two seals at once, one wins" with scenarios {
     ])
   })
 }
+
+// Each checkpoint takes a little over 2,000 bytes, with its manifest.
+fn add_checkpoint(path: Str, time: Int) {
+  for piece in ["p0", "p1"] { write_file("sims/{path}/{piece}", "{time}".repeat(1000)) }
+  expect run_command("seal sims/{path} --time {time} --pieces 2").exit_code == 0
+}
+
+// `hot` branches from base/t2, and base/t3 is damaged.
+fn with_family(scene: fn()) {
+  on_machine(() => {
+    write_file("sims/base/costs.txt", "0 0\n1 1\n2 4\n3 20\n4 100\n5 400\n")
+    for time in 0..=5 { add_checkpoint("base/t{time}", time) }
+    write_file("sims/base/t3/p1", "x".repeat(1000))
+    write_file("sims/hot/parent.txt", "base/t2\n")
+    write_file("sims/hot/costs.txt", "2 0\n3 30\n4 200\n")
+    for time in 3..=4 { add_checkpoint("hot/t{time}", time) }
+    scene()
+  })
+}
+
+const request = "sims --budget 10k base@3.5 base@4.5 hot@3.5"
+
+// Three checkpoints must stay, and there's room for a fourth. Without base/t4, base@4.5 would cost
+// 250 - 4 hours.
+const expected_report = """
+  action  checkpoint  time    size  note
+  remove  base/t0        0  2.3 kB
+  remove  base/t1        1  2.3 kB
+  keep    base/t2        2  2.3 kB  branch point; restart point
+  remove  base/t3        3  2.3 kB  damaged: p1 has the wrong checksum
+  keep    base/t4        4  2.3 kB  restart point
+  keep    base/t5        5  2.3 kB  newest
+  remove  hot/t3         3  2.3 kB
+  keep    hot/t4         4  2.3 kB  newest
+
+  wanted    restart from  core-hours
+  base@3.5  base/t2            56.00
+  base@4.5  base/t4           150.00
+  hot@3.5   base/t2           115.00
+
+  Keep 4 (9.2 kB of 10.0 kB) and remove 4 (9.2 kB). The longest recomputation is 150.00 core-hours.
+
+  """
+
+test "plan prints the survivors and each moment's restart, and removes nothing" with scenarios {
+  with_family(() => {
+    expect run_command("plan {request}") == CommandResult { stdout: expected_report }
+    expect read_file("sims/base/t0/p0") is not none
+  })
+}
+
+test "a request that can't be met is refused, with the reason" with scenarios {
+  with_family(() => {
+    expect run_command("plan sims --budget 1k base@4") == refusal(
+      "the budget is too small: what must stay, with a restart point for each wanted moment, "
+        + "takes 6918 bytes (6.9 kB)"
+    )
+    expect run_command("plan sims --budget 1T warm@4") == refusal("there's no run named warm")
+    expect run_command("plan sims --budget 1T hot@9")
+      == refusal("hot/costs.txt doesn't cover time 9")
+
+    write_file("sims/base/t0/p0", "")
+    expect run_command("plan sims --budget 1T hot@0.5")
+      == refusal("hot@0.5 has no complete checkpoint in its past")
+  })
+}
+
+test "plan checks its arguments" with scenarios {
+  on_machine(() => {
+    arguments = each("--budget 1T", "a@1", "--budget -1 a@1", "--budget 1T a", "--budget 1T a@nan")
+    expect run_command("plan sims {arguments}").exit_code == 2
+  })
+}

@@ -1,0 +1,107 @@
+// Puts a plan into words.
+import unicode
+import ./family { Checkpoint, Family }
+import ./history { Target }
+import ./plan { Plan, Refusal }
+
+pub fn describe(family: Family, targets: [Target], budget: Int, chosen: Plan) -> Text {
+  "{checkpoint_table(family, chosen)}\n{restart_table(family, targets, chosen)}\n"
+    + summary(family, budget, chosen)
+}
+
+fn checkpoint_table(family: Family, chosen: Plan) -> Text {
+  restart_points = Set.of(chosen.restarts.map(restart => restart.checkpoint))
+  var order = List.filled_by(family.checkpoints.size, index => index)
+  order.sort_by(index => {
+    checkpoint = family.checkpoints[index]
+    (checkpoint.address.run[..], checkpoint.time() else F64.infinity())
+  })
+
+  var rows: List<List<Text>> = [["action", "checkpoint", "time", "size", "note"]]
+  for index in order {
+    checkpoint = family.checkpoints[index]
+    rows.push([
+      if chosen.kept[index] { "keep" } else { "remove" },
+      checkpoint.address.path(),
+      if checkpoint.time() is some(time) { "{time}" } else { "?" },
+      size(checkpoint.bytes),
+      notes(family, checkpoint, restart_points.has(index)).join("; "),
+    ])
+  }
+
+  unicode.format_table(rows, [:left, :left, :right, :right, :left])
+}
+
+fn notes(family: Family, checkpoint: Checkpoint, is_restart_point: Bool) -> List<Text> {
+  var found = List<Text>()
+  if family.protection(checkpoint) is some(protection) {
+    found.push(match protection {
+      :branch_point => "branch point"
+      :newest => "newest"
+      :in_doubt => "left alone"
+    })
+  }
+
+  match checkpoint.condition {
+    :complete(_) => if is_restart_point { found.push("restart point") }
+    :damaged(_, fault) => found.push("damaged: {fault}")
+    :doubtful(_, why) => found.push(why)
+  }
+
+  found
+}
+
+fn restart_table(family: Family, targets: [Target], chosen: Plan) -> Text {
+  var rows: List<List<Text>> = [["wanted", "restart from", "core-hours"]]
+  for index, restart in chosen.restarts {
+    start = family.checkpoints[restart.checkpoint].address.path()
+    rows.push([targets[index].text(), start, hours(restart.cost)])
+  }
+
+  unicode.format_table(rows, [:left, :left, :right])
+}
+
+fn summary(family: Family, budget: Int, chosen: Plan) -> Text {
+  var kept_bytes = 0, removed_bytes = 0
+  for index, checkpoint in family.checkpoints {
+    if chosen.kept[index] {
+      kept_bytes += checkpoint.bytes
+    } else {
+      removed_bytes += checkpoint.bytes
+    }
+  }
+
+  kept_count = chosen.kept.count(is_kept => is_kept)
+  longest = chosen.restarts.map(restart => restart.cost).max() else 0
+  "Keep {kept_count} ({size(kept_bytes)} of {size(budget)}) and "
+    + "remove {chosen.kept.size - kept_count} ({size(removed_bytes)}). "
+    + "The longest recomputation is {hours(longest)} core-hours.\n"
+}
+
+pub fn explain(refusal: Refusal) -> Text {
+  match refusal {
+    :no_restart_point(target) => "{target} has no complete checkpoint in its past"
+    :budget_too_small(needed) => {
+      "the budget is too small: what must stay, with a restart point for each wanted moment, "
+        + "takes {needed} bytes ({size(needed)})"
+    }
+    :too_many_bytes => "the checkpoints hold too many bytes to count"
+  }
+}
+
+fn hours(seconds: Size) -> Text { (F64(seconds) / 3600.0).to_fixed(2) }
+
+fn size(bytes: Int) -> Text {
+  if bytes < 1000 { return "{bytes} B" }
+
+  var amount = F64(bytes) / 1000.0
+  for unit in ["kB", "MB", "GB", "TB", "PB"] {
+    if amount < 999.95 { return "{amount.to_fixed(1)} {unit}" }
+    amount /= 1000.0
+  }
+
+  "{amount.to_fixed(1)} EB"
+}
+
+expect size(999) == "999 B" and size(1000) == "1.0 kB" and size(999_999) == "1.0 MB"
+expect size(Int.max_value()) == "9.2 EB"
