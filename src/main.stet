@@ -6,6 +6,7 @@ import system
 import ./costs { Time }
 import ./history { Inconsistency, Target }
 import ./plan
+import ./removal
 import ./report
 import ./seal
 import ./survey
@@ -14,6 +15,7 @@ import ./survey
 type Command =
   | seal(checkpoint: cli.File, Seal)  // record a finished checkpoint's time and pieces
   | plan(family: cli.File, wanted: Targets, Space)  // print what would stay, and change nothing
+  | prune(family: cli.File, wanted: Targets, Space)  // remove the checkpoints that don't stay
 
 data Seal {
   time: Time,               // the simulation time that it holds
@@ -53,13 +55,47 @@ fn run(command: Command) {
     :plan(family, wanted, space) => {
       preview(io.Folder.open_to_read(family.path()), wanted, space.budget.bytes)
     }
+    :prune(family, wanted, space) => {
+      prune(io.Folder.open_to_edit(family.path()), wanted, space.budget.bytes)
+    }
   }
 }
 
 fn preview(root: io.Folder, wanted: [Target], budget: Int) {
+  _lock = lock(root, shared: true)
   check_run_names(root, wanted)
   family = survey.current_family(root, survey.inspect(root))
   io.write_stdout(report.describe(family, wanted, budget, plan.make(family, wanted, budget)))
+}
+
+fn prune(root: io.Folder, wanted: [Target], budget: Int) {
+  _lock = lock(root, shared: false)
+  check_run_names(root, wanted)
+  findings = survey.inspect(root)
+
+  // A checkpoint that was just copied in may exist only in memory. It has to be on the disk before
+  // an older one is given up for it.
+  for each in survey.runs(root) { root.sync_tree(each.name) }
+  root.sync()
+
+  family = survey.current_family(root, findings)
+  chosen = plan.make(family, wanted, budget)
+  removal.retire_all_but(root, family, chosen.kept)
+
+  // The report comes before the slow part, and the space is freed even if nobody is reading.
+  io.write_stdout(report.describe(family, wanted, budget, chosen)) catch e {
+    removal.sweep(root, family)
+    fail e
+  }
+
+  removal.sweep(root, family)
+}
+
+type Locked {}
+
+// It doesn't wait, since a job may hold the lock for days while scheduled prunes pile up.
+fn lock(root: io.Folder, shared: Bool) -> io.Lock {
+  root.lock(wait: 0s, shared: shared) catch io.Error { reason: :busy, .. } { fail Locked {} }
 }
 
 // Catches a mistyped run before hours go into reading the pieces.
@@ -79,6 +115,7 @@ fn main() -> u8 {
   run(command) catch e {
     return match e {
       seal.Refusal(refusal) => stop(refused, "can't seal the checkpoint: {refusal.message()}")
+      Locked(_) => stop(refused, "the family is locked by another program")
       survey.BadLayout(layout) => stop(refused, layout.message())
       Inconsistency(inconsistency) => stop(refused, inconsistency.message())
       plan.Refusal(refusal) => stop(refused, report.explain(refusal))

@@ -1,6 +1,7 @@
 // These tests run the real main on a simulated machine.
 import server/scenarios {
-  CommandResult, check_all_or_nothing, check_concurrent, read_file, run_command, write_file,
+  CommandResult, check_all_or_nothing, check_concurrent, main_host, read_file, run_command,
+  write_file,
 }
 
 fn on_machine(scene: fn()) { scenarios.run(main, autostart: false, scene) }
@@ -127,5 +128,62 @@ test "plan checks its arguments" with scenarios {
   on_machine(() => {
     arguments = each("--budget 1T", "a@1", "--budget -1 a@1", "--budget 1T a", "--budget 1T a@nan")
     expect run_command("plan sims {arguments}").exit_code == 2
+  })
+}
+
+fn files() -> Map<Text, List<u8>> { main_host().edit_disk(disk => disk.files) }
+
+fn is_in_any(path: Str, checkpoints: [Text]) -> Bool {
+  checkpoints.any(checkpoint => path.starts_with("sims/{checkpoint}/"))
+}
+
+const victims: List<Text> = ["base/t0", "base/t1", "base/t3", "hot/t3"]
+
+test "prune deletes what the plan names, and nothing else" with scenarios {
+  with_family(() => {
+    write_file("sims/base/run.log", "step 1")
+    var expected = files()
+    expected.retain((path, _) => not is_in_any(path, victims))
+    expect run_command("prune {request}") == CommandResult { stdout: expected_report }
+    expect files() == expected
+
+    again = run_command("prune {request}")
+    expect again.stdout.contains("remove 0 (0 B). The longest recomputation is 150.00")
+    expect files() == expected
+  })
+}
+
+test "a prune that's refused, or has room for everything, deletes nothing" with scenarios {
+  with_family(() => {
+    before = files()
+    expect run_command("prune sims --budget 6917 base@4").exit_code == 1
+    expect run_command("prune sims --budget 1T base@4").exit_code == 0
+    write_file("sims/hot/parent.txt", "base/t22")
+    expect run_command("prune {request}")
+      == refusal("hot branches from base/t22, which doesn't exist")
+    write_file("sims/hot/parent.txt", "base/t2\n")
+    expect files() == before
+  })
+}
+
+test "an unsealed checkpoint stays, and counts toward the budget" with scenarios {
+  with_family(() => {
+    write_file("sims/base/t6/p0", "6".repeat(1000))
+    expect run_command("prune {request}").stdout.contains("Keep 4 (7.9 kB of 10.0 kB)")
+    expect read_file("sims/base/t6/p0") is not none
+  })
+}
+
+test "prune works on a full disk" with scenarios {
+  with_family(() => {
+    main_host().edit_disk(disk => disk.free_bytes = 0)
+    expect run_command("prune {request}") == CommandResult { stdout: expected_report }
+  })
+}
+
+test "of two prunes at once, neither removes what the other relies on" with scenarios {
+  with_family(() => {
+    other = each("prune sims --budget 10k hot@3", "plan sims --budget 10k hot@3")
+    check_concurrent("prune {request}", other, busy: ["locked"])
   })
 }

@@ -1,0 +1,37 @@
+// Removes checkpoints in two steps. Retiring renames one out of use, all at once. Sweeping deletes
+// the pieces of whatever has been retired, by this run or by one that was cut short. Neither step
+// writes any data, so both work on a full disk.
+import io
+import ./family { Address, Family }
+
+// A survey ignores names that begin with a dot, and so does a shell's `*`.
+const retired_prefix = ".removing-"
+
+// Retires every checkpoint that isn't kept. All of them go before any is swept, since a sweep is
+// slow, and the plan would grow stale meanwhile.
+pub fn retire_all_but(root: io.Folder, family: Family, kept: [Bool]) {
+  for index, checkpoint in family.checkpoints {
+    if not kept[index] { retire(root, checkpoint.address) }
+  }
+}
+
+fn retire(root: io.Folder, address: Address) {
+  run = root.subfolder(address.run)
+  stat = run.stat(address.name) else fail run.error(address.name, :missing)
+
+  // No leftover can have this inode, and unlike the old name it can't make the new one too long.
+  run.rename_new(address.name, "{retired_prefix}{stat.inode}", durable: false)
+}
+
+pub fn sweep(root: io.Folder, family: Family) {
+  for run in family.runs { sweep_run(root.subfolder(run.name)) }
+}
+
+fn sweep_run(run: io.Folder) {
+  retired = run.list_names().filter(name => name.starts_with(retired_prefix))
+
+  // The renames have to be on the disk first, or a power cut could bring back a checkpoint's name
+  // without all of its pieces. That goes for an earlier run's renames too.
+  run.sync()
+  for name in retired { run.remove_tree(name) }
+}
