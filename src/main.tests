@@ -1,7 +1,8 @@
 // These tests run the real main on a simulated machine.
+import sim
 import server/scenarios {
-  CommandResult, check_all_or_nothing, check_concurrent, main_host, read_file, run_command,
-  write_file,
+  CommandResult, check_all_or_nothing, check_concurrent, main_host, power_loss, read_file,
+  start_command, run_command, write_file,
 }
 
 fn on_machine(scene: fn()) { scenarios.run(main, autostart: false, scene) }
@@ -185,5 +186,97 @@ test "of two prunes at once, neither removes what the other relies on" with scen
   with_family(() => {
     other = each("prune sims --budget 10k hot@3", "plan sims --budget 10k hot@3")
     check_concurrent("prune {request}", other, busy: ["locked"])
+  })
+}
+
+fn files_in(all: Map<Text, List<u8>>, checkpoint: Text) -> Map<Text, List<u8>> {
+  var inside = copy all
+  inside.retain((path, _) => is_in_any(path, [checkpoint]))
+  inside
+}
+
+// Only the victims may be gone, and each of them is either gone or as it was.
+fn check_nothing_is_torn(before: Map<Text, List<u8>>) {
+  now = files()
+  for path, contents in before {
+    if not is_in_any(path, victims) { expect now.get(path) == contents }
+  }
+
+  for victim in victims {
+    left = files_in(now, victim)
+    expect left.is_empty() or left == files_in(before, victim)
+  }
+}
+
+test "whatever fails, no checkpoint is torn, and the next prune finishes the job" with scenarios {
+  set_time_limit(120s)
+  with_family(() => {
+    before = files()
+    simulate(() => { _ = run_command("prune {request}") })
+    check_nothing_is_torn(before)
+
+    expect run_command("prune {request}").exit_code == 0
+    power_loss()
+    var expected = copy before
+    expected.retain((path, _) => not is_in_any(path, victims))
+    expect files() == expected
+  })
+}
+
+test "sweeping up after a killed prune can't tear a checkpoint either" with scenarios {
+  set_time_limit(120s)
+  with_family(() => {
+    before = files()
+
+    // The kill came just after this rename, which isn't on the disk yet.
+    main_host()
+      .run_function(() => io.rename("sims/base/t0", "sims/base/.removing-1", durable: false))
+    simulate(() => { _ = run_command("prune {request}") })
+    check_nothing_is_torn(before)
+  })
+}
+
+test "a survivor that was copied in without a sync outlasts a power cut" with scenarios {
+  with_family(() => {
+    main_host().run_function(() => {
+      io.make_folders("sims/hot/copy", durable: false)
+      for name in io.list_names("sims/hot/t4") {
+        io.copy_file("sims/hot/t4/{name}", "sims/hot/copy/{name}", durable: false)
+      }
+    })
+
+    copied = files_in(files(), "hot/copy")
+    expect run_command("prune sims --budget 10k hot@4").exit_code == 0
+    power_loss()
+    expect copied.size == 3 and files_in(files(), "hot/copy") == copied
+  })
+}
+
+test "a simulation that saves a checkpoint at any point in a prune keeps it" with scenarios {
+  set_time_limit(120s)
+  with_family(() => {
+    operation = each(1..=700)
+    (result, saved) = sim.pause_at_file_operation(
+      operation,
+      1m,
+      () => run_command("prune {request}"),
+      _ => {
+        write_file("sims/hot/costs.txt", "2 0\n3 30\n4 200\n5 900\n")
+        add_checkpoint("hot/t5", 5)
+      },
+    )
+
+    if operation == 700 { expect saved is none }  // So no operation was left out.
+    expect result.exit_code == 0
+    if saved is not none { expect files_in(files(), "hot/t5").size == 3 }
+  })
+}
+
+test "the space is freed even if nobody reads the report" with scenarios {
+  with_family(() => {
+    process = start_command("prune {request}")
+    process.close_output()
+    expect process.wait_for_exit(1m) == 3
+    expect files().all((path, _) => not is_in_any(path, victims) and not path.contains(".removing"))
   })
 }
