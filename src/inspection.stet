@@ -20,6 +20,13 @@ pub fn condition_of(checkpoint: io.Folder, entries: [io.Entry]) -> Condition {
     return :doubtful(sealed.time, "{name} isn't in its manifest")
   }
 
+  // A job that was restarted from earlier may be writing this one again, under its old manifest.
+  for entry in entries {
+    if entry.stat.kind == :file and checkpoint.is_open_for_writing(entry.name) == true {
+      return :doubtful(sealed.time, "{entry.name} is open for writing")
+    }
+  }
+
   if fault_in(checkpoint, sealed.pieces, entries) is some(fault) {
     return :damaged(sealed.time, fault)
   }

@@ -45,6 +45,18 @@ test "a file that the manifest doesn't list" {
   expect after(() => io.save("c/stars/1", "")) == :doubtful(2.5, "stars/1 isn't in its manifest")
 }
 
+test "a piece that's being written again" {
+  io.make_folders("c")
+  io.save("c/gas", "abc")
+  checkpoint = io.Folder.open_to_edit("c")
+  seal.seal(checkpoint, 2.5, 1)
+  var file = io.open_to_write("c/gas")
+  file.resize(1)
+  expect condition_of(checkpoint, pieces.list(checkpoint))
+    == :doubtful(2.5, "gas is open for writing")
+  file.close()
+}
+
 test "no manifest" {
   expect after(() => io.remove("c/checkpoint.json")) == :doubtful(none, "not sealed")
 }
