@@ -10,6 +10,18 @@ pub data Restart { checkpoint: Size, cost: Size }
 // Every way to reach one moment, from the nearest checkpoint back to the family's first.
 pub type Chain = List<Restart>
 
+pub spec fn total_bytes(sizes: [Int], kept: [Bool]) -> Int {
+  range_list(0, sizes.size).sum(at => if kept.get(at) == true { sizes[at] } else { 0 })
+}
+
+pub spec fn is_cover(chains: [Chain], reach: [Int], kept: [Bool]) -> Bool {
+  every moment, chain in chains {
+    any at, restart in chain {
+      at < (reach.get(moment) else 0) and kept.get(restart.checkpoint) == true
+    }
+  }
+}
+
 // `checkpoint` is the one to keep for `moment`, unless another choice already serves it.
 data Pick { moment: Size, checkpoint: Size }
 
@@ -19,12 +31,23 @@ data Bidding { total: Int, picks: List<Pick> }
 // Each moment bids as many bytes as its cheapest candidate still lacks, and the bid counts toward
 // all of its candidates. Moment m may use the first `reach[m]` restarts of its chain.
 fn bid(sizes: [Size], chains: [Chain], reach: [Size]) -> Bidding {
+  claim every rival: List<Bool> {
+    if is_cover(chains, reach, rival) { result.total <= total_bytes(sizes, rival) }
+  }
+
   // Those whose candidates end farthest from the family's start have to bid first.
   var order = List.filled_by(chains.size, moment => moment)
   order.sort_by_int(moment => reach[moment] - chains[moment].size)
 
   var unpaid = copy sizes, total = 0, picks = List<Pick>()
   for moment in order {
+    invariant unpaid.size == sizes.size
+    invariant every rival: List<Bool> {
+      if is_cover(chains, reach, rival) {
+        total + total_bytes(unpaid, rival) <= total_bytes(sizes, rival)
+      }
+    }
+
     candidates = chains[moment][..reach[moment]]
     cheapest = earliest_cheapest(candidates, unpaid)
     amount = unpaid[cheapest]
@@ -49,11 +72,42 @@ fn earliest_cheapest(candidates: [Restart], unpaid: [Size]) -> Size {
 }
 
 fn pay(edit unpaid: [Size], candidates: [Restart], amount: Size) {
-  for candidate in candidates { unpaid[candidate.checkpoint] -= amount }
+  claim every rival: List<Bool> {
+    if any candidate in candidates { rival.get(candidate.checkpoint) == true } {
+      total_bytes(unpaid, rival) + amount <= total_bytes(old unpaid, rival)
+    }
+  }
+
+  for done, candidate in candidates {
+    invariant unpaid.size == (old unpaid).size
+    invariant every rival: List<Bool> {
+      total_bytes(unpaid, rival) <= total_bytes(old unpaid, rival)
+    }
+
+    invariant every rival: List<Bool> {
+      if any paid in candidates[..done] { rival.get(paid.checkpoint) == true } {
+        total_bytes(unpaid, rival) + amount <= total_bytes(old unpaid, rival)
+      }
+    }
+
+    spec before = unpaid
+    unpaid[candidate.checkpoint] -= amount
+    prove every rival: List<Bool> {
+      total_bytes(unpaid, rival)
+        == total_bytes(before, rival)
+          - if rival.get(candidate.checkpoint) == true { amount } else { 0 }
+    } by {
+      one_size_changes(before, unpaid, rival, candidate.checkpoint)
+    }
+  }
 }
 
 // Returns the fewest bytes that give each moment m one of the first `reach[m]` of its restarts.
 pub fn fewest_bytes(sizes: [Size], chains: [Chain], reach: [Size]) -> Int {
+  claim every rival: List<Bool> {
+    if is_cover(chains, reach, rival) { result <= total_bytes(sizes, rival) }
+  }
+
   bid(sizes, chains, reach).total
 }
 
@@ -69,10 +123,21 @@ pub fn smallest(sizes: [Size], chains: [Chain], reach: [Size]) -> List<Bool> {
 }
 
 pub fn bytes_kept(sizes: [Size], kept: [Bool]) -> Int {
+  claim result == total_bytes(sizes, kept)
+
   var total = 0
   for index, size in sizes {
     if kept[index] { total += size }
   }
 
   total
+}
+
+proof fn one_size_changes(before: [Int], after: [Int], kept: [Bool], changed: Int) {
+  require before.size == after.size, 0 <= changed < before.size
+  require every at in 0..before.size { at == changed or before[at] == after[at] }
+
+  claim total_bytes(after, kept)
+    == total_bytes(before, kept)
+      + if kept.get(changed) == true { after[changed] - before[changed] } else { 0 }
 }
