@@ -1,23 +1,100 @@
 // Chooses the survivors that the wanted moments need: first to make the longest recomputation as
 // short as the room allows, and then to shorten the others, longest first.
-import ./cover { Chain, Restart }
+import ./cover { Chain, Restart, is_cover, total_bytes }
 
 pub data TooLittleRoom { needed: Int }
+
+// Every moment has a survivor that it can be recomputed from for at most `limit`.
+pub spec fn is_within(chains: [Chain], kept: [Bool], limit: Int) -> Bool {
+  every chain in chains {
+    any restart in chain {
+      kept.get(restart.checkpoint) == true and restart.cost <= limit
+    }
+  }
+}
 
 // Limits a moment to its `reach` nearest restarts, which rules out all that cost `cost` or more.
 data Cut { moment: Size, reach: Size, cost: Size }
 
 // Returns which checkpoints to keep. Every chain has to have a restart in it.
 pub fn choose(sizes: [Size], chains: [Chain], room: Int) -> List<Bool> {
+  claim if succeeds {
+    result.size == sizes.size
+      and total_bytes(sizes, result) <= room
+      and every at, size in sizes { size > 0 or result[at] }
+  }
+
+  // Whatever limit on the longest recomputation another choice meets, this one meets too.
+  claim if succeeds {
+    every rival: List<Bool>, limit: Int {
+      if total_bytes(sizes, rival) <= room and is_within(chains, rival, limit) {
+        is_within(chains, result, limit)
+      }
+    }
+  }
+
+  // It only gives up when no choice would do.
+  claim if fails {
+    every rival: List<Bool>, limit: Int {
+      if is_within(chains, rival, limit) { total_bytes(sizes, rival) > room }
+    }
+  }
+
   needed = cover.fewest_bytes(sizes, chains, chains.map(chain => chain.size))
   if needed > room { fail TooLittleRoom { needed } }
 
-  cover.smallest(sizes, chains, shortest_reach(sizes, chains, room))
+  // The search isn't proved, so its answer is checked against a bound that is.
+  kept = cover.smallest(sizes, chains, shortest_reach(sizes, chains, room))
+  if cover.bytes_kept(sizes, kept) > room { panic("the survivors don't fit") }
+  if not chains.is_empty() and not is_unbeatable(sizes, chains, room, longest_cost(chains, kept)) {
+    panic("other survivors might do better")
+  }
+
+  kept
+}
+
+fn longest_cost(chains: [Chain], kept: [Bool]) -> Size {
+  claim is_within(chains, kept, result)
+
+  var longest = Size(0)
+  for done, chain in chains {
+    invariant is_within(chains[..done], kept, longest)
+
+    restart = best_restart(chain, kept) else panic("a moment has no survivor")
+    longest = max(longest, restart.cost)
+  }
+
+  longest
+}
+
+// Returns true only if nothing that fits gets every moment's cost below `longest`.
+fn is_unbeatable(sizes: [Size], chains: [Chain], room: Int, longest: Size) -> Bool {
+  claim every rival: List<Bool>, limit: Int {
+    if result and limit < longest and is_within(chains, rival, limit) {
+      total_bytes(sizes, rival) > room
+    }
+  }
+
+  reach = chains.map(chain => reach_below(chain, longest))
+  reach.has(0) or cover.fewest_bytes(sizes, chains, reach) > room
+}
+
+fn reach_below(chain: Chain, cost: Size) -> Size {
+  claim every at, restart in chain { at < result or restart.cost >= cost }
+
+  if chain.find_last_where(restart => restart.cost < cost) is some(at) { at + 1 } else { 0 }
 }
 
 // Returns the cheapest restart among the survivors.
 pub fn best_restart(chain: Chain, kept: [Bool]) -> Restart? {
-  chain.first_where(restart => kept[restart.checkpoint])
+  claim if result is some(best) {
+    chain.has(best) and kept[best.checkpoint] and every other in chain {
+      if kept.get(other.checkpoint) == true { best.cost <= other.cost }
+    }
+  }
+
+  survivors = chain.filter(restart => kept[restart.checkpoint])
+  survivors.min_by(restart => restart.cost)
 }
 
 // Rules out restarts from the costliest down. When ruling one out would overfill the room, its

@@ -113,6 +113,8 @@ pub fn fewest_bytes(sizes: [Size], chains: [Chain], reach: [Size]) -> Int {
 
 // Returns which checkpoints to keep, so as to take `fewest_bytes`. All that take no room are kept.
 pub fn smallest(sizes: [Size], chains: [Chain], reach: [Size]) -> List<Bool> {
+  claim result.size == sizes.size and every at, size in sizes { size > 0 or result[at] }
+
   var kept = sizes.map(size => size == 0)
   for pick in bid(sizes, chains, reach).picks.reversed() {
     candidates = chains[pick.moment][..reach[pick.moment]]
