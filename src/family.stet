@@ -24,10 +24,37 @@ pub fn Checkpoint.time(self) -> Time? {
   }
 }
 
+// The spec's words, for claims.
+pub spec fn is_branch_point(family: Family, checkpoint: Checkpoint) -> Bool {
+  any run in family.runs { run.parent is some(parent) and parent == checkpoint.address }
+}
+
+pub spec fn is_newest_complete(family: Family, checkpoint: Checkpoint) -> Bool {
+  checkpoint.condition is :complete(_) and not is_superseded(family, checkpoint)
+}
+
+// A complete checkpoint of the same run is known to be later.
+pub spec fn is_superseded(family: Family, checkpoint: Checkpoint) -> Bool {
+  match checkpoint.condition {
+    :complete(time) | :damaged(time, _) => any other in family.checkpoints {
+      other.address.run == checkpoint.address.run
+        and other.condition is :complete(later)
+        and time < later
+    }
+    :doubtful(_, _) => false
+  }
+}
+
+pub spec fn must_stay(family: Family, checkpoint: Checkpoint) -> Bool {
+  is_branch_point(family, checkpoint) or not is_superseded(family, checkpoint)
+}
+
 pub type Protection = branch_point | newest | in_doubt
 
 // Returns why this checkpoint stays whatever the budget, or none if it may be removed.
 pub fn Family.protection(self, checkpoint: Checkpoint) -> Protection? {
+  claim (result is not none) == must_stay(self, checkpoint)
+
   if @runs.any(branch => branch.parent == checkpoint.address) { return :branch_point }
 
   run = checkpoint.address.run

@@ -49,7 +49,36 @@ pub fn Inconsistency.message(self) -> Text {
   }
 }
 
+spec fn stops_are_complete(family: Family, timeline: Timeline) -> Bool {
+  every stop in timeline.stops {
+    family.checkpoints.get(stop.checkpoint) is some(checkpoint)
+      and checkpoint.condition is :complete(time)
+      and time == stop.time
+  }
+}
+
+pub spec fn describes(history: History, family: Family) -> Bool {
+  every _, timeline in history.timelines { stops_are_complete(family, timeline) }
+}
+
+// The restart is from a complete checkpoint that's no later than `time`.
+pub spec fn is_sound(family: Family, restart: Restart, time: F64) -> Bool {
+  family.checkpoints.get(restart.checkpoint) is some(checkpoint)
+    and checkpoint.condition is :complete(saved)
+    and saved <= time
+}
+
+pub spec fn is_sound_chain(history: History, chain: [Restart], time: F64) -> Bool {
+  every family: Family {
+    if describes(history, family) {
+      every restart in chain { is_sound(family, restart, time) }
+    }
+  }
+}
+
 pub fn History.of(family: Family) -> History {
+  claim if succeeds { describes(result, family) }
+
   var timelines = Map<Text, Timeline>()
   for run in family.runs { timelines[run.name] = timeline_of(family, run) }
 
@@ -62,6 +91,8 @@ pub fn History.of(family: Family) -> History {
 }
 
 fn timeline_of(family: Family, run: Run) -> Timeline {
+  claim if succeeds { stops_are_complete(family, result) }
+
   var timeline = Timeline { run: run.name, costs: run.costs, fork: fork_of(family, run), stops: [] }
   for index, checkpoint in family.checkpoints {
     if checkpoint.address.run != run.name { continue }
@@ -111,12 +142,18 @@ fn History.has_root(self, run: Str) -> Bool {
 // Lists the complete checkpoints in the target's past, nearest first. Before its fork, a run's past
 // is its parent's, and each stretch costs what it cost the run that computed it.
 pub fn History.restarts(self, target: Target) -> Chain {
+  claim if succeeds { is_sound_chain(self, result, target.time) }
+
   var chain = List<Restart>(), reached = copy target, cost_after = Size(0)
   loop {
+    invariant reached.time <= target.time and is_sound_chain(self, chain, target.time)
+
     timeline = @timeline(reached.run)
     if timeline.has_begun_by(reached.time) {
       spent = timeline.spent_by(reached.time)
       for stop in reverse timeline.stops {
+        invariant is_sound_chain(self, chain, target.time)
+
         if stop.time > reached.time { continue }
         cost = checked_cost(cost_after + spent - stop.spent, target)
         chain.push(Restart { checkpoint: stop.checkpoint, cost })

@@ -1,8 +1,8 @@
 // Decides, for a family, a budget and the wanted moments, which checkpoints stay.
-import ./choice
-import ./cover { Chain, Restart }
-import ./family { Family }
-import ./history { History, Target }
+import ./choice { is_within }
+import ./cover { Chain, Restart, total_bytes }
+import ./family { Family, is_branch_point, is_newest_complete, is_superseded, must_stay }
+import ./history { History, Target, is_sound, is_sound_chain }
 import ./spread
 
 // `kept` has an item for each of the family's checkpoints, and `restarts` one for each target.
@@ -10,13 +10,79 @@ pub data Plan { kept: List<Bool>, restarts: List<Restart> }
 
 pub type Refusal = no_restart_point(Target) | budget_too_small(needed: Int) | too_many_bytes
 
+spec fn bytes_of(family: Family, kept: [Bool]) -> Int {
+  total_bytes(family.checkpoints.map(checkpoint => checkpoint.bytes), kept)
+}
+
+spec fn is_allowed(family: Family, budget: Int, kept: [Bool]) -> Bool {
+  bytes_of(family, kept) <= budget and every at, checkpoint in family.checkpoints {
+    if must_stay(family, checkpoint) { kept.get(at) == true }
+  }
+}
+
 pub fn make(family: Family, targets: [Target], budget: Int) -> Plan {
   require budget >= 0
 
-  sizes = sizes_of(family)
-  history = History.of(family)
-  chains = targets.map(target => chain_to(history, target))
+  claim if succeeds {
+    result.kept.size == family.checkpoints.size and bytes_of(family, result.kept) <= budget
+  }
 
+  // Branch points and each run's newest complete checkpoint stay.
+  claim if succeeds {
+    every at, checkpoint in family.checkpoints {
+      if is_branch_point(family, checkpoint) or is_newest_complete(family, checkpoint) {
+        result.kept[at]
+      }
+    }
+  }
+
+  // Nothing goes that would still fit, or that no later complete checkpoint supersedes.
+  claim if succeeds {
+    every at, checkpoint in family.checkpoints {
+      result.kept[at]
+        or (is_superseded(family, checkpoint)
+          and bytes_of(family, result.kept) + checkpoint.bytes > budget)
+    }
+  }
+
+  // Each target restarts from a complete survivor that's no later than it.
+  claim if succeeds {
+    result.restarts.size == targets.size and every at, restart in result.restarts {
+      is_sound(family, restart, targets[at].time) and result.kept[restart.checkpoint]
+    }
+  }
+
+  history = History.of(family)
+  decide(family, history, chains_to(history, targets), budget)
+}
+
+fn decide(family: Family, history: History, chains: [Chain], budget: Int) -> Plan {
+  claim if succeeds {
+    result.kept.size == family.checkpoints.size and is_allowed(family, budget, result.kept)
+  }
+
+  claim if succeeds {
+    every at, checkpoint in family.checkpoints {
+      result.kept[at] or bytes_of(family, result.kept) + checkpoint.bytes > budget
+    }
+  }
+
+  claim if succeeds {
+    result.restarts.size == chains.size and every at, restart in result.restarts {
+      chains[at].has(restart) and result.kept[restart.checkpoint]
+    }
+  }
+
+  // No allowed choice has a shorter longest recomputation.
+  claim if succeeds {
+    every rival: List<Bool>, limit: Int {
+      if is_allowed(family, budget, rival) and is_within(chains, rival, limit) {
+        every restart in result.restarts { restart.cost <= limit }
+      }
+    }
+  }
+
+  sizes = sizes_of(family)
   var kept = essentials(family, sizes, chains, budget)
   spare = budget - cover.bytes_kept(sizes, kept)
   fill(edit kept, sizes, budget, spread.preferences(history, sizes, kept, spare))
@@ -41,17 +107,49 @@ fn sizes_of(family: Family) -> List<Size> {
   family.checkpoints.map(checkpoint => checkpoint.bytes)
 }
 
-fn chain_to(history: History, target: Target) -> Chain {
-  chain = history.restarts(target)
-  if chain.is_empty() { fail Refusal.no_restart_point(target) }
-  chain
+fn chains_to(history: History, targets: [Target]) -> List<Chain> {
+  claim if succeeds {
+    result.size == targets.size
+      and every at, chain in result { is_sound_chain(history, chain, targets[at].time) }
+  }
+
+  var chains = List<Chain>()
+  for target in targets {
+    chain = history.restarts(target)
+    if chain.is_empty() { fail Refusal.no_restart_point(target) }
+    chains.push(chain)
+  }
+
+  chains
 }
 
 // Keeps the protected checkpoints, and those that serve the targets best in the room that's left.
 fn essentials(family: Family, sizes: [Size], chains: [Chain], budget: Int) -> List<Bool> {
+  proved require sizes == family.checkpoints.map(checkpoint => checkpoint.bytes)
+
+  claim if succeeds {
+    result.size == sizes.size and is_allowed(family, budget, result)
+  }
+
+  claim if succeeds {
+    every rival: List<Bool>, limit: Int {
+      if is_allowed(family, budget, rival) and is_within(chains, rival, limit) {
+        is_within(chains, result, limit)
+      }
+    }
+  }
+
   protected = family.checkpoints.map(checkpoint => family.protection(checkpoint) is not none)
   reserved = cover.bytes_kept(sizes, protected)
   extra_sizes = List.filled_by(sizes.size, at => if protected[at] { Size(0) } else { sizes[at] })
+  prove every kept: List<Bool> {
+    if every at, is_protected in protected { not is_protected or kept.get(at) == true } {
+      total_bytes(sizes, kept) == reserved + total_bytes(extra_sizes, kept)
+    }
+  } by {
+    split_total(sizes, extra_sizes, protected, kept)
+  }
+
   choice.choose(extra_sizes, chains, budget - reserved) catch e {
     fail Refusal.budget_too_small(reserved + e.needed)
   }
@@ -59,11 +157,41 @@ fn essentials(family: Family, sizes: [Size], chains: [Chain], budget: Int) -> Li
 
 // Also keeps each of `candidates`, in turn, that fits.
 fn fill(edit kept: [Bool], sizes: [Size], budget: Int, candidates: [Size]) {
+  proved require total_bytes(sizes, kept) <= budget
+
+  claim total_bytes(sizes, kept) <= budget
+  claim every at, was_kept in old kept { kept[at] or not was_kept }
+  claim every at in candidates { kept[at] or total_bytes(sizes, kept) + sizes[at] > budget }
+
   var used = cover.bytes_kept(sizes, kept)
-  for candidate in candidates {
+  for done, candidate in candidates {
+    invariant used == total_bytes(sizes, kept) and used <= budget
+    invariant every at in candidates[..done] { kept[at] or used + sizes[at] > budget }
+
     if not kept[candidate] and used + sizes[candidate] <= budget {
+      spec before = kept
       kept[candidate] = true
+      proof one_more_kept(sizes, before, kept, candidate)
       used += sizes[candidate]
     }
   }
+}
+
+proof fn split_total(sizes: [Int], extra_sizes: [Int], protected: [Bool], kept: [Bool]) {
+  require protected.size == sizes.size, extra_sizes.size == sizes.size
+  require every at, size in sizes {
+    extra_sizes[at] == if protected[at] { 0 } else { size }
+  }
+
+  claim if every at, is_protected in protected { not is_protected or kept.get(at) == true } {
+    total_bytes(sizes, kept) == total_bytes(sizes, protected) + total_bytes(extra_sizes, kept)
+  }
+}
+
+proof fn one_more_kept(sizes: [Int], before: [Bool], after: [Bool], added: Int) {
+  require 0 <= added < before.size, added < sizes.size, before.size == after.size
+  require not before[added], after[added]
+  require every at in 0..before.size { at == added or before[at] == after[at] }
+
+  claim total_bytes(sizes, after) == total_bytes(sizes, before) + sizes[added]
 }
