@@ -8,6 +8,15 @@ import ./pieces
 // `entries` is the listing of `checkpoint`. Every byte is read before it's called complete. A read
 // that fails is passed on, since it says nothing about whether the piece is sound.
 pub fn condition_of(checkpoint: io.Folder, entries: [io.Entry]) -> Condition {
+  // What's called complete was read, and had just the names, sizes and digests in its manifest.
+  claim if succeeds and result is :complete(time) {
+    any json.decode<Manifest>(_) returned sealed {
+      sealed.time == time and any pieces.measure(_, _) returned measured {
+        every at, piece in sealed.pieces { measured.get(at) == piece }
+      }
+    }
+  }
+
   if not entries.any(entry => entry.name == manifest.file_name) {
     return :doubtful(none, "not sealed")
   }

@@ -11,6 +11,34 @@ import ./report
 import ./seal
 import ./survey
 
+// Nothing is deleted unless its name is a retired one, and its folder has been synced.
+claim before io.Folder.remove_tree(folder, name, _) {
+  name.starts_with(".removing-") and last io.Folder.sync(folder, "") returned _
+}
+
+// Only a checkpoint that a plan leaves out is retired.
+claim before removal.retire(_, address) {
+  any plan.make(family, _, _) returned chosen {
+    any at, checkpoint in family.checkpoints {
+      checkpoint.address == address and chosen.kept.get(at) == false
+    }
+  }
+}
+
+// There's no other way to rename or delete, and the only file that's written is a new manifest.
+claim never uses io.Folder.rename_new except [removal.retire]
+
+claim never uses files except [
+  files.read,
+  io.Folder.open_to_edit,
+  io.Folder.lock,
+  io.Folder.sync,
+  io.Folder.sync_tree,
+  io.Folder.save_new,
+  io.Folder.rename_new,
+  io.Folder.remove_tree,
+]
+
 // Deletes simulation checkpoints to fit a budget, and keeps those that make recomputing cheapest.
 type Command =
   | seal(checkpoint: cli.File, Seal)  // record a finished checkpoint's time and pieces
@@ -62,6 +90,8 @@ fn run(command: Command) {
 }
 
 fn preview(root: io.Folder, wanted: [Target], budget: Int) {
+  claim never uses files except [files.read, io.Folder.lock]
+
   _lock = lock(root, shared: true)
   check_run_names(root, wanted)
   family = survey.current_family(root, survey.inspect(root))
