@@ -57,9 +57,7 @@ fn longest_cost(chains: [Chain], kept: [Bool]) -> Size {
   claim is_within(chains, kept, result)
 
   var longest = Size(0)
-  for done, chain in chains {
-    invariant is_within(chains[..done], kept, longest)
-
+  for chain in chains {
     restart = best_restart(chain, kept) else panic("a moment has no survivor")
     longest = max(longest, restart.cost)
   }

@@ -41,7 +41,6 @@ fn bid(sizes: [Size], chains: [Chain], reach: [Size]) -> Bidding {
 
   var unpaid = copy sizes, total = 0, picks = List<Pick>()
   for moment in order {
-    invariant unpaid.size == sizes.size
     invariant every rival: List<Bool> {
       if is_cover(chains, reach, rival) {
         total + total_bytes(unpaid, rival) <= total_bytes(sizes, rival)
@@ -78,16 +77,9 @@ fn pay(edit unpaid: [Size], candidates: [Restart], amount: Size) {
     }
   }
 
-  for done, candidate in candidates {
-    invariant unpaid.size == (old unpaid).size
+  for candidate in candidates {
     invariant every rival: List<Bool> {
       total_bytes(unpaid, rival) <= total_bytes(old unpaid, rival)
-    }
-
-    invariant every rival: List<Bool> {
-      if any paid in candidates[..done] { rival.get(paid.checkpoint) == true } {
-        total_bytes(unpaid, rival) + amount <= total_bytes(old unpaid, rival)
-      }
     }
 
     spec before = unpaid

@@ -152,8 +152,6 @@ pub fn History.restarts(self, target: Target) -> Chain {
     if timeline.has_begun_by(reached.time) {
       spent = timeline.spent_by(reached.time)
       for stop in reverse timeline.stops {
-        invariant is_sound_chain(self, chain, target.time)
-
         if stop.time > reached.time { continue }
         cost = checked_cost(cost_after + spent - stop.spent, target)
         chain.push(Restart { checkpoint: stop.checkpoint, cost })

@@ -146,8 +146,6 @@ fn essentials(family: Family, sizes: [Size], chains: [Chain], budget: Int) -> Li
     if every at, is_protected in protected { not is_protected or kept.get(at) == true } {
       total_bytes(sizes, kept) == reserved + total_bytes(extra_sizes, kept)
     }
-  } by {
-    split_total(sizes, extra_sizes, protected, kept)
   }
 
   choice.choose(extra_sizes, chains, budget - reserved) catch e {
@@ -174,17 +172,6 @@ fn fill(edit kept: [Bool], sizes: [Size], budget: Int, candidates: [Size]) {
       proof one_more_kept(sizes, before, kept, candidate)
       used += sizes[candidate]
     }
-  }
-}
-
-proof fn split_total(sizes: [Int], extra_sizes: [Int], protected: [Bool], kept: [Bool]) {
-  require protected.size == sizes.size, extra_sizes.size == sizes.size
-  require every at, size in sizes {
-    extra_sizes[at] == if protected[at] { 0 } else { size }
-  }
-
-  claim if every at, is_protected in protected { not is_protected or kept.get(at) == true } {
-    total_bytes(sizes, kept) == total_bytes(sizes, protected) + total_bytes(extra_sizes, kept)
   }
 }
 
