@@ -13,4 +13,4 @@ pub data Piece { name: Text, size: Size, sha256: Digest }
 
 pub data Manifest { time: Time, pieces: List<Piece> } where pieces.size > 0, "lists no pieces"
 
-pub Manifest is Json
+pub Manifest is Json { is_saved = true }
