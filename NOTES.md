@@ -23,3 +23,27 @@
 5. No other choice within the budget has a shorter longest recomputation.
 6. Nothing is deleted but the checkpoints that the plan names: not one that's still being written,
    not one that would still fit, and nothing outside the family's folder.
+
+## Other rules
+- A checkpoint's size is the sum of its files' lengths, with its manifest. A hard link counts each
+  time, and a sparse file counts in full.
+- Names that begin with a dot, `lost+found`, and a run's loose files and links are neither runs nor
+  checkpoints. They don't count toward the budget, and only `.removing-*` in a run is ever deleted.
+- A link directly in the family's folder is refused, since a run behind it couldn't protect its
+  branch point. A piece that has become a link is mismatched.
+- "Newest" goes by simulation time. If several complete checkpoints tie for it, they all stay.
+- A damaged branch point stays, but the branch's early moments restart from further back.
+- A moment before a run's branch time belongs to its parent.
+- A moment before the first complete checkpoint has no restart point. To restart from the initial
+  conditions, seal them as a checkpoint.
+- Times are compared exactly, so a checkpoint at 2.5000001 can't serve a moment at 2.5.
+- Costs are rounded to core-seconds and never extrapolated. A line of `costs.txt` may have up to
+  1e12 hours, and `#` starts a comment.
+- A parent that's missing or has no known time, a circle of parents, or a complete checkpoint that's
+  earlier than its run's branch time is refused.
+- A file that can't be read stops the command before anything is removed. It isn't taken for damage.
+- A prune that's refused doesn't delete an earlier prune's leftovers either.
+- `seal` refuses a checkpoint that's already sealed, has another number of files, holds a link, or
+  is still being written. To add a file to a checkpoint, delete its manifest and seal it again.
+- Linux only shows that a file is open for writing if it's the user's own, on a local disk. Elsewhere
+  a write is noticed by the file's size or time changing between the two passes over the family.

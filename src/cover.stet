@@ -14,6 +14,7 @@ pub spec fn total_bytes(sizes: [Int], kept: [Bool]) -> Int {
   range_list(0, sizes.size).sum(at => if kept.get(at) == true { sizes[at] } else { 0 })
 }
 
+// Each moment m has a survivor among the first `reach[m]` restarts of its chain.
 pub spec fn is_cover(chains: [Chain], reach: [Int], kept: [Bool]) -> Bool {
   every moment, chain in chains {
     any at, restart in chain {

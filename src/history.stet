@@ -68,6 +68,7 @@ pub spec fn is_sound(family: Family, restart: Restart, time: F64) -> Bool {
     and saved <= time
 }
 
+// Every restart is sound in any family that the history describes.
 pub spec fn is_sound_chain(history: History, chain: [Restart], time: F64) -> Bool {
   every family: Family {
     if describes(history, family) {

@@ -25,7 +25,7 @@ claim before removal.retire(_, address) {
   }
 }
 
-// There's no other way to rename or delete, and the only file that's written is a new manifest.
+// There's no other way to rename or delete, and no way to overwrite a file.
 claim never uses io.Folder.rename_new except [removal.retire]
 
 claim never uses files except [
