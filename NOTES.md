@@ -28,7 +28,8 @@
 - A checkpoint's size is the sum of its files' lengths, with its manifest. A hard link counts each
   time, and a sparse file counts in full.
 - Names that begin with a dot, `lost+found`, and a run's loose files and links are neither runs nor
-  checkpoints. They don't count toward the budget, and only `.removing-*` in a run is ever deleted.
+  checkpoints. They don't count toward the budget, and only `.removing-NUMBER` in a run is ever deleted.
+  The number has to be written as prune writes it, so `.removing-notes` and `.removing-007` stay.
 - A link directly in the family's folder is refused, since a run behind it couldn't protect its
   branch point. A piece that has become a link is mismatched.
 - "Newest" goes by simulation time. If several complete checkpoints tie for it, they all stay.

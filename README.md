@@ -95,7 +95,7 @@ disk, that lock may only hold on one machine, so prune from that machine alone.
 **Proved** of the program:
 - A checkpoint is only called complete if the sizes and digests that were measured match its manifest.
 - The renaming step is only given checkpoints that the plan drops, and nothing else renames.
-- No piece is deleted except under a `.removing-` name, after a sync of its run's folder.
+- No piece is deleted except under `.removing-NUMBER`, after a sync of its run's folder.
 - `plan` changes no file.
 
 **Checked on every run,** before anything is renamed: the survivors fit the budget, and no other

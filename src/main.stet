@@ -11,9 +11,13 @@ import ./report
 import ./seal
 import ./survey
 
+spec fn is_removing_number(name: Str) -> Bool {
+  any number: Int { name == ".removing-{number}" }
+}
+
 // Nothing is deleted unless its name is a retired one, and its folder has been synced.
 claim before io.Folder.remove_tree(folder, name, _) {
-  name.starts_with(".removing-") and last io.Folder.sync(folder, "") returned _
+  is_removing_number(name) and last io.Folder.sync(folder, "") returned _
 }
 
 // Only a checkpoint that a plan leaves out is retired.

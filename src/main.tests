@@ -154,6 +154,22 @@ test "prune deletes what the plan names, and nothing else" with scenarios {
   })
 }
 
+test "the sweep takes a leftover, but no name that only looks like one" with scenarios {
+  with_family(() => {
+    for ending in ["notes", "", "-", "12.bak", "12 ", "v2", "+12", "012", "9".repeat(20)] {
+      write_file("sims/base/.removing-{ending}/mine", "keep this")
+    }
+
+    write_file("sims/.removing-12/mine", "keep this")
+    expected = files()
+
+    // An inode number with its top bit set is negative.
+    for inode in [0, 12, -12] { write_file("sims/base/.removing-{inode}/p0", "") }
+    expect run_command("prune sims --budget 1T base@4").exit_code == 0
+    expect files() == expected
+  })
+}
+
 test "a prune that's refused, or has room for everything, deletes nothing" with scenarios {
   with_family(() => {
     before = files()

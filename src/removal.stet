@@ -7,6 +7,13 @@ import ./family { Address, Family }
 // A survey ignores names that begin with a dot, and so does a shell's `*`.
 const retired_prefix = ".removing-"
 
+fn retired_name(inode: Int) -> Text { "{retired_prefix}{inode}" }
+
+// Any other name is the user's own, however it begins.
+fn is_retired_name(name: Str) -> Bool {
+  name.strip_prefix(retired_prefix)?.to_int() is some(inode) and name == retired_name(inode)
+}
+
 // Retires every checkpoint that isn't kept. All of them go before any is swept, since a sweep is
 // slow, and the plan would grow stale meanwhile.
 pub fn retire_all_but(root: io.Folder, family: Family, kept: [Bool]) {
@@ -20,7 +27,7 @@ fn retire(root: io.Folder, address: Address) {
   stat = run.stat(address.name) else fail run.error(address.name, :missing)
 
   // No leftover can have this inode, and unlike the old name it can't make the new one too long.
-  run.rename_new(address.name, "{retired_prefix}{stat.inode}", durable: false)
+  run.rename_new(address.name, retired_name(stat.inode), durable: false)
 }
 
 pub fn sweep(root: io.Folder, family: Family) {
@@ -28,7 +35,7 @@ pub fn sweep(root: io.Folder, family: Family) {
 }
 
 fn sweep_run(run: io.Folder) {
-  retired = run.list_names().filter(name => name.starts_with(retired_prefix))
+  retired = run.list_names().filter(name => is_retired_name(name))
 
   // The renames have to be on the disk first, or a power cut could bring back a checkpoint's name
   // without all of its pieces. That goes for an earlier run's renames too.
