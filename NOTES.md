@@ -47,4 +47,6 @@
 - `seal` refuses a checkpoint that's already sealed, has another number of files, holds a link, or
   is still being written. To add a file to a checkpoint, delete its manifest and seal it again.
 - Linux only shows that a file is open for writing if it's the user's own, on a local disk. Elsewhere
-  a write is noticed by the file's size or time changing between the two passes over the family.
+  a write is noticed only by the next rule.
+- A checkpoint is left alone if a file's size, inode, modification time or change time (ctime)
+  differs between the two passes over the family. So a `chmod` or a new hard link counts as a change.

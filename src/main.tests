@@ -1,8 +1,9 @@
 // These tests run the real main on a simulated machine.
+import file_details
 import sim
 import server/scenarios {
   CommandResult, check_all_or_nothing, check_concurrent, main_host, power_loss, read_file,
-  start_command, run_command, write_file,
+  start_command, run_command, wait, write_file,
 }
 
 fn on_machine(scene: fn()) { scenarios.run(main, autostart: false, scene) }
@@ -285,6 +286,26 @@ test "a simulation that saves a checkpoint at any point in a prune keeps it" wit
     if operation == 700 { expect saved is none }  // So no operation was left out.
     expect result.exit_code == 0
     if saved is not none { expect files_in(files(), "hot/t5").size == 3 }
+  })
+}
+
+test "a piece overwritten after it was read doesn't cost its run the one before" with scenarios {
+  with_family(() => {
+    // The prune has read all of `base` by the time that it waits for this piece.
+    expect main_host().edit_disk(disk => disk.stall("sims/hot/t4/p0"))
+    process = start_command("prune sims --budget 10k base@5")
+    wait(1s)
+    main_host().run_function(() => {
+      before = io.stat("sims/base/t5/p0") else panic("the piece exists")
+      io.open_to_write("sims/base/t5/p0").write_at(0, "x")
+      file_details.set_times("sims/base/t5/p0", before.modified, before.modified)
+    })
+
+    _ = main_host().edit_disk(disk => disk.stall(none))
+    expect process.wait_for_exit(1m) == 0
+    expect process.stdout().contains("left alone; changed during the check")
+    expect process.stdout().contains("base@5  base/t4")
+    expect files_in(files(), "base/t4").size == 3
   })
 }
 

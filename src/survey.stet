@@ -1,6 +1,7 @@
 // Reads a family's folder, in two passes. The first reads every byte, which can take hours while
 // simulations go on writing. The second only lists, so that a plan rests on a fresh view, and it
 // trusts a finding of the first only if that checkpoint hasn't changed since.
+import file_details
 import io
 import sha256
 import ./costs { Costs }
@@ -38,39 +39,50 @@ pub fn inspect(root: io.Folder) -> Findings {
 fn inspect_one(root: io.Folder, address: Address) -> Finding {
   folder = root.subfolder(address.path())
   entries = pieces.list(folder)
-  Finding { fingerprint: fingerprint(entries), condition: inspection.condition_of(folder, entries) }
+
+  // This comes before the pieces are read, so that a change during the reading shows too.
+  before = fingerprint(folder, entries)
+  Finding { fingerprint: before, condition: inspection.condition_of(folder, entries) }
 }
 
 // The second pass.
 pub fn current_family(root: io.Folder, findings: Findings) -> Family {
   var checkpoints = List<Checkpoint>()
   for address in addresses(root, runs(root)) {
-    entries = pieces.list(root.subfolder(address.path())) catch io.Error { reason: :missing, .. } {
+    checkpoint = look_again(root, address, findings) catch io.Error { reason: :missing, .. } {
       continue
     }
 
-    bytes = bytes_in(entries) else fail root.error(address.path(), :too_large)
-    checkpoints.push(Checkpoint { address, bytes, condition: findings.condition(address, entries) })
+    checkpoints.push(checkpoint)
   }
 
   // The runs are read last, so that a branch made during the listing is seen too.
   Family { runs: runs(root), checkpoints }
 }
 
-fn Findings.condition(self, address: Address, entries: [io.Entry]) -> Condition {
-  if @by_address.get(address) is some(found) and found.fingerprint == fingerprint(entries) {
-    return found.condition
-  }
+fn look_again(root: io.Folder, address: Address, findings: Findings) -> Checkpoint {
+  folder = root.subfolder(address.path())
+  entries = pieces.list(folder)
+  bytes = bytes_in(entries) else fail root.error(address.path(), :too_large)
+  condition = findings.condition(address, fingerprint(folder, entries))
+  Checkpoint { address, bytes, condition }
+}
+
+fn Findings.condition(self, address: Address, now: [u8; 32]) -> Condition {
+  if @by_address.get(address) is some(found) and found.fingerprint == now { return found.condition }
 
   :doubtful(none, "changed during the check")
 }
 
-// Stands for a listing, since those of a whole family could be too large to keep.
-fn fingerprint(entries: [io.Entry]) -> [u8; 32] {
+// Stands for a listing, since those of a whole family could be too large to keep. A writer can put
+// a file's modification time back, as `cp -p` does, but not its change time.
+fn fingerprint(folder: io.Folder, entries: [io.Entry]) -> [u8; 32] {
   var hash = sha256.Sha256.new()
   for entry in entries {
     stat = entry.stat
-    hash.add("{entry.name}\0{stat.kind} {stat.size} {stat.modified} {stat.inode}\0")
+    hash.add("{entry.name}\0{stat.kind} {stat.size} {stat.modified} {stat.inode} ")
+    if file_details.metadata_in(folder, entry.name) is some(now) { hash.add("{now.changed}") }
+    hash.add("\0")
   }
 
   hash.digest()

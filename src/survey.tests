@@ -46,6 +46,20 @@ test "a checkpoint that changed or appeared after it would have been read is in 
   expect conditions(found) == [changed, changed]
 }
 
+// As `cp -p` does, this keeps the file's inode and its modification time.
+fn overwrite_in_place(path: Path, contents: [u8]) {
+  before = io.stat(path) else panic("the file exists")
+  io.open_to_write(path).write_at(0, contents)
+  file_details.set_times(path, before.modified, before.modified)
+  expect io.stat(path) == before
+}
+
+test "a file that's overwritten with the same size and time puts its checkpoint in doubt" {
+  name = each("p0", "checkpoint.json")
+  found = surveyed(() => overwrite_in_place("sims/base/a/{name}", "xyz"))
+  expect conditions(found) == [:doubtful(none, "changed during the check")]
+}
+
 fn add_branch(parent: Str) {
   io.make_folders("sims/hot")
   io.save("sims/hot/parent.txt", parent)
