@@ -29,18 +29,24 @@ pub fn condition_of(checkpoint: io.Folder, entries: [io.Entry]) -> Condition {
     return :doubtful(sealed.time, "{name} isn't in its manifest")
   }
 
-  // A job that was restarted from earlier may be writing this one again, under its old manifest.
-  for entry in entries {
-    if entry.stat.kind == :file and checkpoint.is_open_for_writing(entry.name) == true {
-      return :doubtful(sealed.time, "{entry.name} is open for writing")
-    }
-  }
+  if being_written(checkpoint, entries) is some(why) { return :doubtful(sealed.time, why) }
 
   if fault_in(checkpoint, sealed.pieces, entries) is some(fault) {
     return :damaged(sealed.time, fault)
   }
 
   :complete(sealed.time)
+}
+
+// A job that was restarted from earlier may be writing a checkpoint again, under its old manifest.
+pub fn being_written(checkpoint: io.Folder, entries: [io.Entry]) -> Text? {
+  for entry in entries {
+    if entry.stat.kind == :file and checkpoint.is_open_for_writing(entry.name) == true {
+      return "{entry.name} is open for writing"
+    }
+  }
+
+  none
 }
 
 // Returns a file that the manifest doesn't list. It may be a piece of some other checkpoint, which

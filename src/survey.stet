@@ -1,6 +1,6 @@
 // Reads a family's folder, in two passes. The first reads every byte, which can take hours while
-// simulations go on writing. The second only lists, so that a plan rests on a fresh view, and it
-// trusts a finding of the first only if that checkpoint hasn't changed since.
+// simulations go on writing. The second reads no piece, so that a plan rests on a fresh view, and
+// it trusts a finding of the first only if that checkpoint hasn't changed since.
 import file_details
 import io
 import sha256
@@ -65,7 +65,14 @@ fn look_again(root: io.Folder, address: Address, findings: Findings) -> Checkpoi
   entries = pieces.list(folder)
   bytes = bytes_in(entries) else fail root.error(address.path(), :too_large)
   condition = findings.condition(address, fingerprint(folder, entries))
-  Checkpoint { address, bytes, condition }
+  checkpoint = Checkpoint { address, bytes, condition }
+
+  // A job may have opened a piece since the first pass, and not have written to it yet.
+  if condition is not :doubtful(_, _) and inspection.being_written(folder, entries) is some(why) {
+    return Checkpoint { address, bytes, condition: :doubtful(checkpoint.time(), why) }
+  }
+
+  checkpoint
 }
 
 fn Findings.condition(self, address: Address, now: [u8; 32]) -> Condition {

@@ -60,6 +60,26 @@ test "a file that's overwritten with the same size and time puts its checkpoint 
   expect conditions(found) == [:doubtful(none, "changed during the check")]
 }
 
+test "a piece that was opened for writing after it was read puts its checkpoint in doubt" {
+  add_sealed("a")
+  root = io.Folder.open_to_read("sims")
+  findings = inspect(root)
+  var file = io.open_to_write("sims/base/a/p0")
+  expect conditions(current_family(root, findings)) == [:doubtful(1.0, "p0 is open for writing")]
+  file.close()
+}
+
+test "files that vanish as they're listed don't hide their checkpoint from the budget" {
+  add_sealed("a")
+  io.make_folders("sims/base/a/scratch")
+  io.save("sims/base/a/scratch/x", "")
+  folder = io.Folder.open_to_read("sims/base/a")
+  entries = pieces.list(folder)
+  before = fingerprint(folder, entries)
+  io.remove_tree("sims/base/a/scratch")
+  expect fingerprint(folder, entries) != before
+}
+
 fn add_branch(parent: Str) {
   io.make_folders("sims/hot")
   io.save("sims/hot/parent.txt", parent)
