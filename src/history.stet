@@ -2,6 +2,7 @@
 import ./costs { Costs, Time }
 import ./cover { Chain, Restart }
 import ./family { Address, Family, Run }
+import ./lineage { is_own_restart, is_restart, is_restart_within, run_named, time_of }
 
 pub data Target { run: Text, time: Time }
 
@@ -24,7 +25,14 @@ pub data Fork { parent: Text, time: Time }
 // The stops are in order of time, and none is before the fork.
 pub data Timeline { run: Text, costs: Costs, fork: Fork?, stops: List<Stop> }
 
-pub type History { pub readonly timelines: Map<Text, Timeline> }
+pub type History {
+  pub readonly timelines: Map<Text, Timeline>,
+  pub readonly family: ProofOnly<Family>,
+}
+  claim @timelines.size <= @family.runs.size
+  claim every name, timeline in @timelines {
+    run_named(@family, name) is some(run) and is_timeline_of(@family, run, timeline)
+  }
 
 pub type Inconsistency =
   | no_such_run(Text)
@@ -49,41 +57,64 @@ pub fn Inconsistency.message(self) -> Text {
   }
 }
 
-spec fn stops_are_complete(family: Family, timeline: Timeline) -> Bool {
-  every stop in timeline.stops {
-    family.checkpoints.get(stop.checkpoint) is some(checkpoint)
-      and checkpoint.condition is :complete(time)
-      and time == stop.time
+spec fn is_timeline_of(family: Family, run: Run, timeline: Timeline) -> Bool {
+  identical(timeline.costs, run.costs)
+    and is_fork_of(family, run, timeline.fork)
+    and (every stop in timeline.stops {
+      is_stop_of(family, run, stop) and timeline.has_begun_by(stop.time)
+    })
+    and every at, checkpoint in family.checkpoints {
+      if checkpoint.address.run == run.name and checkpoint.condition is :complete(_) {
+        any stop in timeline.stops { stop.checkpoint == at }
+      }
+    }
+}
+
+spec fn is_fork_of(family: Family, run: Run, found: Fork?) -> Bool {
+  if run.parent is some(parent) {
+    found is some(fork)
+      and fork.parent == parent.run
+      and time_of(family, parent) is some(time)
+      and identical(time, fork.time)
+  } else {
+    found is none
   }
 }
 
-pub spec fn describes(history: History, family: Family) -> Bool {
-  every _, timeline in history.timelines { stops_are_complete(family, timeline) }
+spec fn is_stop_of(family: Family, run: Run, stop: Stop) -> Bool {
+  family.checkpoints.get(stop.checkpoint) is some(checkpoint)
+    and checkpoint.address.run == run.name
+    and checkpoint.condition is :complete(time)
+    and identical(time, stop.time)
+    and run.costs.spent_by(time) == stop.spent
 }
 
-// The restart is from a complete checkpoint that's no later than `time`.
-pub spec fn is_sound(family: Family, restart: Restart, time: F64) -> Bool {
-  family.checkpoints.get(restart.checkpoint) is some(checkpoint)
-    and checkpoint.condition is :complete(saved)
-    and saved <= time
+pub spec fn lists(chain: [Restart], at: Int, cost: Int) -> Bool {
+  any restart in chain { restart.checkpoint == at and restart.cost == cost }
 }
 
-// Every restart is sound in any family that the history describes.
-pub spec fn is_sound_chain(history: History, chain: [Restart], time: F64) -> Bool {
-  every family: Family {
-    if describes(history, family) {
-      every restart in chain { is_sound(family, restart, time) }
-    }
+// The chain has every complete checkpoint in the target's past, at its true cost, and nothing else.
+pub spec fn is_chain_to(family: Family, target: Target, chain: [Restart]) -> Bool {
+  every at: Int, cost: Int {
+    lists(chain, at, cost) == is_restart(family, at, cost, target.run, target.time)
   }
 }
 
 pub fn History.of(family: Family) -> History {
-  claim if succeeds { describes(result, family) }
+  claim if succeeds { identical(result.family, family) }
 
   var timelines = Map<Text, Timeline>()
-  for run in family.runs { timelines[run.name] = timeline_of(family, run) }
+  for done, run in family.runs {
+    invariant timelines.size <= done
+    invariant every name, timeline in timelines {
+      family.runs[..done].last_where(each => each.name == name) is some(found)
+        and is_timeline_of(family, found, timeline)
+    }
 
-  history = History { timelines }
+    timelines[run.name] = timeline_of(family, run)
+  }
+
+  history = History { timelines, family: proof_only(family) }
   for run in family.runs {
     if not history.has_root(run.name) { fail Inconsistency.own_ancestor(run.name) }
   }
@@ -92,10 +123,17 @@ pub fn History.of(family: Family) -> History {
 }
 
 fn timeline_of(family: Family, run: Run) -> Timeline {
-  claim if succeeds { stops_are_complete(family, result) }
+  claim if succeeds { is_timeline_of(family, run, result) }
 
   var timeline = Timeline { run: run.name, costs: run.costs, fork: fork_of(family, run), stops: [] }
   for index, checkpoint in family.checkpoints {
+    invariant every at in 0..index {
+      if family.checkpoints[at].address.run == run.name
+          and family.checkpoints[at].condition is :complete(_) {
+        any stop in timeline.stops { stop.checkpoint == at }
+      }
+    }
+
     if checkpoint.address.run != run.name { continue }
     :complete(time) = checkpoint.condition else continue
     if not timeline.has_begun_by(time) { fail Inconsistency.before_its_fork(checkpoint.address) }
@@ -143,19 +181,41 @@ fn History.has_root(self, run: Str) -> Bool {
 // Lists the complete checkpoints in the target's past, nearest first. Before its fork, a run's past
 // is its parent's, and each stretch costs what it cost the run that computed it.
 pub fn History.restarts(self, target: Target) -> Chain {
-  claim if succeeds { is_sound_chain(self, result, target.time) }
+  claim if succeeds { is_chain_to(@family, target, result) }
 
   var chain = List<Restart>(), reached = copy target, cost_after = Size(0)
+  var passed = 0
   loop {
-    invariant reached.time <= target.time and is_sound_chain(self, chain, target.time)
+    invariant every at: Int, cost: Int {
+      is_restart(@family, at, cost, target.run, target.time)
+        == (lists(chain, at, cost)
+          or is_restart_within(
+            @family,
+            at,
+            cost - cost_after,
+            reached.run,
+            reached.time,
+            @family.runs.size - passed,
+          ))
+    }
 
     timeline = @timeline(reached.run)
+    if passed >= @timelines.size {
+      panic("History.of refuses parents that go round in a circle")
+    }
+
+    passed += 1
+
+    spec run = run_named(@family, reached.run) else never
+    proof none_before_the_fork(@family, run, timeline, reached.time)
     if timeline.has_begun_by(reached.time) {
       spent = timeline.spent_by(reached.time)
-      for stop in reverse timeline.stops {
-        if stop.time > reached.time { continue }
-        cost = checked_cost(cost_after + spent - stop.spent, target)
-        chain.push(Restart { checkpoint: stop.checkpoint, cost })
+      spec before = chain
+      add_stops(edit chain, timeline.stops, reached.time, cost_after + spent, target)
+      prove every at: Int, cost: Int {
+        lists(chain, at, cost)
+          == (lists(before, at, cost)
+            or is_own_restart(@family, at, cost - cost_after, run, reached.time))
       }
 
       if timeline.fork is some(fork) {
@@ -166,6 +226,41 @@ pub fn History.restarts(self, target: Target) -> Chain {
 
     fork = timeline.fork else return chain
     reached.run = fork.parent
+  }
+}
+
+// Adds the stops up to `time`, latest first. Each costs `total`, less what had been spent by then.
+fn add_stops(edit chain: Chain, stops: [Stop], time: Time, total: Int, target: Target) {
+  claim if succeeds {
+    every at: Int, cost: Int {
+      lists(chain, at, cost)
+        == (lists(old chain, at, cost) or any stop in stops {
+          stop.checkpoint == at and stop.time <= time and cost == total - stop.spent
+        })
+    }
+  }
+
+  for done, stop in reverse stops {
+    invariant every at: Int, cost: Int {
+      lists(chain, at, cost)
+        == (lists(old chain, at, cost) or any each in stops[done..] {
+          each.checkpoint == at and each.time <= time and cost == total - each.spent
+        })
+    }
+
+    if stop.time > time { continue }
+    chain.push(Restart {
+      checkpoint: stop.checkpoint,
+      cost: checked_cost(total - stop.spent, target),
+    })
+  }
+}
+
+proof fn none_before_the_fork(family: Family, run: Run, timeline: Timeline, time: Time) {
+  require is_timeline_of(family, run, timeline)
+
+  claim if not timeline.has_begun_by(time) {
+    every at: Int, cost: Int { not is_own_restart(family, at, cost, run, time) }
   }
 }
 

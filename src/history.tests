@@ -15,6 +15,18 @@ test "a branch goes back through its parent, but never into the parent's later c
   expect ways(three_runs(), "hot", 3.0) == "e=0 b=220 a=221"
 }
 
+test "a sibling's checkpoints, and the parent's after the fork, are in no branch's past" {
+  costs = "0 0\n9 9"
+  family = Family {
+    runs: [run("base", costs), run("left", costs, "base/a"), run("right", costs, "base/a")],
+    checkpoints: [complete("base/a", 1.0), complete("base/b", 2.0), complete("left/c", 3.0)],
+  }
+
+  expect ways(family, "right", 4.0) == "a=3"
+  expect ways(family, "left", 4.0) == "c=1 a=3"
+  expect ways(family, "base", 4.0) == "b=2 a=3"
+}
+
 test "a damaged branch point is passed over, and its stretch is paid for" {
   expect ways(three_runs(), "cold", 3.0) == "b=50 a=51"
 }
@@ -33,6 +45,7 @@ test "the order of runs and checkpoints doesn't matter" {
 test "a moment that the records don't have is refused" {
   expect ways(three_runs(), "warm", 1.0) fails :no_such_run("warm")
   expect ways(three_runs(), "hot", 3.5) fails :no_cost(Target { run: "hot", .. })
+  expect ways(Family { runs: [], checkpoints: [] }, "base", 1.0) fails :no_such_run("base")
 }
 
 fn with_branch(parent: Str, time: Time) -> Family {

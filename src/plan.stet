@@ -2,7 +2,8 @@
 import ./choice { is_within }
 import ./cover { Chain, Restart, total_bytes }
 import ./family { Family, is_branch_point, is_newest_complete, is_superseded, must_stay }
-import ./history { History, Target, is_sound, is_sound_chain }
+import ./history { History, Target, is_chain_to, lists }
+import ./lineage { is_complete_ancestor, is_restart }
 import ./spread
 
 // `kept` has an item for each of the family's checkpoints, and `restarts` one for each target.
@@ -45,15 +46,46 @@ pub fn make(family: Family, targets: [Target], budget: Int) -> Plan {
     }
   }
 
-  // Each target restarts from a complete survivor that's no later than it.
+  // Each target restarts from a complete survivor in its own past.
   claim if succeeds {
     result.restarts.size == targets.size and every at, restart in result.restarts {
-      is_sound(family, restart, targets[at].time) and result.kept[restart.checkpoint]
+      family.checkpoints.get(restart.checkpoint) is some(start)
+        and is_complete_ancestor(family, start, targets[at].run, targets[at].time)
+        and result.kept[restart.checkpoint]
+    }
+  }
+
+  // Each cost is the true one.
+  claim if succeeds {
+    every at, restart in result.restarts {
+      is_restart(family, restart.checkpoint, restart.cost, targets[at].run, targets[at].time)
     }
   }
 
   history = History.of(family)
-  decide(family, history, chains_to(history, targets), budget)
+  chains = chains_to(history, targets)
+  plan = decide(family, history, chains, budget)
+  prove every at, restart in plan.restarts {
+    is_restart(family, restart.checkpoint, restart.cost, targets[at].run, targets[at].time)
+  } by {
+    prove lists(chains[at], restart.checkpoint, restart.cost)
+  }
+
+  prove every at, restart in plan.restarts {
+    family.checkpoints.get(restart.checkpoint) is some(start)
+      and is_complete_ancestor(family, start, targets[at].run, targets[at].time)
+  } by {
+    lineage.restart_is_an_ancestor(
+      family,
+      restart.checkpoint,
+      restart.cost,
+      targets[at].run,
+      targets[at].time,
+      family.runs.size,
+    )
+  }
+
+  plan
 }
 
 fn decide(family: Family, history: History, chains: [Chain], budget: Int) -> Plan {
@@ -110,7 +142,7 @@ fn sizes_of(family: Family) -> List<Size> {
 fn chains_to(history: History, targets: [Target]) -> List<Chain> {
   claim if succeeds {
     result.size == targets.size
-      and every at, chain in result { is_sound_chain(history, chain, targets[at].time) }
+      and every at, chain in result { is_chain_to(history.family, targets[at], chain) }
   }
 
   var chains = List<Chain>()

@@ -1,0 +1,107 @@
+// Says, for claims, which checkpoints are in a moment's past, and what recomputing from one costs.
+// It reads the family's own records and shares no search with history.stet, which it judges.
+//
+// The recursions count down `runs_left`, since parents might go round in a circle. No true line of
+// descent has more runs than its family does.
+import ./costs { Time }
+import ./family { Address, Checkpoint, Family, Run }
+
+pub spec fn run_named(family: Family, name: Str) -> Run? {
+  family.runs.last_where(run => run.name == name)
+}
+
+pub spec fn time_of(family: Family, address: Address) -> Time? {
+  point = try family.checkpoints.first_where(checkpoint => checkpoint.address == address)
+  match point.condition {
+    :complete(time) | :damaged(time, _) => time
+    :doubtful(time, _) => time
+  }
+}
+
+// `start` is complete, and `run` passed through it on the way to `time`.
+pub spec fn is_complete_ancestor(family: Family, start: Checkpoint, run: Str, time: Time) -> Bool {
+  start.condition is :complete(saved)
+    and is_in_past(family, start.address.run, saved, run, time, family.runs.size)
+}
+
+// A run's past is its own earlier moments, and its parent's past up to the fork. So it has nothing
+// of a sibling's, and nothing that the parent computed after the fork.
+pub spec fn is_in_past(
+  family: Family,
+  start_run: Str,
+  saved: Time,
+  run: Str,
+  time: Time,
+  runs_left: Int,
+) -> Bool {
+  claim if result { saved <= time }
+
+  if runs_left <= 0 { return false }
+  if start_run == run and saved <= time { return true }
+
+  parent = run_named(family, run)?.parent else return false
+  forked = time_of(family, parent) else return false
+  until = if time < forked { time } else { forked }
+  is_in_past(family, start_run, saved, parent.run, until, runs_left - 1)
+}
+
+// Checkpoint number `at` is complete, and it takes `cost` core-seconds to recompute `time` of `run`
+// from there.
+pub spec fn is_restart(family: Family, at: Int, cost: Int, run: Str, time: Time) -> Bool {
+  is_restart_within(family, at, cost, run, time, family.runs.size)
+}
+
+// Each stretch costs what it cost the run that computed it.
+pub spec fn is_restart_within(
+  family: Family,
+  at: Int,
+  cost: Int,
+  run: Str,
+  time: Time,
+  runs_left: Int,
+) -> Bool {
+  if runs_left <= 0 { return false }
+
+  this = run_named(family, run) else return false
+  if is_own_restart(family, at, cost, this, time) { return true }
+
+  parent = this.parent else return false
+  forked = time_of(family, parent) else return false
+  if time < forked {
+    return is_restart_within(family, at, cost, parent.run, time, runs_left - 1)
+  }
+
+  since_fork = stretch(this, forked, time) else return false
+  is_restart_within(family, at, cost - since_fork, parent.run, forked, runs_left - 1)
+}
+
+pub spec fn is_own_restart(family: Family, at: Int, cost: Int, run: Run, time: Time) -> Bool {
+  family.checkpoints.get(at) is some(start)
+    and start.address.run == run.name
+    and start.condition is :complete(saved)
+    and saved <= time
+    and stretch(run, saved, time) == cost
+}
+
+pub spec fn stretch(run: Run, from: Time, to: Time) -> Int? {
+  if run.costs.spent_by(from) is some(before) and run.costs.spent_by(to) is some(after) {
+    after - before
+  } else {
+    none
+  }
+}
+
+pub proof fn restart_is_an_ancestor(
+  family: Family,
+  at: Int,
+  cost: Int,
+  run: Str,
+  time: Time,
+  runs_left: Int,
+) {
+  claim if is_restart_within(family, at, cost, run, time, runs_left) {
+    family.checkpoints.get(at) is some(start)
+      and start.condition is :complete(saved)
+      and is_in_past(family, start.address.run, saved, run, time, runs_left)
+  }
+}
