@@ -21,6 +21,17 @@ spec fn is_allowed(family: Family, budget: Int, kept: [Bool]) -> Bool {
   }
 }
 
+// The target can be recomputed from one of the survivors for at most `limit`.
+spec fn is_served(family: Family, target: Target, kept: [Bool], limit: Int) -> Bool {
+  any at: Int, cost: Int {
+    is_restart(family, at, cost, target.run, target.time) and kept.get(at) == true and cost <= limit
+  }
+}
+
+spec fn serves_all(family: Family, targets: [Target], kept: [Bool], limit: Int) -> Bool {
+  every target in targets { is_served(family, target, kept, limit) }
+}
+
 pub fn make(family: Family, targets: [Target], budget: Int) -> Plan {
   require budget >= 0
 
@@ -62,8 +73,37 @@ pub fn make(family: Family, targets: [Target], budget: Int) -> Plan {
     }
   }
 
+  // No survivor would be a cheaper restart for a target than the one that it's given.
+  claim if succeeds {
+    every at, restart in result.restarts {
+      not is_served(family, targets[at], result.kept, restart.cost - 1)
+    }
+  }
+
+  // No other choice that fits, and keeps what must stay, has a shorter longest recomputation.
+  claim if succeeds {
+    every rival: List<Bool>, limit: Int {
+      if is_allowed(family, budget, rival) and serves_all(family, targets, rival, limit) {
+        every restart in result.restarts { restart.cost <= limit }
+      }
+    }
+  }
+
+  // It only blames the budget, or a lack of restart points, when no choice would do.
+  claim if fails Refusal.budget_too_small(_) or fails Refusal.no_restart_point(_) {
+    every rival: List<Bool>, limit: Int {
+      not (is_allowed(family, budget, rival) and serves_all(family, targets, rival, limit))
+    }
+  }
+
   history = History.of(family)
   chains = chains_to(history, targets)
+  prove every kept: List<Bool>, limit: Int {
+    if serves_all(family, targets, kept, limit) { is_within(chains, kept, limit) }
+  } by {
+    served_by_chains(family, targets, chains, kept, limit)
+  }
+
   plan = decide(family, history, chains, budget)
   prove every at, restart in plan.restarts {
     is_restart(family, restart.checkpoint, restart.cost, targets[at].run, targets[at].time)
@@ -88,6 +128,12 @@ pub fn make(family: Family, targets: [Target], budget: Int) -> Plan {
   plan
 }
 
+spec fn is_hopeless(family: Family, chains: [Chain], budget: Int) -> Bool {
+  every rival: List<Bool>, limit: Int {
+    not (is_allowed(family, budget, rival) and is_within(chains, rival, limit))
+  }
+}
+
 fn decide(family: Family, history: History, chains: [Chain], budget: Int) -> Plan {
   claim if succeeds {
     result.kept.size == family.checkpoints.size and is_allowed(family, budget, result.kept)
@@ -104,6 +150,17 @@ fn decide(family: Family, history: History, chains: [Chain], budget: Int) -> Pla
       chains[at].has(restart) and result.kept[restart.checkpoint]
     }
   }
+
+  claim if succeeds {
+    every at, restart in result.restarts {
+      every other in chains[at] {
+        if result.kept.get(other.checkpoint) == true { restart.cost <= other.cost }
+      }
+    }
+  }
+
+  claim never fails Refusal.no_restart_point(_)
+  claim if fails Refusal.budget_too_small(_) { is_hopeless(family, chains, budget) }
 
   // No allowed choice has a shorter longest recomputation.
   claim if succeeds {
@@ -145,6 +202,11 @@ fn chains_to(history: History, targets: [Target]) -> List<Chain> {
       and every at, chain in result { is_chain_to(history.family, targets[at], chain) }
   }
 
+  claim never fails Refusal.budget_too_small(_)
+  claim if fails Refusal.no_restart_point(_) {
+    any target in targets { is_chain_to(history.family, target, []) }
+  }
+
   var chains = List<Chain>()
   for target in targets {
     chain = history.restarts(target)
@@ -169,6 +231,10 @@ fn essentials(family: Family, sizes: [Size], chains: [Chain], budget: Int) -> Li
         is_within(chains, result, limit)
       }
     }
+  }
+
+  claim if fails {
+    fails Refusal.budget_too_small(_) and is_hopeless(family, chains, budget)
   }
 
   protected = family.checkpoints.map(checkpoint => family.protection(checkpoint) is not none)
@@ -213,4 +279,17 @@ proof fn one_more_kept(sizes: [Int], before: [Bool], after: [Bool], added: Int) 
   require every at in 0..before.size { at == added or before[at] == after[at] }
 
   claim total_bytes(sizes, after) == total_bytes(sizes, before) + sizes[added]
+}
+
+proof fn served_by_chains(
+  family: Family,
+  targets: [Target],
+  chains: [Chain],
+  kept: [Bool],
+  limit: Int,
+) {
+  require chains.size == targets.size
+  require every at, chain in chains { is_chain_to(family, targets[at], chain) }
+
+  claim if serves_all(family, targets, kept, limit) { is_within(chains, kept, limit) }
 }
