@@ -8,10 +8,15 @@ pub type Time = F64 where it.is_finite()
 const max_hours = 1e12
 
 // By `time`, the run had used `seconds` core-seconds.
-data Mark { time: Time, seconds: F64 }
+data Mark { time: Time, seconds: F64 } where 0.0 <= seconds <= max_hours * 3600.0
 
-// The marks' times rise, and their costs never fall.
 pub type Costs { marks: List<Mark> }
+  // The marks' times rise, and their costs never fall.
+  claim every later, mark in @marks {
+    every earlier in @marks[..later] {
+      earlier.time < mark.time and earlier.seconds <= mark.seconds
+    }
+  }
 
 pub table Mistake | message: Str {
   not_two_numbers | "expected a time, and then the core-hours used so far"
@@ -58,6 +63,16 @@ fn parse_mark(line: Str, previous: Mark?) -> Mark {
 // Returns the core-seconds used by `time`, on a straight line between the marks around it. Outside
 // the marks it's none, since late stretches cost too much more than early ones to extrapolate.
 pub fn Costs.spent_by(self, time: Time) -> Size? {
+  // Only the marks' span has costs, and at a mark it's that mark's. The line between two marks is
+  // only tested, since the prover can't follow rounding over a float's whole range.
+  claim (result is not none)
+    == (@marks.any(mark => mark.time <= time) and @marks.any(mark => mark.time >= time))
+  claim every mark in @marks {
+    if mark.time == time {
+      result is some(spent) and spent == mark.seconds.round().to_int()
+    }
+  }
+
   next = @marks.partition_point(mark => mark.time < time)
   after = try @marks.get(next)
   if after.time == time { return whole_seconds(after.seconds) }

@@ -33,3 +33,20 @@ test "a later time never costs less" (a: Time, b: Time) {
     expect early <= late
   }
 }
+
+test "a cost lies between its two marks, and never falls" (times: [Time; 4], hours: [u32; 2]) {
+  [start, early, late, end] = times.sorted() else panic("there are four times")
+  [low, high] = hours.sorted() else panic("there are two costs")
+  if start == end { return }
+
+  costs = parse("{start} {low}\n{end} {high}")
+  first = costs.spent_by(early) else panic("it's within the marks")
+  second = costs.spent_by(late) else panic("it's within the marks")
+  expect Int(low) * 3600 <= first <= second <= Int(high) * 3600
+}
+
+test "a cost is on the straight line, to the nearest second" (before: u16, after: u16, hours: u16) {
+  span = Int(before) + after + 1
+  spent = parse("0 0\n{span} {hours}").spent_by(F64(before)) else panic("it's within the marks")
+  expect 2 * (spent * span - Int(hours) * 3600 * before).abs() <= span
+}

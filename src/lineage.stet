@@ -7,10 +7,14 @@ import ./costs { Time }
 import ./family { Address, Checkpoint, Family, Run }
 
 pub spec fn run_named(family: Family, name: Str) -> Run? {
+  opaque
+
   family.runs.last_where(run => run.name == name)
 }
 
 pub spec fn time_of(family: Family, address: Address) -> Time? {
+  opaque
+
   point = try family.checkpoints.first_where(checkpoint => checkpoint.address == address)
   match point.condition {
     :complete(time) | :damaged(time, _) => time
