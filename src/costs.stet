@@ -60,9 +60,28 @@ fn parse_mark(line: Str, previous: Mark?) -> Mark {
   Mark { time, seconds }
 }
 
+// What `spent_by` gives, for claims. Unlike it, this is known not to panic.
+pub spec fn Costs.on_the_line(self, time: Time) -> Int? {
+  opaque
+
+  next = try @marks.find_where(mark => mark.time >= time)
+  after = @marks[next]
+  if after.time == time { return after.seconds.round().to_int() }
+
+  before = try @marks.get(next - 1)
+  share = share_of_span(before.time, time, after.time)
+  (before.seconds + share * (after.seconds - before.seconds)).round().to_int()
+}
+
 // Returns the core-seconds used by `time`, on a straight line between the marks around it. Outside
 // the marks it's none, since late stretches cost too much more than early ones to extrapolate.
 pub fn Costs.spent_by(self, time: Time) -> Size? {
+  claim if result is some(spent) {
+    @on_the_line(time) is some(exact) and exact == spent
+  } else {
+    @on_the_line(time) is none
+  }
+
   // Only the marks' span has costs, and at a mark it's that mark's. The line between two marks is
   // only tested, since the prover can't follow rounding over a float's whole range.
   claim (result is not none)

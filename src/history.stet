@@ -86,7 +86,7 @@ spec fn is_stop_of(family: Family, run: Run, stop: Stop) -> Bool {
     and checkpoint.address.run == run.name
     and checkpoint.condition is :complete(time)
     and identical(time, stop.time)
-    and run.costs.spent_by(time) == stop.spent
+    and run.costs.on_the_line(time) == Int(stop.spent)
 }
 
 pub spec fn lists(chain: [Restart], at: Int, cost: Int) -> Bool {

@@ -88,7 +88,7 @@ pub spec fn is_own_restart(family: Family, at: Int, cost: Int, run: Run, time: T
 }
 
 pub spec fn stretch(run: Run, from: Time, to: Time) -> Int? {
-  if run.costs.spent_by(from) is some(before) and run.costs.spent_by(to) is some(after) {
+  if run.costs.on_the_line(from) is some(before) and run.costs.on_the_line(to) is some(after) {
     after - before
   } else {
     none
