@@ -4,15 +4,47 @@ import io
 import settings
 import system
 import ./costs { Time }
+import ./family { must_stay }
 import ./history { Inconsistency, Target }
 import ./plan
-import ./removal
+import ./removal { is_removing_number }
 import ./report
 import ./seal
 import ./survey
 
-spec fn is_removing_number(name: Str) -> Bool {
-  any number: Int { name == ".removing-{number}" }
+// The command is a prune, and `root` is the folder that it names.
+spec fn is_pruned(root: io.Folder) -> Bool {
+  any cli.read<Command>(_, _, _, _, _) returned command {
+    command is :prune(folder, _, _) and any io.Folder.open_to_edit(path) returned opened {
+      path == folder.path() and identical(opened, root)
+    }
+  }
+}
+
+// Every plan is for the latest survey, with the command line's moments and budget.
+claim before plan.make(planned, targets, budget) {
+  last survey.current_family(_, _) returned found
+    and identical(planned, found)
+    and any cli.read<Command>(_, _, _, _, _) returned command {
+      match command {
+        :plan(_, wanted, space) | :prune(_, wanted, space) =>
+          identical(targets, wanted[..]) and budget == space.budget.bytes
+        :seal(_, _) => false
+      }
+    }
+}
+
+// A checkpoint is only retired from the folder that was surveyed, if the latest plan drops it. So
+// it's no branch point, and its run has a later complete one.
+claim before removal.retire(root, address) {
+  is_pruned(root)
+    and (every survey.current_family(surveyed, _) returned _ { identical(surveyed, root) })
+    and last plan.make(planned, _, _) returned chosen
+    and any at, checkpoint in planned.checkpoints {
+      checkpoint.address == address
+        and chosen.kept.get(at) == false
+        and not must_stay(planned, checkpoint)
+    }
 }
 
 // Nothing is deleted unless its name is a retired one, and its folder has been synced.
@@ -20,13 +52,19 @@ claim before io.Folder.remove_tree(folder, name, _) {
   is_removing_number(name) and last io.Folder.sync(folder, "") returned _
 }
 
-// Only a checkpoint that a plan leaves out is retired.
-claim before removal.retire(_, address) {
-  any plan.make(family, _, _) returned chosen {
-    any at, checkpoint in family.checkpoints {
-      checkpoint.address == address and chosen.kept.get(at) == false
-    }
+// That folder is a run of the family, and the request has been met.
+claim before io.Folder.remove_tree(folder, _, _) {
+  last plan.make(planned, _, _) returned _ and any io.Folder.subfolder(root, name) returned opened {
+    identical(opened, folder) and is_pruned(root) and planned.runs.any(each => each.name == name)
   }
+}
+
+// What's printed is the report on the latest plan.
+claim before io.write_stdout(text) {
+  last plan.make(planned, targets, budget) returned chosen
+    and last report.describe(a, b, c, d) returned described
+    and identical((a, b, c, d), (planned, targets, budget, chosen))
+    and text == described.bytes
 }
 
 // There's no other way to rename or delete, and no way to overwrite a file.
@@ -79,7 +117,15 @@ Seal is cli.Cli { time as "--time TIME", pieces as "--pieces COUNT" }
 const refused: u8 = 1
 const io_failed: u8 = 3
 
+// All that the latest plan drops has been retired.
+spec fn has_carried_out_plan() -> Bool {
+  last plan.make(planned, _, _) returned chosen
+    and removal.has_retired_all_but(planned, chosen.kept)
+}
+
 fn run(command: Command) {
+  claim if succeeds and command is :prune(_, _, _) { has_carried_out_plan() }
+
   match command {
     :seal(checkpoint, options) => {
       seal.seal(io.Folder.open_to_edit(checkpoint.path()), options.time, options.pieces)
@@ -103,6 +149,8 @@ fn preview(root: io.Folder, wanted: [Target], budget: Int) {
 }
 
 fn prune(root: io.Folder, wanted: [Target], budget: Int) {
+  claim if succeeds { has_carried_out_plan() }
+
   _lock = lock(root, shared: false)
   check_run_names(root, wanted)
   findings = survey.inspect(root)
@@ -145,6 +193,17 @@ fn stop(exit_code: u8, message: Str) -> u8 {
 }
 
 fn main() -> u8 {
+  // A prune that exits with 0 has carried out its plan.
+  claim if result == 0 {
+    has_carried_out_plan()
+      or not any cli.read<Command>(_, _, _, _, _) returned command { command is :prune(_, _, _) }
+  }
+
+  // A command that's refused has renamed and deleted nothing.
+  claim if result == refused {
+    io.Folder.rename_new never called and io.Folder.remove_tree never called
+  }
+
   command = cli.read<Command>("winnow") catch e { return cli.report(e) }
   run(command) catch e {
     return match e {

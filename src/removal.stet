@@ -7,22 +7,49 @@ import ./family { Address, Family }
 // A survey ignores names that begin with a dot, and so does a shell's `*`.
 const retired_prefix = ".removing-"
 
+// README.md's words, for claims.
+pub spec fn is_removing_number(name: Str) -> Bool {
+  any number: Int { name == ".removing-{number}" }
+}
+
 fn retired_name(inode: Int) -> Text { "{retired_prefix}{inode}" }
 
 // Any other name is the user's own, however it begins.
 fn is_retired_name(name: Str) -> Bool {
+  claim result == is_removing_number(name)
+
   name.strip_prefix(retired_prefix)?.to_int() is some(inode) and name == retired_name(inode)
+}
+
+pub spec fn has_retired_all_but(family: Family, kept: [Bool]) -> Bool {
+  every at, checkpoint in family.checkpoints {
+    kept.get(at) == true or retire(_, checkpoint.address) returned _
+  }
 }
 
 // Retires every checkpoint that isn't kept. All of them go before any is swept, since a sweep is
 // slow, and the plan would grow stale meanwhile.
 pub fn retire_all_but(root: io.Folder, family: Family, kept: [Bool]) {
+  claim if succeeds { has_retired_all_but(family, kept) }
+
   for index, checkpoint in family.checkpoints {
     if not kept[index] { retire(root, checkpoint.address) }
   }
 }
 
 fn retire(root: io.Folder, address: Address) {
+  // It renames that checkpoint alone, within its run, to a name that the sweep takes.
+  claim before io.Folder.rename_new(folder, from, to, _, into) {
+    (any io.Folder.subfolder(top, name) returned opened {
+      identical(top, root) and name == address.run and identical(opened, folder)
+    })
+      and from == address.name
+      and is_removing_number(to)
+      and into is none
+  }
+
+  claim if succeeds { io.Folder.rename_new returned _ }
+
   run = root.subfolder(address.run)
   stat = run.stat(address.name) else fail run.error(address.name, :missing)
 
