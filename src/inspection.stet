@@ -8,12 +8,19 @@ import ./pieces
 // `entries` is the listing of `checkpoint`. Every byte is read before it's called complete. A read
 // that fails is passed on, since it says nothing about whether the piece is sound.
 pub fn condition_of(checkpoint: io.Folder, entries: [io.Entry]) -> Condition {
-  // What's called complete was read, and had just the names, sizes and digests in its manifest.
+  // What's called complete had each piece in its own manifest measured, with that size and digest.
   claim if succeeds and result is :complete(time) {
     any json.decode<Manifest>(_) returned sealed {
-      sealed.time == time and any pieces.measure(_, _) returned measured {
-        every at, piece in sealed.pieces { measured.get(at) == piece }
+      sealed.time == time and any pieces.measure(folder, _) returned measured {
+        identical(folder, checkpoint)
+          and every at, piece in sealed.pieces { measured.get(at) == piece }
       }
+    }
+  }
+
+  claim before json.decode<Manifest>(text) {
+    any io.Folder.read(folder, name, _) returned contents {
+      identical(folder, checkpoint) and name == manifest.file_name and text == contents
     }
   }
 

@@ -21,6 +21,13 @@ spec fn is_pruned(root: io.Folder) -> Bool {
   }
 }
 
+// The second pass is given what the first found in the same folder.
+claim before survey.current_family(root, findings) {
+  any survey.inspect(inspected) returned found {
+    identical(inspected, root) and identical(found, findings)
+  }
+}
+
 // Every plan is for the latest survey, with the command line's moments and budget.
 claim before plan.make(planned, targets, budget) {
   last survey.current_family(_, _) returned found

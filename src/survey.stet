@@ -23,8 +23,18 @@ data Finding { fingerprint: [u8; 32], condition: Condition }
 
 pub type Findings { by_address: Map<Address, Finding> }
 
+spec fn was_found(root: io.Folder, address: Address, finding: Finding) -> Bool {
+  any inspect_one(top, inspected) returned found {
+    identical(top, root) and inspected == address and identical(found, finding)
+  }
+}
+
 // The first pass.
 pub fn inspect(root: io.Folder) -> Findings {
+  claim if succeeds {
+    every address, finding in result.by_address { was_found(root, address, finding) }
+  }
+
   var by_address = Map<Address, Finding>()
   for address in addresses(root, runs(root)) {
     by_address[address] = inspect_one(root, address) catch e {
@@ -36,7 +46,24 @@ pub fn inspect(root: io.Folder) -> Findings {
   Findings { by_address }
 }
 
+spec fn is_folder_of(root: io.Folder, address: Address, folder: io.Folder) -> Bool {
+  any io.Folder.subfolder(top, path) returned opened {
+    identical(top, root) and path == address.path() and identical(opened, folder)
+  }
+}
+
 fn inspect_one(root: io.Folder, address: Address) -> Finding {
+  claim before inspection.condition_of(folder, _) {
+    is_folder_of(root, address, folder) and fingerprint returned _
+  }
+
+  claim fingerprint.calls.size <= 1
+  claim if succeeds {
+    last inspection.condition_of returned condition
+      and identical(condition, result.condition)
+      and last fingerprint returned result.fingerprint
+  }
+
   folder = root.subfolder(address.path())
   entries = pieces.list(folder)
 
@@ -47,6 +74,14 @@ fn inspect_one(root: io.Folder, address: Address) -> Finding {
 
 // The second pass.
 pub fn current_family(root: io.Folder, findings: Findings) -> Family {
+  claim if succeeds {
+    every checkpoint in result.checkpoints {
+      any look_again(top, _, earlier) returned seen {
+        identical(top, root) and identical(earlier, findings) and identical(seen, checkpoint)
+      }
+    }
+  }
+
   var checkpoints = List<Checkpoint>()
   for address in addresses(root, runs(root)) {
     checkpoint = look_again(root, address, findings) catch io.Error { reason: :missing, .. } {
@@ -61,6 +96,18 @@ pub fn current_family(root: io.Folder, findings: Findings) -> Family {
 }
 
 fn look_again(root: io.Folder, address: Address, findings: Findings) -> Checkpoint {
+  claim before fingerprint(folder, _) { is_folder_of(root, address, folder) }
+
+  // Unless it's in doubt, it's as the first pass found it, and its fingerprint is still the same.
+  claim if succeeds {
+    result.address == address
+      and (result.condition is :doubtful(_, _)
+        or (findings.by_address.get(address) is some(found)
+          and identical(found.condition, result.condition)
+          and last fingerprint returned now
+          and now == found.fingerprint))
+  }
+
   folder = root.subfolder(address.path())
   entries = pieces.list(folder)
   bytes = bytes_in(entries) else fail root.error(address.path(), :too_large)
