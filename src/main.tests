@@ -289,23 +289,56 @@ test "a simulation that saves a checkpoint at any point in a prune keeps it" wit
   })
 }
 
+// As `cp -p` does, this keeps the piece's size, inode and modification time.
+fn spoil_newest_of_base() {
+  main_host().run_function(() => {
+    before = io.stat("sims/base/t5/p0") else panic("the piece exists")
+    io.open_to_write("sims/base/t5/p0").write_at(0, "x")
+    file_details.set_times("sims/base/t5/p0", before.modified, before.modified)
+  })
+}
+
 test "a piece overwritten after it was read doesn't cost its run the one before" with scenarios {
   with_family(() => {
     // The prune has read all of `base` by the time that it waits for this piece.
     expect main_host().edit_disk(disk => disk.stall("sims/hot/t4/p0"))
     process = start_command("prune sims --budget 10k base@5")
     wait(1s)
-    main_host().run_function(() => {
-      before = io.stat("sims/base/t5/p0") else panic("the piece exists")
-      io.open_to_write("sims/base/t5/p0").write_at(0, "x")
-      file_details.set_times("sims/base/t5/p0", before.modified, before.modified)
-    })
-
+    spoil_newest_of_base()
     _ = main_host().edit_disk(disk => disk.stall(none))
     expect process.wait_for_exit(1m) == 0
     expect process.stdout().contains("left alone; changed during the check")
     expect process.stdout().contains("base@5  base/t4")
     expect files_in(files(), "base/t4").size == 3
+  })
+}
+
+fn changes_tried() -> Int { main_host().edit_disk(disk => disk.changes_tried) }
+
+test "a piece that's overwritten at any point in the first pass is noticed" with scenarios {
+  set_time_limit(120s)
+  with_family(() => {
+    at_start = changes_tried()
+    operation = each(1..=400)
+    (result, was_in_first_pass) = sim.pause_at_file_operation(
+      operation,
+      1m,
+      () => run_command("prune sims --budget 10k base@5"),
+      _ => {
+        // A prune's first change to the disk is the sync between its passes.
+        is_in_first_pass = changes_tried() == at_start
+        if is_in_first_pass { spoil_newest_of_base() }
+        is_in_first_pass
+      },
+    )
+
+    if operation == 1 { expect was_in_first_pass == true }
+    if operation == 400 { expect was_in_first_pass == false }  // So no operation was left out.
+    expect result.exit_code == 0
+    if was_in_first_pass == true {
+      expect result.stdout.contains("base@5  base/t4")
+      expect files_in(files(), "base/t4").size == 3
+    }
   })
 }
 
