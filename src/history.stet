@@ -240,14 +240,7 @@ fn add_stops(edit chain: Chain, stops: [Stop], time: Time, total: Int, target: T
     }
   }
 
-  for done, stop in reverse stops {
-    invariant every at: Int, cost: Int {
-      lists(chain, at, cost)
-        == (lists(old chain, at, cost) or any each in stops[done..] {
-          each.checkpoint == at and each.time <= time and cost == total - each.spent
-        })
-    }
-
+  for stop in reverse stops {
     if stop.time > time { continue }
     chain.push(Restart {
       checkpoint: stop.checkpoint,

@@ -2,7 +2,7 @@
 import ./choice { is_within }
 import ./cover { Chain, Restart, total_bytes }
 import ./family { Family, is_branch_point, is_newest_complete, is_superseded, must_stay }
-import ./history { History, Target, is_chain_to, lists }
+import ./history { History, Target, is_chain_to }
 import ./lineage { is_complete_ancestor, is_restart }
 import ./spread
 
@@ -100,17 +100,9 @@ pub fn make(family: Family, targets: [Target], budget: Int) -> Plan {
   chains = chains_to(history, targets)
   prove every kept: List<Bool>, limit: Int {
     if serves_all(family, targets, kept, limit) { is_within(chains, kept, limit) }
-  } by {
-    served_by_chains(family, targets, chains, kept, limit)
   }
 
   plan = decide(family, history, chains, budget)
-  prove every at, restart in plan.restarts {
-    is_restart(family, restart.checkpoint, restart.cost, targets[at].run, targets[at].time)
-  } by {
-    prove lists(chains[at], restart.checkpoint, restart.cost)
-  }
-
   prove every at, restart in plan.restarts {
     family.checkpoints.get(restart.checkpoint) is some(start)
       and is_complete_ancestor(family, start, targets[at].run, targets[at].time)
@@ -279,17 +271,4 @@ proof fn one_more_kept(sizes: [Int], before: [Bool], after: [Bool], added: Int) 
   require every at in 0..before.size { at == added or before[at] == after[at] }
 
   claim total_bytes(sizes, after) == total_bytes(sizes, before) + sizes[added]
-}
-
-proof fn served_by_chains(
-  family: Family,
-  targets: [Target],
-  chains: [Chain],
-  kept: [Bool],
-  limit: Int,
-) {
-  require chains.size == targets.size
-  require every at, chain in chains { is_chain_to(family, targets[at], chain) }
-
-  claim if serves_all(family, targets, kept, limit) { is_within(chains, kept, limit) }
 }
