@@ -11,6 +11,9 @@
   no manifest stays, and so does a damaged one that no later complete one in its run supersedes.
 - **Does it cover checkpoints that no wanted moment needs, when there's room for them?** We say no,
   since a deletion can't be undone.
+- **What about a write after prune's last look?** Rules 1, 2 and 6 hold for the family as it was at
+  the second pass. The renames follow once the plan is made, and no check can rule out a write in
+  between. We rely on `flock -s FAMILY` for anything that overwrites a sealed checkpoint.
 
 ## Rules that must always hold
 1. My branch points, and each run's newest complete checkpoint, are never removed.
@@ -22,7 +25,8 @@
    removed.
 5. No other choice within the budget has a shorter longest recomputation.
 6. Nothing is deleted but the checkpoints that the plan names: not one that's still being written,
-   not one that would still fit, and nothing outside the family's folder.
+   not one that would still fit, and nothing outside the family's folder. A prune that succeeds has
+   removed all that its plan names, and any leftovers of an earlier one.
 
 ## Other rules
 - A checkpoint's size is the sum of its files' lengths, with its manifest. A hard link counts each

@@ -74,9 +74,11 @@ small, or a wanted moment has no restart point, nothing is removed.
 Each checkpoint that goes is renamed to `RUN/.removing-NUMBER`, and the rename is synced before any
 piece is deleted. If a prune is cut short, the next one deletes what's left.
 
-Simulations can go on saving during a prune. But it can't see a job that's reading an old checkpoint,
-or a branch made after its last look, so run those under `flock -s FAMILY COMMAND`. On a network
-disk, that lock may only hold on one machine, so prune from that machine alone.
+Simulations can go on saving during a prune. Once it has read the pieces, it looks at every file
+again, and leaves alone a checkpoint that has changed meanwhile, even by `cp -p`. But it can't see a
+job that's reading an old checkpoint, or a branch or an overwrite that comes after that last look, so
+run those under `flock -s FAMILY COMMAND`. On a network disk, that lock may only hold on one machine,
+so prune from that machine alone.
 
 | Exit code | Meaning |
 |-|-|
@@ -90,22 +92,38 @@ disk, that lock may only hold on one machine, so prune from that machine alone.
 **Proved** of every plan, for the family as it was read:
 - It keeps every branch point, and each run's newest complete checkpoint.
 - It drops only checkpoints that wouldn't fit, and that have a later complete one in their run.
-- Each wanted moment's restart point is a complete survivor, no later than that moment.
+- Each wanted moment's restart point is a complete survivor in that moment's own past. So it's never
+  a sibling run's, or one that the parent saved after the fork.
+- A restart's cost is the sum of what each stretch cost the run that computed it, and no survivor
+  would be cheaper. What a run had spent between two lines of its `costs.txt` is only tested.
+- The budget, or a lack of restart points, is only blamed when no choice of survivors would do.
+
+**Checked on every run,** before anything is renamed: the survivors fit the budget, every wanted
+moment has one, and no other choice that fits and keeps what must stay has a shorter longest
+recomputation. The check is proved to cover every complete checkpoint in each moment's past, at its
+cost as above. The search that it checks is only tested, and a wrong answer would stop the program.
 
 **Proved** of the program:
-- A checkpoint is only called complete if the sizes and digests that were measured match its manifest.
-- The renaming step is only given checkpoints that the plan drops, and nothing else renames.
-- No piece is deleted except under `.removing-NUMBER`, after a sync of its run's folder.
+- A checkpoint is only called complete if the sizes and digests that were measured in its folder
+  match its own manifest, and its fingerprint was the same before they were read and at the last look.
+- The plan is for the folder, the budget and the moments on the command line, once that's parsed.
+  The report is made from that plan.
+- Only checkpoints that the plan drops are renamed, each to `.removing-NUMBER` in its own run.
+- A prune that exits with 0 has renamed all of them. One that exits with 1 has renamed and deleted
+  nothing.
+- Nothing is deleted except under `.removing-NUMBER` in one of the family's runs, once there's a plan
+  and that run's folder has been synced.
 - `plan` changes no file.
 
-**Checked on every run,** before anything is renamed: the survivors fit the budget, and no other
-choice that fits has a shorter longest recomputation. The check is proved, given each moment's list of
-possible restarts and their costs. The search that it checks is only tested.
-
 **Only tested:**
-- That a restart point is in the moment's own line of descent, and what it costs. Generated families
-  are compared with a model that tries every set of survivors.
-- The choice among plans with the same longest recomputation, and the use of spare room.
-- Reading the folders, measuring pieces, sealing, the rename itself and the printed report.
+- Listing the folders, reading `parent.txt` and `costs.txt`, measuring pieces, sealing and the
+  report's wording.
+- That a checkpoint is left alone if it's open for writing or holds an unlisted file, and that a
+  change to a file changes its fingerprint. That rests on the disk's change times, so it can miss a
+  write in the same clock tick as the file's previous change, or one that a network disk reports late.
+- That contradictory records are refused, and sound ones aren't.
+- The choice among plans with the same longest recomputation, and the use of spare room. Generated
+  families are compared with a model that tries every set of survivors.
+- That all that was renamed gets deleted.
 - That kills, power cuts, disk faults and a second prune leave no checkpoint half deleted under its
   own name. These run on a simulated disk.
