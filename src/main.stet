@@ -21,6 +21,17 @@ spec fn is_pruned(root: io.Folder) -> Bool {
   }
 }
 
+// The command is a plan, and `root` is the folder that it names.
+spec fn is_previewed(root: io.Folder) -> Bool {
+  any cli.read<Command>(_, _, _, _, _) returned command {
+    command is :plan(folder, _, _) and any io.Folder.open_to_read(path) returned opened {
+      path == folder.path() and identical(opened, root)
+    }
+  }
+}
+
+claim before survey.inspect(root) { is_pruned(root) or is_previewed(root) }
+
 // The second pass is given what the first found in the same folder.
 claim before survey.current_family(root, findings) {
   any survey.inspect(inspected) returned found {
