@@ -350,3 +350,35 @@ test "the space is freed even if nobody reads the report" with scenarios {
     expect files().all((path, _) => not is_in_any(path, victims) and not path.contains(".removing"))
   })
 }
+
+// What another program does to the family.
+type Meddling = move(from: Text, to: Text)
+
+fn Meddling.apply(self) {
+  match self {
+    :move(from, to) => io.rename("sims/{from}", "sims/{to}")
+  }
+}
+
+// Runs the test once for each file operation of the command, and meddles just before that one.
+fn run_with(meddling: Meddling, command: Str) -> CommandResult {
+  operation = each(1..=700)
+  (result, meddled) = sim.pause_at_file_operation(
+    operation,
+    1m,
+    () => run_command(command),
+    _ => main_host().run_function(() => meddling.apply()),
+  )
+
+  if operation == 700 { expect meddled is none }  // So no operation was left out.
+  result
+}
+
+test "a new branch that's renamed during a prune keeps its branch point" with scenarios {
+  set_time_limit(120s)
+  with_family(() => {
+    write_file("sims/new.tmp/parent.txt", "base/t1")
+    _ = run_with(:move("new.tmp", "new"), "prune sims --budget 12k base@4.5")
+    expect files_in(files(), "base/t1").size == 3
+  })
+}
