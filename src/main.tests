@@ -352,11 +352,24 @@ test "the space is freed even if nobody reads the report" with scenarios {
 }
 
 // What another program does to the family.
-type Meddling = move(from: Text, to: Text)
+type Meddling =
+  | move(from: Text, to: Text)
+  | start_afresh(Text)  // moves a folder aside, and makes an empty one in its place
+  | swap(Text, Text)
+
+fn in_family(path: Str) -> Path {
+  family: Path = "sims"
+  family.inside(path) else panic("it's a plain path")
+}
 
 fn Meddling.apply(self) {
   match self {
-    :move(from, to) => io.rename("sims/{from}", "sims/{to}")
+    :move(from, to) => io.rename(in_family(from), in_family(to))
+    :start_afresh(path) => {
+      io.rename(in_family(path), in_family("{path}.old"))
+      io.make_folders(in_family(path))
+    }
+    :swap(one, other) => expect io.swap(in_family(one), in_family(other))
   }
 }
 
@@ -380,5 +393,24 @@ test "a new branch that's renamed during a prune keeps its branch point" with sc
     write_file("sims/new.tmp/parent.txt", "base/t1")
     _ = run_with(:move("new.tmp", "new"), "prune sims --budget 12k base@4.5")
     expect files_in(files(), "base/t1").size == 3
+  })
+}
+
+test "a branch point stays however the runs are moved about, and whenever" with scenarios {
+  set_time_limit(120s)
+  with_family(() => {
+    write_file("sims/new/parent.txt", "base/t1")
+    write_file("sims/other/costs.txt", "")
+    meddling: Meddling = each(
+      :move("new", "a"),
+      :move("hot", "z"),
+      :start_afresh("new"),
+      :start_afresh("hot"),
+      :swap("new", "other"),
+      :swap("new", "hot"),
+    )
+
+    _ = run_with(meddling, "prune sims --budget 12k base@4.5")
+    for point in ["base/t1", "base/t2"] { expect files_in(files(), point).size == 3 }
   })
 }
