@@ -19,6 +19,8 @@ pub fn BadLayout.message(self) -> Text {
   }
 }
 
+const max_attempts = 10
+
 data Finding { fingerprint: [u8; 32], condition: Condition }
 
 pub type Findings { by_address: Map<Address, Finding> }
@@ -153,18 +155,39 @@ fn bytes_in(entries: [io.Entry]) -> Size? {
 
 fn is_ignored(name: Str) -> Bool { name.starts_with(".") or name == "lost+found" }
 
+// A run that's renamed as it's being read would seem to be gone, or to have no parent, and so would
+// give up its branch point. So the runs only count if the same folders are still there afterward.
 pub fn runs(root: io.Folder) -> List<Run> {
-  var found = List<Run>()
+  retry_if_disturbed(() => {
+    folders = run_folders(root)
+    found = folders.map(((name, _)) => {
+      Run { name, parent: parent_of(root, name), costs: costs_of(root, name) }
+    })
+
+    if run_folders(root) != folders { fail root.error("", :changed) }
+    found
+  })
+}
+
+// Returns each run's name and inode.
+fn run_folders(root: io.Folder) -> List<(Text, Int)> {
+  var found = List<(Text, Int)>()
   for entry in root.list() {
     if is_ignored(entry.name) { continue }
     if entry.stat.kind == :link { fail BadLayout.linked_run(entry.name) }
-    if entry.stat.kind != :folder { continue }
-
-    name = entry.name
-    found.push(Run { name, parent: parent_of(root, name), costs: costs_of(root, name) })
+    if entry.stat.kind == :folder { found.push((entry.name, entry.stat.inode)) }
   }
 
   found
+}
+
+// Starts again if another program's change got in the way. A failure that lasts is passed on.
+fn retry_if_disturbed<T, E>(attempt: fn() -> T fails E | io.Error) -> T {
+  for _ in 1..max_attempts {
+    return attempt() catch io.Error { reason: :changed, .. } { continue }
+  }
+
+  attempt()
 }
 
 // A link in a run, such as `latest`, is no checkpoint.
