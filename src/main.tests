@@ -373,9 +373,19 @@ fn Meddling.apply(self) {
   }
 }
 
+// `hot` branches from base/t2. A small family keeps the number of file operations down.
+fn with_small_family(scene: fn()) {
+  on_machine(() => {
+    write_file("sims/base/costs.txt", "0 0\n9 9\n")
+    for time in 0..=3 { add_checkpoint("base/t{time}", time) }
+    write_file("sims/hot/parent.txt", "base/t2\n")
+    scene()
+  })
+}
+
 // Runs the test once for each file operation of the command, and meddles just before that one.
 fn run_with(meddling: Meddling, command: Str) -> CommandResult {
-  operation = each(1..=700)
+  operation = each(1..=450)
   (result, meddled) = sim.pause_at_file_operation(
     operation,
     1m,
@@ -383,22 +393,22 @@ fn run_with(meddling: Meddling, command: Str) -> CommandResult {
     _ => main_host().run_function(() => meddling.apply()),
   )
 
-  if operation == 700 { expect meddled is none }  // So no operation was left out.
+  if operation == 450 { expect meddled is none }  // So no operation was left out.
   result
 }
 
 test "a new branch that's renamed during a prune keeps its branch point" with scenarios {
   set_time_limit(120s)
-  with_family(() => {
+  with_small_family(() => {
     write_file("sims/new.tmp/parent.txt", "base/t1")
-    _ = run_with(:move("new.tmp", "new"), "prune sims --budget 12k base@4.5")
+    _ = run_with(:move("new.tmp", "new"), "prune sims --budget 7k base@3")
     expect files_in(files(), "base/t1").size == 3
   })
 }
 
 test "a branch point stays however the runs are moved about, and whenever" with scenarios {
   set_time_limit(120s)
-  with_family(() => {
+  with_small_family(() => {
     write_file("sims/new/parent.txt", "base/t1")
     write_file("sims/other/costs.txt", "")
     meddling: Meddling = each(
@@ -410,7 +420,7 @@ test "a branch point stays however the runs are moved about, and whenever" with 
       :swap("new", "hot"),
     )
 
-    _ = run_with(meddling, "prune sims --budget 12k base@4.5")
+    _ = run_with(meddling, "prune sims --budget 7k base@3")
     for point in ["base/t1", "base/t2"] { expect files_in(files(), point).size == 3 }
   })
 }
