@@ -45,6 +45,16 @@ test "a file that the manifest doesn't list" {
   expect after(() => io.save("c/stars/1", "")) == :doubtful(2.5, "stars/1 isn't in its manifest")
 }
 
+test "an unlisted file that's named like some other program's draft" {
+  name = each(".partial-tree-of-plots/mine", ".notes.txt.331a65b459db6b51.saving~")
+  expect after(() => Fs.write_file("c/{name}", "keep this"))
+    == :doubtful(2.5, "{name} isn't in its manifest")
+}
+
+test "the draft of a manifest, which a killed seal left behind, is no unlisted file" {
+  expect after(() => io.save("c/.checkpoint.json.331a65b459db6b51.saving~", "")) == :complete(2.5)
+}
+
 test "a piece that's being written again" {
   io.make_folders("c")
   io.save("c/gas", "abc")
