@@ -5,6 +5,14 @@ import ./family { Condition }
 import ./manifest { Manifest, Piece }
 import ./pieces
 
+// Nobody's work would be lost with this entry: it's a folder, a piece, the manifest or its draft.
+spec fn is_accounted_for(sealed: Manifest, entry: io.Entry) -> Bool {
+  entry.stat.kind == :folder
+    or (any piece in sealed.pieces { piece.name == entry.name })
+    or entry.name == "checkpoint.json"
+    or (entry.name.starts_with(".checkpoint.json.") and not entry.name.contains("/"))
+}
+
 // `entries` is the listing of `checkpoint`. Every byte is read before it's called complete. A read
 // that fails is passed on, since it says nothing about whether the piece is sound.
 pub fn condition_of(checkpoint: io.Folder, entries: [io.Entry]) -> Condition {
@@ -15,6 +23,13 @@ pub fn condition_of(checkpoint: io.Folder, entries: [io.Entry]) -> Condition {
         identical(folder, checkpoint)
           and every at, piece in sealed.pieces { measured.get(at) == piece }
       }
+    }
+  }
+
+  // Unless it's left alone, it holds nothing that its manifest doesn't account for.
+  claim if succeeds and result is not :doubtful(_, _) {
+    any json.decode<Manifest>(_) returned sealed {
+      every entry in entries { is_accounted_for(sealed, entry) }
     }
   }
 
@@ -59,6 +74,10 @@ pub fn being_written(checkpoint: io.Folder, entries: [io.Entry]) -> Text? {
 // Returns a file that the manifest doesn't list. It may be a piece of some other checkpoint, which
 // would spoil a restart, or somebody's own work, which mustn't be deleted.
 fn stranger(sealed: Manifest, entries: [io.Entry]) -> Text? {
+  claim if result is none {
+    every entry in entries { is_accounted_for(sealed, entry) }
+  }
+
   listed = Set.of(sealed.pieces.map(piece => piece.name))
   found = try entries.first_where(entry => {
     pieces.is_content(entry) and entry.name != manifest.file_name and not listed.has(entry.name)
