@@ -11,7 +11,13 @@ pub fn list(checkpoint: io.Folder) -> List<io.Entry> { checkpoint.walk(enter: _ 
 
 // Folders don't count, and nor does the draft of a manifest that a killed seal left behind.
 pub fn is_content(entry: io.Entry) -> Bool {
-  entry.stat.kind != :folder and not file_trees.is_unfinished(entry.name)
+  entry.stat.kind != :folder and not is_manifest_draft(entry.name)
+}
+
+fn is_manifest_draft(name: Str) -> Bool {
+  name.starts_with(".{manifest.file_name}.")
+    and not name.contains("/")
+    and file_trees.is_unfinished(name)
 }
 
 // Reads the named files to their ends, on all cores.
