@@ -199,6 +199,20 @@ test "prune works on a full disk" with scenarios {
   })
 }
 
+fn write_protect(path: Str) {
+  main_host().run_function(() => file_details.chmod(in_family(path), 0o555))
+}
+
+fn retired_file_count() -> Int { files().count((path, _) => path.contains("/.removing-")) }
+
+test "a write-protected checkpoint doesn't keep the others' space from being freed" with scenarios {
+  with_family(() => {
+    write_protect("base/t0")
+    expect run_command("prune {request}").exit_code == 3
+    expect retired_file_count() == 3
+  })
+}
+
 test "of two prunes at once, neither removes what the other relies on" with scenarios {
   with_family(() => {
     other = each("prune sims --budget 10k hot@3", "plan sims --budget 10k hot@3")
