@@ -213,6 +213,21 @@ test "a write-protected checkpoint doesn't keep the others' space from being fre
   })
 }
 
+test "whatever is write-protected, the rest is removed and the report is printed" with scenarios {
+  with_family(() => {
+    protected = (victims + ["base", "hot"]).filter(_ => each(false, true))
+    for path in protected { write_protect(path) }
+    freed = victims.filter(victim => not protected.any(path => victim.starts_with(path)))
+    at_start = files().size
+
+    result = run_command("prune {request}")
+    expect result.exit_code == if protected.is_empty() { 0 } else { 3 }
+    expect files().size == at_start - 3 * freed.size
+    expect files().all((path, _) => not is_in_any(path, freed))
+    expect result.stdout == expected_report
+  })
+}
+
 test "of two prunes at once, neither removes what the other relies on" with scenarios {
   with_family(() => {
     other = each("prune sims --budget 10k hot@3", "plan sims --budget 10k hot@3")
