@@ -72,7 +72,8 @@ All of these count toward the budget. `2T` is 2×10¹² bytes, and `2TiB` is 2×
 small, or a wanted moment has no restart point, nothing is removed.
 
 Each checkpoint that goes is renamed to `RUN/.removing-NUMBER`, and the rename is synced before any
-piece is deleted. If a prune is cut short, the next one deletes what's left.
+piece is deleted. If a prune is cut short, the next one deletes what's left. If one checkpoint can't
+be renamed or deleted, the others still go, and prune exits with 3 and names the first that failed.
 
 Simulations can go on saving during a prune. Once it has read the pieces, it looks at every file
 again, and leaves alone a checkpoint that has changed meanwhile, even by `cp -p`. But it can't see a

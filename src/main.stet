@@ -180,15 +180,14 @@ fn prune(root: io.Folder, wanted: [Target], budget: Int) {
 
   family = survey.current_family(root, findings)
   chosen = plan.make(family, wanted, budget)
-  removal.retire_all_but(root, family, chosen.kept)
 
-  // The report comes before the slow part, and the space is freed even if nobody is reading.
-  io.write_stdout(report.describe(family, wanted, budget, chosen)) catch e {
-    removal.sweep(root, family)
-    fail e
-  }
-
-  removal.sweep(root, family)
+  // The report comes before the slow part. The space is freed even if nobody is reading, or if some
+  // checkpoint couldn't be retired.
+  var failures = List<io.Error>()
+  removal.retire_all_but(root, family, chosen.kept) catch e { failures.push(e) }
+  io.write_stdout(report.describe(family, wanted, budget, chosen)) catch e { failures.push(e) }
+  removal.sweep(root, family) catch e { failures.push(e) }
+  if failures.first() is some(e) { fail e }
 }
 
 type Locked {}

@@ -1,6 +1,7 @@
 // Removes checkpoints in two steps. Retiring renames one out of use, all at once. Sweeping deletes
 // the pieces of whatever has been retired, by this run or by one that was cut short. Neither step
-// writes any data, so both work on a full disk.
+// writes any data, so both work on a full disk. Both go on past a failure and report it at the
+// end, or one write-protected checkpoint would keep every prune from freeing any space.
 import io
 import ./family { Address, Family }
 
@@ -32,9 +33,14 @@ pub spec fn has_retired_all_but(family: Family, kept: [Bool]) -> Bool {
 pub fn retire_all_but(root: io.Folder, family: Family, kept: [Bool]) {
   claim if succeeds { has_retired_all_but(family, kept) }
 
+  var failures = List<io.Error>()
   for index, checkpoint in family.checkpoints {
-    if not kept[index] { retire(root, checkpoint.address) }
+    if not kept[index] {
+      retire(root, checkpoint.address) catch e { failures.push(e) }
+    }
   }
+
+  if failures.first() is some(e) { fail e }
 }
 
 fn retire(root: io.Folder, address: Address) {
@@ -58,7 +64,12 @@ fn retire(root: io.Folder, address: Address) {
 }
 
 pub fn sweep(root: io.Folder, family: Family) {
-  for run in family.runs { sweep_run(root.subfolder(run.name)) }
+  var failures = List<io.Error>()
+  for run in family.runs {
+    sweep_run(root.subfolder(run.name)) catch e { failures.push(e) }
+  }
+
+  if failures.first() is some(e) { fail e }
 }
 
 fn sweep_run(run: io.Folder) {
@@ -67,5 +78,11 @@ fn sweep_run(run: io.Folder) {
   // The renames have to be on the disk first, or a power cut could bring back a checkpoint's name
   // without all of its pieces. That goes for an earlier run's renames too.
   run.sync()
-  for name in retired { run.remove_tree(name) }
+
+  var failures = List<io.Error>()
+  for name in retired {
+    run.remove_tree(name) catch e { failures.push(e) }
+  }
+
+  if failures.first() is some(e) { fail e }
 }
