@@ -171,6 +171,14 @@ test "the sweep takes a leftover, but no name that only looks like one" with sce
   })
 }
 
+test "a leftover that's numbered like a checkpoint's inode doesn't get in its way" with scenarios {
+  with_family(() => {
+    stat = main_host().run_function(() => io.stat("sims/base/t0")) else panic("it exists")
+    write_file("sims/base/.removing-{stat.inode}/p0", "")
+    expect run_command("prune {request}") == CommandResult { stdout: expected_report }
+  })
+}
+
 test "a prune that's refused, or has room for everything, deletes nothing" with scenarios {
   with_family(() => {
     before = files()
