@@ -1,5 +1,6 @@
 // These tests run the real main on a simulated machine.
 import file_details
+import random
 import sim
 import server/scenarios {
   CommandResult, check_all_or_nothing, check_concurrent, main_host, power_loss, read_file,
@@ -176,6 +177,21 @@ test "a leftover that's numbered like a checkpoint's inode doesn't get in its wa
     stat = main_host().run_function(() => io.stat("sims/base/t0")) else panic("it exists")
     write_file("sims/base/.removing-{stat.inode}/p0", "")
     expect run_command("prune {request}") == CommandResult { stdout: expected_report }
+  })
+}
+
+test "whichever numbers the leftovers have, a prune does the same" (seed: u32) with scenarios {
+  with_family(() => {
+    var expected = files(), rng = random.new(seed)
+    expected.retain((path, _) => not is_in_any(path, victims))
+
+    // The simulated disk counts its inodes from 0, so these cover the family's.
+    for number in 0..60 {
+      if rng.below(2) == 0 { write_file("sims/base/.removing-{number}/p0", "") }
+    }
+
+    expect run_command("prune {request}") == CommandResult { stdout: expected_report }
+    expect files() == expected
   })
 }
 
