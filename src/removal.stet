@@ -13,13 +13,13 @@ pub spec fn is_removing_number(name: Str) -> Bool {
   any number: Int { name == ".removing-{number}" }
 }
 
-fn retired_name(inode: Int) -> Text { "{retired_prefix}{inode}" }
+fn retired_name(number: Int) -> Text { "{retired_prefix}{number}" }
 
 // Any other name is the user's own, however it begins.
 fn is_retired_name(name: Str) -> Bool {
   claim result == is_removing_number(name)
 
-  name.strip_prefix(retired_prefix)?.to_int() is some(inode) and name == retired_name(inode)
+  name.strip_prefix(retired_prefix)?.to_int() is some(number) and name == retired_name(number)
 }
 
 pub spec fn has_retired_all_but(family: Family, kept: [Bool]) -> Bool {
@@ -59,8 +59,11 @@ fn retire(root: io.Folder, address: Address) {
   run = root.subfolder(address.run)
   stat = run.stat(address.name) else fail run.error(address.name, :missing)
 
-  // No leftover can have this inode, and unlike the old name it can't make the new one too long.
-  run.rename_new(address.name, retired_name(stat.inode), durable: false)
+  // Unlike the old name, a number can't make the new one too long. The inode's is nearly always
+  // free, but a leftover keeps its number when the family is copied.
+  var number = stat.inode
+  while run.stat(retired_name(number)) is not none { number = number +% 1 }
+  run.rename_new(address.name, retired_name(number), durable: false)
 }
 
 pub fn sweep(root: io.Folder, family: Family) {
