@@ -71,6 +71,15 @@ test "no manifest" {
   expect after(() => io.remove("c/checkpoint.json")) == :doubtful(none, "not sealed")
 }
 
+test "a link in place of the manifest, as in a copy that was made by cp -rs" {
+  condition = after(() => {
+    io.rename("c/checkpoint.json", "original.json")
+    file_details.make_symlink("../original.json", "c/checkpoint.json")
+  })
+
+  expect condition == :doubtful(none, "checkpoint.json isn't a regular file")
+}
+
 test "an invalid manifest" {
   text = each(
     "",
