@@ -80,6 +80,23 @@ test "a link in place of the manifest, as in a copy that was made by cp -rs" {
   expect condition == :doubtful(none, "checkpoint.json isn't a regular file")
 }
 
+type Impostor = folder | link_to_file | link_to_folder | broken_link
+
+fn Impostor.put_at(self, path: Path) {
+  io.remove_tree(path)
+  match self {
+    :folder => io.make_folders(path)
+    :link_to_file => file_details.make_symlink("/dev/null", path)
+    :link_to_folder => file_details.make_symlink(".", path)
+    :broken_link => file_details.make_symlink("nowhere", path)
+  }
+}
+
+test "whatever takes the place of any file, it's no failure and no restart point" {
+  path: Path = each("c/checkpoint.json", "c/gas", "c/stars/0", "c/stars")
+  expect after(() => each(Impostor.all).put_at(path)) is not :complete(_)
+}
+
 test "an invalid manifest" {
   text = each(
     "",
