@@ -39,9 +39,9 @@ pub fn condition_of(checkpoint: io.Folder, entries: [io.Entry]) -> Condition {
     }
   }
 
-  if not entries.any(entry => entry.name == manifest.file_name) {
-    return :doubtful(none, "not sealed")
-  }
+  record = entries.first_where(entry => entry.name == manifest.file_name)
+    else return :doubtful(none, "not sealed")
+  if record.stat.kind != :file { return :doubtful(none, "{record.name} isn't a regular file") }
 
   sealed = json.decode<Manifest>(checkpoint.read(manifest.file_name)) catch json.Error(e) {
     return :doubtful(none, "{manifest.file_name} is invalid: {e}")
