@@ -409,6 +409,7 @@ type Meddling =
   | move(from: Text, to: Text)
   | start_afresh(Text)  // moves a folder aside, and makes an empty one in its place
   | swap(Text, Text)
+  | cut_short(Text)
 
 fn in_family(path: Str) -> Path {
   family: Path = "sims"
@@ -423,6 +424,7 @@ fn Meddling.apply(self) {
       io.make_folders(in_family(path))
     }
     :swap(one, other) => expect io.swap(in_family(one), in_family(other))
+    :cut_short(path) => io.open_to_write(in_family(path)).resize(1)
   }
 }
 
@@ -475,5 +477,12 @@ test "a branch point stays however the runs are moved about, and whenever" with 
 
     _ = run_with(meddling, "prune sims --budget 7k base@3")
     for point in ["base/t1", "base/t2"] { expect files_in(files(), point).size == 3 }
+  })
+}
+
+test "a piece that a job begins to write again doesn't stop a prune" with scenarios {
+  set_time_limit(120s)
+  with_small_family(() => {
+    expect run_with(:cut_short("base/t1/p0"), "prune sims --budget 1T base@3").stderr == ""
   })
 }
