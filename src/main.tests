@@ -410,6 +410,10 @@ type Meddling =
   | start_afresh(Text)  // moves a folder aside, and makes an empty one in its place
   | swap(Text, Text)
   | cut_short(Text)
+  | delete(Text)
+  | archive(Text)  // moves it out of the family, and leaves a link
+  | replace_with_file(Text)
+  | replace_with_folder(Text)
 
 fn in_family(path: Str) -> Path {
   family: Path = "sims"
@@ -425,6 +429,19 @@ fn Meddling.apply(self) {
     }
     :swap(one, other) => expect io.swap(in_family(one), in_family(other))
     :cut_short(path) => io.open_to_write(in_family(path)).resize(1)
+    :delete(path) => io.remove_tree(in_family(path))
+    :archive(path) => {
+      io.rename(in_family(path), "archived")
+      file_details.make_symlink("/here/archived", in_family(path))
+    }
+    :replace_with_file(path) => {
+      io.remove_tree(in_family(path))
+      io.save(in_family(path), "")
+    }
+    :replace_with_folder(path) => {
+      io.remove_tree(in_family(path))
+      io.make_folders(in_family(path))
+    }
   }
 }
 
@@ -484,5 +501,41 @@ test "a piece that a job begins to write again doesn't stop a prune" with scenar
   set_time_limit(120s)
   with_small_family(() => {
     expect run_with(:cut_short("base/t1/p0"), "prune sims --budget 1T base@3").stderr == ""
+  })
+}
+
+test "whatever happens to one checkpoint, and whenever, a prune goes on" with scenarios {
+  set_time_limit(120s)
+  with_small_family(() => {
+    meddling: Meddling = each(
+      :move("base/t1", "base/t1.bak"),
+      :start_afresh("base/t1"),
+      :delete("base/t1"),
+      :archive("base/t1"),
+      :archive("base/t1/p0"),
+      :replace_with_file("base/t1"),
+      :replace_with_folder("base/t1/p0"),
+      :cut_short("base/t1/checkpoint.json"),
+    )
+
+    result = run_with(meddling, "prune sims --budget 1T base@3")
+    expect result.stderr == "" and result.stdout.contains("base@3  base/t3")
+  })
+}
+
+test "whenever a run is moved or deleted, a prune still makes its plan" with scenarios {
+  set_time_limit(120s)
+  with_small_family(() => {
+    result = run_with(each(:move("hot", "z"), :delete("hot")), "prune sims --budget 1T base@3")
+    expect result.stdout.contains("base@3  base/t3")
+  })
+}
+
+test "a seal is refused if a piece is cut short as it's read" with scenarios {
+  on_machine(() => {
+    write_file("sims/c/p0", "abc")
+    result = run_with(:cut_short("c/p0"), "seal sims/c --time 1 --pieces 1")
+    expect result == CommandResult {}
+      or result == refusal("can't seal the checkpoint: it changed while it was being read")
   })
 }
