@@ -175,8 +175,7 @@ fn prune(root: io.Folder, wanted: [Target], budget: Int) {
 
   // A checkpoint that was just copied in may exist only in memory. It has to be on the disk before
   // an older one is given up for it.
-  for each in survey.runs(root) { root.sync_tree(each.name) }
-  root.sync()
+  survey.sync(root)
 
   family = survey.current_family(root, findings)
   chosen = plan.make(family, wanted, budget)

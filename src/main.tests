@@ -523,6 +523,15 @@ test "whatever happens to one checkpoint, and whenever, a prune goes on" with sc
   })
 }
 
+test "a checkpoint whose inner folder is replaced still counts toward the budget" with scenarios {
+  set_time_limit(120s)
+  with_small_family(() => {
+    write_file("sims/base/t4/gas/p0", "")
+    meddling: Meddling = each(:archive("base/t4/gas"), :replace_with_file("base/t4/gas"))
+    expect run_with(meddling, "prune sims --budget 1T base@3").stdout.contains("keep    base/t4")
+  })
+}
+
 test "whenever a run is moved or deleted, a prune still makes its plan" with scenarios {
   set_time_limit(120s)
   with_small_family(() => {

@@ -20,13 +20,20 @@ fn is_manifest_draft(name: Str) -> Bool {
     and file_trees.is_unfinished(name)
 }
 
-// Reads the named files to their ends, on all cores.
+// Reads the named files to their ends, on all cores. Fails with :changed if one is cut short
+// meanwhile.
 pub fn measure(checkpoint: io.Folder, names: [Text]) -> List<Piece> {
   cores.map(names, name => measure_one(checkpoint, name))
 }
 
 fn measure_one(checkpoint: io.Folder, name: Str) -> Piece {
   var hash = sha256.Sha256.new()
-  checkpoint.open(name).read_with(chunk => hash.add(chunk))
+  file = checkpoint.open(name)
+  before = file.stat()
+  file.read_with(chunk => hash.add(chunk)) catch e {
+    if file.stat() != before { fail file.error(:changed) }
+    fail e
+  }
+
   Piece { name, size: hash.size(), sha256: codec.hex(hash.digest()) }
 }

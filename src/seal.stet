@@ -38,7 +38,11 @@ pub fn seal(checkpoint: io.Folder, time: Time, piece_count: PieceCount) {
 
   // The manifest mustn't reach the disk before the pieces that it vouches for.
   checkpoint.sync_tree()
-  measured = pieces.measure(checkpoint, files.map(file => file.name))
+  names = files.map(file => file.name)
+  measured = pieces.measure(checkpoint, names) catch io.Error { reason: :changed, .. } {
+    fail Refusal.changed
+  }
+
   if files_in(checkpoint) != files { fail Refusal.changed }
 
   contents = json.encode(Manifest { time, pieces: measured })

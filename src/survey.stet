@@ -38,9 +38,9 @@ pub fn inspect(root: io.Folder) -> Findings {
   }
 
   var by_address = Map<Address, Finding>()
-  for address in addresses(root, runs(root)) {
+  for address in addresses(root) {
     by_address[address] = inspect_one(root, address) catch e {
-      if e.reason is :missing | :changed { continue }  // The second pass will say that it changed.
+      if is_change(e) { continue }  // The second pass will say that it changed.
       fail e
     }
   }
@@ -74,6 +74,15 @@ fn inspect_one(root: io.Folder, address: Address) -> Finding {
   Finding { fingerprint: before, condition: inspection.condition_of(folder, entries) }
 }
 
+// Puts all that the runs hold on the disk.
+pub fn sync(root: io.Folder) {
+  retry_if_disturbed(() => {
+    for (run, _) in run_folders(root) { root.sync_tree(run) }
+  })
+
+  root.sync()
+}
+
 // The second pass.
 pub fn current_family(root: io.Folder, findings: Findings) -> Family {
   claim if succeeds {
@@ -85,9 +94,10 @@ pub fn current_family(root: io.Folder, findings: Findings) -> Family {
   }
 
   var checkpoints = List<Checkpoint>()
-  for address in addresses(root, runs(root)) {
-    checkpoint = look_again(root, address, findings) catch io.Error { reason: :missing, .. } {
-      continue
+  for address in addresses(root) {
+    checkpoint = retry_if_disturbed(() => look_again(root, address, findings)) catch e {
+      if is_change(e) { continue }  // It's no longer there.
+      fail e
     }
 
     checkpoints.push(checkpoint)
@@ -181,27 +191,20 @@ fn run_folders(root: io.Folder) -> List<(Text, Int)> {
   found
 }
 
-// Starts again if another program's change got in the way. A failure that lasts is passed on.
-fn retry_if_disturbed<T, E>(attempt: fn() -> T fails E | io.Error) -> T {
-  for _ in 1..max_attempts {
-    return attempt() catch io.Error { reason: :changed, .. } { continue }
-  }
-
-  attempt()
-}
-
 // A link in a run, such as `latest`, is no checkpoint.
-fn addresses(root: io.Folder, all_runs: [Run]) -> List<Address> {
-  var found = List<Address>()
-  for run in all_runs {
-    for entry in root.list(run.name) {
-      if entry.stat.kind == :folder and not is_ignored(entry.name) {
-        found.push(Address { run: run.name, name: entry.name })
+fn addresses(root: io.Folder) -> List<Address> {
+  retry_if_disturbed(() => {
+    var found = List<Address>()
+    for (run, _) in run_folders(root) {
+      for entry in root.list(run) {
+        if entry.stat.kind == :folder and not is_ignored(entry.name) {
+          found.push(Address { run, name: entry.name })
+        }
       }
     }
-  }
 
-  found
+    found
+  })
 }
 
 fn parent_of(root: io.Folder, run: Str) -> Address? {
@@ -215,4 +218,22 @@ fn parent_of(root: io.Folder, run: Str) -> Address? {
 fn costs_of(root: io.Folder, run: Str) -> Costs {
   text = root.read_text("{run}/costs.txt") catch io.Error { reason: :missing, .. } { "" }
   costs.parse(text) catch line { fail BadLayout.bad_costs(run, line) }
+}
+
+// Something that was just listed has since been changed, removed or replaced by another kind.
+fn is_change(failure: io.Error) -> Bool {
+  failure.reason is :changed | :missing | :link | :not_folder | :is_folder | :not_file
+}
+
+// Starts again if another program's change got in the way, which `sync_tree` calls busy or denied.
+// A failure that lasts is passed on. So is a disk's, since a second sync could hide lost writes.
+inline fn retry_if_disturbed<T, E>(attempt: fn() -> T fails E | io.Error) -> T {
+  for _ in 1..max_attempts {
+    return attempt() catch io.Error(e) {
+      if is_change(e) or e.reason is :busy | :denied { continue }
+      fail e
+    }
+  }
+
+  attempt()
 }
