@@ -70,6 +70,10 @@ claim before io.Folder.remove_tree(folder, name, _) {
   is_removing_number(name) and last io.Folder.sync(folder, "") returned _
 }
 
+// No rename comes after the sweep has begun, so that sync was later than every rename.
+claim before io.Folder.rename_new(_, _, _, _, _) { removal.sweep never called }
+claim never uses io.Folder.remove_tree except [removal.sweep]
+
 // That folder is a run of the family, and the request has been met.
 claim before io.Folder.remove_tree(folder, _, _) {
   last plan.make(planned, _, _) returned _ and any io.Folder.subfolder(root, name) returned opened {

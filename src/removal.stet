@@ -67,6 +67,10 @@ fn retire(root: io.Folder, address: Address) {
 }
 
 pub fn sweep(root: io.Folder, family: Family) {
+  // It relies on no earlier sync, and renames nothing after its own.
+  claim before io.Folder.remove_tree(run, _, _) { last io.Folder.sync(run, "") returned _ }
+  claim never uses io.Folder.rename_new
+
   var failures = List<io.Error>()
   for run in family.runs {
     sweep_run(root.subfolder(run.name)) catch e { failures.push(e) }
