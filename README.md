@@ -53,7 +53,7 @@ Each folder in the family is a run, and each folder in a run is a checkpoint.
 | File | What it holds |
 |-|-|
 | `RUN/costs.txt` | Lines of a simulation time and the core-hours used so far. A cost between two lines is interpolated. They have to span the run's branch time, its complete checkpoints and its wanted moments, so add a checkpoint's line before you seal it. |
-| `RUN/parent.txt` | For a branch, the checkpoint that it began from, as `RUN/CHECKPOINT`. **That's what protects a branch point,** so write it when you make the branch. |
+| `RUN/parent.txt` | For a branch, the checkpoint that it began from, as `RUN/CHECKPOINT`. **That's what protects a branch point,** so write it when you make the branch. It isn't seen in a deeper folder, or in one whose name begins with a dot. |
 | `RUN/CHECKPOINT/checkpoint.json` | `{"time": 2.5, "pieces": [{"name": "piece.0", "size": 500000, "sha256": "…"}]}`. `seal` writes it, or your simulation can, after the pieces. |
 
 `plan` and `prune` read every piece, on all cores, so they take as long as reading the family does.
@@ -66,6 +66,7 @@ damaged with no later complete one in its run.
 
 1. Branch points, each run's newest complete checkpoint, and whatever is left alone.
 2. Those that make the longest recomputation shortest, and then the other wanted ones, longest first.
+   Of two moments that cost exactly the same, the one that you named first gets the room.
 3. While there's room, other complete checkpoints, spread by computing cost, and then damaged ones.
 
 All of these count toward the budget. `2T` is 2×10¹² bytes, and `2TiB` is 2×2⁴⁰. If the budget is too
@@ -107,24 +108,28 @@ cost as above. The search that it checks is only tested, and a wrong answer woul
 **Proved** of the program:
 - A checkpoint is only called complete if the sizes and digests that were measured in its folder
   match its own manifest, and its fingerprint was the same before they were read and at the last look.
+- A checkpoint is left alone if its listing has a file that its manifest doesn't name, apart from
+  the manifest itself and a draft of it, `.checkpoint.json.*`.
 - The plan is for the folder, the budget and the moments on the command line, once that's parsed.
   The report is made from that plan.
 - Only checkpoints that the plan drops are renamed, each to `.removing-NUMBER` in its own run.
 - A prune that exits with 0 has renamed all of them. One that exits with 1 has renamed and deleted
   nothing.
 - Nothing is deleted except under `.removing-NUMBER` in one of the family's runs, once there's a plan
-  and that run's folder has been synced.
+  and that run's folder has been synced since the last rename.
 - `plan` changes no file.
 
 **Only tested:**
 - Listing the folders, reading `parent.txt` and `costs.txt`, measuring pieces, sealing and the
   report's wording.
-- That a checkpoint is left alone if it's open for writing or holds an unlisted file, and that a
-  change to a file changes its fingerprint. That rests on the disk's change times, so it can miss a
-  write in the same clock tick as the file's previous change, or one that a network disk reports late.
+- That a checkpoint is left alone if it's open for writing, and that a change to a file changes its
+  fingerprint. That rests on the disk's change times, so it can miss a write in the same clock tick
+  as the file's previous change, or one that a network disk reports late.
+- That a prune goes on when another program moves or changes a checkpoint, and that no branch point
+  is lost when a run is moved.
 - That contradictory records are refused, and sound ones aren't.
 - The choice among plans with the same longest recomputation, and the use of spare room. Generated
   families are compared with a model that tries every set of survivors.
-- That all that was renamed gets deleted.
+- That all that was renamed gets deleted, and that one failure doesn't hold up the rest.
 - That kills, power cuts, disk faults and a second prune leave no checkpoint half deleted under its
   own name. These run on a simulated disk.
