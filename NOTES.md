@@ -1,31 +1,11 @@
 # Notes
 
 ## Open questions
-- **What does a checkpoint look like on disk?** The spec names no format. We assume a folder for each
-  run, a folder in it for each checkpoint, and a manifest of sizes and SHA-256 digests in that. No
-  simulation's own file headers are read, so a piece that was wrong before it was sealed goes unseen.
-  So does a wrong time in a manifest.
 - **Should a `parent.txt` in the wrong place stop a prune?** We only read `RUN/parent.txt`. A branch
   at `variants/hot` or `.hot` protects nothing, and its branch point can be removed without warning.
   We could refuse a family that has such a file, as we do one with a linked run.
-- **What if the budget can't be met?** The spec says both that some checkpoints always stay and that
-  the survivors fit. If those that must stay, with a restart point for every wanted moment, don't
-  fit, we remove nothing and say what budget would do.
-- **Does "removes the rest" cover a checkpoint that may still be being written?** We say no. One with
-  no manifest stays, and so does a damaged one that no later complete one in its run supersedes.
-  But an old one that's being restored, manifest first, looks damaged if the copy stalls between two
-  files, and may be removed. We could keep damaged ones that changed recently.
 - **Does write-protecting a checkpoint mean "keep it"?** We say no. It's renamed out of use, its pieces
   can't be deleted, and each prune exits with 3 until that's mended. We could leave it alone instead.
-- **Does it cover checkpoints that no wanted moment needs, when there's room for them?** We say no,
-  since a deletion can't be undone.
-- **What about a write after prune's last look?** Rules 1, 2 and 6 hold for the family as it was at
-  the second pass. The renames follow once the plan is made, and no check can rule out a write in
-  between. We rely on `flock -s FAMILY` for anything that overwrites a sealed checkpoint, reads
-  an old one or makes a branch. For a branch, we could instead read `parent.txt` again after the
-  renames, and rename its branch point back.
-- **Which of two equally costly moments gets the room?** The one that's named first, even if the other
-  would gain far more. The longest recomputation is the same either way.
 
 ## Rules that must always hold
 1. My branch points, and each run's newest complete checkpoint, are never removed.
@@ -40,7 +20,21 @@
    not one that would still fit, and nothing outside the family's folder. A prune that succeeds has
    removed all that its plan names, and any leftovers of an earlier one.
 
+Rules 1, 2 and 6 hold for the family as it was at prune's last look, since no check can rule out a
+write between that and the renames. Restores, overwrites, new branches and jobs that read an old
+checkpoint run under `flock -s FAMILY`.
+
 ## Other rules
+- A family has a folder for each run, a folder in that for each checkpoint, and a manifest of sizes
+  and SHA-256 digests in that. No simulation's own file headers are read, so a piece that was wrong
+  before it was sealed goes unseen. So does a wrong time in a manifest.
+- If what must stay, with a restart point for every wanted moment, doesn't fit, the refusal says what
+  budget would do.
+- A checkpoint with no manifest stays, and so does a damaged one that no later complete one in its
+  run supersedes. An old one that's being restored without the lock can look damaged, and be removed.
+- A checkpoint that no wanted moment needs stays while there's room, since a deletion can't be undone.
+- Of two equally costly moments, the one that's named first gets the room, even if the other would
+  gain far more.
 - A checkpoint's size is the sum of its files' lengths, with its manifest. A hard link counts each
   time, and a sparse file counts in full.
 - Names that begin with a dot, `lost+found`, and a run's loose files and links are neither runs nor

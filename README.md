@@ -78,9 +78,9 @@ be renamed or deleted, the others still go, and prune exits with 3 and names the
 
 Simulations can go on saving during a prune. Once it has read the pieces, it looks at every file
 again, and leaves alone a checkpoint that has changed meanwhile, even by `cp -p`. But it can't see a
-job that's reading an old checkpoint, or a branch or an overwrite that comes after that last look, so
-run those under `flock -s FAMILY COMMAND`. On a network disk, that lock may only hold on one machine,
-so prune from that machine alone.
+job that's reading or restoring an old checkpoint, or a branch or an overwrite that comes after that
+last look, so run those under `flock -s FAMILY COMMAND`. On a network disk, that lock may only hold on
+one machine, so prune from that machine alone.
 
 | Exit code | Meaning |
 |-|-|
