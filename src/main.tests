@@ -548,3 +548,106 @@ test "a seal is refused if a piece is cut short as it's read" with scenarios {
       or result == refusal("can't seal the checkpoint: it changed while it was being read")
   })
 }
+
+const digits_piece = `{"name": "p", "size": 10, "sha256": `
+  + `"84d89877f0d4041efb6bf91a16f0248f2fd573e6af05c19f96bedb9f882f7882"}`
+
+// It takes 138 bytes, with a manifest as a simulation might write it.
+fn add_tiny_checkpoint(path: Str, time: Int) {
+  write_file("sims/{path}/p", "0123456789")
+  write_file("sims/{path}/checkpoint.json", "\{\"time\": {time}, \"pieces\": [{digits_piece}]}")
+}
+
+fn with_one_run(scene: fn()) {
+  on_machine(() => {
+    write_file("sims/base/costs.txt", "0 0\n1 1\n2 4\n3 20\n4 100\n")
+    for time in 0..=4 { add_tiny_checkpoint("base/t{time}", time) }
+    scene()
+  })
+}
+
+fn add_branch(folder: Str) {
+  write_file("sims/{folder}/costs.txt", "2 0\n3 30\n")
+  write_file("sims/{folder}/parent.txt", "base/t2\n")
+  add_tiny_checkpoint("{folder}/t3", 3)
+}
+
+fn misplaced(path: Str) -> CommandResult {
+  refusal("{path} is misplaced: only RUN/parent.txt protects a branch point")
+}
+
+fn check_is_refused(command: Str, expected: CommandResult) {
+  before = files()
+  expect run_command(command) == expected
+  expect files() == before
+}
+
+test "a branch in the wrong folder is refused" with scenarios {
+  with_one_run(() => {
+    (folder, command) = each(
+      ("variants/hot", "prune sims --budget 500"),
+      (".hot", "prune sims --budget 350"),
+      ("base/hot", "prune sims --budget 500"),
+      ("base/.hot", "plan sims --budget 1G"),
+    )
+
+    add_branch(folder)
+    check_is_refused("{command} base@3.5", misplaced("{folder}/parent.txt"))
+  })
+}
+
+test "a parent.txt that's loose in a checkpoint or in the family is refused" with scenarios {
+  with_one_run(() => {
+    add_branch("hot")
+    (path, text, command) =
+      each(("hot/t3/parent.txt", "not listed\n", "prune"), ("parent.txt", "base/t2\n", "plan"))
+
+    write_file("sims/{path}", text)
+    check_is_refused("{command} sims --budget 1G base@3.5", misplaced(path))
+  })
+}
+
+fn report_with_branch(branch_bytes: Int, budget: Int) -> Text {
+  """
+    action  checkpoint  time   size  note
+    remove  base/t0        0  138 B
+    remove  base/t1        1  138 B
+    keep    base/t2        2  138 B  branch point
+    keep    base/t3        3  138 B  restart point
+    keep    base/t4        4  138 B  newest
+    keep    hot/t3         3  {branch_bytes} B  newest
+
+    wanted    restart from  core-hours
+    base@3.5  base/t3            40.00
+
+    Keep 4 ({414 + branch_bytes} B of {budget} B) and remove 2 (276 B).
+    """
+    + " The longest recomputation is 40.00 core-hours.\n"
+}
+
+test "a parent.txt in a snapshot, in lost+found or in a leftover stops nothing" with scenarios {
+  with_one_run(() => {
+    add_branch("hot")
+    for folder in [".snapshot/daily/hot", "lost+found", "base/.removing-7"] {
+      write_file("sims/{folder}/parent.txt", "base/t1\n")
+    }
+
+    expect run_command("prune sims --budget 650 base@3.5")
+      == CommandResult { stdout: report_with_branch(138, 650) }
+  })
+}
+
+test "a parent.txt that's a piece of its checkpoint stops nothing" with scenarios {
+  with_one_run(() => {
+    add_branch("hot")
+    write_file("sims/hot/t3/parent.txt", "base/t2\n")
+    piece = `{"name": "parent.txt", "size": 8, "sha256": `
+      + `"664019feacb514aba5da7caf7b3c04706f395a1a078b9cf2a174959d59802fad"}`
+    write_file(
+      "sims/hot/t3/checkpoint.json",
+      "\{\"time\": 3, \"pieces\": [{digits_piece}, {piece}]}",
+    )
+    expect run_command("prune sims --budget 750 base@3.5")
+      == CommandResult { stdout: report_with_branch(259, 750) }
+  })
+}
