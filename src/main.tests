@@ -651,3 +651,74 @@ test "a parent.txt that's a piece of its checkpoint stops nothing" with scenario
       == CommandResult { stdout: report_with_branch(259, 750) }
   })
 }
+
+fn is_hidden(name: Text) -> Bool { name.starts_with(".") }
+
+// A model, from the ticket's words, of whether an unlisted parent.txt in these folders is refused.
+fn is_wrong_place(folders: [Text]) -> Bool {
+  is_run = folders.size == 1 and not is_hidden(folders[0])
+  is_in_leftover = folders.get(1) == ".removing-7"
+  is_deep_in_hidden = folders.size > 1 and folders[..folders.size - 1].any(is_hidden)
+  not (is_run or folders.has("lost+found") or is_in_leftover or is_deep_in_hidden)
+}
+
+test "wherever a parent.txt is, it's refused unless it's a run's or is out of bounds"
+    with scenarios {
+  set_time_limit(120s)
+  with_one_run(() => {
+    add_branch("hot")
+    folders = List.filled_by(each(0..=4), _ => {
+      Text(each("hot", "t3", ".removing-07", ".removing-7", "lost+found"))
+    })
+
+    path = (folders + ["parent.txt"]).join("/")
+    write_file("sims/{path}", "base/t2\n")
+    if is_wrong_place(folders) {
+      check_is_refused("prune sims --budget 1T base@3.5", misplaced(path))
+    } else {
+      expect run_command("prune sims --budget 1T base@3.5").exit_code == 0
+    }
+  })
+}
+
+test "a misplaced parent.txt is named, whatever it says and whatever is asked" with scenarios {
+  with_one_run(() => {
+    write_file("sims/variants/hot/parent.txt", each("", "base/t2", "base/t4", "no/such", "a\nb"))
+    command = "{each("plan", "prune")} sims --budget {each("0", "1T")} {each("base", "hot")}@3"
+    check_is_refused(command, misplaced("variants/hot/parent.txt"))
+  })
+}
+
+test "a misplaced branch that appears while the pieces are being read is refused" with scenarios {
+  with_one_run(() => {
+    expect main_host().edit_disk(disk => disk.stall("sims/base/t4/p"))
+    process = start_command("{each("plan", "prune")} sims --budget 500 base@3.5")
+    wait(1s)
+    folder = each("variants/hot", ".hot", "base/hot", "base/.hot", "base/t0/hot")
+    add_branch(folder)
+    before = files()
+    _ = main_host().edit_disk(disk => disk.stall(none))
+    expect process.wait_for_exit(1m) == 1
+    expect process.stdout() == "" and process.stderr() == misplaced("{folder}/parent.txt").stderr
+    expect files() == before
+  })
+}
+
+test "a branch point stays whenever its branch is moved to or from a wrong place" with scenarios {
+  set_time_limit(120s)
+  with_small_family(() => {
+    (from, to) = each(
+      ("new", ".new"),
+      ("new", "a/new"),
+      ("new", "z/new"),
+      (".new", "new"),
+      ("z/new", "new"),
+      ("z/new", "a/new"),
+    )
+
+    for group in ["a", "z"] { write_file("sims/{group}/notes", "") }
+    write_file("sims/{from}/parent.txt", "base/t1")
+    _ = run_with(:move(from, to), "prune sims --budget 7k base@3")
+    expect files_in(files(), "base/t1").size == 3
+  })
+}
