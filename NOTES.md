@@ -1,14 +1,14 @@
 # Notes
 
 ## Open questions
-- **Should a `parent.txt` in the wrong place stop a prune?** We only read `RUN/parent.txt`. A branch
-  at `variants/hot` or `.hot` protects nothing, and its branch point can be removed without warning.
-  We could refuse a family that has such a file, as we do one with a linked run.
+- **Is a link that's named `parent.txt` "a file"?** We say yes, and refuse a misplaced one without
+  following it, since a branch that was copied by `cp -rs` has one. A folder of that name doesn't count.
 - **Does write-protecting a checkpoint mean "keep it"?** We say no. It's renamed out of use, its pieces
   can't be deleted, and each prune exits with 3 until that's mended. We could leave it alone instead.
 
 ## Rules that must always hold
-1. My branch points, and each run's newest complete checkpoint, are never removed.
+1. My branch points, and each run's newest complete checkpoint, are never removed. Nor does a branch
+   point go because I put its branch in the wrong folder, within the limits that README.md gives.
 2. I'm never told to restart from a checkpoint that has a missing or mismatched piece, that is being
    removed, or that isn't in the past of the moment that I want.
 3. A checkpoint is renamed out of use before its first piece is deleted. After a crash or a power
@@ -42,6 +42,9 @@ checkpoint run under `flock -s FAMILY`.
   The number has to be written as prune writes it, so `.removing-notes` and `.removing-007` stay.
 - A link directly in the family's folder is refused, since a run behind it couldn't protect its
   branch point. A piece that has become a link is mismatched, and a manifest that's one isn't valid.
+- A misplaced `parent.txt` is looked for before the pieces are read, and again at the last look.
+  `lost+found` and names that begin with a dot limit that search at any depth, but `.removing-NUMBER`
+  is only a leftover directly in a run. A checkpoint with no valid manifest lists no pieces.
 - "Newest" goes by simulation time. If several complete checkpoints tie for it, they all stay.
 - A damaged branch point stays, but the branch's early moments restart from further back.
 - A moment before a run's branch time belongs to its parent.
@@ -53,6 +56,7 @@ checkpoint run under `flock -s FAMILY`.
 - A parent that's missing or has no known time, a circle of parents, or a complete checkpoint that's
   earlier than its run's branch time is refused.
 - A file that can't be read stops the command before anything is removed. It isn't taken for damage.
+  That goes for any folder inside a checkpoint too, even one whose name begins with a dot.
 - A run that's moved or deleted after the plan is made can't be swept, so prune exits with 3. The
   other runs are still pruned.
 - A prune that's refused doesn't delete an earlier prune's leftovers either.

@@ -53,8 +53,17 @@ Each folder in the family is a run, and each folder in a run is a checkpoint.
 | File | What it holds |
 |-|-|
 | `RUN/costs.txt` | Lines of a simulation time and the core-hours used so far. A cost between two lines is interpolated. They have to span the run's branch time, its complete checkpoints and its wanted moments, so add a checkpoint's line before you seal it. |
-| `RUN/parent.txt` | For a branch, the checkpoint that it began from, as `RUN/CHECKPOINT`. **That's what protects a branch point,** so write it when you make the branch. It isn't seen in a deeper folder, or in one whose name begins with a dot. |
+| `RUN/parent.txt` | For a branch, the checkpoint that it began from, as `RUN/CHECKPOINT`. **That's what protects a branch point,** so write it when you make the branch. |
 | `RUN/CHECKPOINT/checkpoint.json` | `{"time": 2.5, "pieces": [{"name": "piece.0", "size": 500000, "sha256": "…"}]}`. `seal` writes it, or your simulation can, after the pieces. |
+
+A `parent.txt` anywhere else, as in `variants/hot`, `base/hot` or `.hot`, would protect nothing. So
+`plan` and `prune` refuse the family and name the file, whatever it says. These don't count, so **a
+branch that's kept in one of these places has no protection:**
+- A piece that its checkpoint's manifest lists.
+- Anything in `lost+found`, in a `RUN/.removing-NUMBER` leftover, or behind a link.
+- In any other folder whose name begins with a dot, anything but a file directly inside. So
+  `.snapshot/daily/hot/parent.txt` stops nothing. If such a folder can't be read, it's passed over,
+  unless it's part of a checkpoint.
 
 `plan` and `prune` read every piece, on all cores, so they take as long as reading the family does.
 A checkpoint is **complete** if its files are just those in its manifest, with the right sizes and
@@ -85,7 +94,7 @@ one machine, so prune from that machine alone.
 | Exit code | Meaning |
 |-|-|
 | 0 | Done. |
-| 1 | Refused, as for a small budget, contradictory records or a held lock. Nothing has changed. |
+| 1 | Refused, as for a small budget, contradictory records, a misplaced `parent.txt` or a held lock. Nothing has changed. |
 | 2 | The command line is wrong. |
 | 3 | Reading, renaming, deleting or printing failed. A prune may be partly done, and can be run again. |
 
@@ -110,6 +119,8 @@ cost as above. The search that it checks is only tested, and a wrong answer woul
   match its own manifest, and its fingerprint was the same before they were read and at the last look.
 - A checkpoint is left alone if its listing has a file that its manifest doesn't name, apart from
   the manifest itself and a draft of it, `.checkpoint.json.*`.
+- A plan is only made if the search for a misplaced `parent.txt` found none. The search itself is
+  only tested.
 - The plan is for the folder, the budget and the moments on the command line, once that's parsed.
   The report is made from that plan.
 - Only checkpoints that the plan drops are renamed, each to `.removing-NUMBER` in its own run.
@@ -126,7 +137,7 @@ cost as above. The search that it checks is only tested, and a wrong answer woul
   fingerprint. That rests on the disk's change times, so it can miss a write in the same clock tick
   as the file's previous change, or one that a network disk reports late.
 - That a prune goes on when another program moves or changes a checkpoint, and that no branch point
-  is lost when a run is moved.
+  is lost when a run is moved, even to or from a wrong folder.
 - That contradictory records are refused, and sound ones aren't.
 - The choice among plans with the same longest recomputation, and the use of spare room. Generated
   families are compared with a model that tries every set of survivors.

@@ -60,6 +60,17 @@ pub fn condition_of(checkpoint: io.Folder, entries: [io.Entry]) -> Condition {
   :complete(sealed.time)
 }
 
+// Returns the names in a checkpoint's manifest, or no names if it has no valid one.
+pub fn listed_pieces(checkpoint: io.Folder) -> Set<Text> {
+  if checkpoint.stat(manifest.file_name)?.kind != :file { return Set() }
+
+  sealed = json.decode<Manifest>(checkpoint.read(manifest.file_name)) catch json.Error(_) {
+    return Set()
+  }
+
+  Set.of(sealed.pieces.map(piece => piece.name))
+}
+
 // A job that was restarted from earlier may be writing a checkpoint again, under its old manifest.
 pub fn being_written(checkpoint: io.Folder, entries: [io.Entry]) -> Text? {
   for entry in entries {

@@ -200,7 +200,7 @@ fn lock(root: io.Folder, shared: Bool) -> io.Lock {
   root.lock(wait: 0s, shared: shared) catch io.Error { reason: :busy, .. } { fail Locked {} }
 }
 
-// Catches a mistyped run before hours go into reading the pieces.
+// Catches a mistyped run, or a bad layout, before hours go into reading the pieces.
 fn check_run_names(root: io.Folder, wanted: [Target]) {
   runs = survey.runs(root)
   for target in wanted {

@@ -457,7 +457,7 @@ fn with_small_family(scene: fn()) {
 
 // Runs the test once for each file operation of the command, and meddles just before that one.
 fn run_with(meddling: Meddling, command: Str) -> CommandResult {
-  operation = each(1..=450)
+  operation = each(1..=500)
   (result, meddled) = sim.pause_at_file_operation(
     operation,
     1m,
@@ -465,7 +465,7 @@ fn run_with(meddling: Meddling, command: Str) -> CommandResult {
     _ => main_host().run_function(() => meddling.apply()),
   )
 
-  if operation == 450 { expect meddled is none }  // So no operation was left out.
+  if operation == 500 { expect meddled is none }  // So no operation was left out.
   result
 }
 
@@ -504,23 +504,35 @@ test "a piece that a job begins to write again doesn't stop a prune" with scenar
   })
 }
 
+fn check_prune_goes_on(meddling: Meddling) {
+  with_small_family(() => {
+    result = run_with(meddling, "prune sims --budget 1T base@3")
+    expect result.stderr == "" and result.stdout.contains("base@3  base/t3")
+  })
+}
+
 test "whatever happens to one checkpoint, and whenever, a prune goes on" with scenarios {
   set_time_limit(120s)
-  with_small_family(() => {
-    meddling: Meddling = each(
+  check_prune_goes_on(
+    each(
       :move("base/t1", "base/t1.bak"),
       :start_afresh("base/t1"),
       :delete("base/t1"),
       :archive("base/t1"),
-      :archive("base/t1/p0"),
       :replace_with_file("base/t1"),
+    )
+  )
+}
+
+test "whatever happens to one of its files, and whenever, a prune goes on" with scenarios {
+  set_time_limit(120s)
+  check_prune_goes_on(
+    each(
+      :archive("base/t1/p0"),
       :replace_with_folder("base/t1/p0"),
       :cut_short("base/t1/checkpoint.json"),
     )
-
-    result = run_with(meddling, "prune sims --budget 1T base@3")
-    expect result.stderr == "" and result.stdout.contains("base@3  base/t3")
-  })
+  )
 }
 
 test "a checkpoint whose inner folder is replaced still counts toward the budget" with scenarios {

@@ -16,7 +16,7 @@ pub spec fn is_removing_number(name: Str) -> Bool {
 fn retired_name(number: Int) -> Text { "{retired_prefix}{number}" }
 
 // Any other name is the user's own, however it begins.
-fn is_retired_name(name: Str) -> Bool {
+pub fn is_retired_name(name: Str) -> Bool {
   claim result == is_removing_number(name)
 
   name.strip_prefix(retired_prefix)?.to_int() is some(number) and name == retired_name(number)

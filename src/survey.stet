@@ -8,12 +8,18 @@ import ./costs { Costs }
 import ./family { Address, Checkpoint, Condition, Family, Run }
 import ./inspection
 import ./pieces
+import ./strays
 
-pub type BadLayout = linked_run(Text) | bad_parent(run: Text) | bad_costs(run: Text, costs.BadLine)
+pub type BadLayout =
+  | linked_run(Text)
+  | stray_parent(path: Text)
+  | bad_parent(run: Text)
+  | bad_costs(run: Text, costs.BadLine)
 
 pub fn BadLayout.message(self) -> Text {
   match self {
     :linked_run(name) => "{name} is a link, and a run behind one would have no say in what stays"
+    :stray_parent(path) => "{path} is misplaced: only RUN/parent.txt protects a branch point"
     :bad_parent(run) => "{run}/parent.txt has to hold one line, as RUN/CHECKPOINT"
     :bad_costs(run, line) => "{run}/costs.txt, line {line.line_number}: {line.mistake.message}"
   }
@@ -85,6 +91,10 @@ pub fn sync(root: io.Folder) {
 
 // The second pass.
 pub fn current_family(root: io.Folder, findings: Findings) -> Family {
+  claim if succeeds {
+    last strays.first(top) returned stray and identical(top, root) and stray is none
+  }
+
   claim if succeeds {
     every checkpoint in result.checkpoints {
       any look_again(top, _, earlier) returned seen {
@@ -174,6 +184,7 @@ pub fn runs(root: io.Folder) -> List<Run> {
       Run { name, parent: parent_of(root, name), costs: costs_of(root, name) }
     })
 
+    if strays.first(root) is some(path) { fail BadLayout.stray_parent(path) }
     if run_folders(root) != folders { fail root.error("", :changed) }
     found
   })
@@ -221,7 +232,7 @@ fn costs_of(root: io.Folder, run: Str) -> Costs {
 }
 
 // Something that was just listed has since been changed, removed or replaced by another kind.
-fn is_change(failure: io.Error) -> Bool {
+pub fn is_change(failure: io.Error) -> Bool {
   failure.reason is :changed | :missing | :link | :not_folder | :is_folder | :not_file
 }
 

@@ -1,0 +1,62 @@
+// Finds the parent.txt files that aren't a run's. Each may be a branch in the wrong folder, whose
+// branch point would go unprotected.
+import file_trees
+import io
+import system
+import ./inspection
+import ./removal
+import ./survey
+
+const file_name = "parent.txt"
+
+// Returns the path in the family of the first one that isn't a piece of its checkpoint.
+pub fn first(root: io.Folder) -> Text? {
+  for folder, paths in candidates(root).group_by(checkpoint_above) {
+    checkpoint = folder else return paths[0]
+    listed = inspection.listed_pieces(root.subfolder(checkpoint))
+    if paths.first_where(path => not listed.has(path[checkpoint.size + 1..])) is some(path) {
+      return path
+    }
+  }
+
+  none
+}
+
+fn checkpoint_above(path: Text) -> Text? {
+  [run, name, _, ..] = path.split('/').list() else return none
+  if name.starts_with(".") { none } else { "{run}/{name}" }
+}
+
+// This walk goes by the names alone, so it's quick however many pieces there are.
+fn candidates(root: io.Folder) -> List<Text> {
+  var found = List<Text>()
+  file_trees.walk_in(root, entry => {
+    path = system.decode_file_name(entry.relative_path)
+    name = system.decode_file_name(entry.name)
+    is_in_run = path.count("/") == 1
+    match entry.event {
+      :found(:folder) if name == "lost+found" => return :skip
+      :found(:folder) if is_in_run and removal.is_retired_name(name) => return :skip
+      :found(:folder) if name.starts_with(".") => {
+        if has_own_parent(root, path) { found.push("{path}/{file_name}") }
+        return :skip
+      }
+      :found(:folder) | :leaving(..) => {}
+      :found(_) => if name == file_name and not is_in_run { found.push(path) }
+      :failed(reason) => {
+        failure = root.error(path, reason)
+        if not survey.is_change(failure) { fail failure }
+      }
+    }
+
+    :enter
+  })
+
+  found
+}
+
+// A hidden folder may be a disk's own, such as .snapshot, which the user has no right to read.
+fn has_own_parent(root: io.Folder, hidden: Str) -> Bool {
+  stat = root.stat("{hidden}/{file_name}") catch _ { return false }
+  stat is some(file) and file.kind != :folder
+}
