@@ -734,3 +734,113 @@ test "a branch point stays whenever its branch is moved to or from a wrong place
     expect files_in(files(), "base/t1").size == 3
   })
 }
+
+// As `chmod -R a-w sims/base/t1` does.
+fn write_protect_t1() {
+  make_t1_files_read_only()
+  write_protect("base/t1")
+}
+
+fn make_t1_files_read_only() {
+  main_host().run_function(() => {
+    for name in io.list_names("sims/base/t1") { file_details.chmod("sims/base/t1/{name}", 0o444) }
+  })
+}
+
+// Runs the scene twice: as a user whom the modes bind, and as root.
+fn with_one_run_as_anyone(scene: fn()) {
+  with_one_run(() => {
+    is_root = each(false, true)
+    main_host().edit_disk(disk => disk.ignores_modes = is_root)
+    scene()
+  })
+}
+
+fn prune_with_room_for(count: Int) -> Text { "prune sims --budget {138 * count} base@3.5" }
+
+fn needs_room_for(count: Int) -> CommandResult {
+  refusal(
+    "the budget is too small: what must stay, with a restart point for each wanted moment, "
+      + "takes {138 * count} bytes ({138 * count} B)"
+  )
+}
+
+// Prunes, and checks the report's rows that say keep, its cost, and that just those are on the
+// disk.
+fn check_keeps(room: Int, kept: [(Str, Str)], hours: Str) {
+  var expected = files()
+  expected.retain((path, _) => {
+    path == "sims/base/costs.txt" or kept.any(((name, _)) => path.starts_with("sims/base/{name}/"))
+  })
+
+  result = run_command(prune_with_room_for(room))
+  expect result.exit_code == 0 and result.stderr == ""
+  expect result.stdout.lines().filter(line => line.starts_with("keep")).map(line => Text(line))
+    == kept.map(
+      ((name, note)) => Text("keep    base/{name}        {name[1..]}  138 B  {note}".trim())
+    )
+  expect result.stdout.ends_with("The longest recomputation is {hours} core-hours.\n")
+  expect files() == expected
+}
+
+test "a write-protected checkpoint stays, and counts toward the budget" with scenarios {
+  with_one_run_as_anyone(() => {
+    if each(false, true) {
+      write_protect_t1()
+    } else {
+      main_host().run_function(() => io.make_folders("sims/base/t1/empty"))
+      write_protect("base/t1/empty")
+    }
+
+    // The second prune has nothing to remove.
+    for _ in 0..2 {
+      check_keeps(
+        3,
+        [("t1", "write-protected"), ("t3", "restart point"), ("t4", "newest")],
+        "40.00",
+      )
+    }
+  })
+}
+
+test "a write-protected checkpoint that's complete is a restart point" with scenarios {
+  with_one_run_as_anyone(() => {
+    write_protect_t1()
+    check_keeps(2, [("t1", "restart point; write-protected"), ("t4", "newest")], "59.00")
+  })
+}
+
+test "a write-protected checkpoint that's damaged stays, but is no restart point" with scenarios {
+  with_one_run_as_anyone(() => {
+    write_file("sims/base/t1/p", "9876543210")
+    write_protect_t1()
+    check_is_refused(prune_with_room_for(2), needs_room_for(3))
+    note = "damaged: p has the wrong checksum; write-protected"
+    check_keeps(3, [("t1", note), ("t3", "restart point"), ("t4", "newest")], "40.00")
+  })
+}
+
+test "a write-protected run keeps all of its checkpoints" with scenarios {
+  with_one_run_as_anyone(() => {
+    write_protect("base")
+    check_is_refused(prune_with_room_for(4), needs_room_for(5))
+    check_keeps(
+      5,
+      [
+        ("t0", "write-protected"),
+        ("t1", "write-protected"),
+        ("t2", "write-protected"),
+        ("t3", "restart point; write-protected"),
+        ("t4", "newest; write-protected"),
+      ],
+      "40.00",
+    )
+  })
+}
+
+test "read-only files alone protect nothing" with scenarios {
+  with_one_run_as_anyone(() => {
+    make_t1_files_read_only()
+    check_keeps(3, [("t0", ""), ("t3", "restart point"), ("t4", "newest")], "40.00")
+  })
+}
