@@ -1,6 +1,6 @@
 // Families for tests, which need no disk.
 import ./costs { Time }
-import ./family { Address, Checkpoint, Family, Run }
+import ./family { Address, Checkpoint, Condition, Family, Run }
 
 // `parent` is written as RUN/CHECKPOINT.
 pub fn run(name: Str, cost_lines: Str, parent: Str = "") -> Run {
@@ -16,16 +16,20 @@ pub fn address(path: Str) -> Address {
   Address { run: run_name, name }
 }
 
+fn writable(path: Str, bytes: Size, take condition: Condition) -> Checkpoint {
+  Checkpoint { address: address(path), bytes, condition, is_write_protected: false }
+}
+
 pub fn complete(path: Str, time: Time, bytes: Size = 10) -> Checkpoint {
-  Checkpoint { address: address(path), bytes, condition: :complete(time) }
+  writable(path, bytes, :complete(time))
 }
 
 pub fn damaged(path: Str, time: Time, bytes: Size = 10) -> Checkpoint {
-  Checkpoint { address: address(path), bytes, condition: :damaged(time, "p0 is missing") }
+  writable(path, bytes, :damaged(time, "p0 is missing"))
 }
 
 pub fn unsealed(path: Str, bytes: Size = 10) -> Checkpoint {
-  Checkpoint { address: address(path), bytes, condition: :doubtful(none, "not sealed") }
+  writable(path, bytes, :doubtful(none, "not sealed"))
 }
 
 // `hot` branches from base/b, and `cold` from hot/d, which is damaged.

@@ -10,7 +10,12 @@ pub type Condition =
   | damaged(time: Time, fault: Text)  // a piece is missing or mismatched
   | doubtful(time: Time?, why: Text)  // it may be unfinished, or hold more than a checkpoint
 
-pub data Checkpoint { address: Address, bytes: Size, condition: Condition }
+pub data Checkpoint {
+  address: Address,
+  bytes: Size,
+  condition: Condition,
+  is_write_protected: Bool,
+}
 
 // `parent` is the checkpoint that the run branched from.
 pub data Run { name: Text, parent: Address?, costs: Costs }

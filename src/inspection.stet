@@ -1,7 +1,8 @@
-// Finds out whether one checkpoint is complete.
+// Finds out whether one checkpoint is complete, and whether it's write-protected.
+import file_details
 import io
 import json
-import ./family { Condition }
+import ./family { Address, Condition }
 import ./manifest { Manifest, Piece }
 import ./pieces
 
@@ -111,4 +112,18 @@ fn fault_in(checkpoint: io.Folder, expected: [Piece], entries: [io.Entry]) -> Te
   }
 
   none
+}
+
+// `entries` is the checkpoint's listing. This goes by the modes, and not by what the user may do,
+// so it holds for root too.
+pub fn is_write_protected(root: io.Folder, address: Address, entries: [io.Entry]) -> Bool {
+  owner_cannot_write(root, address.run)
+    or owner_cannot_write(root, address.path())
+    or entries.any(entry => {
+      entry.stat.kind == :folder and owner_cannot_write(root, "{address.path()}/{entry.name}")
+    })
+}
+
+fn owner_cannot_write(root: io.Folder, path: Str) -> Bool {
+  file_details.metadata_in(root, path) is some(found) and (found.mode & 0o200) == 0
 }

@@ -844,3 +844,57 @@ test "read-only files alone protect nothing" with scenarios {
     check_keeps(3, [("t0", ""), ("t3", "restart point"), ("t4", "newest")], "40.00")
   })
 }
+
+test "a checkpoint stays just if one of its folders lacks the owner's write bit" with scenarios {
+  with_one_run_as_anyone(() => {
+    main_host().run_function(() => {
+      for folder in ["t1/gas/deep", "t1/.hidden/deep", ".plots"] {
+        io.make_folders(in_family("base/{folder}"))
+      }
+    })
+
+    own: List<Text> = ["base", "base/t1", "base/t1/gas", "base/t1/gas/deep", "base/t1/.hidden/deep"]
+    folder = each(own + ["base/t0", "base/.plots"])
+    (mode, can_owner_write) = each((0o555, false), (0o577, false), (0o2500, false), (0o700, true))
+    main_host().run_function(() => file_details.chmod(in_family(folder), mode))
+
+    before = files_in(files(), "base/t1")
+    is_protected = own.has(folder) and not can_owner_write
+    expect run_command(prune_with_room_for(3)).exit_code
+      == if is_protected and folder == "base" { 1 } else { 0 }
+    expect files_in(files(), "base/t1") == if is_protected { before } else { Map() }
+  })
+}
+
+test "protection that's added at any point in the first pass counts" with scenarios {
+  set_time_limit(120s)
+  with_one_run(() => {
+    main_host().run_function(() => io.make_folders("sims/base/t1/empty"))
+    before = files_in(files(), "base/t1")
+    at_start = changes_tried()
+    folder = each("base", "base/t1", "base/t1/empty")
+    operation = each(1..=250)
+    (result, was_in_first_pass) = sim.pause_at_file_operation(
+      operation,
+      1m,
+      () => run_command(prune_with_room_for(3)),
+      _ => {
+        is_in_first_pass = changes_tried() == at_start
+        if is_in_first_pass { write_protect(folder) }
+        is_in_first_pass
+      },
+    )
+
+    if operation == 1 { expect was_in_first_pass == true }
+    if operation == 250 { expect was_in_first_pass == false }  // So no operation was left out.
+    if was_in_first_pass == true {
+      expect files_in(files(), "base/t1") == before
+      if folder == "base" {
+        expect result == needs_room_for(5)
+      } else {
+        row = result.stdout.lines().first_where(line => line.starts_with("keep    base/t1"))
+        expect result.exit_code == 0 and row?.ends_with("write-protected") == true
+      }
+    }
+  })
+}

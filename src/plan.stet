@@ -48,6 +48,13 @@ pub fn make(family: Family, targets: [Target], budget: Int) -> Plan {
     }
   }
 
+  // So does whatever is write-protected.
+  claim if succeeds {
+    every at, checkpoint in family.checkpoints {
+      if checkpoint.is_write_protected { result.kept[at] }
+    }
+  }
+
   // Nothing goes that would still fit, or that no later complete checkpoint supersedes.
   claim if succeeds {
     every at, checkpoint in family.checkpoints {

@@ -42,7 +42,7 @@ const end = 6
 
 fn step_hours(run_number: Int, time: Int) -> Int { (run_number + 1) * time * time }
 
-data ModelCheckpoint { run: Int, time: Int, bytes: Size, state: State }
+data ModelCheckpoint { run: Int, time: Int, bytes: Size, state: State, is_write_protected: Bool }
 type State = whole | broken | unsealed
 data Model { parents: List<Int?>, checkpoints: List<ModelCheckpoint>, wanted: List<(Int, Int)> }
 
@@ -67,7 +67,14 @@ fn random_model(edit rng: random.Rng) -> Model {
 
       time = start + rng.below(end + 1 - start)
       bytes = rng.below(6)
-      model.checkpoints.push(ModelCheckpoint { run: run_number, time, bytes, state })
+      is_write_protected = rng.below(8) == 0
+      model.checkpoints.push(ModelCheckpoint {
+        run: run_number,
+        time,
+        bytes,
+        state,
+        is_write_protected,
+      })
     }
   }
 
@@ -93,10 +100,15 @@ fn Model.family(self) -> Family {
   }
 
   for index, checkpoint in @checkpoints {
-    family.checkpoints.push(match checkpoint.state {
+    writable = match checkpoint.state {
       :whole => complete(@path(index), F64(checkpoint.time), checkpoint.bytes)
       :broken => damaged(@path(index), F64(checkpoint.time), checkpoint.bytes)
       :unsealed => unsealed(@path(index), checkpoint.bytes)
+    }
+
+    family.checkpoints.push(Checkpoint {
+      ..writable,
+      is_write_protected: checkpoint.is_write_protected,
     })
   }
 
@@ -106,7 +118,10 @@ fn Model.family(self) -> Family {
 fn Model.must_stay(self, index: Int) -> Bool {
   this = @checkpoints[index]
   whole = @checkpoints.filter(other => other.run == this.run and other.state == :whole)
-  @parents.has(index) or this.state == :unsealed or whole.all(other => other.time <= this.time)
+  @parents.has(index)
+    or this.is_write_protected
+    or this.state == :unsealed
+    or whole.all(other => other.time <= this.time)
 }
 
 // Steps back from a moment, one unit of time at a time, until it meets a whole survivor.

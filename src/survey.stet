@@ -133,12 +133,13 @@ fn look_again(root: io.Folder, address: Address, findings: Findings) -> Checkpoi
   folder = root.subfolder(address.path())
   entries = pieces.list(folder)
   bytes = bytes_in(entries) else fail root.error(address.path(), :too_large)
+  is_write_protected = inspection.is_write_protected(root, address, entries)
   condition = findings.condition(address, fingerprint(folder, entries))
-  checkpoint = Checkpoint { address, bytes, condition }
+  checkpoint = Checkpoint { address, bytes, condition, is_write_protected }
 
   // A job may have opened a piece since the first pass, and not have written to it yet.
   if condition is not :doubtful(_, _) and inspection.being_written(folder, entries) is some(why) {
-    return Checkpoint { address, bytes, condition: :doubtful(checkpoint.time(), why) }
+    return Checkpoint { ..checkpoint, condition: :doubtful(checkpoint.time(), why) }
   }
 
   checkpoint
