@@ -3,8 +3,6 @@
 ## Open questions
 - **Is a link that's named `parent.txt` "a file"?** We say yes, and refuse a misplaced one without
   following it, since a branch that was copied by `cp -rs` has one. A folder of that name doesn't count.
-- **Does write-protecting a checkpoint mean "keep it"?** We say no. It's renamed out of use, its pieces
-  can't be deleted, and each prune exits with 3 until that's mended. We could leave it alone instead.
 
 ## Rules that must always hold
 1. My branch points, and each run's newest complete checkpoint, are never removed. Nor does a branch
@@ -15,10 +13,11 @@
    cut, whatever still has its name is as whole as it was.
 4. What stays fits my budget, and every wanted moment has a restart point. Otherwise nothing is
    removed.
-5. No other choice within the budget has a shorter longest recomputation.
+5. No other choice that fits and keeps all that must stay has a shorter longest recomputation.
 6. Nothing is deleted but the checkpoints that the plan names: not one that's still being written,
    not one that would still fit, and nothing outside the family's folder. A prune that succeeds has
    removed all that its plan names, and any leftovers of an earlier one.
+7. A checkpoint that I've write-protected is never renamed or deleted, whoever runs the program.
 
 Rules 1, 2 and 6 hold for the family as it was at prune's last look, since no check can rule out a
 write between that and the renames. Restores, overwrites, new branches and jobs that read an old
@@ -66,3 +65,5 @@ checkpoint run under `flock -s FAMILY`.
   a write is noticed only by the next rule.
 - A checkpoint is left alone if a file's size, inode, modification time or change time (ctime)
   differs between the two passes over the family. So a `chmod` or a new hard link counts as a change.
+  One that gets `chmod -R a-w` meanwhile is both left alone and write-protected, for that prune.
+- A leftover is no checkpoint, so write-protecting it or its run doesn't make prune spare it.

@@ -71,9 +71,13 @@ digests, and only then is it a restart point. It's **damaged** if a piece is mis
 It's **left alone** if it has no valid manifest, holds an unlisted file, is being written, or is
 damaged with no later complete one in its run.
 
+A checkpoint is **write-protected** if its folder, a folder inside it or its run's folder lacks the
+owner's write permission, as after `chmod -R a-w`. That holds for root too, but read-only files alone
+protect nothing. It stays, with `write-protected` as its last note, and is otherwise judged as above.
+
 ## What stays
 
-1. Branch points, each run's newest complete checkpoint, and whatever is left alone.
+1. Branch points, each run's newest complete checkpoint, and whatever is write-protected or left alone.
 2. Those that make the longest recomputation shortest, and then the other wanted ones, longest first.
    Of two moments that cost exactly the same, the one that you named first gets the room.
 3. While there's room, other complete checkpoints, spread by computing cost, and then damaged ones.
@@ -101,7 +105,7 @@ one machine, so prune from that machine alone.
 ## What's proved, and what isn't
 
 **Proved** of every plan, for the family as it was read:
-- It keeps every branch point, and each run's newest complete checkpoint.
+- It keeps every branch point, each run's newest complete checkpoint, and every write-protected one.
 - It drops only checkpoints that wouldn't fit, and that have a later complete one in their run.
 - Each wanted moment's restart point is a complete survivor in that moment's own past. So it's never
   a sibling run's, or one that the parent saved after the fork.
@@ -131,8 +135,8 @@ cost as above. The search that it checks is only tested, and a wrong answer woul
 - `plan` changes no file.
 
 **Only tested:**
-- Listing the folders, reading `parent.txt` and `costs.txt`, measuring pieces, sealing and the
-  report's wording.
+- Listing the folders, reading `parent.txt` and `costs.txt`, telling which checkpoints are
+  write-protected, measuring pieces, sealing and the report's wording.
 - That a checkpoint is left alone if it's open for writing, and that a change to a file changes its
   fingerprint. That rests on the disk's change times, so it can miss a write in the same clock tick
   as the file's previous change, or one that a network disk reports late.

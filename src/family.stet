@@ -51,12 +51,15 @@ pub spec fn is_superseded(family: Family, checkpoint: Checkpoint) -> Bool {
 }
 
 pub spec fn must_stay(family: Family, checkpoint: Checkpoint) -> Bool {
-  is_branch_point(family, checkpoint) or not is_superseded(family, checkpoint)
+  is_branch_point(family, checkpoint)
+    or checkpoint.is_write_protected
+    or not is_superseded(family, checkpoint)
 }
 
-pub type Protection = branch_point | newest | in_doubt
+pub type Protection = branch_point | newest | in_doubt | write_protected
 
-// Returns why this checkpoint stays whatever the budget, or none if it may be removed.
+// Returns the first reason why this checkpoint stays whatever the budget, or none if it may be
+// removed.
 pub fn Family.protection(self, checkpoint: Checkpoint) -> Protection? {
   claim (result is not none) == must_stay(self, checkpoint)
 
@@ -64,12 +67,14 @@ pub fn Family.protection(self, checkpoint: Checkpoint) -> Protection? {
 
   run = checkpoint.address.run
   match checkpoint.condition {
-    :complete(time) => if @has_complete_after(run, time) { none } else { :newest }
+    :complete(time) => if not @has_complete_after(run, time) { return :newest }
 
     // Until a later one is complete, its missing pieces may still be on their way.
-    :damaged(time, _) => if @has_complete_after(run, time) { none } else { :in_doubt }
-    :doubtful(_, _) => :in_doubt
+    :damaged(time, _) => if not @has_complete_after(run, time) { return :in_doubt }
+    :doubtful(_, _) => return :in_doubt
   }
+
+  if checkpoint.is_write_protected { :write_protected } else { none }
 }
 
 fn Family.has_complete_after(self, run: Str, time: Time) -> Bool {

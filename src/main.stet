@@ -53,7 +53,7 @@ claim before plan.make(planned, targets, budget) {
 }
 
 // A checkpoint is only retired from the folder that was surveyed, if the latest plan drops it. So
-// it's no branch point, and its run has a later complete one.
+// it's no branch point, it wasn't write-protected, and its run has a later complete one.
 claim before removal.retire(root, address) {
   is_pruned(root)
     and (every survey.current_family(surveyed, _) returned _ { identical(surveyed, root) })

@@ -229,22 +229,52 @@ fn write_protect(path: Str) {
 
 fn retired_file_count() -> Int { files().count((path, _) => path.contains("/.removing-")) }
 
-test "a write-protected checkpoint doesn't keep the others' space from being freed" with scenarios {
+// Holds up calls on this file, and lets those on any other go on.
+fn stall(path: Text) { expect main_host().edit_disk(disk => disk.stall(path)) }
+
+// Prunes, and write-protects these folders too late for the plan.
+fn prune_and_protect_late(folders: [Text]) -> CommandResult {
+  stall("sims/hot/t4/p0")
+  process = start_command("prune {request}")
+
+  // The first pass, the sync and the second pass each reach the last checkpoint, and then go back.
+  for _ in 0..3 {
+    for file in ["sims/hot/t4/p0", "sims/base/costs.txt"] {
+      stall(file)
+      wait(1s)
+    }
+  }
+
+  for folder in folders { write_protect(folder) }
+  _ = main_host().edit_disk(disk => disk.stall(none))
+  exit_code = process.wait_for_exit(1m) else panic("it ends")
+  CommandResult { exit_code, stdout: process.stdout(), stderr: process.stderr() }
+}
+
+test "a leftover that can't be deleted doesn't keep the others' space from being freed"
+    with scenarios {
   with_family(() => {
-    write_protect("base/t0")
-    expect run_command("prune {request}").exit_code == 3
-    expect retired_file_count() == 3
+    leftovers: List<Text> = ["base/.removing--1", "base/.removing-99", "hot/.removing--1"]
+    stuck = leftovers.filter(_ => each(false, true))
+    for path in leftovers { write_file("sims/{path}/p0", "") }
+    for path in stuck { write_protect(path) }
+
+    result = run_command("prune {request}")
+    expect result.exit_code == if stuck.is_empty() { 0 } else { 3 }
+    expect retired_file_count() == stuck.size
+    expect files().all((path, _) => not is_in_any(path, victims))
+    expect result.stdout == expected_report
   })
 }
 
-test "whatever is write-protected, the rest is removed and the report is printed" with scenarios {
+test "whatever is protected too late, the rest is removed and the report is printed"
+    with scenarios {
   with_family(() => {
     protected = (victims + ["base", "hot"]).filter(_ => each(false, true))
-    for path in protected { write_protect(path) }
     freed = victims.filter(victim => not protected.any(path => victim.starts_with(path)))
     at_start = files().size
 
-    result = run_command("prune {request}")
+    result = prune_and_protect_late(protected)
     expect result.exit_code == if protected.is_empty() { 0 } else { 3 }
     expect files().size == at_start - 3 * freed.size
     expect files().all((path, _) => not is_in_any(path, freed))
@@ -325,7 +355,7 @@ test "a survivor that was copied in without a sync outlasts a power cut" with sc
 test "a simulation that saves a checkpoint at any point in a prune keeps it" with scenarios {
   set_time_limit(120s)
   with_family(() => {
-    operation = each(1..=700)
+    operation = each(1..=800)
     (result, saved) = sim.pause_at_file_operation(
       operation,
       1m,
@@ -336,7 +366,7 @@ test "a simulation that saves a checkpoint at any point in a prune keeps it" wit
       },
     )
 
-    if operation == 700 { expect saved is none }  // So no operation was left out.
+    if operation == 800 { expect saved is none }  // So no operation was left out.
     expect result.exit_code == 0
     if saved is not none { expect files_in(files(), "hot/t5").size == 3 }
   })
@@ -835,6 +865,16 @@ test "a write-protected run keeps all of its checkpoints" with scenarios {
       ],
       "40.00",
     )
+  })
+}
+
+test "write protection is the last note, whatever else keeps a checkpoint" with scenarios {
+  with_family(() => {
+    write_file("sims/base/t6/p0", "")
+    for path in ["base/t2", "base/t6"] { write_protect(path) }
+    report = run_command("plan {request}").stdout
+    expect report.contains("  branch point; restart point; write-protected\n")
+    expect report.contains("  left alone; not sealed; write-protected\n")
   })
 }
 

@@ -1,7 +1,7 @@
 // Removes checkpoints in two steps. Retiring renames one out of use, all at once. Sweeping deletes
 // the pieces of whatever has been retired, by this run or by one that was cut short. Neither step
 // writes any data, so both work on a full disk. Both go on past a failure and report it at the
-// end, or one write-protected checkpoint would keep every prune from freeing any space.
+// end, or one leftover that can't be deleted would keep every prune from freeing any space.
 import io
 import ./family { Address, Family }
 

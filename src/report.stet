@@ -34,12 +34,11 @@ fn checkpoint_table(family: Family, chosen: Plan) -> Text {
 
 fn notes(family: Family, checkpoint: Checkpoint, is_restart_point: Bool) -> List<Text> {
   var found = List<Text>()
-  if family.protection(checkpoint) is some(protection) {
-    found.push(match protection {
-      :branch_point => "branch point"
-      :newest => "newest"
-      :in_doubt => "left alone"
-    })
+  match family.protection(checkpoint) {
+    some(:branch_point) => found.push("branch point")
+    some(:newest) => found.push("newest")
+    some(:in_doubt) => found.push("left alone")
+    some(:write_protected) | none => {}
   }
 
   match checkpoint.condition {
@@ -48,6 +47,7 @@ fn notes(family: Family, checkpoint: Checkpoint, is_restart_point: Bool) -> List
     :doubtful(_, why) => found.push(why)
   }
 
+  if checkpoint.is_write_protected { found.push("write-protected") }
   found
 }
 
