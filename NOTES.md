@@ -21,7 +21,7 @@
 
 Rules 1, 2 and 6 hold for the family as it was at prune's last look, since no check can rule out a
 write between that and the renames. Restores, overwrites, new branches and jobs that read an old
-checkpoint run under `flock -s FAMILY`.
+checkpoint run under `flock -s FAMILY`. Rule 7 holds for the modes as they are just before each rename.
 
 ## Other rules
 - A family has a folder for each run, a folder in that for each checkpoint, and a manifest of sizes

@@ -74,6 +74,8 @@ damaged with no later complete one in its run.
 A checkpoint is **write-protected** if its folder, a folder inside it or its run's folder lacks the
 owner's write permission, as after `chmod -R a-w`. That holds for root too, but read-only files alone
 protect nothing. It stays, with `write-protected` as its last note, and is otherwise judged as above.
+If you protect it after prune's last look, but before its rename, it still stays. That counts as a
+failed rename, so the report says `remove` and prune exits with 3.
 
 ## What stays
 
@@ -127,7 +129,8 @@ cost as above. The search that it checks is only tested, and a wrong answer woul
   only tested.
 - The plan is for the folder, the budget and the moments on the command line, once that's parsed.
   The report is made from that plan.
-- Only checkpoints that the plan drops are renamed, each to `.removing-NUMBER` in its own run.
+- Only checkpoints that the plan drops are renamed, each to `.removing-NUMBER` in its own run, and
+  only if a second check has just found that it isn't write-protected.
 - A prune that exits with 0 has renamed all of them. One that exits with 1 has renamed and deleted
   nothing.
 - Nothing is deleted except under `.removing-NUMBER` in one of the family's runs, once there's a plan

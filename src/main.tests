@@ -267,17 +267,19 @@ test "a leftover that can't be deleted doesn't keep the others' space from being
   })
 }
 
-test "whatever is protected too late, the rest is removed and the report is printed"
+test "what's protected too late for the plan stays, and the rest is removed and reported"
     with scenarios {
   with_family(() => {
     protected = (victims + ["base", "hot"]).filter(_ => each(false, true))
     freed = victims.filter(victim => not protected.any(path => victim.starts_with(path)))
-    at_start = files().size
+    var expected = files()
+    expected.retain((path, _) => not is_in_any(path, freed))
+    is_root = each(false, true)
+    main_host().edit_disk(disk => disk.ignores_modes = is_root)
 
     result = prune_and_protect_late(protected)
     expect result.exit_code == if protected.is_empty() { 0 } else { 3 }
-    expect files().size == at_start - 3 * freed.size
-    expect files().all((path, _) => not is_in_any(path, freed))
+    expect files() == expected
     expect result.stdout == expected_report
   })
 }

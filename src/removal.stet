@@ -4,6 +4,8 @@
 // end, or one leftover that can't be deleted would keep every prune from freeing any space.
 import io
 import ./family { Address, Family }
+import ./inspection
+import ./pieces
 
 // A survey ignores names that begin with a dot, and so does a shell's `*`.
 const retired_prefix = ".removing-"
@@ -54,7 +56,18 @@ fn retire(root: io.Folder, address: Address) {
       and into is none
   }
 
+  claim before io.Folder.rename_new(_, _, _, _, _) {
+    last inspection.is_write_protected(top, looked_at, _) returned false
+      and identical(top, root)
+      and looked_at == address
+  }
+
   claim if succeeds { io.Folder.rename_new returned _ }
+
+  // Protection may have been added while the plan was being made.
+  if inspection.is_write_protected(root, address, pieces.list(root.subfolder(address.path()))) {
+    fail root.error(address.path(), :denied)
+  }
 
   run = root.subfolder(address.run)
   stat = run.stat(address.name) else fail run.error(address.name, :missing)
