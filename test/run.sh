@@ -76,5 +76,23 @@ expect_exit 0 "$PROGRAM" plan sims --budget 1T base@1.5
 expect_exit 0 "$PROGRAM" prune sims --budget "$budget" base@2.5
 [ "$(ls -A sims/base | tr '\n' ' ')" = 'costs.txt t2 t3 ' ]
 
+# A branch in the wrong folder is refused, but one in a snapshot or behind a link stops nothing.
+mkdir -p sims/.snapshot/daily/hot sims/variants/hot
+echo base/t2 | tee sims/.snapshot/daily/hot/parent.txt outside/parent.txt > sims/variants/hot/parent.txt
+ln -s "$PWD/outside" sims/variants/linked
+expect_exit 1 "$PROGRAM" prune sims --budget 150k base@3
+expect_text err 'variants/hot/parent.txt is misplaced'
+rm sims/variants/hot/parent.txt
+
+# A write-protected checkpoint stays, even if this is run as root.
+chmod -R a-w sims/base/t2
+expect_exit 1 "$PROGRAM" prune sims --budget 150k base@3
+expect_text err "takes $budget bytes"
+expect_exit 0 "$PROGRAM" prune sims --budget "$budget" base@2.5
+expect_text out 'restart point; write-protected'
+chmod u+w sims/base/t2
+expect_exit 0 "$PROGRAM" prune sims --budget 150k base@3
+[ "$(ls -A sims/base | tr '\n' ' ')" = 'costs.txt t3 ' ]
+
 expect_exit 0 "$PROGRAM" --help
 expect_text out usage
