@@ -1,8 +1,11 @@
 # Notes
 
 ## Open questions
-- **Is a link that's named `parent.txt` "a file"?** We say yes, and refuse a misplaced one without
-  following it, since a branch that was copied by `cp -rs` has one. A folder of that name doesn't count.
+- **May the command line name a new branch's own branch time?** If its `costs.txt` didn't cover that
+  time, that used to be refused. We now serve it from the parent, as the list does, since the branch
+  has reached it.
+- **Is a missing family folder "nothing in either place"?** With no entry on the command line we say
+  yes, and exit with 2 as before. With one, it's still 3.
 
 ## Rules that must always hold
 1. My branch points, and each run's newest complete checkpoint, are never removed. Nor does a branch
@@ -11,15 +14,20 @@
    removed, or that isn't in the past of the moment that I want.
 3. A checkpoint is renamed out of use before its first piece is deleted. After a crash or a power
    cut, whatever still has its name is as whole as it was.
-4. What stays fits my budget, and every wanted moment has a restart point. Otherwise nothing is
-   removed.
-5. No other choice that fits and keeps all that must stay has a shorter longest recomputation.
+4. What stays fits my budget, and every wanted moment that its run has reached has a restart point.
+   Otherwise nothing is removed.
+5. No other choice that fits and keeps all that must stay has a shorter longest recomputation,
+   stretches included.
 6. Nothing is deleted but the checkpoints that the plan names: not one that's still being written,
    not one that would still fit, and nothing outside the family's folder. A prune that succeeds has
    removed all that its plan names, and any leftovers of an earlier one.
 7. A checkpoint that I've write-protected is never renamed or deleted, whoever runs the program.
+8. Every reached moment of a wanted stretch can be recomputed from its row's restart point, a complete
+   survivor in its own past, for no more than that row's cost.
+9. A prune serves each entry of my list, reports it as not reached, or removes nothing. The list itself
+   is never changed or deleted.
 
-Rules 1, 2 and 6 hold for the family as it was at prune's last look, since no check can rule out a
+Rules 1, 2, 6 and 9 hold for the family as it was at prune's last look, since no check can rule out a
 write between that and the renames. Restores, overwrites, new branches and jobs that read an old
 checkpoint run under `flock -s FAMILY`. Rule 7 holds for the modes as they are just before each rename.
 
@@ -32,8 +40,16 @@ checkpoint run under `flock -s FAMILY`. Rule 7 holds for the modes as they are j
 - A checkpoint with no manifest stays, and so does a damaged one that no later complete one in its
   run supersedes. An old one that's being restored without the lock can look damaged, and be removed.
 - A checkpoint that no wanted moment needs stays while there's room, since a deletion can't be undone.
-- Of two equally costly moments, the one that's named first gets the room, even if the other would
-  gain far more.
+- Of two equally costly moments or parts, the one that's named first gets the room, even if the other
+  would gain far more. Within a stretch, that's the earlier part.
+- A stretch gets no room for a cut that leaves its part as costly as before, as where `costs.txt` is flat.
+- Several survivors with the same time cut a stretch once. A listed stretch that begins just where its
+  run has reached has a row such as `base@4..4`.
+- A run that's no branch and has no costs yet has reached nothing.
+- An unknown run in `wanted.txt` is refused with its line, even if the entry would wait. A run whose
+  name has a `#`, or begins with a space, can't be listed.
+- A `wanted.txt` that's a folder, or isn't UTF-8, is unreadable. If the list has been emptied by the
+  last look, and the command line has no entry, the command exits with 2 and removes nothing.
 - A checkpoint's size is the sum of its files' lengths, with its manifest. A hard link counts each
   time, and a sparse file counts in full.
 - Names that begin with a dot, `lost+found`, and a run's loose files and links are neither runs nor
@@ -44,9 +60,12 @@ checkpoint run under `flock -s FAMILY`. Rule 7 holds for the modes as they are j
 - A misplaced `parent.txt` is looked for before the pieces are read, and again at the last look.
   `lost+found` and names that begin with a dot limit that search at any depth, but `.removing-NUMBER`
   is only a leftover directly in a run. A checkpoint with no valid manifest lists no pieces.
+- A misplaced link that's named `parent.txt` is refused without being followed, since a branch that was
+  copied by `cp -rs` has one. A folder of that name doesn't count.
 - "Newest" goes by simulation time. If several complete checkpoints tie for it, they all stay.
 - A damaged branch point stays, but the branch's early moments restart from further back.
-- A moment before a run's branch time belongs to its parent.
+- A moment before a run's branch time belongs to its parent. The branch time itself needs no line in
+  the branch's `costs.txt`, until the branch has a complete checkpoint or a later moment is wanted.
 - A moment before the first complete checkpoint has no restart point. To restart from the initial
   conditions, seal them as a checkpoint.
 - Times are compared exactly, so a checkpoint at 2.5000001 can't serve a moment at 2.5.
