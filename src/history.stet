@@ -154,6 +154,11 @@ fn fork_of(family: Family, run: Run) -> Fork? {
 
 fn Timeline.has_begun_by(self, time: Time) -> Bool { @fork is not some(fork) or fork.time <= time }
 
+// A new branch may have no costs yet, and needs none to get to where it began.
+fn Timeline.is_uncosted_fork(self, time: Time) -> Bool {
+  @fork is some(fork) and fork.time == time and @costs.spent_by(time) is none
+}
+
 fn Timeline.spent_by(self, time: Time) -> Size {
   @costs.spent_by(time) else fail Inconsistency.no_cost(Target { run: @run, time })
 }
@@ -208,7 +213,7 @@ pub fn History.restarts(self, target: Target) -> Chain {
 
     spec run = run_named(@family, reached.run) else never
     proof none_before_the_fork(@family, run, timeline, reached.time)
-    if timeline.has_begun_by(reached.time) {
+    if timeline.has_begun_by(reached.time) and not timeline.is_uncosted_fork(reached.time) {
       spent = timeline.spent_by(reached.time)
       spec before = chain
       add_stops(edit chain, timeline.stops, reached.time, cost_after + spent, target)

@@ -36,6 +36,13 @@ test "a moment before a run's fork belongs to its ancestor" {
   expect ways(three_runs(), "cold", 0.0) == "a=0"
 }
 
+test "a branch with no costs yet has its branch time, and nothing later" {
+  var family = three_runs()
+  family.runs.push(run("new", each("", "0 0\n0.5 1"), parent: "base/b"))
+  expect ways(family, "new", 1.0) == "b=0 a=1"
+  expect ways(family, "new", 1.5) fails :no_cost(Target { run: "new", .. })
+}
+
 test "the order of runs and checkpoints doesn't matter" {
   forward = three_runs()
   backward = Family { runs: forward.runs.reversed(), checkpoints: forward.checkpoints.reversed() }

@@ -71,7 +71,9 @@ pub spec fn is_restart_within(
 
   parent = this.parent else return false
   forked = time_of(family, parent) else return false
-  if time < forked {
+
+  // A branch gets to its branch time at its parent's cost, even if it has no costs of its own.
+  if time < forked or (time == forked and this.costs.on_the_line(time) is none) {
     return is_restart_within(family, at, cost, parent.run, time, runs_left - 1)
   }
 
