@@ -60,6 +60,14 @@ fn parse_mark(line: Str, previous: Mark?) -> Mark {
   Mark { time, seconds }
 }
 
+pub fn Costs.last_time(self) -> Time? {
+  claim every time: Time {
+    (result is some(last) and time <= last) == @marks.any(mark => mark.time >= time)
+  }
+
+  @marks.last()?.time
+}
+
 // What `spent_by` gives, for claims. Unlike it, this is known not to panic.
 pub spec fn Costs.on_the_line(self, time: Time) -> Int? {
   opaque

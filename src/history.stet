@@ -2,19 +2,12 @@
 import ./costs { Costs, Time }
 import ./cover { Chain, Restart }
 import ./family { Address, Family, Run }
-import ./lineage { is_own_restart, is_restart, is_restart_within, run_named, time_of }
+import ./lineage { has_reached, is_own_restart, is_restart, is_restart_within, run_named, time_of }
 
 pub data Target { run: Text, time: Time }
 
-pub Target is Shown, FromText {
-  misfit = "must be RUN@TIME, such as base@2.5"
-
+pub Target is Shown {
   fn text(self) -> Text { "{@run}@{@time}" }
-
-  fn read(text: Str) -> Target? {
-    (run, time) = text.cut_last('@')
-    Target { run, time: try costs.parse_time(try time) }
-  }
 }
 
 // A complete checkpoint, by its index in the family, and what its run had spent by then.
@@ -181,6 +174,20 @@ fn History.has_root(self, run: Str) -> Bool {
   }
 
   false
+}
+
+// Returns how far a run has got, or none if it's no branch and has no costs yet.
+pub fn History.reached(self, run: Str) -> Time? {
+  claim if succeeds {
+    every time: Time {
+      has_reached(@family, run, time) == (result is some(last) and time <= last)
+    }
+  }
+
+  timeline = @timeline(run)
+  costed = timeline.costs.last_time()
+  fork = timeline.fork else return costed
+  if costed is some(last) and last > fork.time { last } else { fork.time }
 }
 
 // Lists the complete checkpoints in the target's past, nearest first. Before its fork, a run's past

@@ -22,6 +22,26 @@ pub spec fn time_of(family: Family, address: Address) -> Time? {
   }
 }
 
+// A run has reached the last time in its costs, and a branch at least its branch time.
+pub spec fn has_reached(family: Family, run: Str, time: Time) -> Bool {
+  run_named(family, run) is some(this)
+    and ((this.costs.last_time() is some(last) and time <= last)
+      or (this.parent is some(parent)
+        and time_of(family, parent) is some(forked)
+        and time <= forked))
+}
+
+// Checkpoint number `at` is complete, and its time is no later than `time`.
+pub spec fn is_saved_by(family: Family, at: Int, time: Time) -> Bool {
+  family.checkpoints.get(at) is some(start)
+    and start.condition is :complete(saved)
+    and saved <= time
+}
+
+pub spec fn is_saved_before(family: Family, at: Int, time: Time) -> Bool {
+  family.checkpoints.get(at) is some(start) and start.condition is :complete(saved) and saved < time
+}
+
 // `start` is complete, and `run` passed through it on the way to `time`.
 pub spec fn is_complete_ancestor(family: Family, start: Checkpoint, run: Str, time: Time) -> Bool {
   start.condition is :complete(saved)

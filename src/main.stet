@@ -5,12 +5,13 @@ import settings
 import system
 import ./costs { Time }
 import ./family { must_stay }
-import ./history { Inconsistency, Target }
+import ./history { Inconsistency }
 import ./plan
 import ./removal { is_removing_number }
 import ./report
 import ./seal
 import ./survey
+import ./wanted { Entry }
 
 // The command is a prune, and `root` is the folder that it names.
 spec fn is_pruned(root: io.Folder) -> Bool {
@@ -39,14 +40,14 @@ claim before survey.current_family(root, findings) {
   }
 }
 
-// Every plan is for the latest survey, with the command line's moments and budget.
-claim before plan.make(planned, targets, budget) {
+// Every plan is for the latest survey, with the command line's entries and budget.
+claim before plan.make(planned, entries, budget) {
   last survey.current_family(_, _) returned found
     and identical(planned, found)
     and any cli.read<Command>(_, _, _, _, _) returned command {
       match command {
         :plan(_, wanted, space) | :prune(_, wanted, space) =>
-          identical(targets, wanted[..]) and budget == space.budget.bytes
+          identical(entries, wanted[..]) and budget == space.budget.bytes
         :seal(_, _) => false
       }
     }
@@ -83,9 +84,9 @@ claim before io.Folder.remove_tree(folder, _, _) {
 
 // What's printed is the report on the latest plan.
 claim before io.write_stdout(text) {
-  last plan.make(planned, targets, budget) returned chosen
+  last plan.make(planned, entries, budget) returned chosen
     and last report.describe(a, b, c, d) returned described
-    and identical((a, b, c, d), (planned, targets, budget, chosen))
+    and identical((a, b, c, d), (planned, entries, budget, chosen))
     and text == described.bytes
 }
 
@@ -106,8 +107,8 @@ claim never uses files except [
 // Deletes simulation checkpoints to fit a budget, and keeps those that make recomputing cheapest.
 type Command =
   | seal(checkpoint: cli.File, Seal)  // record a finished checkpoint's time and pieces
-  | plan(family: cli.File, wanted: Targets, Space)  // print what would stay, and change nothing
-  | prune(family: cli.File, wanted: Targets, Space)  // remove the checkpoints that don't stay
+  | plan(family: cli.File, wanted: Entries, Space)  // print what would stay, and change nothing
+  | prune(family: cli.File, wanted: Entries, Space)  // remove the checkpoints that don't stay
 
 data Seal {
   time: Time,               // the simulation time that it holds
@@ -118,7 +119,7 @@ data Space {
   budget: Budget,  // the space for all checkpoints, such as 500G or 2TiB
 }
 
-type Targets = List<Target> where it.size > 0
+type Entries = List<Entry> where it.size > 0
 type Budget { bytes: Int } where bytes >= 0
 
 Budget is Shown, FromText {
@@ -161,7 +162,7 @@ fn run(command: Command) {
   }
 }
 
-fn preview(root: io.Folder, wanted: [Target], budget: Int) {
+fn preview(root: io.Folder, wanted: [Entry], budget: Int) {
   claim never uses files except [files.read, io.Folder.lock]
 
   _lock = lock(root, shared: true)
@@ -170,7 +171,7 @@ fn preview(root: io.Folder, wanted: [Target], budget: Int) {
   io.write_stdout(report.describe(family, wanted, budget, plan.make(family, wanted, budget)))
 }
 
-fn prune(root: io.Folder, wanted: [Target], budget: Int) {
+fn prune(root: io.Folder, wanted: [Entry], budget: Int) {
   claim if succeeds { has_carried_out_plan() }
 
   _lock = lock(root, shared: false)
@@ -201,10 +202,10 @@ fn lock(root: io.Folder, shared: Bool) -> io.Lock {
 }
 
 // Catches a mistyped run, or a bad layout, before hours go into reading the pieces.
-fn check_run_names(root: io.Folder, wanted: [Target]) {
+fn check_run_names(root: io.Folder, wanted: [Entry]) {
   runs = survey.runs(root)
-  for target in wanted {
-    if not runs.any(each => each.name == target.run) { fail Inconsistency.no_such_run(target.run) }
+  for entry in wanted {
+    if not runs.any(each => each.name == entry.run) { fail Inconsistency.no_such_run(entry.run) }
   }
 }
 

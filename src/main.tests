@@ -940,3 +940,109 @@ test "protection that's added at any point in the first pass counts" with scenar
     }
   })
 }
+
+// Writes the costs of `base` up to its last time, and a checkpoint at each time from `first`.
+fn grow_base(first: Int, last: Int) {
+  write_file("sims/base/costs.txt", rising_costs(last))
+  for time in first..=last { add_tiny_checkpoint("base/t{time}", time) }
+}
+
+// Each unit of time costs 10 hours more than the one before.
+fn rising_costs(last: Int) -> Text {
+  List.filled_by(last + 1, time => "{time} {5 * time * (time + 1)}\n").join("")
+}
+
+fn check_prunes(command: Str, report: Str, removed: [Text]) {
+  var expected = files()
+  expected.retain((path, _) => not is_in_any(path, removed))
+  expect run_command(command) == CommandResult { stdout: report }
+  expect files() == expected
+}
+
+const stretch_report = """
+  action  checkpoint  time   size  note
+  keep    base/t0        0  138 B  restart point
+  remove  base/t1        1  138 B
+  remove  base/t2        2  138 B
+  keep    base/t3        3  138 B  restart point
+  remove  base/t4        4  138 B
+  keep    base/t5        5  138 B  restart point
+  keep    base/t6        6  138 B  newest
+
+  wanted       restart from  core-hours
+  base@0.5..3  base/t0            60.00
+  base@3..5    base/t3            90.00
+  base@5..6    base/t5            60.00
+
+  Keep 4 (552 B of 600 B) and remove 3 (414 B). The longest recomputation is 90.00 core-hours.
+
+  """
+
+test "a stretch is cut into parts, of which the longest is as short as it can be" with scenarios {
+  on_machine(() => {
+    grow_base(0, 6)
+    check_prunes("prune sims --budget 600 base@0.5..6", stretch_report, [
+      "base/t1", "base/t2", "base/t4",
+    ])
+  })
+}
+
+const branch_stretch_report = """
+  action  checkpoint  time   size  note
+  remove  base/t0        0  138 B
+  keep    base/t1        1  138 B  restart point
+  keep    base/t2        2  138 B  branch point; damaged: p has the wrong checksum
+  keep    base/t3        3  138 B  branch point
+  keep    base/t4        4  138 B  newest
+  keep    cold/t4        4  138 B  newest
+  keep    hot/t3         3  138 B  restart point
+  keep    hot/t4         4  138 B  restart point
+  keep    hot/t5         5  138 B  newest
+
+  wanted      restart from  core-hours
+  hot@1.5..3  base/t1            65.00
+  hot@3..4    hot/t3             75.00
+  hot@4..5    hot/t4            110.00
+  hot@3..3    hot/t3              0.00
+
+  Keep 8 (1.1 kB of 1.2 kB) and remove 1 (138 B). The longest recomputation is 110.00 core-hours.
+
+  """
+
+test "a stretch that begins in the parent is only cut by its own past" with scenarios {
+  on_machine(() => {
+    grow_base(0, 4)
+    write_file("sims/base/t2/p", "0123456780")
+    write_file("sims/cold/costs.txt", "3 0\n4 5\n")
+    write_file("sims/cold/parent.txt", "base/t3\n")
+    add_tiny_checkpoint("cold/t4", 4)
+    write_file("sims/hot/costs.txt", "2 0\n3 45\n4 120\n5 230\n")
+    write_file("sims/hot/parent.txt", "base/t2\n")
+    for time in 3..=5 { add_tiny_checkpoint("hot/t{time}", time) }
+    check_prunes("plan sims --budget 1200 hot@1.5.. hot@3..3", branch_stretch_report, [])
+  })
+}
+
+test "a stretch is refused if any of it has no cost or no restart point" with scenarios {
+  on_machine(() => {
+    grow_base(1, 4)
+    (stretch, message) = each(
+      ("3..5", "base/costs.txt doesn't cover time 5"),
+      ("5..", "base/costs.txt doesn't cover time 5"),
+      ("-1..3", "base/costs.txt doesn't cover time -1"),
+      ("0.5..3", "base@0.5 has no complete checkpoint in its past"),
+      ("0.5..1", "base@0.5 has no complete checkpoint in its past"),
+    )
+
+    check_is_refused("prune sims --budget 300 base@{stretch}", refusal(message))
+  })
+}
+
+test "a bad stretch is a mistake in the command line" with scenarios {
+  on_machine(() => {
+    grow_base(0, 4)
+    before = files()
+    result = run_command("prune sims --budget 300 base@{each("0...5", "..3", "3..1")}")
+    expect result.exit_code == 2 and result.stdout == "" and files() == before
+  })
+}

@@ -1,13 +1,19 @@
-// Decides, for a family, a budget and the wanted moments, which checkpoints stay.
+// Decides, for a family, a budget and what's wanted, which checkpoints stay.
 import ./choice { is_within }
+import ./costs { Time }
 import ./cover { Chain, Restart, total_bytes }
 import ./family { Family, is_branch_point, is_newest_complete, is_superseded, must_stay }
-import ./history { History, Target, is_chain_to }
-import ./lineage { is_complete_ancestor, is_restart }
+import ./history { History, Target }
+import ./lineage { is_complete_ancestor, is_restart, is_saved_before, is_saved_by }
+import ./spans { Part, Span, is_chain_through, is_due }
 import ./spread
+import ./wanted { Entry }
 
-// `kept` has an item for each of the family's checkpoints, and `restarts` one for each target.
-pub data Plan { kept: List<Bool>, restarts: List<Restart> }
+// `kept` has an item for each of the family's checkpoints. The parts are in the report's order.
+pub data Plan { kept: List<Bool>, parts: List<Part> }
+
+// `restarts` has an item for each step.
+data Decision { kept: List<Bool>, restarts: List<Restart> }
 
 pub type Refusal = no_restart_point(Target) | budget_too_small(needed: Int) | too_many_bytes
 
@@ -21,18 +27,26 @@ spec fn is_allowed(family: Family, budget: Int, kept: [Bool]) -> Bool {
   }
 }
 
-// The target can be recomputed from one of the survivors for at most `limit`.
-spec fn is_served(family: Family, target: Target, kept: [Bool], limit: Int) -> Bool {
+// This moment of the entry can be recomputed from a survivor for at most `limit`. Past the entry's
+// first moment, that has to be an earlier survivor, since a part is paid for right up to its end.
+spec fn is_served(family: Family, entry: Entry, time: Time, kept: [Bool], limit: Int) -> Bool {
   any at: Int, cost: Int {
-    is_restart(family, at, cost, target.run, target.time) and kept.get(at) == true and cost <= limit
+    is_restart(family, at, cost, entry.run, time)
+      and kept.get(at) == true
+      and cost <= limit
+      and (time == entry.from or is_saved_before(family, at, time))
   }
 }
 
-spec fn serves_all(family: Family, targets: [Target], kept: [Bool], limit: Int) -> Bool {
-  every target in targets { is_served(family, target, kept, limit) }
+spec fn serves_all(family: Family, entries: [Entry], kept: [Bool], limit: Int) -> Bool {
+  every entry in entries {
+    every time: Time {
+      if is_due(family, entry, time) { is_served(family, entry, time, kept, limit) }
+    }
+  }
 }
 
-pub fn make(family: Family, targets: [Target], budget: Int) -> Plan {
+pub fn make(family: Family, entries: [Entry], budget: Int) -> Plan {
   require budget >= 0
 
   claim if succeeds {
@@ -64,34 +78,58 @@ pub fn make(family: Family, targets: [Target], budget: Int) -> Plan {
     }
   }
 
-  // Each target restarts from a complete survivor in its own past.
+  // Every wanted moment is in a part of its entry.
   claim if succeeds {
-    result.restarts.size == targets.size and every at, restart in result.restarts {
-      family.checkpoints.get(restart.checkpoint) is some(start)
-        and is_complete_ancestor(family, start, targets[at].run, targets[at].time)
-        and result.kept[restart.checkpoint]
+    every index, entry in entries {
+      every time: Time {
+        if is_due(family, entry, time) {
+          any part in result.parts { part.span.entry == index and part.span.has(time) }
+        }
+      }
     }
   }
 
-  // Each cost is the true one.
+  // A part begins and ends at moments that its entry wants.
   claim if succeeds {
-    every at, restart in result.restarts {
-      is_restart(family, restart.checkpoint, restart.cost, targets[at].run, targets[at].time)
+    every part in result.parts { spans.is_within_entry(family, entries, part.span) }
+  }
+
+  // Each part restarts from a complete survivor that's in the past of every moment in it.
+  claim if succeeds {
+    every part in result.parts {
+      family.checkpoints.get(part.restart.checkpoint) is some(start)
+        and result.kept[part.restart.checkpoint]
+        and every time: Time {
+          if part.span.has(time) { is_complete_ancestor(family, start, part.span.run, time) }
+        }
     }
   }
 
-  // No survivor would be a cheaper restart for a target than the one that it's given.
+  // Each cost is the true one, to the part's end.
   claim if succeeds {
-    every at, restart in result.restarts {
-      not is_served(family, targets[at], result.kept, restart.cost - 1)
+    every part in result.parts {
+      is_restart(family, part.restart.checkpoint, part.restart.cost, part.span.run, part.span.end)
+    }
+  }
+
+  // No survivor would be a cheaper restart for a part than the one that it's given.
+  claim if succeeds {
+    every part in result.parts {
+      every at: Int, cost: Int {
+        if is_restart(family, at, cost, part.span.run, part.span.end)
+            and is_saved_by(family, at, part.span.start)
+            and result.kept.get(at) == true {
+          part.restart.cost <= cost
+        }
+      }
     }
   }
 
   // No other choice that fits, and keeps what must stay, has a shorter longest recomputation.
   claim if succeeds {
     every rival: List<Bool>, limit: Int {
-      if is_allowed(family, budget, rival) and serves_all(family, targets, rival, limit) {
-        every restart in result.restarts { restart.cost <= limit }
+      if is_allowed(family, budget, rival) and serves_all(family, entries, rival, limit) {
+        every part in result.parts { part.restart.cost <= limit }
       }
     }
   }
@@ -99,32 +137,15 @@ pub fn make(family: Family, targets: [Target], budget: Int) -> Plan {
   // It only blames the budget, or a lack of restart points, when no choice would do.
   claim if fails Refusal.budget_too_small(_) or fails Refusal.no_restart_point(_) {
     every rival: List<Bool>, limit: Int {
-      not (is_allowed(family, budget, rival) and serves_all(family, targets, rival, limit))
+      not (is_allowed(family, budget, rival) and serves_all(family, entries, rival, limit))
     }
   }
 
   history = History.of(family)
-  chains = chains_to(history, targets)
-  prove every kept: List<Bool>, limit: Int {
-    if serves_all(family, targets, kept, limit) { is_within(chains, kept, limit) }
-  }
-
-  plan = decide(family, history, chains, budget)
-  prove every at, restart in plan.restarts {
-    family.checkpoints.get(restart.checkpoint) is some(start)
-      and is_complete_ancestor(family, start, targets[at].run, targets[at].time)
-  } by {
-    lineage.restart_is_an_ancestor(
-      family,
-      restart.checkpoint,
-      restart.cost,
-      targets[at].run,
-      targets[at].time,
-      family.runs.size,
-    )
-  }
-
-  plan
+  steps = spans.steps(family, history, entries)
+  chains = chains_through(family, history, steps)
+  Decision { kept, restarts } = decide(family, history, chains, budget)
+  Plan { kept, parts: spans.join(steps, restarts) }
 }
 
 spec fn is_hopeless(family: Family, chains: [Chain], budget: Int) -> Bool {
@@ -133,7 +154,7 @@ spec fn is_hopeless(family: Family, chains: [Chain], budget: Int) -> Bool {
   }
 }
 
-fn decide(family: Family, history: History, chains: [Chain], budget: Int) -> Plan {
+fn decide(family: Family, history: History, chains: [Chain], budget: Int) -> Decision {
   claim if succeeds {
     result.kept.size == family.checkpoints.size and is_allowed(family, budget, result.kept)
   }
@@ -179,10 +200,10 @@ fn decide(family: Family, history: History, chains: [Chain], budget: Int) -> Pla
   fill(edit kept, sizes, budget, List.filled_by(sizes.size, index => index))
 
   restarts = chains.map(chain => {
-    choice.best_restart(chain, kept) else panic("every target has a survivor in its chain")
+    choice.best_restart(chain, kept) else panic("every step has a survivor in its chain")
   })
 
-  Plan { kept, restarts }
+  Decision { kept, restarts }
 }
 
 // Checks here, once, that no sum of these can overflow.
@@ -195,28 +216,33 @@ fn sizes_of(family: Family) -> List<Size> {
   family.checkpoints.map(checkpoint => checkpoint.bytes)
 }
 
-fn chains_to(history: History, targets: [Target]) -> List<Chain> {
+fn chains_through(family: Family, history: History, steps: [Span]) -> List<Chain> {
+  proved require identical(history.family, family)
+
   claim if succeeds {
-    result.size == targets.size
-      and every at, chain in result { is_chain_to(history.family, targets[at], chain) }
+    result.size == steps.size
+      and every at, chain in result { is_chain_through(family, steps[at], chain) }
   }
 
   claim never fails Refusal.budget_too_small(_)
   claim if fails Refusal.no_restart_point(_) {
-    any target in targets { is_chain_to(history.family, target, []) }
+    any step in steps { is_chain_through(family, step, []) }
   }
 
   var chains = List<Chain>()
-  for target in targets {
-    chain = history.restarts(target)
-    if chain.is_empty() { fail Refusal.no_restart_point(target) }
+  for step in steps {
+    chain = spans.restarts(family, history, step)
+    if chain.is_empty() {
+      fail Refusal.no_restart_point(Target { run: step.run, time: step.start })
+    }
+
     chains.push(chain)
   }
 
   chains
 }
 
-// Keeps the protected checkpoints, and those that serve the targets best in the room that's left.
+// Keeps the protected checkpoints, and those that serve the steps best in the room that's left.
 fn essentials(family: Family, sizes: [Size], chains: [Chain], budget: Int) -> List<Bool> {
   proved require sizes == family.checkpoints.map(checkpoint => checkpoint.bytes)
 

@@ -3,9 +3,13 @@ import ./families { address, complete, damaged, run, three_runs, unsealed }
 import ./family { Checkpoint }
 import ./trees { all_subsets }
 
-fn survivors(family: Family, targets: [Target], budget: Int) -> Text {
+fn asking(texts: Str) -> List<Entry> {
+  texts.words().map(text => Entry.read(text) else panic("it's an entry"))
+}
+
+fn survivors(family: Family, entries: [Entry], budget: Int) -> Text {
   var names = ""
-  for index, is_kept in make(family, targets, budget).kept {
+  for index, is_kept in make(family, entries, budget).kept {
     if is_kept { names.add(family.checkpoints[index].address.name) }
   }
 
@@ -13,10 +17,10 @@ fn survivors(family: Family, targets: [Target], budget: Int) -> Text {
 }
 
 test "a budget that can't hold what must stay is refused" {
-  late = [Target { run: "base", time: 2.0 }]
+  late = asking("base@2")
   expect survivors(three_runs(), late, 50) == "bcdef"
   expect make(three_runs(), late, 49) fails :budget_too_small(50)
-  expect make(three_runs(), [Target { run: "base", time: 0.5 }], 59) fails :budget_too_small(60)
+  expect make(three_runs(), asking("base@0.5"), 59) fails :budget_too_small(60)
 }
 
 test "a damaged checkpoint is the first to go, and is no restart point" {
@@ -27,7 +31,7 @@ test "a damaged checkpoint is the first to go, and is no restart point" {
 
   expect survivors(family, [], 30) == "abc"
   expect survivors(family, [], 29) == "bc"
-  expect make(family, [Target { run: "r", time: 0.5 }], 30) fails :no_restart_point(_)
+  expect make(family, asking("r@0.5"), 30) fails :no_restart_point(_)
 }
 
 test "an empty family needs no room, and an immense one is refused" {
@@ -44,9 +48,12 @@ fn step_hours(run_number: Int, time: Int) -> Int { (run_number + 1) * time * tim
 
 data ModelCheckpoint { run: Int, time: Int, bytes: Size, state: State, is_write_protected: Bool }
 type State = whole | broken | unsealed
-data Model { parents: List<Int?>, checkpoints: List<ModelCheckpoint>, wanted: List<(Int, Int)> }
+data ModelEntry { run: Int, from: Int, to: Int, form: Form }
+type Form = moment | closed | open
+data Model { parents: List<Int?>, checkpoints: List<ModelCheckpoint>, wanted: List<ModelEntry> }
+data Row { entry: Int, from: Int, to: Int, hours: Int }
 
-fn random_model(edit rng: random.Rng) -> Model {
+fn random_model(edit rng: random.Rng, has_stretches: Bool) -> Model {
   var model = Model { parents: [], checkpoints: [], wanted: [] }
   for run_number in 0..1 + rng.below(3) {
     var parent: Int? = none, start = 0
@@ -79,10 +86,25 @@ fn random_model(edit rng: random.Rng) -> Model {
   }
 
   for _ in 0..rng.below(4) {
-    model.wanted.push((rng.below(model.parents.size), 2 + rng.below(end - 1)))
+    from = 2 + rng.below(end - 1)
+    (form, to): (Form, Int) = match rng.below(if has_stretches { 4 } else { 1 }) {
+      0 => (:moment, from)
+      1 => (:open, end)
+      else => (:closed, from + rng.below(end + 1 - from))
+    }
+
+    model.wanted.push(ModelEntry { run: rng.below(model.parents.size), from, to, form })
   }
 
   model
+}
+
+fn ModelEntry.text(self) -> Text {
+  match @form {
+    :moment => "r{@run}@{@from}"
+    :closed => "r{@run}@{@from}..{@to}"
+    :open => "r{@run}@{@from}.."
+  }
 }
 
 fn Model.path(self, index: Int) -> Text { "r{@checkpoints[index].run}/c{index}" }
@@ -124,13 +146,21 @@ fn Model.must_stay(self, index: Int) -> Bool {
     or whole.all(other => other.time <= this.time)
 }
 
-// Steps back from a moment, one unit of time at a time, until it meets a whole survivor.
-fn Model.hours(self, kept: [Bool], run_number: Int, time: Int) -> Int? {
+fn Model.has_survivor_at(self, kept: [Bool], run_number: Int, time: Int) -> Bool {
   for index, here in @checkpoints {
     if kept[index] and here.state == :whole and here.run == run_number and here.time == time {
-      return 0
+      return true
     }
   }
+
+  @parents[run_number] is some(parent)
+    and time <= @checkpoints[parent].time
+    and @has_survivor_at(kept, @checkpoints[parent].run, time)
+}
+
+// Steps back from a moment, one unit of time at a time, until it meets a whole survivor.
+fn Model.hours(self, kept: [Bool], run_number: Int, time: Int) -> Int? {
+  if @has_survivor_at(kept, run_number, time) { return 0 }
 
   if @parents[run_number] is some(parent) and time <= @checkpoints[parent].time {
     return @hours(kept, @checkpoints[parent].run, time)
@@ -141,15 +171,45 @@ fn Model.hours(self, kept: [Bool], run_number: Int, time: Int) -> Int? {
   earlier + step_hours(run_number, time - 1)
 }
 
+// The run that computed the step from `time` on the way to a later moment of this one.
+fn Model.computer(self, run_number: Int, time: Int) -> Int {
+  if @parents[run_number] is some(parent) and time < @checkpoints[parent].time {
+    return @computer(@checkpoints[parent].run, time)
+  }
+
+  run_number
+}
+
+// Walks along each entry, and begins a new row wherever a whole survivor is at that very moment.
+fn Model.rows(self, kept: [Bool]) -> List<Row>? {
+  var rows = List<Row>()
+  for entry, asked in @wanted {
+    hours = try @hours(kept, asked.run, asked.from)
+    var row = Row { entry, from: asked.from, to: asked.from, hours }
+    for time in asked.from..asked.to {
+      if time > asked.from and @has_survivor_at(kept, asked.run, time) {
+        rows.push(row)
+        row = Row { entry, from: time, to: time, hours: 0 }
+      }
+
+      row.to += 1
+      row.hours += step_hours(@computer(asked.run, time), time)
+    }
+
+    rows.push(row)
+  }
+
+  rows
+}
+
 // Returns none if the choice drops what must stay, or leaves a moment out of reach.
 fn Model.longest(self, kept: [Bool]) -> Int? {
   for index, is_kept in kept {
     if not is_kept and @must_stay(index) { return none }
   }
 
-  var longest = 0
-  for (run_number, time) in @wanted { longest = max(longest, try @hours(kept, run_number, time)) }
-  longest
+  rows = try @rows(kept)
+  rows.map(row => row.hours).max() else 0
 }
 
 fn Model.bytes(self, kept: [Bool]) -> Int {
@@ -158,42 +218,57 @@ fn Model.bytes(self, kept: [Bool]) -> Int {
 
 fn check_against_model(model: Model, budget: Int) {
   family = model.family()
-  targets =
-    model.wanted.map(((run_number, time)) => Target { run: "r{run_number}", time: F64(time) })
+  entries = asking(model.wanted.map(asked => asked.text()).join(" "))
   allowed = all_subsets(model.checkpoints.size).filter(kept => model.longest(kept) is not none)
   if allowed.is_empty() {
-    expect make(family, targets, budget) fails :no_restart_point(_)
+    expect make(family, entries, budget) fails :no_restart_point(_)
     return
   }
 
   affordable = allowed.filter(kept => model.bytes(kept) <= budget)
   if affordable.is_empty() {
     least = allowed.map(kept => model.bytes(kept)).min() else panic("something is allowed")
-    expect make(family, targets, budget) fails :budget_too_small(least)
+    expect make(family, entries, budget) fails :budget_too_small(least)
     return
   }
 
-  plan = make(family, targets, budget)
+  plan = make(family, entries, budget)
   expect affordable.has(plan.kept)
   expect model.longest(plan.kept) == affordable.filter_map(kept => model.longest(kept)).min()
   for index, checkpoint in model.checkpoints {
     expect plan.kept[index] or model.bytes(plan.kept) + checkpoint.bytes > budget
   }
 
-  for at, (run_number, time) in model.wanted {
-    restart = plan.restarts[at]
+  rows = model.rows(plan.kept) else panic("the choice is allowed")
+  expect plan.parts.size == rows.size
+  for at, row in rows {
+    Part { span, restart } = plan.parts[at]
+    run_number = model.wanted[row.entry].run
+    expect span
+      == Span { entry: row.entry, run: "r{run_number}", start: F64(row.from), end: F64(row.to) }
+    expect plan.kept[restart.checkpoint] and restart.cost == row.hours * 3600
+
     alone = List.filled_by(plan.kept.size, index => index == restart.checkpoint)
-    expect plan.kept[restart.checkpoint]
-    expect model.hours(plan.kept, run_number, time).map(hours => hours * 3600) == restart.cost
-    expect model.hours(alone, run_number, time).map(hours => hours * 3600) == restart.cost
+    expect model.hours(alone, run_number, row.to) == row.hours
+    for time in row.from..=row.to {
+      expect model.hours(alone, run_number, time) is some(hours) and hours <= row.hours
+    }
+  }
+}
+
+fn check_random_models(seed: u32, has_stretches: Bool) {
+  var rng = random.new(seed)
+  for _ in 0..5 {
+    model = random_model(edit rng, has_stretches)
+    total = model.checkpoints.sum(checkpoint => checkpoint.bytes)
+    check_against_model(model, total - rng.below(total / 2 + 1))
   }
 }
 
 test "a plan is as good as the best that the model finds by trying everything" (seed: u32) {
-  var rng = random.new(seed)
-  for _ in 0..5 {
-    model = random_model(edit rng)
-    total = model.checkpoints.sum(checkpoint => checkpoint.bytes)
-    check_against_model(model, total - rng.below(total / 2 + 1))
-  }
+  check_random_models(seed, has_stretches: false)
+}
+
+test "so is a plan for stretches, and its rows are the model's" (seed: u32) {
+  check_random_models(seed, has_stretches: true)
 }

@@ -1,16 +1,17 @@
 // Puts a plan into words.
 import unicode
 import ./family { Checkpoint, Family }
-import ./history { Target }
 import ./plan { Plan, Refusal }
+import ./spans { Span }
+import ./wanted { Entry }
 
-pub fn describe(family: Family, targets: [Target], budget: Int, chosen: Plan) -> Text {
-  "{checkpoint_table(family, chosen)}\n{restart_table(family, targets, chosen)}\n"
+pub fn describe(family: Family, entries: [Entry], budget: Int, chosen: Plan) -> Text {
+  "{checkpoint_table(family, chosen)}\n{restart_table(family, entries, chosen)}\n"
     + summary(family, budget, chosen)
 }
 
 fn checkpoint_table(family: Family, chosen: Plan) -> Text {
-  restart_points = Set.of(chosen.restarts.map(restart => restart.checkpoint))
+  restart_points = Set.of(chosen.parts.map(part => part.restart.checkpoint))
   var order = List.filled_by(family.checkpoints.size, index => index)
   order.sort_by(index => {
     checkpoint = family.checkpoints[index]
@@ -51,14 +52,18 @@ fn notes(family: Family, checkpoint: Checkpoint, is_restart_point: Bool) -> List
   found
 }
 
-fn restart_table(family: Family, targets: [Target], chosen: Plan) -> Text {
+fn restart_table(family: Family, entries: [Entry], chosen: Plan) -> Text {
   var rows: List<List<Text>> = [["wanted", "restart from", "core-hours"]]
-  for index, restart in chosen.restarts {
-    start = family.checkpoints[restart.checkpoint].address.path()
-    rows.push([targets[index].text(), start, hours(restart.cost)])
+  for part in chosen.parts {
+    start = family.checkpoints[part.restart.checkpoint].address.path()
+    rows.push([label(entries[part.span.entry], part.span), start, hours(part.restart.cost)])
   }
 
   unicode.format_table(rows, [:left, :left, :right])
+}
+
+fn label(entry: Entry, span: Span) -> Text {
+  if entry.extent is :moment { entry.text() } else { "{span.run}@{span.start}..{span.end}" }
 }
 
 fn summary(family: Family, budget: Int, chosen: Plan) -> Text {
@@ -72,7 +77,7 @@ fn summary(family: Family, budget: Int, chosen: Plan) -> Text {
   }
 
   kept_count = chosen.kept.count(is_kept => is_kept)
-  longest = chosen.restarts.map(restart => restart.cost).max() else 0
+  longest = chosen.parts.map(part => part.restart.cost).max() else 0
   "Keep {kept_count} ({size(kept_bytes)} of {size(budget)}) and "
     + "remove {chosen.kept.size - kept_count} ({size(removed_bytes)}). "
     + "The longest recomputation is {hours(longest)} core-hours.\n"

@@ -1,0 +1,125 @@
+// Turns what's wanted into something finite to choose by. A stretch is cut into steps, at every
+// complete checkpoint in its past. A step is then like a moment: it needs one survivor from no
+// later than its start, and costs what it takes to get from there to its end. Once the survivors
+// are chosen, the steps that share one are joined into the parts that the report shows.
+import ./costs { Time }
+import ./cover { Chain, Restart }
+import ./family { Family }
+import ./history { History, Target, lists }
+import ./lineage { has_reached, is_restart, is_saved_by }
+import ./wanted { Entry }
+
+// Some of what entry number `entry` wants, with both ends included.
+pub data Span { entry: Size, run: Text, start: Time, end: Time } where start <= end
+
+// The restart's cost is that of the span's end.
+pub data Part { span: Span, restart: Restart }
+
+pub spec fn Span.has(self, time: Time) -> Bool { @start <= time <= @end }
+
+// The entry wants this moment served.
+pub spec fn is_due(family: Family, entry: Entry, time: Time) -> Bool {
+  time == entry.from or match entry.extent {
+    :moment => false
+    :until(to) => entry.from < time <= to
+    :so_far => entry.from < time and has_reached(family, entry.run, time)
+  }
+}
+
+pub spec fn is_within_entry(family: Family, entries: [Entry], span: Span) -> Bool {
+  entries.get(span.entry) is some(entry)
+    and entry.run == span.run
+    and is_due(family, entry, span.start)
+    and is_due(family, entry, span.end)
+}
+
+// The chain has every restart for the step's end that was saved by its start, and nothing else.
+pub spec fn is_chain_through(family: Family, step: Span, chain: [Restart]) -> Bool {
+  every at: Int, cost: Int {
+    lists(chain, at, cost)
+      == (is_restart(family, at, cost, step.run, step.end) and is_saved_by(family, at, step.start))
+  }
+}
+
+// Lists the steps of each entry in turn, earliest first. A moment is one step.
+pub fn steps(family: Family, history: History, entries: [Entry]) -> List<Span> {
+  var found = List<Span>()
+  for index, entry in entries {
+    found.append(cut(family, history, whole(index, entry, history.reached(entry.run))))
+  }
+
+  found
+}
+
+fn whole(index: Size, entry: Entry, reached: Time?) -> Span {
+  end = match entry.extent {
+    :moment => entry.from
+    :until(to) => to
+    :so_far => if reached is some(last) and last > entry.from { last } else { entry.from }
+  }
+
+  Span { entry: index, run: entry.run, start: entry.from, end }
+}
+
+fn cut(family: Family, history: History, span: Span) -> List<Span> {
+  var found = List<Span>(), rest = copy span
+  while last_cut(family, history, rest) is some(time) {
+    found.push(Span { ..rest, start: time })
+    rest.end = time
+  }
+
+  found.push(rest)
+  found.reversed()
+}
+
+// Returns the latest time strictly inside the span at which its past has a complete checkpoint.
+fn last_cut(family: Family, history: History, span: Span) -> Time? {
+  if span.start == span.end { return none }
+
+  var latest = span.start
+  for restart in history.restarts(Target { run: span.run, time: span.end }) {
+    if family.checkpoints[restart.checkpoint].condition is :complete(time)
+        and latest < time < span.end {
+      latest = time
+    }
+  }
+
+  if latest > span.start { latest } else { none }
+}
+
+// Lists the restarts that serve all of a step, nearest first.
+pub fn restarts(family: Family, history: History, step: Span) -> Chain {
+  var chain = history.restarts(Target { run: step.run, time: step.end })
+  chain.retain(restart => {
+    family.checkpoints[restart.checkpoint].condition is :complete(time) and time <= step.start
+  })
+
+  // If the start has no cost, that's the reason to give, as it would be for that moment alone.
+  if chain.is_empty() {
+    _ = history.restarts(Target { run: step.run, time: step.start })
+  }
+
+  chain
+}
+
+// Joins the steps of an entry that follow one another, and restart from the same checkpoint.
+pub fn join(steps: [Span], chosen: [Restart]) -> List<Part> {
+  var parts = List<Part>()
+  for at, step in steps {
+    var part = Part { span: step, restart: chosen[at] }
+    if parts.last() is some(before) and part.continues(before) {
+      part.span.start = before.span.start
+      _ = parts.pop()
+    }
+
+    parts.push(part)
+  }
+
+  parts
+}
+
+fn Part.continues(self, before: Part) -> Bool {
+  @span.entry == before.span.entry
+    and @span.start == before.span.end
+    and @restart.checkpoint == before.restart.checkpoint
+}
