@@ -16,8 +16,9 @@ pub spec fn is_within(chains: [Chain], kept: [Bool], limit: Int) -> Bool {
 // Limits a moment to its `reach` nearest restarts, which rules out all that cost `cost` or more.
 data Cut { moment: Size, reach: Size, cost: Size }
 
-// Returns which checkpoints to keep. Every chain has to have a restart in it.
-pub fn choose(sizes: [Size], chains: [Chain], room: Int) -> List<Bool> {
+// Returns which checkpoints to keep. Every chain has to have a restart in it. No room is spent on the
+// `riders`, which are moments that never cost more than some other one does.
+pub fn choose(sizes: [Size], chains: [Chain], room: Int, riders: Set<Size> = Set()) -> List<Bool> {
   claim if succeeds {
     result.size == sizes.size
       and total_bytes(sizes, result) <= room
@@ -44,7 +45,7 @@ pub fn choose(sizes: [Size], chains: [Chain], room: Int) -> List<Bool> {
   if needed > room { fail TooLittleRoom { needed } }
 
   // The search isn't proved, so its answer is checked against a bound that is.
-  kept = cover.smallest(sizes, chains, shortest_reach(sizes, chains, room))
+  kept = cover.smallest(sizes, chains, shortest_reach(sizes, chains, room, riders))
   if cover.bytes_kept(sizes, kept) > room { panic("the survivors don't fit") }
   if not chains.is_empty() and not is_unbeatable(sizes, chains, room, longest_cost(chains, kept)) {
     panic("other survivors might do better")
@@ -98,10 +99,10 @@ pub fn best_restart(chain: Chain, kept: [Bool]) -> Restart? {
 // Rules out restarts from the costliest down. When ruling one out would overfill the room, its
 // moment is settled, and the others go on. Cuts are tried in batches, which double while they fit
 // and halve when they don't, since a cover for each cut would be too slow.
-fn shortest_reach(sizes: [Size], chains: [Chain], room: Int) -> List<Size> {
+fn shortest_reach(sizes: [Size], chains: [Chain], room: Int, riders: Set<Size>) -> List<Size> {
   cuts = costliest_first(chains)
   var reach: List<Size> = chains.map(chain => chain.size)
-  var is_settled = List.filled(chains.size, false)
+  var is_settled = List.filled_by(chains.size, moment => riders.has(moment))
   var done = 0, batch_size = 1
   while done < cuts.size {
     batch = cuts[done..].first_items(batch_size)

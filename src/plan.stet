@@ -144,7 +144,7 @@ pub fn make(family: Family, entries: [Entry], budget: Int) -> Plan {
   history = History.of(family)
   steps = spans.steps(family, history, entries)
   chains = chains_through(family, history, steps)
-  Decision { kept, restarts } = decide(family, history, chains, budget)
+  Decision { kept, restarts } = decide(family, history, chains, spans.riders(steps, chains), budget)
   Plan { kept, parts: spans.join(steps, restarts) }
 }
 
@@ -154,7 +154,13 @@ spec fn is_hopeless(family: Family, chains: [Chain], budget: Int) -> Bool {
   }
 }
 
-fn decide(family: Family, history: History, chains: [Chain], budget: Int) -> Decision {
+fn decide(
+  family: Family,
+  history: History,
+  chains: [Chain],
+  riders: Set<Size>,
+  budget: Int,
+) -> Decision {
   claim if succeeds {
     result.kept.size == family.checkpoints.size and is_allowed(family, budget, result.kept)
   }
@@ -192,7 +198,7 @@ fn decide(family: Family, history: History, chains: [Chain], budget: Int) -> Dec
   }
 
   sizes = sizes_of(family)
-  var kept = essentials(family, sizes, chains, budget)
+  var kept = essentials(family, sizes, chains, riders, budget)
   spare = budget - cover.bytes_kept(sizes, kept)
   fill(edit kept, sizes, budget, spread.preferences(history, sizes, kept, spare))
 
@@ -243,7 +249,13 @@ fn chains_through(family: Family, history: History, steps: [Span]) -> List<Chain
 }
 
 // Keeps the protected checkpoints, and those that serve the steps best in the room that's left.
-fn essentials(family: Family, sizes: [Size], chains: [Chain], budget: Int) -> List<Bool> {
+fn essentials(
+  family: Family,
+  sizes: [Size],
+  chains: [Chain],
+  riders: Set<Size>,
+  budget: Int,
+) -> List<Bool> {
   proved require sizes == family.checkpoints.map(checkpoint => checkpoint.bytes)
 
   claim if succeeds {
@@ -271,7 +283,7 @@ fn essentials(family: Family, sizes: [Size], chains: [Chain], budget: Int) -> Li
     }
   }
 
-  choice.choose(extra_sizes, chains, budget - reserved) catch e {
+  choice.choose(extra_sizes, chains, budget - reserved, riders) catch e {
     fail Refusal.budget_too_small(reserved + e.needed)
   }
 }

@@ -40,21 +40,38 @@ test "an empty family needs no room, and an immense one is refused" {
   expect make(Family { runs: [], checkpoints: immense }, [], 0) fails :too_many_bytes
 }
 
-// The rest is a model, written from the spec. Times are whole numbers up to `end`, and the step
-// from time t in run r costs `step_hours(r, t)`.
-const end = 6
+test "no room goes to a cut that leaves a part as costly as it was" {
+  family = Family {
+    runs: [run("r", "0 0\n1 100\n2 100\n3 110\n4 120")],
+    checkpoints: List.filled_by(
+      5,
+      time => complete("r/{time}", F64(time), if time == 2 { 99 } else { 10 }),
+    ),
+  }
 
-fn step_hours(run_number: Int, time: Int) -> Int { (run_number + 1) * time * time }
+  expect survivors(family, asking("r@0..2 r@3"), 30) == "034"
+}
+
+// The rest is a model, written from the spec. Times are whole numbers up to `end`, and the step
+// from time t in run r costs `step_hours[r][t]`.
+const end = 6
 
 data ModelCheckpoint { run: Int, time: Int, bytes: Size, state: State, is_write_protected: Bool }
 type State = whole | broken | unsealed
 data ModelEntry { run: Int, from: Int, to: Int, form: Form }
 type Form = moment | closed | open
-data Model { parents: List<Int?>, checkpoints: List<ModelCheckpoint>, wanted: List<ModelEntry> }
+
+data Model {
+  parents: List<Int?>,
+  step_hours: List<List<Int>>,
+  checkpoints: List<ModelCheckpoint>,
+  wanted: List<ModelEntry>,
+}
+
 data Row { entry: Int, from: Int, to: Int, hours: Int }
 
 fn random_model(edit rng: random.Rng, has_stretches: Bool) -> Model {
-  var model = Model { parents: [], checkpoints: [], wanted: [] }
+  var model = Model { parents: [], step_hours: [], checkpoints: [], wanted: [] }
   for run_number in 0..1 + rng.below(3) {
     var parent: Int? = none, start = 0
     if run_number > 0 {
@@ -65,6 +82,7 @@ fn random_model(edit rng: random.Rng, has_stretches: Bool) -> Model {
     }
 
     model.parents.push(parent)
+    model.step_hours.push(List.filled_by(end + 1, time => (run_number + 1) * time * time))
     for _ in 0..1 + rng.below(if run_number == 0 { 6 } else { 2 }) {
       state: State = match rng.below(12) {
         0 => :unsealed
@@ -107,6 +125,8 @@ fn ModelEntry.text(self) -> Text {
   }
 }
 
+fn Model.entries(self) -> List<Entry> { asking(@wanted.map(asked => asked.text()).join(" ")) }
+
 fn Model.path(self, index: Int) -> Text { "r{@checkpoints[index].run}/c{index}" }
 
 fn Model.family(self) -> Family {
@@ -115,7 +135,7 @@ fn Model.family(self) -> Family {
     var lines = "", hours = 100
     for time in 0..=end {
       lines.add("{time} {hours}\n")
-      hours += step_hours(run_number, time)
+      hours += @step_hours[run_number][time]
     }
 
     family.runs.push(run("r{run_number}", lines, parent.map(index => @path(index)) else ""))
@@ -168,7 +188,7 @@ fn Model.hours(self, kept: [Bool], run_number: Int, time: Int) -> Int? {
 
   if time == 0 { return none }
   earlier = try @hours(kept, run_number, time - 1)
-  earlier + step_hours(run_number, time - 1)
+  earlier + @step_hours[run_number][time - 1]
 }
 
 // The run that computed the step from `time` on the way to a later moment of this one.
@@ -193,7 +213,7 @@ fn Model.rows(self, kept: [Bool]) -> List<Row>? {
       }
 
       row.to += 1
-      row.hours += step_hours(@computer(asked.run, time), time)
+      row.hours += @step_hours[@computer(asked.run, time)][time]
     }
 
     rows.push(row)
@@ -218,7 +238,7 @@ fn Model.bytes(self, kept: [Bool]) -> Int {
 
 fn check_against_model(model: Model, budget: Int) {
   family = model.family()
-  entries = asking(model.wanted.map(asked => asked.text()).join(" "))
+  entries = model.entries()
   allowed = all_subsets(model.checkpoints.size).filter(kept => model.longest(kept) is not none)
   if allowed.is_empty() {
     expect make(family, entries, budget) fails :no_restart_point(_)
@@ -271,4 +291,59 @@ test "a plan is as good as the best that the model finds by trying everything" (
 
 test "so is a plan for stretches, and its rows are the model's" (seed: u32) {
   check_random_models(seed, has_stretches: true)
+}
+
+// Rows that cost nothing are left out, since they can't be shortened.
+fn Model.longest_first(self, kept: [Bool]) -> List<Int>? {
+  rows = try @rows(kept)
+  rows.map(row => row.hours).filter(hours => hours > 0).sorted().reversed()
+}
+
+// The order of the entries settles a tie, so there are none here: each step costs its own power of
+// two, or nothing, and every branch can restart at its branch point.
+fn model_without_ties(edit rng: random.Rng) -> Model {
+  var model = random_model(edit rng, has_stretches: true)
+
+  // A lone run gets a checkpoint at every time, so that the entries compete for many.
+  if model.parents.size == 1 {
+    model.checkpoints = List.filled_by(end + 1, time => {
+      ModelCheckpoint {
+        run: 0,
+        time,
+        bytes: 1 + rng.below(3),
+        state: :whole,
+        is_write_protected: false,
+      }
+    })
+
+    model.wanted.push(ModelEntry { run: 0, from: 0, to: 1 + rng.below(end), form: :closed })
+  }
+
+  var powers = List.filled_by(3 * (end + 1), exponent => 1 << exponent)
+  rng.shuffle(edit powers)
+  for edit steps in model.step_hours {
+    for edit hours in steps {
+      power = powers.pop() else panic("there are at most three runs")
+      hours = if rng.below(4) == 0 { 0 } else { power }
+    }
+  }
+
+  for parent in model.parents.filter_map(parent => parent) {
+    model.checkpoints[parent].state = :whole
+  }
+
+  model
+}
+
+test "the rest of the room shortens the other rows, longest first" (seed: u32) {
+  var rng = random.new(seed)
+  for _ in 0..5 {
+    model = model_without_ties(edit rng)
+    allowed = all_subsets(model.checkpoints.size).filter(kept => model.longest(kept) is not none)
+    budget = model.bytes(rng.choice(allowed) else continue)
+    affordable = allowed.filter(kept => model.bytes(kept) <= budget)
+    plan = make(model.family(), model.entries(), budget)
+    expect model.longest_first(plan.kept)
+      == affordable.filter_map(kept => model.longest_first(kept)).min()
+  }
 }

@@ -102,6 +102,17 @@ pub fn restarts(family: Family, history: History, step: Span) -> Chain {
   chain
 }
 
+// Finds the steps that add no cost to the step before them in their stretch. A survivor that
+// shortened only such a step would leave the part before it as costly as the whole had been.
+pub fn riders(steps: [Span], chains: [Chain]) -> Set<Size> {
+  var found = Set<Size>()
+  for at in 1..steps.size {
+    if steps[at].entry == steps[at - 1].entry and chains[at][0].cost == 0 { found.add(at) }
+  }
+
+  found
+}
+
 // Joins the steps of an entry that follow one another, and restart from the same checkpoint.
 pub fn join(steps: [Span], chosen: [Restart]) -> List<Part> {
   var parts = List<Part>()
