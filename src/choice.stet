@@ -16,8 +16,8 @@ pub spec fn is_within(chains: [Chain], kept: [Bool], limit: Int) -> Bool {
 // Limits a moment to its `reach` nearest restarts, which rules out all that cost `cost` or more.
 data Cut { moment: Size, reach: Size, cost: Size }
 
-// Returns which checkpoints to keep. Every chain has to have a restart in it. No room is spent on the
-// `riders`, which are moments that never cost more than some other one does.
+// Returns which checkpoints to keep. Every chain has to have a restart in it. No room is spent on
+// the `riders`, which are moments that never cost more than some other one does.
 pub fn choose(sizes: [Size], chains: [Chain], room: Int, riders: Set<Size> = Set()) -> List<Bool> {
   claim if succeeds {
     result.size == sizes.size

@@ -1,5 +1,6 @@
 // A family of runs as it was found on disk, and the rules for which checkpoints always stay.
 import ./costs { Costs, Time }
+import ./wanted { Entry }
 
 pub data Address { run: Text, name: Text }
 
@@ -20,7 +21,8 @@ pub data Checkpoint {
 // `parent` is the checkpoint that the run branched from.
 pub data Run { name: Text, parent: Address?, costs: Costs }
 
-pub data Family { runs: List<Run>, checkpoints: List<Checkpoint> }
+// `listed` is what the standing list wants.
+pub data Family { runs: List<Run>, checkpoints: List<Checkpoint>, listed: List<Entry> = [] }
 
 pub fn Checkpoint.time(self) -> Time? {
   match @condition {

@@ -41,17 +41,20 @@ claim before survey.current_family(root, findings) {
 }
 
 // Every plan is for the latest survey, with the command line's entries and budget.
-claim before plan.make(planned, entries, budget) {
+claim before plan.make(planned, asked, budget) {
   last survey.current_family(_, _) returned found
     and identical(planned, found)
     and any cli.read<Command>(_, _, _, _, _) returned command {
       match command {
-        :plan(_, wanted, space) | :prune(_, wanted, space) =>
-          identical(entries, wanted[..]) and budget == space.budget.bytes
+        :plan(_, named, space) | :prune(_, named, space) =>
+          identical(asked, named[..]) and budget == space.budget.bytes
         :seal(_, _) => false
       }
     }
 }
+
+// No plan is made for an empty request, as when the list has been emptied by mistake.
+claim before plan.make(planned, asked, _) { asked.size + planned.listed.size > 0 }
 
 // A checkpoint is only retired from the folder that was surveyed, if the latest plan drops it. So
 // it's no branch point, it wasn't write-protected, and its run has a later complete one.
@@ -84,9 +87,9 @@ claim before io.Folder.remove_tree(folder, _, _) {
 
 // What's printed is the report on the latest plan.
 claim before io.write_stdout(text) {
-  last plan.make(planned, entries, budget) returned chosen
+  last plan.make(planned, asked, budget) returned chosen
     and last report.describe(a, b, c, d) returned described
-    and identical((a, b, c, d), (planned, entries, budget, chosen))
+    and identical((a, b, c, d), (planned, asked, budget, chosen))
     and text == described.bytes
 }
 
@@ -107,8 +110,8 @@ claim never uses files except [
 // Deletes simulation checkpoints to fit a budget, and keeps those that make recomputing cheapest.
 type Command =
   | seal(checkpoint: cli.File, Seal)  // record a finished checkpoint's time and pieces
-  | plan(family: cli.File, wanted: Entries, Space)  // print what would stay, and change nothing
-  | prune(family: cli.File, wanted: Entries, Space)  // remove the checkpoints that don't stay
+  | plan(family: cli.File, wanted: List<Entry>, Space)  // print what would stay, and change nothing
+  | prune(family: cli.File, wanted: List<Entry>, Space)  // remove the checkpoints that don't stay
 
 data Seal {
   time: Time,               // the simulation time that it holds
@@ -119,7 +122,6 @@ data Space {
   budget: Budget,  // the space for all checkpoints, such as 500G or 2TiB
 }
 
-type Entries = List<Entry> where it.size > 0
 type Budget { bytes: Int } where bytes >= 0
 
 Budget is Shown, FromText {
@@ -136,8 +138,9 @@ Command is cli.Cli
 Space is cli.Cli { budget as "--budget SIZE" }
 Seal is cli.Cli { time as "--time TIME", pieces as "--pieces COUNT" }
 
-// The exit codes, besides 2 for a bad command line.
+// The exit codes.
 const refused: u8 = 1
+const misused: u8 = 2
 const io_failed: u8 = 3
 
 // All that the latest plan drops has been retired.
@@ -153,29 +156,32 @@ fn run(command: Command) {
     :seal(checkpoint, options) => {
       seal.seal(io.Folder.open_to_edit(checkpoint.path()), options.time, options.pieces)
     }
-    :plan(family, wanted, space) => {
-      preview(io.Folder.open_to_read(family.path()), wanted, space.budget.bytes)
+    :plan(family, named, space) => {
+      check_has_request(family.path(), named)
+      preview(io.Folder.open_to_read(family.path()), named, space.budget.bytes)
     }
-    :prune(family, wanted, space) => {
-      prune(io.Folder.open_to_edit(family.path()), wanted, space.budget.bytes)
+    :prune(family, named, space) => {
+      check_has_request(family.path(), named)
+      prune(io.Folder.open_to_edit(family.path()), named, space.budget.bytes)
     }
   }
 }
 
-fn preview(root: io.Folder, wanted: [Entry], budget: Int) {
+fn preview(root: io.Folder, named: [Entry], budget: Int) {
   claim never uses files except [files.read, io.Folder.lock]
 
   _lock = lock(root, shared: true)
-  check_run_names(root, wanted)
+  check_request(root, named)
   family = survey.current_family(root, survey.inspect(root))
-  io.write_stdout(report.describe(family, wanted, budget, plan.make(family, wanted, budget)))
+  check_not_empty(named, family.listed)
+  io.write_stdout(report.describe(family, named, budget, plan.make(family, named, budget)))
 }
 
-fn prune(root: io.Folder, wanted: [Entry], budget: Int) {
+fn prune(root: io.Folder, named: [Entry], budget: Int) {
   claim if succeeds { has_carried_out_plan() }
 
   _lock = lock(root, shared: false)
-  check_run_names(root, wanted)
+  check_request(root, named)
   findings = survey.inspect(root)
 
   // A checkpoint that was just copied in may exist only in memory. It has to be on the disk before
@@ -183,13 +189,14 @@ fn prune(root: io.Folder, wanted: [Entry], budget: Int) {
   survey.sync(root)
 
   family = survey.current_family(root, findings)
-  chosen = plan.make(family, wanted, budget)
+  check_not_empty(named, family.listed)
+  chosen = plan.make(family, named, budget)
 
   // The report comes before the slow part. The space is freed even if nobody is reading, or if some
   // checkpoint couldn't be retired.
   var failures = List<io.Error>()
   removal.retire_all_but(root, family, chosen.kept) catch e { failures.push(e) }
-  io.write_stdout(report.describe(family, wanted, budget, chosen)) catch e { failures.push(e) }
+  io.write_stdout(report.describe(family, named, budget, chosen)) catch e { failures.push(e) }
   removal.sweep(root, family) catch e { failures.push(e) }
   if failures.first() is some(e) { fail e }
 }
@@ -201,12 +208,31 @@ fn lock(root: io.Folder, shared: Bool) -> io.Lock {
   root.lock(wait: 0s, shared: shared) catch io.Error { reason: :busy, .. } { fail Locked {} }
 }
 
-// Catches a mistyped run, or a bad layout, before hours go into reading the pieces.
-fn check_run_names(root: io.Folder, wanted: [Entry]) {
+type NothingWanted {}
+
+// With no entry and no list, the command line is wrong, whatever state the family is in.
+fn check_has_request(family: Path, named: [Entry]) {
+  if not named.is_empty() { return }
+
+  root = io.Folder.open_to_read(family) catch io.Error { reason: :missing, .. } {
+    fail NothingWanted {}
+  }
+
+  if root.stat(wanted.file_name) is none { fail NothingWanted {} }
+}
+
+fn check_not_empty(named: [Entry], listed: [Entry]) {
+  if named.is_empty() and listed.is_empty() { fail NothingWanted {} }
+}
+
+// Catches a mistyped run, a bad list or a bad layout, before hours go into reading the pieces.
+fn check_request(root: io.Folder, named: [Entry]) {
   runs = survey.runs(root)
-  for entry in wanted {
+  for entry in named {
     if not runs.any(each => each.name == entry.run) { fail Inconsistency.no_such_run(entry.run) }
   }
+
+  check_not_empty(named, survey.standing_list(root, runs))
 }
 
 fn stop(exit_code: u8, message: Str) -> u8 {
@@ -221,7 +247,7 @@ fn main() -> u8 {
   }
 
   // A command that's refused has renamed and deleted nothing.
-  claim if result == refused {
+  claim if result == refused or result == misused {
     io.Folder.rename_new never called and io.Folder.remove_tree never called
   }
 
@@ -229,6 +255,9 @@ fn main() -> u8 {
   run(command) catch e {
     return match e {
       seal.Refusal(refusal) => stop(refused, "can't seal the checkpoint: {refusal.message()}")
+      NothingWanted(_) => {
+        stop(misused, "nothing is wanted, on the command line or in FAMILY/{wanted.file_name}")
+      }
       Locked(_) => stop(refused, "the family is locked by another program")
       survey.BadLayout(layout) => stop(refused, layout.message())
       Inconsistency(inconsistency) => stop(refused, inconsistency.message())

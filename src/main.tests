@@ -1046,3 +1046,135 @@ test "a bad stretch is a mistake in the command line" with scenarios {
     expect result.exit_code == 2 and result.stdout == "" and files() == before
   })
 }
+
+fn with_list(list: Str, scene: fn()) {
+  on_machine(() => {
+    grow_base(0, 4)
+    write_file("sims/wanted.txt", list)
+    scene()
+  })
+}
+
+// Returns the report's rows for what's wanted, each with single spaces.
+fn wanted_rows(report: Str) -> List<Text> {
+  [_, table, _] = report.split_text("\n\n").list() else panic("a report has three sections")
+  table.lines()[1..].map(line => line.words().list().join(" "))
+}
+
+test "a list alone does what the command line would, and takes none of the budget" with scenarios {
+  with_list("base@0.5..6\n#{"x".repeat(1000)}", () => {
+    grow_base(5, 6)
+    check_prunes("plan sims --budget 600", stretch_report, [])
+    check_prunes("prune sims --budget 600", stretch_report, ["base/t1", "base/t2", "base/t4"])
+  })
+}
+
+test "the list's entries come last, and repeats and overlaps get their own rows" with scenarios {
+  with_list("base@1..3\nbase@2..\nbase@1..3", () => {
+    expect wanted_rows(run_command("plan sims --budget 414 base@2..").stdout) == [
+      "base@2..3 base/t1 50.00",
+      "base@3..4 base/t3 40.00",
+      "base@1..3 base/t1 50.00",
+      "base@2..3 base/t1 50.00",
+      "base@3..4 base/t3 40.00",
+      "base@1..3 base/t1 50.00",
+    ]
+  })
+}
+
+const nothing_wanted = CommandResult {
+  exit_code: 2,
+  stderr: "winnow: nothing is wanted, on the command line or in FAMILY/wanted.txt\n",
+}
+
+test "with nothing in either place, the command line is wrong" with scenarios {
+  on_machine(() => {
+    grow_base(0, 4)
+    match each(0..3) {
+      0 => write_file("sims/wanted.txt", each("", "# base@1\n\n"))
+      1 => write_file("sims/parent.txt", "misplaced")
+      else => {}
+    }
+
+    check_is_refused("{each("plan", "prune")} sims --budget 300", nothing_wanted)
+  })
+}
+
+const bad_third_line = "wanted.txt, line 3: an entry must be RUN@TIME, RUN@FROM.. or RUN@FROM..TO "
+  + "with FROM no later than TO"
+
+test "a bad line or an unknown run is refused before the pieces are read" with scenarios {
+  (list, message): (Text, Text) = each(
+    ("# later\n\nbase@3..1\nbase@2\n", bad_third_line),
+    ("base@2\nwarm@99", "wanted.txt, line 2: there's no run named warm"),
+  )
+
+  with_list(list, () => {
+    before = files()
+    stall("sims/base/t0/p")
+    process = start_command("{each("plan", "prune")} sims --budget 300 base@3.5")
+    expect process.wait_for_exit(1s) == 1
+    expect process.stdout() == "" and process.stderr() == refusal(message).stderr
+    expect files() == before
+  })
+}
+
+test "a list that can't be read stops the command, and one that's a link is refused"
+    with scenarios {
+  with_list("base@1", () => {
+    exit_code = main_host().run_function(() => {
+      match each(0..5) {
+        0 => file_details.chmod("sims/wanted.txt", 0o200)
+        1 => io.save("sims/wanted.txt", [u8(0xff)])
+        2 => Meddling.replace_with_folder("wanted.txt").apply()
+        way => {
+          Meddling.archive("wanted.txt").apply()
+          if way == 3 { io.remove("archived") }
+          return 1
+        }
+      }
+
+      3
+    })
+
+    before = files()
+    result = run_command("prune sims --budget 300{each("", " base@3.5")}")
+    expect result.exit_code == exit_code and result.stderr.contains("wanted.txt")
+    expect result.stdout == "" and files() == before
+  })
+}
+
+// Runs the command, and rewrites the list while it's reading the pieces.
+fn run_and_relist(command: Str, list: Str) -> CommandResult {
+  stall("sims/base/t4/p")
+  process = start_command(command)
+  wait(1s)
+  write_file("sims/wanted.txt", list)
+  _ = main_host().edit_disk(disk => disk.stall(none))
+  exit_code = process.wait_for_exit(1m) else panic("it ends")
+  CommandResult { exit_code, stdout: process.stdout(), stderr: process.stderr() }
+}
+
+test "the list counts as it is at the last look" with scenarios {
+  with_list("base@3.5", () => {
+    result = run_and_relist("{each("plan", "prune")} sims --budget 300", "base@1..2")
+    expect wanted_rows(result.stdout) == ["base@1..2 base/t1 20.00"]
+    expect files_in(files(), "base/t1").size == 2
+  })
+}
+
+test "a list that's spoiled or emptied while the pieces are read removes nothing" with scenarios {
+  with_list("base@3.5", () => {
+    (list, expected) = each(("\n\nbase@", refusal(bad_third_line)), ("", nothing_wanted))
+    expect run_and_relist("prune sims --budget 300", list) == expected
+    for time in 0..=4 { expect files_in(files(), "base/t{time}").size == 2 }
+  })
+}
+
+test "whatever fails, a prune never goes on without its list" with scenarios {
+  set_time_limit(120s)
+  with_list("base@1..2", () => {
+    simulate(() => { _ = run_command("prune sims --budget 300 base@4") })
+    expect files_in(files(), "base/t1").size == 2 and read_file("sims/wanted.txt") == "base@1..2"
+  })
+}

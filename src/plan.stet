@@ -46,7 +46,8 @@ spec fn serves_all(family: Family, entries: [Entry], kept: [Bool], limit: Int) -
   }
 }
 
-pub fn make(family: Family, entries: [Entry], budget: Int) -> Plan {
+// The entries are those `named` on the command line, and then the family's listed ones.
+pub fn make(family: Family, named: [Entry], budget: Int) -> Plan {
   require budget >= 0
 
   claim if succeeds {
@@ -80,7 +81,7 @@ pub fn make(family: Family, entries: [Entry], budget: Int) -> Plan {
 
   // Every wanted moment is in a part of its entry.
   claim if succeeds {
-    every index, entry in entries {
+    every index, entry in named + family.listed {
       every time: Time {
         if is_due(family, entry, time) {
           any part in result.parts { part.span.entry == index and part.span.has(time) }
@@ -91,7 +92,9 @@ pub fn make(family: Family, entries: [Entry], budget: Int) -> Plan {
 
   // A part begins and ends at moments that its entry wants.
   claim if succeeds {
-    every part in result.parts { spans.is_within_entry(family, entries, part.span) }
+    every part in result.parts {
+      spans.is_within_entry(family, named + family.listed, part.span)
+    }
   }
 
   // Each part restarts from a complete survivor that's in the past of every moment in it.
@@ -128,7 +131,8 @@ pub fn make(family: Family, entries: [Entry], budget: Int) -> Plan {
   // No other choice that fits, and keeps what must stay, has a shorter longest recomputation.
   claim if succeeds {
     every rival: List<Bool>, limit: Int {
-      if is_allowed(family, budget, rival) and serves_all(family, entries, rival, limit) {
+      if is_allowed(family, budget, rival)
+          and serves_all(family, named + family.listed, rival, limit) {
         every part in result.parts { part.restart.cost <= limit }
       }
     }
@@ -137,12 +141,13 @@ pub fn make(family: Family, entries: [Entry], budget: Int) -> Plan {
   // It only blames the budget, or a lack of restart points, when no choice would do.
   claim if fails Refusal.budget_too_small(_) or fails Refusal.no_restart_point(_) {
     every rival: List<Bool>, limit: Int {
-      not (is_allowed(family, budget, rival) and serves_all(family, entries, rival, limit))
+      not (is_allowed(family, budget, rival)
+        and serves_all(family, named + family.listed, rival, limit))
     }
   }
 
   history = History.of(family)
-  steps = spans.steps(family, history, entries)
+  steps = spans.steps(family, history, named + family.listed)
   chains = chains_through(family, history, steps)
   Decision { kept, restarts } = decide(family, history, chains, spans.riders(steps, chains), budget)
   Plan { kept, parts: spans.join(steps, restarts) }

@@ -5,8 +5,8 @@ import ./plan { Plan, Refusal }
 import ./spans { Span }
 import ./wanted { Entry }
 
-pub fn describe(family: Family, entries: [Entry], budget: Int, chosen: Plan) -> Text {
-  "{checkpoint_table(family, chosen)}\n{restart_table(family, entries, chosen)}\n"
+pub fn describe(family: Family, named: [Entry], budget: Int, chosen: Plan) -> Text {
+  "{checkpoint_table(family, chosen)}\n{restart_table(family, named + family.listed, chosen)}\n"
     + summary(family, budget, chosen)
 }
 

@@ -9,12 +9,14 @@ import ./family { Address, Checkpoint, Condition, Family, Run }
 import ./inspection
 import ./pieces
 import ./strays
+import ./wanted { Entry }
 
 pub type BadLayout =
   | linked_run(Text)
   | stray_parent(path: Text)
   | bad_parent(run: Text)
   | bad_costs(run: Text, costs.BadLine)
+  | bad_list(wanted.BadLine)
 
 pub fn BadLayout.message(self) -> Text {
   match self {
@@ -22,6 +24,7 @@ pub fn BadLayout.message(self) -> Text {
     :stray_parent(path) => "{path} is misplaced: only RUN/parent.txt protects a branch point"
     :bad_parent(run) => "{run}/parent.txt has to hold one line, as RUN/CHECKPOINT"
     :bad_costs(run, line) => "{run}/costs.txt, line {line.line_number}: {line.mistake.message}"
+    :bad_list(line) => "{wanted.file_name}, line {line.line_number}: {line.mistake.message()}"
   }
 }
 
@@ -103,6 +106,13 @@ pub fn current_family(root: io.Folder, findings: Findings) -> Family {
     }
   }
 
+  // The list is read afresh, from the same folder.
+  claim if succeeds {
+    last standing_list(top, _) returned listed
+      and identical(top, root)
+      and identical(listed, result.listed)
+  }
+
   var checkpoints = List<Checkpoint>()
   for address in addresses(root) {
     checkpoint = retry_if_disturbed(() => look_again(root, address, findings)) catch e {
@@ -113,8 +123,9 @@ pub fn current_family(root: io.Folder, findings: Findings) -> Family {
     checkpoints.push(checkpoint)
   }
 
-  // The runs are read last, so that a branch made during the listing is seen too.
-  Family { runs: runs(root), checkpoints }
+  // These are read last, so that a branch or an entry that's added during the listing is seen too.
+  found = runs(root)
+  Family { runs: found, checkpoints, listed: standing_list(root, found) }
 }
 
 fn look_again(root: io.Folder, address: Address, findings: Findings) -> Checkpoint {
@@ -230,6 +241,12 @@ fn parent_of(root: io.Folder, run: Str) -> Address? {
 fn costs_of(root: io.Folder, run: Str) -> Costs {
   text = root.read_text("{run}/costs.txt") catch io.Error { reason: :missing, .. } { "" }
   costs.parse(text) catch line { fail BadLayout.bad_costs(run, line) }
+}
+
+// A list that's a link has been refused by `runs`, like any other link in the family's folder.
+pub fn standing_list(root: io.Folder, known: [Run]) -> List<Entry> {
+  text = root.read_text(wanted.file_name) catch io.Error { reason: :missing, .. } { "" }
+  wanted.parse_list(text, known.map(run => run.name)) catch line { fail BadLayout.bad_list(line) }
 }
 
 // Something that was just listed has since been changed, removed or replaced by another kind.

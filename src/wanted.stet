@@ -1,6 +1,9 @@
 // What the user expects to revisit: a moment of a run, or a whole stretch of it.
 import ./costs { Time }
 
+// The standing list, in the family's folder.
+pub const file_name = "wanted.txt"
+
 pub type Extent =
   | moment       // RUN@TIME
   | until(Time)  // RUN@FROM..TO
@@ -9,8 +12,10 @@ pub type Extent =
 pub data Entry { run: Text, from: Time, extent: Extent }
   where extent is not :until(to) or from <= to
 
+const entry_forms = "must be RUN@TIME, RUN@FROM.. or RUN@FROM..TO with FROM no later than TO"
+
 pub Entry is Shown, FromText {
-  misfit = "must be RUN@TIME, RUN@FROM.. or RUN@FROM..TO with FROM no later than TO"
+  misfit = entry_forms
 
   fn text(self) -> Text {
     match @extent {
@@ -35,4 +40,34 @@ pub Entry is Shown, FromText {
     if from > to { return none }
     Entry { run, from, extent: :until(to) }
   }
+}
+
+pub type Mistake = not_an_entry | no_such_run(Text)
+
+pub data BadLine { line_number: Int, mistake: Mistake }
+
+pub fn Mistake.message(self) -> Text {
+  match self {
+    :not_an_entry => "an entry {entry_forms}"
+    :no_such_run(run) => "there's no run named {run}"
+  }
+}
+
+// Reads an entry from each line that has one. A # starts a comment.
+pub fn parse_list(text: Str, runs: [Text]) -> List<Entry> {
+  var entries = List<Entry>()
+  for index, line in text.lines() {
+    (content, _) = line.cut('#')
+    if content.is_blank() { continue }
+
+    line_number = index + 1
+    entry = Entry.read(content.trim()) else fail BadLine { line_number, mistake: :not_an_entry }
+    if not runs.has(entry.run) {
+      fail BadLine { line_number, mistake: :no_such_run(entry.run) }
+    }
+
+    entries.push(entry)
+  }
+
+  entries
 }
