@@ -1178,3 +1178,114 @@ test "whatever fails, a prune never goes on without its list" with scenarios {
     expect files_in(files(), "base/t1").size == 2 and read_file("sims/wanted.txt") == "base@1..2"
   })
 }
+
+const waiting_report = """
+  action  checkpoint  time   size  note
+  remove  base/t0        0  138 B
+  keep    base/t1        1  138 B  restart point
+  remove  base/t2        2  138 B
+  keep    base/t3        3  138 B  branch point; restart point
+  keep    base/t4        4  138 B  newest
+
+  wanted       restart from  core-hours
+  base@3.5     base/t3            20.00
+  base@1.5..3  base/t1            50.00
+  base@3..4    base/t3            40.00
+  base@4..5.5  not reached            -
+  base@6       not reached            -
+  base@5..     not reached            -
+  new@2.5..3   base/t1            50.00
+  new@3..4     not reached            -
+
+  Keep 3 (414 B of 450 B) and remove 2 (276 B). The longest recomputation is 50.00 core-hours.
+
+  """
+
+const caught_up_report = """
+  action  checkpoint  time   size  note
+  keep    base/t1        1  138 B  restart point
+  keep    base/t3        3  138 B  branch point; restart point
+  remove  base/t4        4  138 B
+  keep    base/t5        5  138 B  restart point
+  keep    base/t6        6  138 B  newest; restart point
+
+  wanted       restart from  core-hours
+  base@1.5..3  base/t1            50.00
+  base@3..5    base/t3            90.00
+  base@5..5.5  base/t5            30.00
+  base@6       base/t6             0.00
+  base@5..6    base/t5            60.00
+  new@2.5..3   base/t1            50.00
+  new@3..4     not reached            -
+
+  Keep 4 (552 B of 600 B) and remove 1 (138 B). The longest recomputation is 90.00 core-hours.
+
+  """
+
+test "what a run hasn't reached waits, and is served once it has" with scenarios {
+  with_list(
+    "# the merger\nbase@1.5..5.5\n\n  base@6  # the starburst\nbase@5..\nnew@2.5..4\n",
+    () => {
+      write_file("sims/new/parent.txt", "base/t3\n")
+      check_prunes("prune sims --budget 450 base@3.5", waiting_report, ["base/t0", "base/t2"])
+      grow_base(5, 6)
+      check_prunes("prune sims --budget 600", caught_up_report, ["base/t4"])
+    },
+  )
+}
+
+const all_waiting_report = """
+  action  checkpoint  time   size  note
+  remove  base/t0        0  138 B
+  remove  base/t1        1  138 B
+  keep    base/t2        2  138 B  newest
+
+  wanted       restart from  core-hours
+  base@2.5..4  not reached            -
+  base@9       not reached            -
+
+  Keep 1 (138 B of 150 B) and remove 2 (276 B). The longest recomputation is 0.00 core-hours.
+
+  """
+
+test "if everything waits, the prune goes on" with scenarios {
+  on_machine(() => {
+    grow_base(0, 2)
+    write_file("sims/wanted.txt", "base@2.5..4\nbase@9")
+    check_prunes("prune sims --budget 150", all_waiting_report, ["base/t0", "base/t1"])
+  })
+}
+
+test "an entry at the very end of what's reached is served there" with scenarios {
+  (entry, rows): (Str, List<Text>) = each(
+    ("base@4..5", ["base@4..4 base/t4 0.00", "base@4..5 not reached -"]),
+    ("base@4..", ["base@4..4 base/t4 0.00"]),
+    ("base@3..4", ["base@3..4 base/t3 40.00"]),
+    ("new@3", ["new@3 base/t3 0.00"]),
+    ("new@3.5", ["new@3.5 not reached -"]),
+    ("empty@0..", ["empty@0.. not reached -"]),
+  )
+
+  with_list(entry, () => {
+    write_file("sims/new/parent.txt", "base/t3\n")
+    write_file("sims/new/costs.txt", each("", "0 0\n2 30\n", "3 0\n"))
+    write_file("sims/empty/log", "")
+    expect wanted_rows(run_command("plan sims --budget 300").stdout) == rows
+  })
+}
+
+test "only what isn't reached waits, and only in the list" with scenarios {
+  (list, named, message) = each(
+    ("base@5", " base@5", "base/costs.txt doesn't cover time 5"),
+    ("base@-1..9", "", "base/costs.txt doesn't cover time -1"),
+    ("late@2..9", "", "late/costs.txt doesn't cover time 3"),
+    ("bare@0..9", "", "bare@0 has no complete checkpoint in its past"),
+  )
+
+  with_list(list, () => {
+    write_file("sims/late/parent.txt", "base/t3\n")
+    write_file("sims/late/costs.txt", "4 0\n5 10\n")
+    write_file("sims/bare/costs.txt", "0 0\n1 10\n")
+    check_is_refused("prune sims --budget 600{named}", refusal(message))
+  })
+}

@@ -9,8 +9,9 @@ import ./spans { Part, Span, is_chain_through, is_due }
 import ./spread
 import ./wanted { Entry }
 
-// `kept` has an item for each of the family's checkpoints. The parts are in the report's order.
-pub data Plan { kept: List<Bool>, parts: List<Part> }
+// `kept` has an item for each of the family's checkpoints, and `waiting` one for each entry. The
+// parts are in the report's order.
+pub data Plan { kept: List<Bool>, parts: List<Part>, waiting: List<Entry?> }
 
 // `restarts` has an item for each step.
 data Decision { kept: List<Bool>, restarts: List<Restart> }
@@ -79,7 +80,7 @@ pub fn make(family: Family, named: [Entry], budget: Int) -> Plan {
     }
   }
 
-  // Every wanted moment is in a part of its entry.
+  // Every wanted moment is in a part of its entry, unless it's listed and hasn't been reached.
   claim if succeeds {
     every index, entry in named + family.listed {
       every time: Time {
@@ -90,7 +91,15 @@ pub fn make(family: Family, named: [Entry], budget: Int) -> Plan {
     }
   }
 
-  // A part begins and ends at moments that its entry wants.
+  // The rest is said to wait.
+  claim if succeeds {
+    result.waiting.size == named.size + family.listed.size
+      and every index, entry in named + family.listed {
+        spans.is_rest_of(family, entry, result.waiting[index])
+      }
+  }
+
+  // A part begins and ends at moments that are due, so what waits has none.
   claim if succeeds {
     every part in result.parts {
       spans.is_within_entry(family, named + family.listed, part.span)
@@ -147,10 +156,11 @@ pub fn make(family: Family, named: [Entry], budget: Int) -> Plan {
   }
 
   history = History.of(family)
-  steps = spans.steps(family, history, named + family.listed)
+  entries = named + family.listed
+  steps = spans.steps(family, history, entries)
   chains = chains_through(family, history, steps)
   Decision { kept, restarts } = decide(family, history, chains, spans.riders(steps, chains), budget)
-  Plan { kept, parts: spans.join(steps, restarts) }
+  Plan { kept, parts: spans.join(steps, restarts), waiting: spans.waiting(history, entries) }
 }
 
 spec fn is_hopeless(family: Family, chains: [Chain], budget: Int) -> Bool {

@@ -347,3 +347,35 @@ test "the rest of the room shortens the other rows, longest first" (seed: u32) {
       == affordable.filter_map(kept => model.longest_first(kept)).min()
   }
 }
+
+test "a listed entry is planned for as if it had stopped where its run has" (seed: u32) {
+  var rng = random.new(seed)
+  model = random_model(edit rng, has_stretches: true)
+  budget = rng.below(model.checkpoints.sum(checkpoint => checkpoint.bytes) + 1)
+  var family = model.family(), lines = "", rests = List<Text?>()
+  for asked in model.wanted {
+    overshoots = asked.form == :closed and asked.to == end
+    written = ModelEntry { ..asked, to: if overshoots { 9 } else { asked.to } }
+    lines.add("{written.text()}\n")
+    rests.push(if overshoots { "r{asked.run}@{end}..9" } else { none })
+  }
+
+  for beyond in ["r0@6.5", "r0@7..", "r0@7..8"] {
+    lines.add("{beyond}\n")
+    rests.push(beyond)
+  }
+
+  family.listed = wanted.parse_list(lines, family.runs.map(each => each.name))
+  expected = make(model.family(), model.entries(), budget) catch Refusal(refusal) {
+    _ = make(family, [], budget) catch Refusal(same) {
+      expect same == refusal
+      return
+    }
+
+    panic("the list has to be refused too")
+  }
+
+  plan = make(family, [], budget)
+  expect plan.kept == expected.kept and plan.parts == expected.parts
+  expect plan.waiting.map(rest => rest?.text()) == rests
+}

@@ -54,9 +54,16 @@ fn notes(family: Family, checkpoint: Checkpoint, is_restart_point: Bool) -> List
 
 fn restart_table(family: Family, entries: [Entry], chosen: Plan) -> Text {
   var rows: List<List<Text>> = [["wanted", "restart from", "core-hours"]]
-  for part in chosen.parts {
-    start = family.checkpoints[part.restart.checkpoint].address.path()
-    rows.push([label(entries[part.span.entry], part.span), start, hours(part.restart.cost)])
+  parts_by_entry = chosen.parts.group_by(part => part.span.entry)
+  for index, entry in entries {
+    if parts_by_entry.get(index) is some(parts) {
+      for part in parts {
+        start = family.checkpoints[part.restart.checkpoint].address.path()
+        rows.push([label(entry, part.span), start, hours(part.restart.cost)])
+      }
+    }
+
+    if chosen.waiting[index] is some(rest) { rows.push([rest.text(), "not reached", "-"]) }
   }
 
   unicode.format_table(rows, [:left, :left, :right])

@@ -17,12 +17,36 @@ pub data Part { span: Span, restart: Restart }
 
 pub spec fn Span.has(self, time: Time) -> Bool { @start <= time <= @end }
 
-// The entry wants this moment served.
-pub spec fn is_due(family: Family, entry: Entry, time: Time) -> Bool {
+pub spec fn is_wanted(family: Family, entry: Entry, time: Time) -> Bool {
   time == entry.from or match entry.extent {
     :moment => false
     :until(to) => entry.from < time <= to
     :so_far => entry.from < time and has_reached(family, entry.run, time)
+  }
+}
+
+// The entry wants this moment, and can't wait for it.
+pub spec fn is_due(family: Family, entry: Entry, time: Time) -> Bool {
+  is_wanted(family, entry, time) and (not entry.may_wait or has_reached(family, entry.run, time))
+}
+
+// `rest` has all that the entry wants and isn't due. It's only there if there is some, and it has
+// nothing that the run has reached, unless that's where it begins.
+pub spec fn is_rest_of(family: Family, entry: Entry, rest: Entry?) -> Bool {
+  if rest is some(waiting) {
+    entry.may_wait
+      and waiting.run == entry.run
+      and (not has_reached(family, entry.run, waiting.from)
+        or (waiting.extent is :until(to) and waiting.from < to))
+      and every time: Time {
+        (time <= waiting.from or not has_reached(family, entry.run, time))
+          and (is_wanted(family, entry, time)
+            == (is_due(family, entry, time) or is_wanted(family, waiting, time)))
+      }
+  } else {
+    every time: Time {
+      is_wanted(family, entry, time) == is_due(family, entry, time)
+    }
   }
 }
 
@@ -45,20 +69,41 @@ pub spec fn is_chain_through(family: Family, step: Span, chain: [Restart]) -> Bo
 pub fn steps(family: Family, history: History, entries: [Entry]) -> List<Span> {
   var found = List<Span>()
   for index, entry in entries {
-    found.append(cut(family, history, whole(index, entry, history.reached(entry.run))))
+    span = due_span(index, entry, history.reached(entry.run)) else continue
+    found.append(cut(family, history, span))
   }
 
   found
 }
 
-fn whole(index: Size, entry: Entry, reached: Time?) -> Span {
+// An entry that can't wait is due even where it isn't reached, and is then refused for having no
+// cost.
+fn due_span(index: Size, entry: Entry, reached: Time?) -> Span? {
+  if entry.may_wait and not entry.is_begun_by(reached) { return none }
+
   end = match entry.extent {
     :moment => entry.from
-    :until(to) => to
+    :until(to) => if entry.may_wait and reached is some(last) and last < to { last } else { to }
     :so_far => if reached is some(last) and last > entry.from { last } else { entry.from }
   }
 
   Span { entry: index, run: entry.run, start: entry.from, end }
+}
+
+// Returns what has to wait of each entry.
+pub fn waiting(history: History, entries: [Entry]) -> List<Entry?> {
+  entries.map(entry => rest_of(entry, history.reached(entry.run)))
+}
+
+fn rest_of(entry: Entry, reached: Time?) -> Entry? {
+  if not entry.may_wait { return none }
+  if not entry.is_begun_by(reached) { return entry }
+
+  if entry.extent is :until(to) and reached is some(last) and last < to {
+    Entry { ..entry, from: last }
+  } else {
+    none
+  }
 }
 
 fn cut(family: Family, history: History, span: Span) -> List<Span> {

@@ -9,7 +9,9 @@ pub type Extent =
   | until(Time)  // RUN@FROM..TO
   | so_far       // RUN@FROM..
 
-pub data Entry { run: Text, from: Time, extent: Extent }
+// An entry of the standing list may wait for its run to get that far. One on the command line
+// can't.
+pub data Entry { run: Text, from: Time, extent: Extent, may_wait: Bool = false }
   where extent is not :until(to) or from <= to
 
 const entry_forms = "must be RUN@TIME, RUN@FROM.. or RUN@FROM..TO with FROM no later than TO"
@@ -42,6 +44,8 @@ pub Entry is Shown, FromText {
   }
 }
 
+pub fn Entry.is_begun_by(self, reached: Time?) -> Bool { reached is some(last) and @from <= last }
+
 pub type Mistake = not_an_entry | no_such_run(Text)
 
 pub data BadLine { line_number: Int, mistake: Mistake }
@@ -66,7 +70,7 @@ pub fn parse_list(text: Str, runs: [Text]) -> List<Entry> {
       fail BadLine { line_number, mistake: :no_such_run(entry.run) }
     }
 
-    entries.push(entry)
+    entries.push(Entry { ..entry, may_wait: true })
   }
 
   entries

@@ -12,7 +12,9 @@ test "a missing FROM, a FROM after TO and three dots in a row are bad" {
   expect Entry.read(each("1..2", "base@1..inf", "base@nan..", "base@1..x")) is none
 }
 
-test "an entry reads back from its text" (entry: Entry) { expect Entry.read(entry.text()) == entry }
+test "an entry reads back from its text" (entry: Entry) {
+  expect Entry.read(entry.text()) == Entry { ..entry, may_wait: false }
+}
 
 fn listed(text: Str) -> List<Text> {
   parse_list(text, ["base", "hot gas"]).map(entry => entry.text())
