@@ -99,16 +99,23 @@ pub fn best_restart(chain: Chain, kept: [Bool]) -> Restart? {
 // Rules out restarts from the costliest down. When ruling one out would overfill the room, its
 // moment is settled, and the others go on. Cuts are tried in batches, which double while they fit
 // and halve when they don't, since a cover for each cut would be too slow.
+//
+// A cut that fails shows that none of the checkpoints that it left can be kept. So a cut that
+// leaves only such checkpoints needs no trial, which settles all the steps of a long part at once.
 fn shortest_reach(sizes: [Size], chains: [Chain], room: Int, riders: Set<Size>) -> List<Size> {
   cuts = costliest_first(chains)
   var reach: List<Size> = chains.map(chain => chain.size)
-  var is_settled = List.filled_by(chains.size, moment => riders.has(moment))
+  var is_unaffordable = List.filled(sizes.size, false)
+
+  // No cut is tried that would leave a moment this many restarts, or fewer.
+  var too_few =
+    List.filled_by(chains.size, moment => if riders.has(moment) { chains[moment].size } else { 0 })
   var done = 0, batch_size = 1
   while done < cuts.size {
     batch = cuts[done..].first_items(batch_size)
     var trial = copy reach
     for cut in batch {
-      if not is_settled[cut.moment] { trial[cut.moment] = cut.reach }
+      if cut.reach > too_few[cut.moment] { trial[cut.moment] = cut.reach }
     }
 
     if trial == reach or cover.fewest_bytes(sizes, chains, trial) <= room {
@@ -118,7 +125,16 @@ fn shortest_reach(sizes: [Size], chains: [Chain], room: Int, riders: Set<Size>) 
     } else if batch.size > 1 {
       batch_size = batch.size / 2
     } else {
-      is_settled[batch[0].moment] = true
+      failed = batch[0]
+      for restart in chains[failed.moment][..failed.reach] {
+        is_unaffordable[restart.checkpoint] = true
+      }
+
+      for moment, chain in chains {
+        while chain.get(too_few[moment]) is some(next) and is_unaffordable[next.checkpoint] {
+          too_few[moment] += 1
+        }
+      }
     }
   }
 

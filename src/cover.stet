@@ -63,9 +63,12 @@ fn bid(sizes: [Size], chains: [Chain], reach: [Size]) -> Bidding {
 
 // A tie has to go to the earliest checkpoint, since that can serve the most later bidders.
 fn earliest_cheapest(candidates: [Restart], unpaid: [Size]) -> Size {
-  var cheapest = candidates[0].checkpoint
-  for candidate in candidates {
-    if unpaid[candidate.checkpoint] <= unpaid[cheapest] { cheapest = candidate.checkpoint }
+  var cheapest = candidates[candidates.size - 1].checkpoint
+  for candidate in reverse candidates {
+    if unpaid[candidate.checkpoint] < unpaid[cheapest] { cheapest = candidate.checkpoint }
+
+    // Most steps of a stretch stop here at once, since a neighbor has paid for the same checkpoint.
+    if unpaid[cheapest] == 0 { break }
   }
 
   cheapest
