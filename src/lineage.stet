@@ -130,4 +130,48 @@ pub proof fn restart_is_an_ancestor(
       and start.condition is :complete(saved)
       and is_in_past(family, start.address.run, saved, run, time, runs_left)
   }
+
+  if runs_left > 0
+      and run_named(family, run) is some(this)
+      and this.parent is some(parent)
+      and time_of(family, parent) is some(forked) {
+    if time < forked or (time == forked and this.costs.on_the_line(time) is none) {
+      restart_is_an_ancestor(family, at, cost, parent.run, time, runs_left - 1)
+      if not (time < forked) {
+        stays_in_past_of(family, at, parent.run, time, forked, runs_left - 1)
+      }
+    } else if stretch(this, forked, time) is some(since_fork) {
+      restart_is_an_ancestor(family, at, cost - since_fork, parent.run, forked, runs_left - 1)
+    }
+  }
+}
+
+// A checkpoint in the past of `end` is in the past of every moment between itself and `end`.
+pub proof fn stays_in_past_of(
+  family: Family,
+  at: Int,
+  run: Str,
+  end: Time,
+  time: Time,
+  runs_left: Int,
+) {
+  claim if family.checkpoints.get(at) is some(start)
+      and start.condition is :complete(saved)
+      and is_in_past(family, start.address.run, saved, run, end, runs_left)
+      and saved <= time <= end {
+    is_in_past(family, start.address.run, saved, run, time, runs_left)
+  }
+
+  if runs_left > 0
+      and run_named(family, run)?.parent is some(parent)
+      and time_of(family, parent) is some(forked) {
+    stays_in_past_of(
+      family,
+      at,
+      parent.run,
+      if end < forked { end } else { forked },
+      if time < forked { time } else { forked },
+      runs_left - 1,
+    )
+  }
 }

@@ -158,9 +158,102 @@ pub fn make(family: Family, named: [Entry], budget: Int) -> Plan {
   history = History.of(family)
   entries = named + family.listed
   steps = spans.steps(family, history, entries)
+  prove every kept: List<Bool>, limit: Int {
+    if serves_all(family, entries, kept, limit) {
+      every step in steps { is_step_served(family, step, kept, limit) }
+    }
+  } by {
+    prove every step in steps { is_step_served(family, step, kept, limit) } by {
+      serving_all_serves_a_step(family, entries, step, kept, limit)
+    }
+  }
+
   chains = chains_through(family, history, steps)
+  prove every kept: List<Bool>, limit: Int {
+    if serves_all(family, entries, kept, limit) { is_within(chains, kept, limit) }
+  }
+
   Decision { kept, restarts } = decide(family, history, chains, spans.riders(steps, chains), budget)
-  Plan { kept, parts: spans.join(steps, restarts), waiting: spans.waiting(history, entries) }
+  parts = spans.join(steps, restarts)
+  prove every part in parts { is_sound(family, entries, kept, part) } by {
+    part_is_sound(family, entries, steps, chains, restarts, kept, part)
+  }
+
+  Plan { kept, parts, waiting: spans.waiting(history, entries) }
+}
+
+spec fn is_step_served(family: Family, step: Span, kept: [Bool], limit: Int) -> Bool {
+  any at: Int, cost: Int {
+    is_restart(family, at, cost, step.run, step.end)
+      and is_saved_by(family, at, step.start)
+      and kept.get(at) == true
+      and cost <= limit
+  }
+}
+
+proof fn serving_all_serves_a_step(
+  family: Family,
+  entries: [Entry],
+  step: Span,
+  kept: [Bool],
+  limit: Int,
+) {
+  require spans.is_step(family, entries, step), serves_all(family, entries, kept, limit)
+
+  claim is_step_served(family, step, kept, limit)
+
+  prove is_served(family, entries[step.entry], step.end, kept, limit)
+  prove every at: Int, cost: Int {
+    if is_restart(family, at, cost, step.run, step.end) { is_saved_by(family, at, step.end) }
+  } by {
+    lineage.restart_is_an_ancestor(family, at, cost, step.run, step.end, family.runs.size)
+  }
+}
+
+spec fn is_sound(family: Family, entries: [Entry], kept: [Bool], part: Part) -> Bool {
+  spans.is_within_entry(family, entries, part.span)
+    and kept.get(part.restart.checkpoint) == true
+    and is_restart(family, part.restart.checkpoint, part.restart.cost, part.span.run, part.span.end)
+    and family.checkpoints.get(part.restart.checkpoint) is some(start)
+    and every time: Time {
+      if part.span.has(time) { is_complete_ancestor(family, start, part.span.run, time) }
+    }
+}
+
+proof fn part_is_sound(
+  family: Family,
+  entries: [Entry],
+  steps: [Span],
+  chains: [Chain],
+  restarts: [Restart],
+  kept: [Bool],
+  part: Part,
+) {
+  require chains.size == steps.size, restarts.size == steps.size
+  require every step in steps { spans.is_step(family, entries, step) }
+  require every at, chain in chains { is_chain_through(family, steps[at], chain) }
+  require every at, restart in restarts {
+    chains[at].has(restart) and kept.get(restart.checkpoint) == true
+  }
+
+  require spans.is_joined(steps, restarts, part)
+
+  claim is_sound(family, entries, kept, part)
+
+  Part { span, restart } = part
+  prove every at, each in restarts { history.lists(chains[at], each.checkpoint, each.cost) }
+  prove is_saved_by(family, restart.checkpoint, span.start)
+  prove is_restart(family, restart.checkpoint, restart.cost, span.run, span.end)
+  lineage.restart_is_an_ancestor(
+    family, restart.checkpoint, restart.cost, span.run, span.end, family.runs.size,
+  )
+  prove every time: Time {
+    if span.has(time) {
+      is_complete_ancestor(family, family.checkpoints[restart.checkpoint], span.run, time)
+    }
+  } by {
+    lineage.stays_in_past_of(family, restart.checkpoint, span.run, span.end, time, family.runs.size)
+  }
 }
 
 spec fn is_hopeless(family: Family, chains: [Chain], budget: Int) -> Bool {

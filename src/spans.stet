@@ -6,7 +6,7 @@ import ./costs { Time }
 import ./cover { Chain, Restart }
 import ./family { Family }
 import ./history { History, Target, lists }
-import ./lineage { has_reached, is_restart, is_saved_by }
+import ./lineage { has_reached, is_restart, is_saved_before, is_saved_by }
 import ./wanted { Entry }
 
 // Some of what entry number `entry` wants, with both ends included.
@@ -57,6 +57,22 @@ pub spec fn is_within_entry(family: Family, entries: [Entry], span: Span) -> Boo
     and is_due(family, entry, span.end)
 }
 
+// No complete checkpoint in the span's past is strictly between its ends.
+spec fn is_uncut(family: Family, span: Span) -> Bool {
+  every at: Int, cost: Int {
+    if is_restart(family, at, cost, span.run, span.end) and is_saved_before(family, at, span.end) {
+      is_saved_by(family, at, span.start)
+    }
+  }
+}
+
+// A step only has no length if it's its entry's first moment.
+pub spec fn is_step(family: Family, entries: [Entry], span: Span) -> Bool {
+  is_within_entry(family, entries, span)
+    and is_uncut(family, span)
+    and (span.start < span.end or entries.get(span.entry)?.from == span.end)
+}
+
 // The chain has every restart for the step's end that was saved by its start, and nothing else.
 pub spec fn is_chain_through(family: Family, step: Span, chain: [Restart]) -> Bool {
   every at: Int, cost: Int {
@@ -67,9 +83,25 @@ pub spec fn is_chain_through(family: Family, step: Span, chain: [Restart]) -> Bo
 
 // Lists the steps of each entry in turn, earliest first. A moment is one step.
 pub fn steps(family: Family, history: History, entries: [Entry]) -> List<Span> {
+  proved require identical(history.family, family)
+
+  claim if succeeds {
+    every step in result { is_step(family, entries, step) }
+  }
+
+  claim if succeeds {
+    every index, entry in entries {
+      every time: Time {
+        if is_due(family, entry, time) {
+          any step in result { step.entry == index and step.has(time) }
+        }
+      }
+    }
+  }
+
   var found = List<Span>()
   for index, entry in entries {
-    span = due_span(index, entry, history.reached(entry.run)) else continue
+    span = due_span(history, index, entry) else continue
     found.append(cut(family, history, span))
   }
 
@@ -78,7 +110,18 @@ pub fn steps(family: Family, history: History, entries: [Entry]) -> List<Span> {
 
 // An entry that can't wait is due even where it isn't reached, and is then refused for having no
 // cost.
-fn due_span(index: Size, entry: Entry, reached: Time?) -> Span? {
+fn due_span(history: History, index: Size, entry: Entry) -> Span? {
+  claim if succeeds {
+    every time: Time {
+      is_due(history.family, entry, time) == (result is some(span) and span.has(time))
+    }
+  }
+
+  claim if succeeds and result is some(span) {
+    span.entry == index and span.run == entry.run and span.start == entry.from
+  }
+
+  reached = history.reached(entry.run)
   if entry.may_wait and not entry.is_begun_by(reached) { return none }
 
   end = match entry.extent {
@@ -92,11 +135,20 @@ fn due_span(index: Size, entry: Entry, reached: Time?) -> Span? {
 
 // Returns what has to wait of each entry.
 pub fn waiting(history: History, entries: [Entry]) -> List<Entry?> {
-  entries.map(entry => rest_of(entry, history.reached(entry.run)))
+  claim if succeeds {
+    result.size == entries.size
+      and every index, entry in entries { is_rest_of(history.family, entry, result[index]) }
+  }
+
+  entries.map(entry => rest_of(history, entry))
 }
 
-fn rest_of(entry: Entry, reached: Time?) -> Entry? {
+fn rest_of(history: History, entry: Entry) -> Entry? {
+  claim if succeeds { is_rest_of(history.family, entry, result) }
+
   if not entry.may_wait { return none }
+
+  reached = history.reached(entry.run)
   if not entry.is_begun_by(reached) { return entry }
 
   if entry.extent is :until(to) and reached is some(last) and last < to {
@@ -106,9 +158,43 @@ fn rest_of(entry: Entry, reached: Time?) -> Entry? {
   }
 }
 
+spec fn is_step_of(family: Family, span: Span, step: Span) -> Bool {
+  is_inside(span, step) and is_uncut(family, step)
+}
+
+spec fn is_inside(span: Span, step: Span) -> Bool {
+  step.entry == span.entry
+    and step.run == span.run
+    and span.has(step.start)
+    and span.has(step.end)
+    and (step.start < step.end or step.end == span.start)
+}
+
 fn cut(family: Family, history: History, span: Span) -> List<Span> {
+  proved require identical(history.family, family)
+
+  claim if succeeds {
+    every step in result { is_step_of(family, span, step) }
+  }
+
+  claim if succeeds {
+    every time: Time {
+      if span.has(time) {
+        any step in result { step.has(time) }
+      }
+    }
+  }
+
   var found = List<Span>(), rest = copy span
   while last_cut(family, history, rest) is some(time) {
+    invariant is_inside(span, rest) and rest.start == span.start
+    invariant every step in found { is_step_of(family, span, step) }
+    invariant every moment: Time {
+      if span.has(moment) {
+        rest.has(moment) or any step in found { step.has(moment) }
+      }
+    }
+
     found.push(Span { ..rest, start: time })
     rest.end = time
   }
@@ -119,6 +205,16 @@ fn cut(family: Family, history: History, span: Span) -> List<Span> {
 
 // Returns the latest time strictly inside the span at which its past has a complete checkpoint.
 fn last_cut(family: Family, history: History, span: Span) -> Time? {
+  proved require identical(history.family, family)
+
+  claim if succeeds {
+    if result is some(time) {
+      span.start < time < span.end and is_uncut(family, Span { ..span, start: time })
+    } else {
+      is_uncut(family, span)
+    }
+  }
+
   if span.start == span.end { return none }
 
   var latest = span.start
@@ -134,6 +230,10 @@ fn last_cut(family: Family, history: History, span: Span) -> Time? {
 
 // Lists the restarts that serve all of a step, nearest first.
 pub fn restarts(family: Family, history: History, step: Span) -> Chain {
+  proved require identical(history.family, family)
+
+  claim if succeeds { is_chain_through(family, step, result) }
+
   var chain = history.restarts(Target { run: step.run, time: step.end })
   chain.retain(restart => {
     family.checkpoints[restart.checkpoint].condition is :complete(time) and time <= step.start
@@ -158,8 +258,32 @@ pub fn riders(steps: [Span], chains: [Chain]) -> Set<Size> {
   found
 }
 
+pub spec fn Span.holds(self, step: Span) -> Bool {
+  step.entry == @entry and @has(step.start) and @has(step.end)
+}
+
+// The part begins as one step does, and ends as one does.
+pub spec fn is_joined(steps: [Span], chosen: [Restart], part: Part) -> Bool {
+  (any at, step in steps {
+    step.entry == part.span.entry
+      and identical(step.start, part.span.start)
+      and chosen.get(at)?.checkpoint == part.restart.checkpoint
+  })
+    and any at, step in steps {
+      part.span.holds(step)
+        and step.run == part.span.run
+        and identical(step.end, part.span.end)
+        and chosen.get(at) == part.restart
+    }
+}
+
 // Joins the steps of an entry that follow one another, and restart from the same checkpoint.
 pub fn join(steps: [Span], chosen: [Restart]) -> List<Part> {
+  claim every part in result { is_joined(steps, chosen, part) }
+  claim every step in steps {
+    any part in result { part.span.holds(step) }
+  }
+
   var parts = List<Part>()
   for at, step in steps {
     var part = Part { span: step, restart: chosen[at] }
