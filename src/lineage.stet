@@ -175,3 +175,97 @@ pub proof fn stays_in_past_of(
     )
   }
 }
+
+// Between two times that have a cost, a run's cost never falls. That's only tested, in costs.tests,
+// since the prover can't follow the rounding.
+pub spec fn costs_never_fall(family: Family) -> Bool {
+  every name: Text, from: Time, time: Time, to: Time {
+    if run_named(family, name) is some(run)
+        and from <= time <= to
+        and stretch(run, from, to) is some(whole) {
+      stretch(run, from, time) is some(begun) and 0 <= begun <= whole
+    }
+  }
+}
+
+pub spec fn costs_at_most(
+  family: Family,
+  at: Int,
+  limit: Int,
+  run: Str,
+  time: Time,
+  runs_left: Int,
+) -> Bool {
+  any cost: Int {
+    cost <= limit and is_restart_within(family, at, cost, run, time, runs_left)
+  }
+}
+
+// Recomputing `end` from a checkpoint passes every moment between the two, for no more.
+pub proof fn is_on_the_way(
+  family: Family,
+  at: Int,
+  cost: Int,
+  run: Str,
+  end: Time,
+  time: Time,
+  runs_left: Int,
+) {
+  require costs_never_fall(family), is_restart_within(family, at, cost, run, end, runs_left)
+  require is_saved_by(family, at, time), time <= end, cost <= Int.max_value()
+  decreases max(runs_left, 0)
+
+  claim costs_at_most(family, at, cost, run, time, runs_left)
+
+  this = run_named(family, run) else never
+  if is_own_restart(family, at, cost, this, end) {
+    :complete(saved) = family.checkpoints[at].condition else never
+    begun = stretch(this, saved, time) else never
+    prove is_restart_within(family, at, begun, run, time, runs_left)
+    return
+  }
+
+  parent = this.parent else never
+  forked = time_of(family, parent) else never
+  if end < forked or (end == forked and this.costs.on_the_line(end) is none) {
+    prove time < forked or stretch(this, time, time) is none by {
+      prove stretch(this, time, end) is none or end < forked
+    }
+
+    is_on_the_way(family, at, cost, parent.run, end, time, runs_left - 1)
+    prove every less: Int {
+      if is_restart_within(family, at, less, parent.run, time, runs_left - 1) {
+        is_restart_within(family, at, less, run, time, runs_left)
+      }
+    }
+
+    return
+  }
+
+  since_fork = stretch(this, forked, end) else never
+  if time < forked {
+    is_on_the_way(family, at, cost - since_fork, parent.run, forked, time, runs_left - 1)
+    prove every less: Int {
+      if is_restart_within(family, at, less, parent.run, time, runs_left - 1) {
+        is_restart_within(family, at, less, run, time, runs_left)
+      }
+    }
+  } else {
+    begun = stretch(this, forked, time) else never
+    cost_is_not_negative(family, at, cost - since_fork, parent.run, forked, runs_left - 1)
+    prove is_restart_within(family, at, cost - since_fork + begun, run, time, runs_left)
+  }
+}
+
+proof fn cost_is_not_negative(
+  family: Family,
+  at: Int,
+  cost: Int,
+  run: Str,
+  time: Time,
+  runs_left: Int,
+) {
+  require costs_never_fall(family)
+
+  claim if is_restart_within(family, at, cost, run, time, runs_left) { cost >= 0 }
+}

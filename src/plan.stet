@@ -4,7 +4,9 @@ import ./costs { Time }
 import ./cover { Chain, Restart, total_bytes }
 import ./family { Family, is_branch_point, is_newest_complete, is_superseded, must_stay }
 import ./history { History, Target }
-import ./lineage { is_complete_ancestor, is_restart, is_saved_before, is_saved_by }
+import ./lineage {
+  costs_at_most, costs_never_fall, is_complete_ancestor, is_restart, is_saved_before, is_saved_by,
+}
 import ./spans { Part, Span, is_chain_through, is_due }
 import ./spread
 import ./wanted { Entry }
@@ -43,6 +45,16 @@ spec fn serves_all(family: Family, entries: [Entry], kept: [Bool], limit: Int) -
   every entry in entries {
     every time: Time {
       if is_due(family, entry, time) { is_served(family, entry, time, kept, limit) }
+    }
+  }
+}
+
+spec fn is_priced_in_full(family: Family, part: Part) -> Bool {
+  every time: Time {
+    if part.span.has(time) {
+      costs_at_most(
+        family, part.restart.checkpoint, part.restart.cost, part.span.run, time, family.runs.size,
+      )
     }
   }
 }
@@ -122,6 +134,11 @@ pub fn make(family: Family, named: [Entry], budget: Int) -> Plan {
     every part in result.parts {
       is_restart(family, part.restart.checkpoint, part.restart.cost, part.span.run, part.span.end)
     }
+  }
+
+  // So no moment in a part costs more than the part does, given that a run's costs never fall.
+  claim if succeeds and costs_never_fall(family) {
+    every part in result.parts { is_priced_in_full(family, part) }
   }
 
   // No survivor would be a cheaper restart for a part than the one that it's given.
@@ -212,6 +229,7 @@ proof fn serving_all_serves_a_step(
 
 spec fn is_sound(family: Family, entries: [Entry], kept: [Bool], part: Part) -> Bool {
   spans.is_within_entry(family, entries, part.span)
+    and (not costs_never_fall(family) or is_priced_in_full(family, part))
     and kept.get(part.restart.checkpoint) == true
     and is_restart(family, part.restart.checkpoint, part.restart.cost, part.span.run, part.span.end)
     and family.checkpoints.get(part.restart.checkpoint) is some(start)
@@ -253,6 +271,18 @@ proof fn part_is_sound(
     }
   } by {
     lineage.stays_in_past_of(family, restart.checkpoint, span.run, span.end, time, family.runs.size)
+  }
+
+  if costs_never_fall(family) {
+    prove every time: Time {
+      if span.has(time) {
+        costs_at_most(family, restart.checkpoint, restart.cost, span.run, time, family.runs.size)
+      }
+    } by {
+      lineage.is_on_the_way(
+        family, restart.checkpoint, restart.cost, span.run, span.end, time, family.runs.size,
+      )
+    }
   }
 }
 
