@@ -228,17 +228,8 @@ pub proof fn is_on_the_way(
   parent = this.parent else never
   forked = time_of(family, parent) else never
   if end < forked or (end == forked and this.costs.on_the_line(end) is none) {
-    prove time < forked or stretch(this, time, time) is none by {
-      prove stretch(this, time, end) is none or end < forked
-    }
-
+    prove time < forked or stretch(this, time, time) is none
     is_on_the_way(family, at, cost, parent.run, end, time, runs_left - 1)
-    prove every less: Int {
-      if is_restart_within(family, at, less, parent.run, time, runs_left - 1) {
-        is_restart_within(family, at, less, run, time, runs_left)
-      }
-    }
-
     return
   }
 

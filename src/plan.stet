@@ -219,7 +219,6 @@ proof fn serving_all_serves_a_step(
 
   claim is_step_served(family, step, kept, limit)
 
-  prove is_served(family, entries[step.entry], step.end, kept, limit)
   prove every at: Int, cost: Int {
     if is_restart(family, at, cost, step.run, step.end) { is_saved_by(family, at, step.end) }
   } by {
@@ -260,8 +259,6 @@ proof fn part_is_sound(
 
   Part { span, restart } = part
   prove every at, each in restarts { history.lists(chains[at], each.checkpoint, each.cost) }
-  prove is_saved_by(family, restart.checkpoint, span.start)
-  prove is_restart(family, restart.checkpoint, restart.cost, span.run, span.end)
   lineage.restart_is_an_ancestor(
     family, restart.checkpoint, restart.cost, span.run, span.end, family.runs.size,
   )

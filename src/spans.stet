@@ -188,7 +188,6 @@ fn cut(family: Family, history: History, span: Span) -> List<Span> {
   var found = List<Span>(), rest = copy span
   while last_cut(family, history, rest) is some(time) {
     invariant is_inside(span, rest) and rest.start == span.start
-    invariant every step in found { is_step_of(family, span, step) }
     invariant every moment: Time {
       if span.has(moment) {
         rest.has(moment) or any step in found { step.has(moment) }
