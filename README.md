@@ -1,12 +1,12 @@
 # winnow
 
-Deletes simulation checkpoints to fit a space budget. You name the moments that you expect to
-revisit, and it keeps the checkpoints that make the longest recomputation shortest, across a
-branching family of runs. It runs on Linux. Build it with `stet release -o out/winnow`.
+Deletes simulation checkpoints to fit a space budget. You name the moments or stretches that you
+expect to revisit, and it keeps the checkpoints that make the longest recomputation shortest, across
+a branching family of runs. It runs on Linux. Build it with `stet release -o out/winnow`.
 
     winnow seal CHECKPOINT --time TIME --pieces COUNT   # once a checkpoint is written
-    winnow plan FAMILY --budget SIZE RUN@TIME...        # prints what would stay
-    winnow prune FAMILY --budget SIZE RUN@TIME...       # prints the same, and removes the rest
+    winnow plan FAMILY --budget SIZE [WANTED...]        # prints what would stay
+    winnow prune FAMILY --budget SIZE [WANTED...]       # prints the same, and removes the rest
 
 ## An example
 
@@ -46,13 +46,47 @@ hot@3.5   base/t2           115.00
 Keep 4 (4.0 MB of 4.1 MB) and remove 4 (3.5 MB). The longest recomputation is 150.00 core-hours.
 ```
 
+## What you can want
+
+| Entry | What it wants |
+|-|-|
+| `RUN@TIME` | One moment. |
+| `RUN@FROM..TO` | Every moment from FROM to TO, both included. It may begin in the run's parent, or further back. |
+| `RUN@FROM..` | The same, as far as the run has reached. That's the last time in its `costs.txt`, and for a branch at least its branch time. |
+
+Name entries on the command line, or keep a standing list in `FAMILY/wanted.txt`, one to a line, with
+`#` for comments. The list's entries come after the command line's. It counts as it is at the last
+look, so you can add to it while the pieces are being read. Some editors leave a file missing or half
+written for an instant as they save it, so edit it under `flock -s FAMILY` if a prune may be due.
+
+The report cuts a stretch into parts, at each complete survivor in its past. A part's cost is that of
+getting from its restart point to its end, and counts as a recomputation. A time that its run hasn't
+reached is refused on the command line, but in the list it waits, and keeps no checkpoint. To go on
+with the example, here's a list and the rows for it:
+
+```sh
+printf 'base@3..7  # the merger\nhot@6\n' > sims/wanted.txt
+winnow plan sims --budget 4.1M
+```
+```text
+wanted     restart from  core-hours
+base@3..4  base/t2            96.00
+base@4..5  base/t4           300.00
+base@5..7  not reached            -
+hot@6      not reached            -
+```
+
+A stretch over 1,000 checkpoints adds well under a second, or a few in a family of 10,000.
+Time and memory grow with the square of its length, so one over 10,000 takes about 40 s and 3 GB.
+
 ## A family on disk
 
 Each folder in the family is a run, and each folder in a run is a checkpoint.
 
 | File | What it holds |
 |-|-|
-| `RUN/costs.txt` | Lines of a simulation time and the core-hours used so far. A cost between two lines is interpolated. They have to span the run's branch time, its complete checkpoints and its wanted moments, so add a checkpoint's line before you seal it. |
+| `wanted.txt` | The standing list, if you keep one. It's never changed, and doesn't count toward the budget. |
+| `RUN/costs.txt` | Lines of a simulation time and the core-hours used so far. A cost between two lines is interpolated. They have to run from the branch time to the run's complete checkpoints and its wanted moments, so add a checkpoint's line before you seal it. |
 | `RUN/parent.txt` | For a branch, the checkpoint that it began from, as `RUN/CHECKPOINT`. **That's what protects a branch point,** so write it when you make the branch. |
 | `RUN/CHECKPOINT/checkpoint.json` | `{"time": 2.5, "pieces": [{"name": "piece.0", "size": 500000, "sha256": "…"}]}`. `seal` writes it, or your simulation can, after the pieces. |
 
@@ -81,7 +115,7 @@ failed rename, so the report says `remove` and prune exits with 3.
 
 1. Branch points, each run's newest complete checkpoint, and whatever is write-protected or left alone.
 2. Those that make the longest recomputation shortest, and then the other wanted ones, longest first.
-   Of two moments that cost exactly the same, the one that you named first gets the room.
+   Of two moments or parts that cost exactly the same, the one that's first in the report gets the room.
 3. While there's room, other complete checkpoints, spread by computing cost, and then damaged ones.
 
 All of these count toward the budget. `2T` is 2×10¹² bytes, and `2TiB` is 2×2⁴⁰. If the budget is too
@@ -100,8 +134,8 @@ one machine, so prune from that machine alone.
 | Exit code | Meaning |
 |-|-|
 | 0 | Done. |
-| 1 | Refused, as for a small budget, contradictory records, a misplaced `parent.txt` or a held lock. Nothing has changed. |
-| 2 | The command line is wrong. |
+| 1 | Refused, as for a small budget, contradictory records, a bad line in the list, a misplaced `parent.txt` or a held lock. Nothing has changed. |
+| 2 | The command line is wrong, or neither it nor the list has an entry. |
 | 3 | Reading, renaming, deleting or printing failed. A prune may be partly done, and can be run again. |
 
 ## What's proved, and what isn't
@@ -109,16 +143,21 @@ one machine, so prune from that machine alone.
 **Proved** of every plan, for the family as it was read:
 - It keeps every branch point, each run's newest complete checkpoint, and every write-protected one.
 - It drops only checkpoints that wouldn't fit, and that have a later complete one in their run.
-- Each wanted moment's restart point is a complete survivor in that moment's own past. So it's never
+- Every wanted moment, alone or in a stretch, is in a row of its entry. That row has a restart point,
+  unless the entry is listed and its run hasn't reached the moment. Only then does it wait.
+- A row's restart point is a complete survivor in the past of every moment in the row. So it's never
   a sibling run's, or one that the parent saved after the fork.
-- A restart's cost is the sum of what each stretch cost the run that computed it, and no survivor
-  would be cheaper. What a run had spent between two lines of its `costs.txt` is only tested.
+- A row's cost is the sum of what each run spent on the way from there to the row's end, and no
+  survivor would be cheaper for the whole row. No moment in the row costs more, given that a run's
+  cost never falls between two lines of its `costs.txt`. That, and what it had spent there, are only
+  tested.
 - The budget, or a lack of restart points, is only blamed when no choice of survivors would do.
 
 **Checked on every run,** before anything is renamed: the survivors fit the budget, every wanted
-moment has one, and no other choice that fits and keeps what must stay has a shorter longest
-recomputation. The check is proved to cover every complete checkpoint in each moment's past, at its
-cost as above. The search that it checks is only tested, and a wrong answer would stop the program.
+moment that doesn't wait has one, and no other choice that fits and keeps what must stay has a
+shorter longest recomputation, stretches included. The check is proved to cover every complete
+checkpoint in each moment's past, at its cost as above. The search that it checks is only tested,
+and a wrong answer would stop the program.
 
 **Proved** of the program:
 - A checkpoint is only called complete if the sizes and digests that were measured in its folder
@@ -127,19 +166,22 @@ cost as above. The search that it checks is only tested, and a wrong answer woul
   the manifest itself and a draft of it, `.checkpoint.json.*`.
 - A plan is only made if the search for a misplaced `parent.txt` found none. The search itself is
   only tested.
-- The plan is for the folder, the budget and the moments on the command line, once that's parsed.
-  The report is made from that plan.
+- The plan is for the folder, the budget and the entries on the command line, and for the list as it
+  was read at the last look, once those are parsed. It has at least one entry. The report is made
+  from that plan.
 - Only checkpoints that the plan drops are renamed, each to `.removing-NUMBER` in its own run, and
   only if a second check has just found that it isn't write-protected.
-- A prune that exits with 0 has renamed all of them. One that exits with 1 has renamed and deleted
-  nothing.
+- A prune that exits with 0 has renamed all of them. One that exits with 1 or 2 has renamed and
+  deleted nothing.
 - Nothing is deleted except under `.removing-NUMBER` in one of the family's runs, once there's a plan
   and that run's folder has been synced since the last rename.
 - `plan` changes no file.
 
 **Only tested:**
-- Listing the folders, reading `parent.txt` and `costs.txt`, telling which checkpoints are
-  write-protected, measuring pieces, sealing and the report's wording.
+- Listing the folders, reading `parent.txt`, `costs.txt` and `wanted.txt`, telling which checkpoints
+  are write-protected, measuring pieces, sealing and the report's wording.
+- That only the list's entries are marked as able to wait, that a stretch is cut just at its
+  survivors, and the order of the rows.
 - That a checkpoint is left alone if it's open for writing, and that a change to a file changes its
   fingerprint. That rests on the disk's change times, so it can miss a write in the same clock tick
   as the file's previous change, or one that a network disk reports late.
