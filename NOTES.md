@@ -1,11 +1,12 @@
 # Notes
 
 ## Open questions
-- **May the command line name a new branch's own branch time?** If its `costs.txt` didn't cover that
-  time, that used to be refused. We now serve it from the parent, as the list does, since the branch
-  has reached it.
-- **Is a missing family folder "nothing in either place"?** With no entry on the command line we say
-  yes, and exit with 2 as before. With one, it's still 3.
+- **May `--quick` read a checkpoint that then goes?** The ticket says no, but by sizes alone it could
+  name a corrupt restart point, or remove a run's newest complete checkpoint for a corrupt later one,
+  against rules 1, 2 and 8. So it reads the restart points and each run's newest. If one is damaged,
+  or the family changes meanwhile, it plans again, and only then can one that was read be removed.
+- **Is an empty family folder a missing one?** We say no. So if the family's folder is itself the
+  mount point, an unmounted disk still gives "nothing is wanted" and 2 when no entry is named.
 
 ## Rules that must always hold
 1. My branch points, and each run's newest complete checkpoint, are never removed. Nor does a branch
@@ -26,6 +27,9 @@
    survivor in its own past, for no more than that row's cost.
 9. A prune serves each entry of my list, reports it as not reached, or removes nothing. The list itself
    is never changed or deleted.
+10. On an undamaged family, `--quick` prints the same report, and removes the same checkpoints, as a
+    full reading. The other rules hold with `--quick` too, where "complete" still takes the digests.
+11. `plan` changes no file, with or without `--quick`.
 
 Rules 1, 2, 6 and 9 hold for the family as it was at prune's last look, since no check can rule out a
 write between that and the renames. Restores, overwrites, new branches and jobs that read an old
@@ -50,6 +54,11 @@ checkpoint run under `flock -s FAMILY`. Rule 7 holds for the modes as they are j
   name has a `#`, or begins with a space, can't be listed.
 - A `wanted.txt` that's a folder, or isn't UTF-8, is unreadable. If the list has been emptied by the
   last look, and the command line has no entry, the command exits with 2 and removes nothing.
+- A missing family folder is named, with exit code 3, even if the command line has no entry.
+- `--quick` reads a checkpoint's pieces only if a plan makes it a restart point or its run's newest,
+  and at most once. If that shows a wrong checksum, it has the `damaged` note, even if it then goes.
+- With `--quick`, a refusal takes what hasn't been read for complete. So the budget that it names can
+  prove too small, and a corrupt checkpoint whose time contradicts the records is refused.
 - A checkpoint's size is the sum of its files' lengths, with its manifest. A hard link counts each
   time, and a sparse file counts in full.
 - Names that begin with a dot, `lost+found`, and a run's loose files and links are neither runs nor
@@ -66,6 +75,7 @@ checkpoint run under `flock -s FAMILY`. Rule 7 holds for the modes as they are j
 - A damaged branch point stays, but the branch's early moments restart from further back.
 - A moment before a run's branch time belongs to its parent. The branch time itself needs no line in
   the branch's `costs.txt`, until the branch has a complete checkpoint or a later moment is wanted.
+  It may be named on the command line, as well as in the list.
 - A moment before the first complete checkpoint has no restart point. To restart from the initial
   conditions, seal them as a checkpoint.
 - Times are compared exactly, so a checkpoint at 2.5000001 can't serve a moment at 2.5.
@@ -74,7 +84,8 @@ checkpoint run under `flock -s FAMILY`. Rule 7 holds for the modes as they are j
 - A parent that's missing or has no known time, a circle of parents, or a complete checkpoint that's
   earlier than its run's branch time is refused.
 - A file that can't be read stops the command before anything is removed. It isn't taken for damage.
-  That goes for any folder inside a checkpoint too, even one whose name begins with a dot.
+  That goes for any folder inside a checkpoint too, even one whose name begins with a dot. With
+  `--quick`, it doesn't go for a piece that needn't be read.
 - A run that's moved or deleted after the plan is made can't be swept, so prune exits with 3. The
   other runs are still pruned.
 - A prune that's refused doesn't delete an earlier prune's leftovers either.
@@ -83,6 +94,6 @@ checkpoint run under `flock -s FAMILY`. Rule 7 holds for the modes as they are j
 - Linux only shows that a file is open for writing if it's the user's own, on a local disk. Elsewhere
   a write is noticed only by the next rule.
 - A checkpoint is left alone if a file's size, inode, modification time or change time (ctime)
-  differs between the two passes over the family. So a `chmod` or a new hard link counts as a change.
+  differs between the first pass and the last look. So a `chmod` or a new hard link counts as a change.
   One that gets `chmod -R a-w` meanwhile is both left alone and write-protected, for that prune.
 - A leftover is no checkpoint, so write-protecting it or its run doesn't make prune spare it.
