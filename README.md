@@ -136,7 +136,7 @@ one machine, so prune from that machine alone.
 | 0 | Done. |
 | 1 | Refused, as for a small budget, contradictory records, a bad line in the list, a misplaced `parent.txt` or a held lock. Nothing has changed. |
 | 2 | The command line is wrong, or neither it nor the list has an entry. |
-| 3 | Reading, renaming, deleting or printing failed. A prune may be partly done, and can be run again. |
+| 3 | The family's folder is missing, or reading, renaming, deleting or printing failed. A prune may be partly done, and can be run again. |
 
 ## What's proved, and what isn't
 

@@ -210,15 +210,12 @@ fn lock(root: io.Folder, shared: Bool) -> io.Lock {
 
 type NothingWanted {}
 
-// With no entry and no list, the command line is wrong, whatever state the family is in.
+// With no entry and no list, the command line is wrong, whatever else the family holds. But a
+// missing folder is a failure to read, since its list may be on a disk that isn't mounted.
 fn check_has_request(family: Path, named: [Entry]) {
-  if not named.is_empty() { return }
-
-  root = io.Folder.open_to_read(family) catch io.Error { reason: :missing, .. } {
+  if named.is_empty() and io.Folder.open_to_read(family).stat(wanted.file_name) is none {
     fail NothingWanted {}
   }
-
-  if root.stat(wanted.file_name) is none { fail NothingWanted {} }
 }
 
 fn check_not_empty(named: [Entry], listed: [Entry]) {

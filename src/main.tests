@@ -129,6 +129,7 @@ test "a request that can't be met is refused, with the reason" with scenarios {
 
 test "plan checks its arguments" with scenarios {
   on_machine(() => {
+    write_file("sims/a/costs.txt", "")
     arguments = each("--budget 1T", "a@1", "--budget -1 a@1", "--budget 1T a", "--budget 1T a@nan")
     expect run_command("plan sims {arguments}").exit_code == 2
   })
@@ -1097,6 +1098,13 @@ test "with nothing in either place, the command line is wrong" with scenarios {
     }
 
     check_is_refused("{each("plan", "prune")} sims --budget 300", nothing_wanted)
+  })
+}
+
+test "a missing family is named, even with no entry on the command line" with scenarios {
+  on_machine(() => {
+    expect run_command("{each("plan", "prune")} unmounted --budget 1T{each("", " base@1")}")
+      == CommandResult { exit_code: 3, stderr: "winnow: unmounted: no such file or folder\n" }
   })
 }
 
