@@ -16,6 +16,7 @@ pub data Checkpoint {
   bytes: Size,
   condition: Condition,
   is_write_protected: Bool,
+  is_unread: Bool = false,  // its condition goes by the pieces' sizes alone
 }
 
 // `parent` is the checkpoint that the run branched from.

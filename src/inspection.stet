@@ -6,6 +6,9 @@ import ./family { Address, Condition }
 import ./manifest { Manifest, Piece }
 import ./pieces
 
+// How closely the pieces are compared with their manifest. Only :digests reads their contents.
+pub type Depth = sizes | digests
+
 // Nobody's work would be lost with this entry: it's a folder, a piece, the manifest or its draft.
 spec fn is_accounted_for(sealed: Manifest, entry: io.Entry) -> Bool {
   entry.stat.kind == :folder
@@ -14,11 +17,14 @@ spec fn is_accounted_for(sealed: Manifest, entry: io.Entry) -> Bool {
     or (entry.name.starts_with(".checkpoint.json.") and not entry.name.contains("/"))
 }
 
-// `entries` is the listing of `checkpoint`. Every byte is read before it's called complete. A read
-// that fails is passed on, since it says nothing about whether the piece is sound.
-pub fn condition_of(checkpoint: io.Folder, entries: [io.Entry]) -> Condition {
-  // What's called complete had each piece in its own manifest measured, with that size and digest.
-  claim if succeeds and result is :complete(time) {
+// `entries` is the listing of `checkpoint`. A read that fails is passed on, since it says nothing
+// about whether the piece is sound.
+pub fn condition_of(checkpoint: io.Folder, entries: [io.Entry], depth: Depth) -> Condition {
+  claim if depth == :sizes { pieces.measure never called }
+
+  // What a full reading calls complete had each piece in its own manifest measured, with that size
+  // and digest.
+  claim if succeeds and depth == :digests and result is :complete(time) {
     any json.decode<Manifest>(_) returned sealed {
       sealed.time == time and any pieces.measure(folder, _) returned measured {
         identical(folder, checkpoint)
@@ -54,7 +60,7 @@ pub fn condition_of(checkpoint: io.Folder, entries: [io.Entry]) -> Condition {
 
   if being_written(checkpoint, entries) is some(why) { return :doubtful(sealed.time, why) }
 
-  if fault_in(checkpoint, sealed.pieces, entries) is some(fault) {
+  if fault_in(checkpoint, sealed.pieces, entries, depth) is some(fault) {
     return :damaged(sealed.time, fault)
   }
 
@@ -98,13 +104,15 @@ fn stranger(sealed: Manifest, entries: [io.Entry]) -> Text? {
   found.name
 }
 
-fn fault_in(checkpoint: io.Folder, expected: [Piece], entries: [io.Entry]) -> Text? {
+fn fault_in(checkpoint: io.Folder, expected: [Piece], entries: [io.Entry], depth: Depth) -> Text? {
   stats = Map.of(entries, entry => (entry.name, entry.stat))
   for piece in expected {
     stat = stats.get(piece.name) else return "{piece.name} is missing"
     if stat.kind != :file { return "{piece.name} isn't a regular file" }
     if stat.size != piece.size { return "{piece.name} has the wrong size" }
   }
+
+  if depth == :sizes { return none }
 
   measured = pieces.measure(checkpoint, expected.map(piece => piece.name))
   for index, piece in expected {

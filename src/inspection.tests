@@ -4,15 +4,16 @@ import ./seal
 
 with Fs, Disk, FileInfo, FileControl = FakeDisk.new()
 
-// Seals a checkpoint of two pieces, lets `change` tamper with it, and inspects it.
-fn after<E>(change: fn() fails E) -> Condition {
+// Seals a checkpoint of two pieces, lets `change` tamper with it, and inspects it. With no
+// depth, it tries both.
+fn after<E>(change: fn() fails E, depth: Depth? = none) -> Condition {
   io.make_folders("c/stars")
   io.save("c/gas", "abc")
   io.save("c/stars/0", "def")
   checkpoint = io.Folder.open_to_edit("c")
   seal.seal(checkpoint, 2.5, 2)
   change()
-  condition_of(checkpoint, pieces.list(checkpoint))
+  condition_of(checkpoint, pieces.list(checkpoint), depth else each(Depth.all))
 }
 
 test "an untouched checkpoint is complete" {
@@ -29,7 +30,12 @@ test "a piece that's cut short, or has grown" {
 }
 
 test "a piece of the right size with other contents" {
-  expect after(() => io.save("c/stars/0", "abc")) == :damaged(2.5, "stars/0 has the wrong checksum")
+  expect after(() => io.save("c/stars/0", "abc"), :digests)
+    == :damaged(2.5, "stars/0 has the wrong checksum")
+}
+
+test "by sizes alone, a piece with other contents passes" {
+  expect after(() => io.save("c/stars/0", "abc"), :sizes) == :complete(2.5)
 }
 
 test "a link in place of a piece, whose target might be removed" {
@@ -62,7 +68,7 @@ test "a piece that's being written again" {
   seal.seal(checkpoint, 2.5, 1)
   var file = io.open_to_write("c/gas")
   file.resize(1)
-  expect condition_of(checkpoint, pieces.list(checkpoint))
+  expect condition_of(checkpoint, pieces.list(checkpoint), each(Depth.all))
     == :doubtful(2.5, "gas is open for writing")
   file.close()
 }
@@ -108,5 +114,12 @@ test "an invalid manifest" {
 }
 
 test "a piece that can't be read isn't taken for damaged" {
-  expect after(() => file_details.chmod("c/gas", 0)) fails io.Error { reason: :denied, .. }
+  expect after(() => file_details.chmod("c/gas", 0), :digests) fails io.Error {
+    reason: :denied,
+    ..,
+  }
+}
+
+test "by sizes alone, a piece needn't be readable" {
+  expect after(() => file_details.chmod("c/gas", 0), :sizes) == :complete(2.5)
 }

@@ -31,11 +31,11 @@ spec fn is_previewed(root: io.Folder) -> Bool {
   }
 }
 
-claim before survey.inspect(root) { is_pruned(root) or is_previewed(root) }
+claim before survey.inspect(root, _) { is_pruned(root) or is_previewed(root) }
 
 // The second pass is given what the first found in the same folder.
 claim before survey.current_family(root, findings) {
-  any survey.inspect(inspected) returned found {
+  any survey.inspect(inspected, _) returned found {
     identical(inspected, root) and identical(found, findings)
   }
 }
@@ -172,7 +172,7 @@ fn preview(root: io.Folder, named: [Entry], budget: Int) {
 
   _lock = lock(root, shared: true)
   check_request(root, named)
-  family = survey.current_family(root, survey.inspect(root))
+  family = survey.current_family(root, survey.inspect(root, :digests))
   check_not_empty(named, family.listed)
   io.write_stdout(report.describe(family, named, budget, plan.make(family, named, budget)))
 }
@@ -182,7 +182,7 @@ fn prune(root: io.Folder, named: [Entry], budget: Int) {
 
   _lock = lock(root, shared: false)
   check_request(root, named)
-  findings = survey.inspect(root)
+  findings = survey.inspect(root, :digests)
 
   // A checkpoint that was just copied in may exist only in memory. It has to be on the disk before
   // an older one is given up for it.

@@ -1,12 +1,13 @@
 // Reads a family's folder, in two passes. The first reads every byte, which can take hours while
 // simulations go on writing. The second reads no piece, so that a plan rests on a fresh view, and
-// it trusts a finding of the first only if that checkpoint hasn't changed since.
+// it trusts a finding of the first only if that checkpoint hasn't changed since. A first pass may
+// also go by sizes alone, and leave it to `read_in_full` to read the checkpoints that matter.
 import file_details
 import io
 import sha256
 import ./costs { Costs }
 import ./family { Address, Checkpoint, Condition, Family, Run }
-import ./inspection
+import ./inspection { Depth }
 import ./pieces
 import ./strays
 import ./wanted { Entry }
@@ -30,28 +31,47 @@ pub fn BadLayout.message(self) -> Text {
 
 const max_attempts = 10
 
-data Finding { fingerprint: [u8; 32], condition: Condition }
+data Finding { fingerprint: [u8; 32], condition: Condition, depth: Depth }
 
 pub type Findings { by_address: Map<Address, Finding> }
 
 spec fn was_found(root: io.Folder, address: Address, finding: Finding) -> Bool {
-  any inspect_one(top, inspected) returned found {
+  any inspect_one(top, inspected, _) returned found {
     identical(top, root) and inspected == address and identical(found, finding)
   }
 }
 
 // The first pass.
-pub fn inspect(root: io.Folder) -> Findings {
+pub fn inspect(root: io.Folder, depth: Depth) -> Findings {
   claim if succeeds {
-    every address, finding in result.by_address { was_found(root, address, finding) }
+    every address, finding in result.by_address {
+      was_found(root, address, finding) and finding.depth == depth
+    }
   }
 
   var by_address = Map<Address, Finding>()
   for address in addresses(root) {
-    by_address[address] = inspect_one(root, address) catch e {
+    by_address[address] = inspect_one(root, address, depth) catch e {
       if is_change(e) { continue }  // The second pass will say that it changed.
       fail e
     }
+  }
+
+  Findings { by_address }
+}
+
+// Reads the pieces of these checkpoints, which the first pass went over by their sizes. One that
+// has changed since then loses its finding, so the second pass will say that it changed.
+pub fn read_in_full(root: io.Folder, findings: Findings, unread: [Address]) -> Findings {
+  var by_address = copy findings.by_address
+  for address in unread {
+    earlier = by_address.swap_remove(address) else panic("only what was found can be unread")
+    finding = inspect_one(root, address, :digests) catch e {
+      if is_change(e) { continue }
+      fail e
+    }
+
+    if finding.fingerprint == earlier.fingerprint { by_address[address] = finding }
   }
 
   Findings { by_address }
@@ -63,9 +83,9 @@ spec fn is_folder_of(root: io.Folder, address: Address, folder: io.Folder) -> Bo
   }
 }
 
-fn inspect_one(root: io.Folder, address: Address) -> Finding {
-  claim before inspection.condition_of(folder, _) {
-    is_folder_of(root, address, folder) and fingerprint returned _
+fn inspect_one(root: io.Folder, address: Address, depth: Depth) -> Finding {
+  claim before inspection.condition_of(folder, _, how) {
+    is_folder_of(root, address, folder) and how == depth and fingerprint returned _
   }
 
   claim fingerprint.calls.size <= 1
@@ -73,6 +93,7 @@ fn inspect_one(root: io.Folder, address: Address) -> Finding {
     last inspection.condition_of returned condition
       and identical(condition, result.condition)
       and last fingerprint returned result.fingerprint
+      and result.depth == depth
   }
 
   folder = root.subfolder(address.path())
@@ -80,7 +101,7 @@ fn inspect_one(root: io.Folder, address: Address) -> Finding {
 
   // This comes before the pieces are read, so that a change during the reading shows too.
   before = fingerprint(folder, entries)
-  Finding { fingerprint: before, condition: inspection.condition_of(folder, entries) }
+  Finding { fingerprint: before, condition: inspection.condition_of(folder, entries, depth), depth }
 }
 
 // Puts all that the runs hold on the disk.
@@ -146,7 +167,8 @@ fn look_again(root: io.Folder, address: Address, findings: Findings) -> Checkpoi
   bytes = bytes_in(entries) else fail root.error(address.path(), :too_large)
   is_write_protected = inspection.is_write_protected(root, address, entries)
   condition = findings.condition(address, fingerprint(folder, entries))
-  checkpoint = Checkpoint { address, bytes, condition, is_write_protected }
+  is_unread = findings.by_address.get(address)?.depth == :sizes
+  checkpoint = Checkpoint { address, bytes, condition, is_write_protected, is_unread }
 
   // A job may have opened a piece since the first pass, and not have written to it yet.
   if condition is not :doubtful(_, _) and inspection.being_written(folder, entries) is some(why) {

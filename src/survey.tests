@@ -14,7 +14,7 @@ fn add_sealed(name: Str) {
 fn surveyed<E>(change: fn() fails E) -> Family {
   add_sealed("a")
   root = io.Folder.open_to_read("sims")
-  findings = inspect(root)
+  findings = inspect(root, each(Depth.all))
   change()
   current_family(root, findings)
 }
@@ -46,6 +46,33 @@ test "a checkpoint that changed or appeared after it would have been read is in 
   expect conditions(found) == [changed, changed]
 }
 
+const first_address = Address { run: "base", name: "a" }
+
+test "only the checkpoints that are asked for are read in full" {
+  for name in ["a", "b"] {
+    add_sealed(name)
+    io.save("sims/base/{name}/p0", "xyz")
+  }
+
+  root = io.Folder.open_to_read("sims")
+  found = current_family(root, read_in_full(root, inspect(root, :sizes), [first_address]))
+  expect conditions(found) == [:damaged(1.0, "p0 has the wrong checksum"), :complete(1.0)]
+  expect found.checkpoints.map(checkpoint => checkpoint.is_unread) == [false, true]
+}
+
+test "a checkpoint that changes before it's read in full is in doubt, even if it's sound" {
+  add_sealed("a")
+  root = io.Folder.open_to_read("sims")
+  findings = inspect(root, :sizes)
+  io.remove_tree("sims/base/a")
+  is_back_in_time = each(false, true)
+  if is_back_in_time { add_sealed("a") }
+  after_reading = read_in_full(root, findings, [first_address])
+  if not is_back_in_time { add_sealed("a") }
+  expect conditions(current_family(root, after_reading))
+    == [:doubtful(none, "changed during the check")]
+}
+
 // As `cp -p` does, this keeps the file's inode and its modification time.
 fn overwrite_in_place(path: Path, contents: [u8]) {
   before = io.stat(path) else panic("the file exists")
@@ -63,7 +90,7 @@ test "a file that's overwritten with the same size and time puts its checkpoint 
 test "a piece that was opened for writing after it was read puts its checkpoint in doubt" {
   add_sealed("a")
   root = io.Folder.open_to_read("sims")
-  findings = inspect(root)
+  findings = inspect(root, each(Depth.all))
   var file = io.open_to_write("sims/base/a/p0")
   expect conditions(current_family(root, findings)) == [:doubtful(1.0, "p0 is open for writing")]
   file.close()
