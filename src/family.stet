@@ -80,6 +80,10 @@ pub fn Family.protection(self, checkpoint: Checkpoint) -> Protection? {
   if checkpoint.is_write_protected { :write_protected } else { none }
 }
 
+pub fn Family.is_newest(self, checkpoint: Checkpoint) -> Bool {
+  checkpoint.condition is :complete(time) and not @has_complete_after(checkpoint.address.run, time)
+}
+
 fn Family.has_complete_after(self, run: Str, time: Time) -> Bool {
   @checkpoints.any(other => {
     other.condition is :complete(later) and later > time and other.address.run == run

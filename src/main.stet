@@ -4,9 +4,10 @@ import io
 import settings
 import system
 import ./costs { Time }
-import ./family { must_stay }
+import ./family { Family, must_stay }
 import ./history { Inconsistency }
-import ./plan
+import ./inspection { Depth }
+import ./plan { Plan }
 import ./removal { is_removing_number }
 import ./report
 import ./seal
@@ -46,8 +47,8 @@ claim before plan.make(planned, asked, budget) {
     and identical(planned, found)
     and any cli.read<Command>(_, _, _, _, _) returned command {
       match command {
-        :plan(_, named, space) | :prune(_, named, space) =>
-          identical(asked, named[..]) and budget == space.budget.bytes
+        :plan(_, named, options) | :prune(_, named, options) =>
+          identical(asked, named[..]) and budget == options.budget.bytes
         :seal(_, _) => false
       }
     }
@@ -110,16 +111,22 @@ claim never uses files except [
 // Deletes simulation checkpoints to fit a budget, and keeps those that make recomputing cheapest.
 type Command =
   | seal(checkpoint: cli.File, Seal)  // record a finished checkpoint's time and pieces
-  | plan(family: cli.File, wanted: List<Entry>, Space)  // print what would stay, and change nothing
-  | prune(family: cli.File, wanted: List<Entry>, Space)  // remove the checkpoints that don't stay
+  // print what would stay, and change nothing
+  | plan(family: cli.File, wanted: List<Entry>, Options)
+  | prune(family: cli.File, wanted: List<Entry>, Options)  // remove the checkpoints that don't stay
 
 data Seal {
   time: Time,               // the simulation time that it holds
   pieces: seal.PieceCount,  // how many files the simulation should have written
 }
 
-data Space {
+data Options {
   budget: Budget,  // the space for all checkpoints, such as 500G or 2TiB
+  quick: Bool,     // check the digests of only the restart points and each run's newest checkpoint
+}
+
+fn Options.depth(self) -> Depth {
+  if @quick { :sizes } else { :digests }
 }
 
 type Budget { bytes: Int } where bytes >= 0
@@ -135,7 +142,7 @@ Budget is Shown, FromText {
 }
 
 Command is cli.Cli
-Space is cli.Cli { budget as "--budget SIZE" }
+Options is cli.Cli { budget as "--budget SIZE", quick as "--quick" }
 Seal is cli.Cli { time as "--time TIME", pieces as "--pieces COUNT" }
 
 // The exit codes.
@@ -156,41 +163,38 @@ fn run(command: Command) {
     :seal(checkpoint, options) => {
       seal.seal(io.Folder.open_to_edit(checkpoint.path()), options.time, options.pieces)
     }
-    :plan(family, named, space) => {
+    :plan(family, named, options) => {
       check_has_request(family.path(), named)
-      preview(io.Folder.open_to_read(family.path()), named, space.budget.bytes)
+      preview(io.Folder.open_to_read(family.path()), named, options.budget.bytes, options.depth())
     }
-    :prune(family, named, space) => {
+    :prune(family, named, options) => {
       check_has_request(family.path(), named)
-      prune(io.Folder.open_to_edit(family.path()), named, space.budget.bytes)
+      prune(io.Folder.open_to_edit(family.path()), named, options.budget.bytes, options.depth())
     }
   }
 }
 
-fn preview(root: io.Folder, named: [Entry], budget: Int) {
+fn preview(root: io.Folder, named: [Entry], budget: Int, depth: Depth) {
   claim never uses files except [files.read, io.Folder.lock]
 
   _lock = lock(root, shared: true)
   check_request(root, named)
-  family = survey.current_family(root, survey.inspect(root, :digests))
-  check_not_empty(named, family.listed)
-  io.write_stdout(report.describe(family, named, budget, plan.make(family, named, budget)))
+  (family, chosen) = settle(root, survey.inspect(root, depth), named, budget)
+  io.write_stdout(report.describe(family, named, budget, chosen))
 }
 
-fn prune(root: io.Folder, named: [Entry], budget: Int) {
+fn prune(root: io.Folder, named: [Entry], budget: Int, depth: Depth) {
   claim if succeeds { has_carried_out_plan() }
 
   _lock = lock(root, shared: false)
   check_request(root, named)
-  findings = survey.inspect(root, :digests)
+  findings = survey.inspect(root, depth)
 
   // A checkpoint that was just copied in may exist only in memory. It has to be on the disk before
   // an older one is given up for it.
   survey.sync(root)
 
-  family = survey.current_family(root, findings)
-  check_not_empty(named, family.listed)
-  chosen = plan.make(family, named, budget)
+  (family, chosen) = settle(root, findings, named, budget)
 
   // The report comes before the slow part. The space is freed even if nobody is reading, or if some
   // checkpoint couldn't be retired.
@@ -199,6 +203,27 @@ fn prune(root: io.Folder, named: [Entry], budget: Int) {
   io.write_stdout(report.describe(family, named, budget, chosen)) catch e { failures.push(e) }
   removal.sweep(root, family) catch e { failures.push(e) }
   if failures.first() is some(e) { fail e }
+}
+
+// Takes the last look, and makes the plan. If that takes an unread checkpoint on trust, it has to
+// be read, which can take hours or show damage, so the look and the plan are both made again. This
+// ends, since no checkpoint is read twice, and after a full first pass there's only one round.
+fn settle(
+  root: io.Folder,
+  take first: survey.Findings,
+  named: [Entry],
+  budget: Int,
+) -> (Family, Plan) {
+  var findings = first
+  loop {
+    family = survey.current_family(root, findings)
+    check_not_empty(named, family.listed)
+    chosen = plan.make(family, named, budget)
+    unread = chosen.taken_on_trust(family)
+    if unread.is_empty() { return (family, chosen) }
+
+    findings = survey.read_in_full(root, findings, unread)
+  }
 }
 
 type Locked {}

@@ -2,7 +2,7 @@
 import ./choice { is_within }
 import ./costs { Time }
 import ./cover { Chain, Restart, total_bytes }
-import ./family { Family, is_branch_point, is_newest_complete, is_superseded, must_stay }
+import ./family { Address, Family, is_branch_point, is_newest_complete, is_superseded, must_stay }
 import ./history { History, Target }
 import ./lineage {
   costs_at_most, costs_never_fall, is_complete_ancestor, is_restart, is_saved_before, is_saved_by,
@@ -197,6 +197,24 @@ pub fn make(family: Family, named: [Entry], budget: Int) -> Plan {
   }
 
   Plan { kept, parts, waiting: spans.waiting(history, entries) }
+}
+
+// Lists the unread checkpoints that the plan needs to be complete: its restart points, and each
+// run's newest, for whose sake the earlier ones may go. Damage to any other would break no promise.
+pub fn Plan.taken_on_trust(self, family: Family) -> List<Address> {
+  restart_points = @restart_points()
+  var found = List<Address>()
+  for at, checkpoint in family.checkpoints {
+    if checkpoint.is_unread and (restart_points.has(at) or family.is_newest(checkpoint)) {
+      found.push(checkpoint.address)
+    }
+  }
+
+  found
+}
+
+pub fn Plan.restart_points(self) -> Set<Size> {
+  Set.of(@parts.map(part => part.restart.checkpoint))
 }
 
 spec fn is_step_served(family: Family, step: Span, kept: [Bool], limit: Int) -> Bool {

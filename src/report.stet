@@ -11,7 +11,7 @@ pub fn describe(family: Family, named: [Entry], budget: Int, chosen: Plan) -> Te
 }
 
 fn checkpoint_table(family: Family, chosen: Plan) -> Text {
-  restart_points = Set.of(chosen.parts.map(part => part.restart.checkpoint))
+  restart_points = chosen.restart_points()
   var order = List.filled_by(family.checkpoints.size, index => index)
   order.sort_by(index => {
     checkpoint = family.checkpoints[index]
