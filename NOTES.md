@@ -56,7 +56,8 @@ checkpoint run under `flock -s FAMILY`. Rule 7 holds for the modes as they are j
   last look, and the command line has no entry, the command exits with 2 and removes nothing.
 - A missing family folder is named, with exit code 3, even if the command line has no entry.
 - `--quick` reads a checkpoint's pieces only if a plan makes it a restart point or its run's newest,
-  and at most once. If that shows a wrong checksum, it has the `damaged` note, even if it then goes.
+  and at most once. If that shows a wrong checksum, it has the `damaged` note, even if it then goes,
+  and those before it in its run are read too, back to the first complete one.
 - With `--quick`, a refusal takes what hasn't been read for complete. So the budget that it names can
   prove too small, and a corrupt checkpoint whose time contradicts the records is refused.
 - A checkpoint's size is the sum of its files' lengths, with its manifest. A hard link counts each

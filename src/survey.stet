@@ -5,7 +5,7 @@
 import file_details
 import io
 import sha256
-import ./costs { Costs }
+import ./costs { Costs, Time }
 import ./family { Address, Checkpoint, Condition, Family, Run }
 import ./inspection { Depth }
 import ./pieces
@@ -63,18 +63,38 @@ pub fn inspect(root: io.Folder, depth: Depth) -> Findings {
 // Reads the pieces of these checkpoints, which the first pass went over by their sizes. One that
 // has changed since then loses its finding, so the second pass will say that it changed.
 pub fn read_in_full(root: io.Folder, findings: Findings, unread: [Address]) -> Findings {
-  var by_address = copy findings.by_address
-  for address in unread {
-    earlier = by_address.swap_remove(address) else panic("only what was found can be unread")
+  var by_address = copy findings.by_address, pending = unread.reversed()
+  while pending.pop() is some(address) {
+    if by_address.get(address)?.depth != :sizes { continue }
+
+    earlier = by_address.swap_remove(address)
     finding = inspect_one(root, address, :digests) catch e {
       if is_change(e) { continue }
       fail e
     }
 
-    if finding.fingerprint == earlier.fingerprint { by_address[address] = finding }
+    if finding.fingerprint != earlier?.fingerprint { continue }
+    by_address[address] = finding
+
+    // The one before would take its place. If that were left to the next plan, a long streak of
+    // corrupt checkpoints would cost a look at the whole family for each.
+    if finding.condition is :damaged(time, _)
+        and latest_complete(by_address, address.run, time) is some(stand_in) {
+      pending.push(stand_in)
+    }
   }
 
   Findings { by_address }
+}
+
+fn latest_complete(by_address: Map<Address, Finding>, run: Str, until: Time) -> Address? {
+  candidates = by_address.filter_map((address, finding) => {
+    :complete(time) = finding.condition else return none
+    if address.run == run and time <= until { (address, time) } else { none }
+  })
+
+  (latest, _) = try candidates.max_by(((_, time)) => time)
+  latest
 }
 
 spec fn is_folder_of(root: io.Folder, address: Address, folder: io.Folder) -> Bool {

@@ -4,10 +4,10 @@ import ./seal
 
 with Fs, Disk, FileInfo, FileControl = FakeDisk.new()
 
-fn add_sealed(name: Str) {
+fn add_sealed(name: Str, time: Time = 1.0) {
   io.make_folders("sims/base/{name}")
   io.save("sims/base/{name}/p0", "abc")
-  seal.seal(io.Folder.open_to_edit("sims/base/{name}"), 1.0, 1)
+  seal.seal(io.Folder.open_to_edit("sims/base/{name}"), time, 1)
 }
 
 // Surveys a family with one checkpoint, and lets `change` act between the two passes.
@@ -49,15 +49,27 @@ test "a checkpoint that changed or appeared after it would have been read is in 
 const first_address = Address { run: "base", name: "a" }
 
 test "only the checkpoints that are asked for are read in full" {
-  for name in ["a", "b"] {
-    add_sealed(name)
+  for (name, time) in [("a", 1.0), ("b", 2.0)] {
+    add_sealed(name, time)
     io.save("sims/base/{name}/p0", "xyz")
   }
 
   root = io.Folder.open_to_read("sims")
   found = current_family(root, read_in_full(root, inspect(root, :sizes), [first_address]))
-  expect conditions(found) == [:damaged(1.0, "p0 has the wrong checksum"), :complete(1.0)]
+  expect conditions(found) == [:damaged(1.0, "p0 has the wrong checksum"), :complete(2.0)]
   expect found.checkpoints.map(checkpoint => checkpoint.is_unread) == [false, true]
+}
+
+test "from a corrupt checkpoint, the reading goes back as far as a complete one" {
+  for (name, time) in [("a", 4.0), ("b", 1.0), ("c", 2.0), ("d", 3.0), ("e", 5.0)] {
+    add_sealed(name, time)
+  }
+
+  for name in ["a", "d"] { io.save("sims/base/{name}/p0", "xyz") }
+  root = io.Folder.open_to_read("sims")
+  found = current_family(root, read_in_full(root, inspect(root, :sizes), [first_address]))
+  expect found.checkpoints.filter(each => each.is_unread).map(each => each.address.name)
+    == ["b", "e"]
 }
 
 test "a checkpoint that changes before it's read in full is in doubt, even if it's sound" {
