@@ -1452,3 +1452,96 @@ test "a quick prune doesn't give up a run's newest complete checkpoint for a cor
     check_prunes("prune sims --quick --budget 414 base@0", full, ["base/t1", "base/t2"])
   })
 }
+
+// `sound` has each run's complete checkpoints, earliest first.
+data Sample { request: Text, sound: List<List<Text>> }
+
+// Writes up to three runs, with some damage, a list, and entries for the command line. Two
+// checkpoints may have the same time.
+fn add_sample(edit rng: random.Rng, has_wrong_checksums: Bool) -> Sample {
+  var sound = List<List<Text>>(), points = List<(Text, Int)>(), entries = List<Text>()
+  for number in 0..1 + rng.below(3) {
+    var time = 0, own = List<Text>()
+    if rng.choice(points) is some((parent, forked)) {
+      write_file("sims/r{number}/parent.txt", parent)
+      time = forked
+    }
+
+    write_file("sims/r{number}/costs.txt", rising_costs(30))
+    for index in 0..2 + rng.below(5) {
+      path = "r{number}/c{index}"
+      add_tiny_checkpoint(path, time)
+      match if points.is_empty() { 9 } else { rng.below(10) } {
+        0 => write_file("sims/{path}/p", "01234")
+        1..=3 if has_wrong_checksums => corrupt(path)
+        else => own.push(path)
+      }
+
+      if rng.below(12) == 0 { write_protect(path) }
+      points.push((path, time))
+      time += min(rng.below(5), 1)
+    }
+
+    from = rng.below(time + 1)
+    entries.push(if rng.below(2) == 0 { "r{number}@{from}.5" } else { "r{number}@{from}..{time}" })
+    sound.push(own)
+  }
+
+  write_file("sims/wanted.txt", entries[1..].join("\n"))
+  Sample { request: "sims --budget {139 * (2 + rng.below(points.size))} {entries[0]}", sound }
+}
+
+fn removed_by(report: Str) -> List<Text> {
+  report.lines().filter_map(line => {
+    ["remove", path, ..] = line.words().list() else return none
+    Text(path)
+  })
+}
+
+test "with no wrong checksum, --quick does the same without reading what goes" (seed: u32)
+    with scenarios {
+  on_machine(() => {
+    var rng = random.new(seed)
+    sample = add_sample(edit rng, has_wrong_checksums: false)
+    full = run_command("plan {sample.request}")
+    removed = removed_by(full.stdout)
+    for path in removed {
+      main_host().run_function(() => file_details.chmod(in_family("{path}/p"), 0))
+    }
+
+    var expected = files()
+    expect run_command("plan --quick {sample.request}") == full and files() == expected
+
+    expected.retain((path, _) => not is_in_any(path, removed))
+    expect run_command("prune --quick {sample.request}") == full and files() == expected
+  })
+}
+
+test "wrong checksums cost a quick prune no newest checkpoint and no longer recomputation" (
+  seed: u32,
+) with scenarios {
+  on_machine(() => {
+    var rng = random.new(seed)
+    sample = add_sample(edit rng, has_wrong_checksums: true)
+    var expected = files()
+    full = run_command("plan {sample.request}")
+    quick = run_command("plan --quick {sample.request}")
+    expect quick.exit_code == full.exit_code and files() == expected
+
+    removed = removed_by(quick.stdout)
+    expected.retain((path, _) => not is_in_any(path, removed))
+    expect run_command("prune --quick {sample.request}") == quick and files() == expected
+    if quick.exit_code != 0 { return }
+
+    for own in sample.sound {
+      if own.last() is some(newest) { expect not removed.has(newest) }
+    }
+
+    for row in wanted_rows(quick.stdout) {
+      start = Text(row.words().list()[1])
+      expect sample.sound.any(own => own.has(start)) and not removed.has(start)
+    }
+
+    expect quick.stdout.cut_text("The longest").1 == full.stdout.cut_text("The longest").1
+  })
+}
