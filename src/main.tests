@@ -292,6 +292,14 @@ test "of two prunes at once, neither removes what the other relies on" with scen
   })
 }
 
+test "a quick prune takes turns with another too" with scenarios {
+  with_family(() => {
+    check_concurrent("prune --quick {request}", "prune --quick sims --budget 10k hot@3", busy: [
+      "locked",
+    ])
+  })
+}
+
 fn files_in(all: Map<Text, List<u8>>, checkpoint: Text) -> Map<Text, List<u8>> {
   var inside = copy all
   inside.retain((path, _) => is_in_any(path, [checkpoint]))
@@ -1543,5 +1551,79 @@ test "wrong checksums cost a quick prune no newest checkpoint and no longer reco
     }
 
     expect quick.stdout.cut_text("The longest").1 == full.stdout.cut_text("The longest").1
+  })
+}
+
+// Lets `change` act while a quick command is reading the checkpoints that its first plan relies on.
+fn run_quick_and(command: Str, change: fn()) -> CommandResult {
+  stall("sims/base/t4/p")
+  process = start_command("{command} sims --quick --budget 420")
+
+  // The first pass, a prune's sync and the look each reach the last checkpoint, and then go back.
+  for _ in 0..if command == "prune" { 3 } else { 2 } {
+    for file in ["sims/base/t4/p", "sims/base/costs.txt"] {
+      stall(file)
+      wait(1s)
+    }
+  }
+
+  stall("sims/base/t4/p")
+  wait(1s)
+  change()
+  _ = main_host().edit_disk(disk => disk.stall(none))
+  exit_code = process.wait_for_exit(1m) else panic("it ends")
+  CommandResult { exit_code, stdout: process.stdout(), stderr: process.stderr() }
+}
+
+test "a branch that's made while --quick is reading keeps its branch point" with scenarios {
+  with_list("base@3.5", () => {
+    result =
+      run_quick_and(each("plan", "prune"), () => write_file("sims/new/parent.txt", "base/t1"))
+    expect result.stdout.contains("keep    base/t1        1  138 B  branch point\n")
+    expect files_in(files(), "base/t1").size == 2
+  })
+}
+
+test "an entry that's listed while --quick is reading has its restart point read too"
+    with scenarios {
+  with_list("base@3.5", () => {
+    corrupt("base/t2")
+    result = run_quick_and(each("plan", "prune"), () => write_file("sims/wanted.txt", "base@2"))
+    expect wanted_rows(result.stdout) == ["base@2 base/t1 20.00"]
+  })
+}
+
+test "a restart point that's overwritten after --quick has read it is left alone" with scenarios {
+  with_list("base@3.5", () => {
+    result = run_quick_and(each("plan", "prune"), () => corrupt("base/t3"))
+    expect result.stdout.contains("left alone; changed during the check")
+    expect wanted_rows(result.stdout) == ["base@3.5 base/t2 50.00"]
+  })
+}
+
+test "a restart point that can't be read stops a quick prune" with scenarios {
+  with_one_run(() => {
+    main_host().run_function(() => file_details.chmod("sims/base/t3/p", 0))
+    before = files()
+    result = run_command("prune sims --quick --budget 300 base@3.5")
+    expect result.exit_code == 3 and result.stderr.contains("t3/p") and files() == before
+  })
+}
+
+test "whatever happens to a restart point, and whenever, a quick prune goes on" with scenarios {
+  set_time_limit(120s)
+  with_one_run(() => {
+    meddling: Meddling = each(:delete("base/t1"), :cut_short("base/t1/p"))
+    result = run_with(meddling, "prune sims --quick --budget 1T base@1")
+    expect result.exit_code == 0 and result.stderr == ""
+  })
+}
+
+test "whatever fails, a quick prune tears nothing, and trusts nothing corrupt" with scenarios {
+  set_time_limit(120s)
+  with_family(() => {
+    before = files()
+    simulate(() => { _ = run_command("prune --quick {request}") })
+    check_nothing_is_torn(before)
   })
 }
