@@ -1545,6 +1545,10 @@ test "wrong checksums cost a quick prune no newest checkpoint and no longer reco
       if own.last() is some(newest) { expect not removed.has(newest) }
     }
 
+    for line in quick.stdout.lines().filter(line => line.contains("newest")) {
+      expect sample.sound.any(own => own.has(Text(line.words().list()[1])))
+    }
+
     for row in wanted_rows(quick.stdout) {
       start = Text(row.words().list()[1])
       expect sample.sound.any(own => own.has(start)) and not removed.has(start)
