@@ -81,6 +81,8 @@ pub fn Family.protection(self, checkpoint: Checkpoint) -> Protection? {
 }
 
 pub fn Family.is_newest(self, checkpoint: Checkpoint) -> Bool {
+  claim result == is_newest_complete(self, checkpoint)
+
   checkpoint.condition is :complete(time) and not @has_complete_after(checkpoint.address.run, time)
 }
 

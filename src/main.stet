@@ -4,7 +4,7 @@ import io
 import settings
 import system
 import ./costs { Time }
-import ./family { Family, must_stay }
+import ./family { Family, is_newest_complete, must_stay }
 import ./history { Inconsistency }
 import ./inspection { Depth }
 import ./plan { Plan }
@@ -34,10 +34,46 @@ spec fn is_previewed(root: io.Folder) -> Bool {
 
 claim before survey.inspect(root, _) { is_pruned(root) or is_previewed(root) }
 
-// The second pass is given what the first found in the same folder.
-claim before survey.current_family(root, findings) {
-  any survey.inspect(inspected, _) returned found {
+// Without --quick, the first pass reads every piece.
+claim before survey.inspect(_, depth) {
+  depth == :digests or any cli.read<Command>(_, _, _, _, _) returned command {
+    command is :plan(_, _, options) | :prune(_, _, options) and options.quick
+  }
+}
+
+spec fn were_found_in(root: io.Folder, findings: survey.Findings) -> Bool {
+  (any survey.inspect(inspected, _) returned found {
     identical(inspected, root) and identical(found, findings)
+  })
+    or any survey.read_in_full(inspected, _, _) returned found {
+      identical(inspected, root) and identical(found, findings)
+    }
+}
+
+// Each later pass is given what an earlier one found in the same folder.
+claim before survey.current_family(root, findings) { were_found_in(root, findings) }
+claim before survey.read_in_full(root, findings, _) { were_found_in(root, findings) }
+
+// Only what the latest plan keeps is picked to be read after the first pass.
+claim before survey.read_in_full(_, _, unread) {
+  last plan.make(planned, _, _) returned chosen and every address in unread {
+    any at, checkpoint in planned.checkpoints {
+      checkpoint.address == address and chosen.kept.get(at) == true
+    }
+  }
+}
+
+// I'm never told to restart from a checkpoint whose digests haven't been checked.
+claim before report.describe(planned, _, _, chosen) {
+  every part in chosen.parts {
+    planned.checkpoints.get(part.restart.checkpoint)?.is_unread == false
+  }
+}
+
+// Nor is a checkpoint retired unless its run's newest ones have had theirs checked.
+claim before removal.retire(_, _) {
+  last plan.make(planned, _, _) returned _ and every checkpoint in planned.checkpoints {
+    not (checkpoint.is_unread and is_newest_complete(planned, checkpoint))
   }
 }
 

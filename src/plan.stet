@@ -199,9 +199,26 @@ pub fn make(family: Family, named: [Entry], budget: Int) -> Plan {
   Plan { kept, parts, waiting: spans.waiting(history, entries) }
 }
 
+pub spec fn relies_on(family: Family, chosen: Plan, at: Int) -> Bool {
+  (any part in chosen.parts { part.restart.checkpoint == at })
+    or (family.checkpoints.get(at) is some(checkpoint) and is_newest_complete(family, checkpoint))
+}
+
 // Lists the unread checkpoints that the plan needs to be complete: its restart points, and each
 // run's newest, for whose sake the earlier ones may go. Damage to any other would break no promise.
 pub fn Plan.taken_on_trust(self, family: Family) -> List<Address> {
+  claim if result.is_empty() {
+    every at, checkpoint in family.checkpoints {
+      not (checkpoint.is_unread and relies_on(family, self, at))
+    }
+  }
+
+  claim every address in result {
+    any at, checkpoint in family.checkpoints {
+      checkpoint.address == address and relies_on(family, self, at)
+    }
+  }
+
   restart_points = @restart_points()
   var found = List<Address>()
   for at, checkpoint in family.checkpoints {

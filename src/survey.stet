@@ -63,6 +63,13 @@ pub fn inspect(root: io.Folder, depth: Depth) -> Findings {
 // Reads the pieces of these checkpoints, which the first pass went over by their sizes. One that
 // has changed since then loses its finding, so the second pass will say that it changed.
 pub fn read_in_full(root: io.Folder, findings: Findings, unread: [Address]) -> Findings {
+  claim if succeeds {
+    every address, finding in result.by_address {
+      was_found(root, address, finding)
+        or (findings.by_address.get(address) is some(earlier) and identical(earlier, finding))
+    }
+  }
+
   var by_address = copy findings.by_address, pending = unread.reversed()
   while pending.pop() is some(address) {
     if by_address.get(address)?.depth != :sizes { continue }
@@ -178,6 +185,7 @@ fn look_again(root: io.Folder, address: Address, findings: Findings) -> Checkpoi
       and (result.condition is :doubtful(_, _)
         or (findings.by_address.get(address) is some(found)
           and identical(found.condition, result.condition)
+          and result.is_unread == (found.depth == :sizes)
           and last fingerprint returned now
           and now == found.fingerprint))
   }
