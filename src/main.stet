@@ -34,10 +34,10 @@ spec fn is_previewed(root: io.Folder) -> Bool {
 
 claim before survey.inspect(root, _) { is_pruned(root) or is_previewed(root) }
 
-// Without --quick, the first pass reads every piece.
+// The first pass goes by sizes with --quick, and otherwise reads every piece.
 claim before survey.inspect(_, depth) {
-  depth == :digests or any cli.read<Command>(_, _, _, _, _) returned command {
-    command is :plan(_, _, options) | :prune(_, _, options) and options.quick
+  any cli.read<Command>(_, _, _, _, _) returned command {
+    command is :plan(_, _, options) | :prune(_, _, options) and options.quick == (depth == :sizes)
   }
 }
 

@@ -43,6 +43,7 @@ spec fn was_found(root: io.Folder, address: Address, finding: Finding) -> Bool {
 
 // The first pass.
 pub fn inspect(root: io.Folder, depth: Depth) -> Findings {
+  claim if depth == :sizes { pieces.measure never called }
   claim if succeeds {
     every address, finding in result.by_address {
       was_found(root, address, finding) and finding.depth == depth
