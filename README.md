@@ -4,9 +4,9 @@ Deletes simulation checkpoints to fit a space budget. You name the moments or st
 expect to revisit, and it keeps the checkpoints that make the longest recomputation shortest, across
 a branching family of runs. It runs on Linux. Build it with `stet release -o out/winnow`.
 
-    winnow seal CHECKPOINT --time TIME --pieces COUNT   # once a checkpoint is written
-    winnow plan FAMILY --budget SIZE [WANTED...]        # prints what would stay
-    winnow prune FAMILY --budget SIZE [WANTED...]       # prints the same, and removes the rest
+    winnow seal CHECKPOINT --time TIME --pieces COUNT         # once a checkpoint is written
+    winnow plan FAMILY --budget SIZE [--quick] [WANTED...]    # prints what would stay
+    winnow prune FAMILY --budget SIZE [--quick] [WANTED...]   # prints the same, and removes the rest
 
 ## An example
 
@@ -99,11 +99,11 @@ branch that's kept in one of these places has no protection:**
   `.snapshot/daily/hot/parent.txt` stops nothing. If such a folder can't be read, it's passed over,
   unless it's part of a checkpoint.
 
-`plan` and `prune` read every piece, on all cores, so they take as long as reading the family does.
-A checkpoint is **complete** if its files are just those in its manifest, with the right sizes and
-digests, and only then is it a restart point. It's **damaged** if a piece is missing or mismatched.
-It's **left alone** if it has no valid manifest, holds an unlisted file, is being written, or is
-damaged with no later complete one in its run.
+Without `--quick`, `plan` and `prune` read every piece, on all cores, so they take as long as reading
+the family does. A checkpoint is **complete** if its files are just those in its manifest, with the
+right sizes and digests, and only then is it a restart point. It's **damaged** if a piece is missing
+or mismatched. It's **left alone** if it has no valid manifest, holds an unlisted file, is being
+written, or is damaged with no later complete one in its run.
 
 A checkpoint is **write-protected** if its folder, a folder inside it or its run's folder lacks the
 owner's write permission, as after `chmod -R a-w`. That holds for root too, but read-only files alone
@@ -138,6 +138,29 @@ one machine, so prune from that machine alone.
 | 2 | The command line is wrong, or neither it nor the list has an entry. |
 | 3 | The family's folder is missing, or reading, renaming, deleting or printing failed. A prune may be partly done, and can be run again. |
 
+## Planning and pruning with `--quick`
+
+With `--quick`, a checkpoint passes for complete if its files are just those in its manifest, with the
+listed sizes. Only **the restart points and each run's newest checkpoint** have their pieces read, so
+you're still never sent to a corrupt checkpoint, and never lose a run's newest complete one. If one of
+those has a wrong checksum, the ones before it are read, back to a complete one, and the plan is made
+again. On an undamaged family, the report and the removals are those of a full reading.
+
+**It saves time** when those checkpoints are a small share of the bytes: when most of the family goes,
+or when you want only a few moments. If they're 5% of 50 TB, then at 1.4 GB a second ten hours become
+half an hour. That's for each budget that you try, since nothing is remembered between commands. It
+saves little if you want long stretches and have room for most of them, since every survivor inside a
+stretch is a restart point. On tiny checkpoints it's slower, since it lists and plans at least twice.
+
+**It can miss** a wrong checksum, or a piece that can't be read, in any other checkpoint:
+- One that goes has no `damaged` note, so you lose that warning of a failing disk.
+- One that stays, as a branch point, as write-protected or in spare room, looks sound in the report.
+  In spare room, **it may be kept while a sound one is removed** that a full reading would have kept.
+- The budget that a refusal asks for can turn out to be too small.
+
+So run a full `plan` now and then, and before you restart from a checkpoint that no report has named.
+A missing piece, or one of the wrong size, is always found.
+
 ## What's proved, and what isn't
 
 **Proved** of every plan, for the family as it was read:
@@ -162,6 +185,11 @@ and a wrong answer would stop the program.
 **Proved** of the program:
 - A checkpoint is only called complete if the sizes and digests that were measured in its folder
   match its own manifest, and its fingerprint was the same before they were read and at the last look.
+  With `--quick`, that holds for every restart point in the report, and for each run's newest before
+  anything is renamed. Any other may just pass for complete, here and in what's proved of a plan.
+- With `--quick`, the first pass measures no piece, and only checkpoints that the latest plan keeps
+  are picked for reading. That the reading goes no further, except back from a corrupt one, is only
+  tested.
 - A checkpoint is left alone if its listing has a file that its manifest doesn't name, apart from
   the manifest itself and a draft of it, `.checkpoint.json.*`.
 - A plan is only made if the search for a misplaced `parent.txt` found none. The search itself is
@@ -175,7 +203,7 @@ and a wrong answer would stop the program.
   deleted nothing.
 - Nothing is deleted except under `.removing-NUMBER` in one of the family's runs, once there's a plan
   and that run's folder has been synced since the last rename.
-- `plan` changes no file.
+- `plan` changes no file, with or without `--quick`.
 
 **Only tested:**
 - Listing the folders, reading `parent.txt`, `costs.txt` and `wanted.txt`, telling which checkpoints
@@ -187,6 +215,8 @@ and a wrong answer would stop the program.
   as the file's previous change, or one that a network disk reports late.
 - That a prune goes on when another program moves or changes a checkpoint, and that no branch point
   is lost when a run is moved, even to or from a wrong folder.
+- That `--quick` finds missing pieces and wrong sizes, does just what a full reading does if no checksum
+  is wrong, and otherwise has the same longest recomputation. Both are run on generated families.
 - That contradictory records are refused, and sound ones aren't.
 - The choice among plans with the same longest recomputation, and the use of spare room. Generated
   families are compared with a model that tries every set of survivors.
