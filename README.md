@@ -163,40 +163,43 @@ A missing piece, or one of the wrong size, is always found.
 
 ## What's proved, and what isn't
 
-**Proved** of every plan, for the family as it was read:
+All of this is about the family as it was read. A checkpoint that's saved or changed during the reading
+must stay and is no restart point, so a plan made beside a running simulation can be much worse than
+one made at rest. With `--quick`, "complete" takes in any unread checkpoint that has the right files
+and sizes.
+
+**Proved** of every plan:
 - It keeps every branch point, each run's newest complete checkpoint, and every write-protected one.
 - It drops only checkpoints that wouldn't fit, and that have a later complete one in their run.
-- Every wanted moment, alone or in a stretch, is in a row of its entry. That row has a restart point,
-  unless the entry is listed and its run hasn't reached the moment. Only then does it wait.
+- Every wanted moment, alone or in a stretch, is in a row with a restart point. The only exception is
+  a moment in the list that its run hasn't reached, which waits.
 - A row's restart point is a complete survivor in the past of every moment in the row. So it's never
   a sibling run's, or one that the parent saved after the fork.
-- A row's cost is the sum of what each run spent on the way from there to the row's end, and no
-  survivor would be cheaper for the whole row. No moment in the row costs more, given that a run's
-  cost never falls between two lines of its `costs.txt`. That, and what it had spent there, are only
-  tested.
-- The budget, or a lack of restart points, is only blamed when no choice of survivors would do.
+- A row's cost is the sum of what each run spent on the way from the restart point to the row's end.
+  No other survivor would be cheaper for the whole row.
+- No moment in a row costs more than the row does, as long as interpolated costs never fall.
+- A refusal only blames the budget, or a lack of restart points, when no choice of survivors would do.
 
-**Checked on every run,** before anything is renamed: the survivors fit the budget, every wanted
-moment that doesn't wait has one, and no other choice that fits and keeps what must stay has a
-shorter longest recomputation, stretches included. The check is proved to cover every complete
-checkpoint in each moment's past, at its cost as above. The search that it checks is only tested,
-and a wrong answer would stop the program.
+**Checked on every run,** before anything is renamed:
+- The survivors fit the budget, and include a restart point for every wanted moment that doesn't wait.
+- No other choice that fits, and keeps what must stay, has a shorter longest recomputation.
+
+The check is proved, stretches included. The search for the survivors is only tested, so a wrong
+answer from it would stop the program.
 
 **Proved** of the program:
-- A checkpoint is only called complete if the sizes and digests that were measured in its folder
-  match its own manifest, and its fingerprint was the same before they were read and at the last look.
-  With `--quick`, that holds for every restart point in the report, and for each run's newest before
-  anything is renamed. Any other may just pass for complete, here and in what's proved of a plan.
-- With `--quick`, the first pass measures no piece, and only checkpoints that the latest plan keeps
-  are picked for reading. That the reading goes no further, except back from a corrupt one, is only
-  tested.
-- A checkpoint is left alone if its listing has a file that its manifest doesn't name, apart from
+- Without `--quick`, a checkpoint is only called complete if its pieces' measured sizes and digests
+  match its manifest, and no change to it was seen between the reading and the last look.
+- With `--quick`, the same holds for every restart point in the report, and for each run's newest
+  complete checkpoint before anything is renamed.
+- With `--quick`, the first pass reads no piece, and each plan only picks its own survivors for reading.
+  That doesn't limit how much is read in all, since a wrong checksum or a new checkpoint can lead to
+  another plan, with other survivors.
+- A checkpoint is left alone if it's found to hold a file that its manifest doesn't name, apart from
   the manifest itself and a draft of it, `.checkpoint.json.*`.
-- A plan is only made if the search for a misplaced `parent.txt` found none. The search itself is
-  only tested.
+- A plan is only made if the search for a misplaced `parent.txt` found none.
 - The plan is for the folder, the budget and the entries on the command line, and for the list as it
-  was read at the last look, once those are parsed. It has at least one entry. The report is made
-  from that plan.
+  was at the last look. It has at least one entry, and the report is made from it.
 - Only checkpoints that the plan drops are renamed, each to `.removing-NUMBER` in its own run, and
   only if a second check has just found that it isn't write-protected.
 - A prune that exits with 0 has renamed all of them. One that exits with 1 or 2 has renamed and
@@ -206,17 +209,21 @@ and a wrong answer would stop the program.
 - `plan` changes no file, with or without `--quick`.
 
 **Only tested:**
-- Listing the folders, reading `parent.txt`, `costs.txt` and `wanted.txt`, telling which checkpoints
-  are write-protected, measuring pieces, sealing and the report's wording.
+- What the proofs start from: parsing the command line, listing the folders, reading `parent.txt`,
+  `costs.txt` and `wanted.txt`, searching for a misplaced `parent.txt`, measuring pieces, adding up a
+  checkpoint's size, and telling which checkpoints are write-protected.
+- The costs that are interpolated between two lines of `costs.txt`, and that they never fall.
+- Sealing, the lock, what the report prints of a plan, and the budget that a refusal asks for.
 - That only the list's entries are marked as able to wait, that a stretch is cut just at its
   survivors, and the order of the rows.
-- That a checkpoint is left alone if it's open for writing, and that a change to a file changes its
-  fingerprint. That rests on the disk's change times, so it can miss a write in the same clock tick
-  as the file's previous change, or one that a network disk reports late.
+- That a checkpoint is left alone if it's open for writing, and that a change to a file is seen. That
+  rests on the disk's change times, so it can miss a write in the same clock tick as the file's
+  previous change, or one that a network disk reports late.
 - That a prune goes on when another program moves or changes a checkpoint, and that no branch point
   is lost when a run is moved, even to or from a wrong folder.
 - That `--quick` finds missing pieces and wrong sizes, does just what a full reading does if no checksum
-  is wrong, and otherwise has the same longest recomputation. Both are run on generated families.
+  is wrong, and otherwise has the same longest recomputation.
+- That `--quick` reads nothing that goes, if no checksum is wrong and the family doesn't change meanwhile.
 - That contradictory records are refused, and sound ones aren't.
 - The choice among plans with the same longest recomputation, and the use of spare room. Generated
   families are compared with a model that tries every set of survivors.
