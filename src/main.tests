@@ -1160,15 +1160,19 @@ test "a list that can't be read stops the command, and one that's a link is refu
   })
 }
 
-// Runs the command, and rewrites the list while it's reading the pieces.
-fn run_and_relist(command: Str, list: Str) -> CommandResult {
+// Runs the command, and lets `change` act when it first comes to the piece of base/t4.
+fn run_and(command: Str, change: fn()) -> CommandResult {
   stall("sims/base/t4/p")
   process = start_command(command)
   wait(1s)
-  write_file("sims/wanted.txt", list)
+  change()
   _ = main_host().edit_disk(disk => disk.stall(none))
   exit_code = process.wait_for_exit(1m) else panic("it ends")
   CommandResult { exit_code, stdout: process.stdout(), stderr: process.stderr() }
+}
+
+fn run_and_relist(command: Str, list: Str) -> CommandResult {
+  run_and(command, () => write_file("sims/wanted.txt", list))
 }
 
 test "the list counts as it is at the last look" with scenarios {
@@ -1629,5 +1633,35 @@ test "whatever fails, a quick prune tears nothing, and trusts nothing corrupt" w
     before = files()
     simulate(() => { _ = run_command("prune --quick {request}") })
     check_nothing_is_torn(before)
+  })
+}
+
+const live_report = """
+  action  checkpoint  time   size  note
+  keep    base/t0        0  138 B  restart point
+  remove  base/t1        1  138 B
+  remove  base/t2        2  138 B
+  keep    base/t3        3  138 B  restart point
+  remove  base/t4        4  138 B
+  keep    base/t5        5  138 B  restart point
+  keep    base/t6        6  138 B  newest
+  keep    base/t7        ?  138 B  left alone; saved during the check
+  keep    base/t8        ?  138 B  left alone; saved during the check
+
+  wanted     restart from  core-hours
+  base@0..3  base/t0            60.00
+  base@3..5  base/t3            90.00
+  base@5..6  base/t5            60.00
+
+  Keep 4 (552 B of 600 B) and remove 3 (414 B). The longest recomputation is 90.00 core-hours.
+  """
+  + " Saved meanwhile and not counted: 2 (276 B).\n"
+
+test "what's saved during a prune stays, and crowds out no older checkpoint" with scenarios {
+  on_machine(() => {
+    grow_base(0, 6)
+    command = "prune sims --budget 600 base@0..{each("", " --quick")}"
+    expect run_and(command, () => grow_base(7, 8)) == CommandResult { stdout: live_report }
+    for time in [7, 8] { expect files_in(files(), "base/t{time}").size == 2 }
   })
 }
