@@ -1665,3 +1665,110 @@ test "what's saved during a prune stays, and crowds out no older checkpoint" wit
     for time in [7, 8] { expect files_in(files(), "base/t{time}").size == 2 }
   })
 }
+
+// How far a run has got with its next checkpoint when the command begins.
+type Progress = not_begun | unsealed | to_be_renamed | manifest_first
+
+fn Progress.write(self, run: Str) {
+  match self {
+    :not_begun => {}
+    :unsealed => write_file("sims/{run}/next/p", "01234")
+    :to_be_renamed => write_file("sims/{run}/draft/p", "01234")
+    :manifest_first => {
+      add_tiny_checkpoint("{run}/next", 31)
+      write_file("sims/{run}/next/p", "01234")
+    }
+  }
+}
+
+// Finishes that checkpoint, saves another, and is halfway through a third and its line of costs.
+// Returns how many of the three weren't there at the start.
+fn Progress.go_on(self, run: Str) -> Int {
+  write_file("sims/{run}/costs.txt", rising_costs(32) + "33 5")
+  if self == :to_be_renamed {
+    main_host().run_function(() => Meddling.move("{run}/draft", "{run}/next").apply())
+  }
+
+  add_tiny_checkpoint("{run}/next", 31)
+  add_tiny_checkpoint("{run}/later", 32)
+  write_file("sims/{run}/draft/p", "012")
+  if self == :not_begun { 3 } else { 2 }
+}
+
+// Makes a command fail if it reads one of these checkpoints' pieces.
+fn forbid_reading(checkpoints: [Text]) {
+  for path in checkpoints {
+    main_host().run_function(() => file_details.chmod(in_family("{path}/p"), 0))
+  }
+}
+
+// Lists the checkpoints that a report calls neither newest nor a restart point.
+fn not_relied_on(report: Str) -> List<Text> {
+  report.lines().filter_map(line => {
+    ["keep" | "remove", path, ..] = line.words().list() else return none
+    is_newest = line.contains("newest") or line.contains("branch point")
+    if is_newest or line.contains("restart point") { none } else { Text(path) }
+  })
+}
+
+test "whatever is saved, and whenever, a prune does what it would with the simulations paused" (
+  seed: u32,
+) with scenarios {
+  on_machine(() => {
+    var rng = random.new(seed)
+    sample = add_sample(edit rng, has_wrong_checksums: false)
+    progress = sample.sound.map(_ => Progress.all[rng.below(4)])
+    var list = read_file("sims/wanted.txt") else panic("a sample has a list")
+    for number, stage in progress {
+      stage.write("r{number}")
+      list.add("\nr{number}@{if rng.below(2) == 0 { "29.." } else { "31" }}")
+    }
+
+    write_file("sims/wanted.txt", list)
+    write_file("sims/z/last/p", "")
+    is_quick = rng.below(2) == 0
+    paused = run_command("plan {sample.request}")
+    if paused.exit_code != 0 { return }
+    if is_quick {
+      forbid_reading(not_relied_on(paused.stdout).filter(path => path.contains("/c")))
+    }
+
+    // The saves come at some file operation after the command has first seen every checkpoint.
+    stall("sims/z/last/p")
+    process = start_command("prune {sample.request}{if is_quick { " --quick" } else { "" }}")
+    wait(1s)
+    (exit_code, saved) = sim.pause_at_file_operation(
+      1 + rng.below(30 * files().size),
+      1m,
+      () => {
+        _ = main_host().edit_disk(disk => disk.stall(none))
+        process.wait_for_exit(1m)
+      },
+      _ => {
+        var count = 0
+        for number, stage in progress {
+          count += stage.go_on("r{number}")
+          forbid_reading(["r{number}/next", "r{number}/later"])
+        }
+
+        count
+      },
+    )
+
+    report = process.stdout()
+    expect exit_code == 0 and removed_by(report) == removed_by(paused.stdout)
+    expect wanted_rows(report) == wanted_rows(paused.stdout)
+    (totals, meanwhile) =
+      report.cut_text("\nKeep").1?.cut_text(" Saved meanwhile") else panic("it ends so")
+    expect totals.trim() == paused.stdout.cut_text("\nKeep").1?.trim()
+
+    count = saved else return
+    expect report.count("left alone; saved during the check") <= count
+    expect (meanwhile is none) == not report.contains("saved during the check")
+    for number in 0..progress.size {
+      for (name, file_count) in [("next", 2), ("later", 2), ("draft", 1)] {
+        expect files_in(files(), "r{number}/{name}").size == file_count
+      }
+    }
+  })
+}
