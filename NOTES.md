@@ -1,12 +1,10 @@
 # Notes
 
 ## Open questions
-- **May `--quick` read a checkpoint that then goes?** The ticket says no, but by sizes alone it could
-  name a corrupt restart point, or remove a run's newest complete checkpoint for a corrupt later one,
-  against rules 1, 2 and 8. So it reads the restart points and each run's newest. If one is damaged,
-  or the family changes meanwhile, it plans again, and only then can one that was read be removed.
-- **Is an empty family folder a missing one?** We say no. So if the family's folder is itself the
-  mount point, an unmounted disk still gives "nothing is wanted" and 2 when no entry is named.
+- **May a new branch begin at a checkpoint that was saved during the prune?** New branches count as they
+  did, so that's refused, since its branch point "isn't sealed or is changing". The next prune passes.
+- **Is a correction to `costs.txt` during a prune the simulation's doing?** We say yes, so it only counts
+  in the next prune. The file is read as the command begins, and a half-written line later stops nothing.
 
 ## Rules that must always hold
 1. My branch points, and each run's newest complete checkpoint, are never removed. Nor does a branch
@@ -16,7 +14,7 @@
 3. A checkpoint is renamed out of use before its first piece is deleted. After a crash or a power
    cut, whatever still has its name is as whole as it was.
 4. What stays fits my budget, and every wanted moment that its run has reached has a restart point.
-   Otherwise nothing is removed.
+   Otherwise nothing is removed. That leaves out what's saved after the command begins.
 5. No other choice that fits and keeps all that must stay has a shorter longest recomputation,
    stretches included.
 6. Nothing is deleted but the checkpoints that the plan names: not one that's still being written,
@@ -30,10 +28,13 @@
 10. On an undamaged family, `--quick` prints the same report, and removes the same checkpoints, as a
     full reading. The other rules hold with `--quick` too, where "complete" still takes the digests.
 11. `plan` changes no file, with or without `--quick`.
+12. Saving new checkpoints during a prune changes neither which older ones go nor which are read, and
+    never costs me a new one.
 
 Rules 1, 2, 6 and 9 hold for the family as it was at prune's last look, since no check can rule out a
 write between that and the renames. Restores, overwrites, new branches and jobs that read an old
 checkpoint run under `flock -s FAMILY`. Rule 7 holds for the modes as they are just before each rename.
+Rule 1 outranks rule 12: a new checkpoint that holds a `parent.txt`, and isn't sealed yet, is refused.
 
 ## Other rules
 - A family has a folder for each run, a folder in that for each checkpoint, and a manifest of sizes
@@ -49,12 +50,20 @@ checkpoint run under `flock -s FAMILY`. Rule 7 holds for the modes as they are j
 - A stretch gets no room for a cut that leaves its part as costly as before, as where `costs.txt` is flat.
 - Several survivors with the same time cut a stretch once. A listed stretch that begins just where its
   run has reached has a row such as `base@4..4`.
-- A run that's no branch and has no costs yet has reached nothing.
+- A run that's no branch and has no costs yet has reached nothing. A run that appears during the
+  command, or is renamed, counts as having no costs yet.
+- A checkpoint is half saved if, at the first look, it has no valid manifest, or isn't complete and has
+  no later complete one in its run. Its row has the size that it had then, even if it has since been
+  renamed, as from `t5.tmp` to `t5`. If it's gone, it doesn't count.
+- Any folder that's new since the command began was saved during the check, even a copy of an old
+  checkpoint. An older one that's renamed, or replaced under its own name, has changed during the check.
 - An unknown run in `wanted.txt` is refused with its line, even if the entry would wait. A run whose
   name has a `#`, or begins with a space, can't be listed.
 - A `wanted.txt` that's a folder, or isn't UTF-8, is unreadable. If the list has been emptied by the
   last look, and the command line has no entry, the command exits with 2 and removes nothing.
 - A missing family folder is named, with exit code 3, even if the command line has no entry.
+- An empty family folder isn't a missing one, even if it's a mount point.
+- `--quick` may read a checkpoint that then goes, when it has to plan again.
 - `--quick` reads a checkpoint's pieces only if a plan makes it a restart point or its run's newest,
   and at most once. If that shows a wrong checksum, it has the `damaged` note, even if it then goes,
   and those before it in its run are read too, back to the first complete one.
@@ -95,6 +104,7 @@ checkpoint run under `flock -s FAMILY`. Rule 7 holds for the modes as they are j
 - Linux only shows that a file is open for writing if it's the user's own, on a local disk. Elsewhere
   a write is noticed only by the next rule.
 - A checkpoint is left alone if a file's size, inode, modification time or change time (ctime)
-  differs between the first pass and the last look. So a `chmod` or a new hard link counts as a change.
+  differs between its reading and the last look, or from the first look if it wasn't complete then or
+  with `--quick`. So a `chmod` or a new hard link counts as a change.
   One that gets `chmod -R a-w` meanwhile is both left alone and write-protected, for that prune.
 - A leftover is no checkpoint, so write-protecting it or its run doesn't make prune spare it.

@@ -125,8 +125,14 @@ Each checkpoint that goes is renamed to `RUN/.removing-NUMBER`, and the rename i
 piece is deleted. If a prune is cut short, the next one deletes what's left. If one checkpoint can't
 be renamed or deleted, the others still go, and prune exits with 3 and names the first that failed.
 
-Simulations can go on saving during a prune. Once it has read the pieces, it looks at every file
-again, and leaves alone a checkpoint that has changed meanwhile, even by `cp -p`. But it can't see a
+Simulations can go on saving during a prune, which plans as if they had paused when it began:
+- A checkpoint that's saved later stays, as `left alone; saved during the check`, and takes nothing
+  from the budget. The last line then ends like this: `Saved meanwhile and not counted: 30 (600.0 MB).`
+- One that was half saved stays too, and counts at the size that it had.
+- A run has reached only as far as its `costs.txt` had.
+
+Once a prune has read the pieces, it looks at every file again. It sees new branches then, and leaves
+alone an older checkpoint that has changed meanwhile, even by `cp -p`. But it can't see a
 job that's reading or restoring an old checkpoint, or a branch or an overwrite that comes after that
 last look, so run those under `flock -s FAMILY COMMAND`. On a network disk, that lock may only hold on
 one machine, so prune from that machine alone.

@@ -27,6 +27,8 @@ pub table Mistake | message: Str {
 
 pub data BadLine { line_number: Int, mistake: Mistake }
 
+pub fn Costs.empty() -> Costs { Costs { marks: [] } }
+
 pub fn parse_time(text: Str) -> Time? { Time.of(try text.to_float()) }
 
 // Reads lines such as "2.5 1200". A # starts a comment.

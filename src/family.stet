@@ -22,14 +22,30 @@ pub data Checkpoint {
 // `parent` is the checkpoint that the run branched from.
 pub data Run { name: Text, parent: Address?, costs: Costs }
 
-// `listed` is what the standing list wants.
-pub data Family { runs: List<Run>, checkpoints: List<Checkpoint>, listed: List<Entry> = [] }
+pub data Family {
+  runs: List<Run>,
+  checkpoints: List<Checkpoint>,
+  listed: List<Entry> = [],                // what the standing list wants
+  saved_meanwhile: List<Checkpoint> = [],  // since the command began, so no plan counts them
+}
 
 pub fn Checkpoint.time(self) -> Time? {
   match @condition {
     :complete(time) | :damaged(time, _) => time
     :doubtful(time, _) => time
   }
+}
+
+// Returns the time of each run's newest complete checkpoint.
+pub fn Family.newest_times(self) -> Map<Text, Time> {
+  var newest = Map<Text, Time>()
+  for checkpoint in @checkpoints {
+    :complete(time) = checkpoint.condition else continue
+    run = checkpoint.address.run
+    if newest.get(run) is not some(latest) or latest < time { newest[run] = time }
+  }
+
+  newest
 }
 
 // The spec's words, for claims.

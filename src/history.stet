@@ -139,6 +139,10 @@ fn timeline_of(family: Family, run: Run) -> Timeline {
 
 fn fork_of(family: Family, run: Run) -> Fork? {
   parent = try run.parent
+  if family.saved_meanwhile.any(checkpoint => checkpoint.address == parent) {
+    fail Inconsistency.undated_branch_point(run.name, parent)
+  }
+
   point = family.checkpoints.first_where(checkpoint => checkpoint.address == parent)
     else fail Inconsistency.no_branch_point(run.name, parent)
   time = point.time() else fail Inconsistency.undated_branch_point(run.name, parent)

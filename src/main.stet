@@ -4,7 +4,7 @@ import io
 import settings
 import system
 import ./costs { Time }
-import ./family { Family, is_newest_complete, must_stay }
+import ./family { Family, Run, is_newest_complete, must_stay }
 import ./history { Inconsistency }
 import ./inspection { Depth }
 import ./plan { Plan }
@@ -32,29 +32,40 @@ spec fn is_previewed(root: io.Folder) -> Bool {
   }
 }
 
-claim before survey.inspect(root, _) { is_pruned(root) or is_previewed(root) }
+claim before survey.list(root) { is_pruned(root) or is_previewed(root) }
 
-// The first pass goes by sizes with --quick, and otherwise reads every piece.
-claim before survey.inspect(_, depth) {
+claim before survey.inspect(root, listing) {
+  any survey.list(listed) returned found { identical(listed, root) and identical(found, listing) }
+}
+
+spec fn is_quick() -> Bool {
   any cli.read<Command>(_, _, _, _, _) returned command {
-    command is :plan(_, _, options) | :prune(_, _, options) and options.quick == (depth == :sizes)
+    command is :plan(_, _, options) | :prune(_, _, options) and options.quick
   }
 }
 
+// Every piece is read before the last look, unless it's --quick.
+claim before survey.read_all(_, _) { not is_quick() }
+claim before survey.current_family(_, _) { is_quick() or survey.read_all returned _ }
+
 spec fn were_found_in(root: io.Folder, findings: survey.Findings) -> Bool {
-  (any survey.inspect(inspected, _) returned found {
+  (survey.read_all never called and any survey.inspect(inspected, _) returned found {
     identical(inspected, root) and identical(found, findings)
   })
+    or (any survey.read_all(inspected, _) returned found {
+      identical(inspected, root) and identical(found, findings)
+    })
     or any survey.read_in_full(inspected, _, _) returned found {
       identical(inspected, root) and identical(found, findings)
     }
 }
 
 // Each later pass is given what an earlier one found in the same folder.
+claim before survey.read_all(root, findings) { were_found_in(root, findings) }
 claim before survey.current_family(root, findings) { were_found_in(root, findings) }
 claim before survey.read_in_full(root, findings, _) { were_found_in(root, findings) }
 
-// Only what the latest plan keeps is picked to be read after the first pass.
+// Only what the latest plan keeps is picked to be read with --quick.
 claim before survey.read_in_full(_, _, unread) {
   last plan.make(planned, _, _) returned chosen and every address in unread {
     any at, checkpoint in planned.checkpoints {
@@ -214,8 +225,7 @@ fn preview(root: io.Folder, named: [Entry], budget: Int, depth: Depth) {
   claim never uses files except [files.read, io.Folder.lock]
 
   _lock = lock(root, shared: true)
-  check_request(root, named)
-  (family, chosen) = settle(root, survey.inspect(root, depth), named, budget)
+  (family, chosen) = settle(root, examine(root, named, depth), named, budget)
   io.write_stdout(report.describe(family, named, budget, chosen))
 }
 
@@ -223,8 +233,7 @@ fn prune(root: io.Folder, named: [Entry], budget: Int, depth: Depth) {
   claim if succeeds { has_carried_out_plan() }
 
   _lock = lock(root, shared: false)
-  check_request(root, named)
-  findings = survey.inspect(root, depth)
+  findings = examine(root, named, depth)
 
   // A checkpoint that was just copied in may exist only in memory. It has to be on the disk before
   // an older one is given up for it.
@@ -241,9 +250,17 @@ fn prune(root: io.Folder, named: [Entry], budget: Int, depth: Depth) {
   if failures.first() is some(e) { fail e }
 }
 
+// Takes the first look, and reads every piece unless it's to go by their sizes.
+fn examine(root: io.Folder, named: [Entry], depth: Depth) -> survey.Findings {
+  listing = survey.list(root)
+  check_request(root, listing.runs, named)
+  findings = survey.inspect(root, listing)
+  if depth == :sizes { findings } else { survey.read_all(root, findings) }
+}
+
 // Takes the last look, and makes the plan. If that takes an unread checkpoint on trust, it has to
 // be read, which can take hours or show damage, so the look and the plan are both made again. This
-// ends, since no checkpoint is read twice, and after a full first pass there's only one round.
+// ends, since no checkpoint is read twice, and after a full reading there's only one round.
 fn settle(
   root: io.Folder,
   take first: survey.Findings,
@@ -284,8 +301,7 @@ fn check_not_empty(named: [Entry], listed: [Entry]) {
 }
 
 // Catches a mistyped run, a bad list or a bad layout, before hours go into reading the pieces.
-fn check_request(root: io.Folder, named: [Entry]) {
-  runs = survey.runs(root)
+fn check_request(root: io.Folder, runs: [Run], named: [Entry]) {
   for entry in named {
     if not runs.any(each => each.name == entry.run) { fail Inconsistency.no_such_run(entry.run) }
   }

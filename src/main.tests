@@ -3,8 +3,8 @@ import file_details
 import random
 import sim
 import server/scenarios {
-  CommandResult, check_all_or_nothing, check_concurrent, main_host, power_loss, read_file,
-  start_command, run_command, wait, write_file,
+  CommandResult, HostProcess, check_all_or_nothing, check_concurrent, main_host, power_loss,
+  read_file, start_command, run_command, wait, write_file,
 }
 
 fn on_machine(scene: fn()) { scenarios.run(main, autostart: false, scene) }
@@ -233,23 +233,36 @@ fn retired_file_count() -> Int { files().count((path, _) => path.contains("/.rem
 // Holds up calls on this file, and lets those on any other go on.
 fn stall(path: Text) { expect main_host().edit_disk(disk => disk.stall(path)) }
 
-// Prunes, and write-protects these folders too late for the plan.
-fn prune_and_protect_late(folders: [Text]) -> CommandResult {
-  stall("sims/hot/t4/p0")
-  process = start_command("prune {request}")
-
-  // The first pass, the sync and the second pass each reach the last checkpoint, and then go back.
-  for _ in 0..3 {
-    for file in ["sims/hot/t4/p0", "sims/base/costs.txt"] {
-      stall(file)
+// Starts a command, lets it pass the last checkpoint's piece so many times, and holds it up when it
+// next gets there. The first look is the first pass, and without --quick the reading is the second.
+fn start_and_stall(command: Str, last_piece: Text, passes: Int) -> HostProcess {
+  stall(last_piece)
+  process = start_command(command)
+  wait(1s)
+  for _ in 0..passes {
+    for path in ["sims/base/t0", last_piece] {
+      stall(path)
       wait(1s)
     }
   }
 
-  for folder in folders { write_protect(folder) }
+  process
+}
+
+fn finish(process: HostProcess) -> CommandResult {
   _ = main_host().edit_disk(disk => disk.stall(none))
   exit_code = process.wait_for_exit(1m) else panic("it ends")
   CommandResult { exit_code, stdout: process.stdout(), stderr: process.stderr() }
+}
+
+// Prunes, and write-protects these folders too late for the plan.
+fn prune_and_protect_late(folders: [Text]) -> CommandResult {
+  // The sync and the last look follow the reading, and then it goes back to search for strays.
+  process = start_and_stall("prune {request}", "sims/hot/t4/p0", passes: 3)
+  stall("sims/base/t0")
+  wait(1s)
+  for folder in folders { write_protect(folder) }
+  finish(process)
 }
 
 test "a leftover that can't be deleted doesn't keep the others' space from being freed"
@@ -366,7 +379,7 @@ test "a survivor that was copied in without a sync outlasts a power cut" with sc
 test "a simulation that saves a checkpoint at any point in a prune keeps it" with scenarios {
   set_time_limit(120s)
   with_family(() => {
-    operation = each(1..=800)
+    operation = each(1..=1100)
     (result, saved) = sim.pause_at_file_operation(
       operation,
       1m,
@@ -377,7 +390,7 @@ test "a simulation that saves a checkpoint at any point in a prune keeps it" wit
       },
     )
 
-    if operation == 800 { expect saved is none }  // So no operation was left out.
+    if operation == 1100 { expect saved is none }  // So no operation was left out.
     expect result.exit_code == 0
     if saved is not none { expect files_in(files(), "hot/t5").size == 3 }
   })
@@ -395,9 +408,7 @@ fn spoil_newest_of_base() {
 test "a piece overwritten after it was read doesn't cost its run the one before" with scenarios {
   with_family(() => {
     // The prune has read all of `base` by the time that it waits for this piece.
-    expect main_host().edit_disk(disk => disk.stall("sims/hot/t4/p0"))
-    process = start_command("prune sims --budget 10k base@5")
-    wait(1s)
+    process = start_and_stall("prune sims --budget 10k base@5", "sims/hot/t4/p0", passes: 1)
     spoil_newest_of_base()
     _ = main_host().edit_disk(disk => disk.stall(none))
     expect process.wait_for_exit(1m) == 0
@@ -413,7 +424,7 @@ test "a piece that's overwritten at any point in the first pass is noticed" with
   set_time_limit(120s)
   with_family(() => {
     at_start = changes_tried()
-    operation = each(1..=400)
+    operation = each(1..=650)
     (result, was_in_first_pass) = sim.pause_at_file_operation(
       operation,
       1m,
@@ -427,7 +438,7 @@ test "a piece that's overwritten at any point in the first pass is noticed" with
     )
 
     if operation == 1 { expect was_in_first_pass == true }
-    if operation == 400 { expect was_in_first_pass == false }  // So no operation was left out.
+    if operation == 650 { expect was_in_first_pass == false }  // So no operation was left out.
     expect result.exit_code == 0
     if was_in_first_pass == true {
       expect result.stdout.contains("base@5  base/t4")
@@ -498,7 +509,7 @@ fn with_small_family(scene: fn()) {
 
 // Runs the test once for each file operation of the command, and meddles just before that one.
 fn run_with(meddling: Meddling, command: Str) -> CommandResult {
-  operation = each(1..=500)
+  operation = each(1..=650)
   (result, meddled) = sim.pause_at_file_operation(
     operation,
     1m,
@@ -506,7 +517,7 @@ fn run_with(meddling: Meddling, command: Str) -> CommandResult {
     _ => main_host().run_function(() => meddling.apply()),
   )
 
-  if operation == 500 { expect meddled is none }  // So no operation was left out.
+  if operation == 650 { expect meddled is none }  // So no operation was left out.
   result
 }
 
@@ -744,9 +755,8 @@ test "a misplaced parent.txt is named, whatever it says and whatever is asked" w
 
 test "a misplaced branch that appears while the pieces are being read is refused" with scenarios {
   with_one_run(() => {
-    expect main_host().edit_disk(disk => disk.stall("sims/base/t4/p"))
-    process = start_command("{each("plan", "prune")} sims --budget 500 base@3.5")
-    wait(1s)
+    command = "{each("plan", "prune")} sims --budget 500 base@3.5"
+    process = start_and_stall(command, "sims/base/t4/p", passes: 1)
     folder = each("variants/hot", ".hot", "base/hot", "base/.hot", "base/t0/hot")
     add_branch(folder)
     before = files()
@@ -924,7 +934,7 @@ test "protection that's added at any point in the first pass counts" with scenar
     before = files_in(files(), "base/t1")
     at_start = changes_tried()
     folder = each("base", "base/t1", "base/t1/empty")
-    operation = each(1..=250)
+    operation = each(1..=400)
     (result, was_in_first_pass) = sim.pause_at_file_operation(
       operation,
       1m,
@@ -937,7 +947,7 @@ test "protection that's added at any point in the first pass counts" with scenar
     )
 
     if operation == 1 { expect was_in_first_pass == true }
-    if operation == 250 { expect was_in_first_pass == false }  // So no operation was left out.
+    if operation == 400 { expect was_in_first_pass == false }  // So no operation was left out.
     if was_in_first_pass == true {
       expect files_in(files(), "base/t1") == before
       if folder == "base" {
@@ -1160,15 +1170,11 @@ test "a list that can't be read stops the command, and one that's a link is refu
   })
 }
 
-// Runs the command, and lets `change` act when it first comes to the piece of base/t4.
+// Runs the command, and lets `change` act in the pass that follows the first look.
 fn run_and(command: Str, change: fn()) -> CommandResult {
-  stall("sims/base/t4/p")
-  process = start_command(command)
-  wait(1s)
+  process = start_and_stall(command, "sims/base/t4/p", passes: 1)
   change()
-  _ = main_host().edit_disk(disk => disk.stall(none))
-  exit_code = process.wait_for_exit(1m) else panic("it ends")
-  CommandResult { exit_code, stdout: process.stdout(), stderr: process.stderr() }
+  finish(process)
 }
 
 fn run_and_relist(command: Str, list: Str) -> CommandResult {
@@ -1564,23 +1570,11 @@ test "wrong checksums cost a quick prune no newest checkpoint and no longer reco
 
 // Lets `change` act while a quick command is reading the checkpoints that its first plan relies on.
 fn run_quick_and(command: Str, change: fn()) -> CommandResult {
-  stall("sims/base/t4/p")
-  process = start_command("{command} sims --quick --budget 420")
-
-  // The first pass, a prune's sync and the look each reach the last checkpoint, and then go back.
-  for _ in 0..if command == "prune" { 3 } else { 2 } {
-    for file in ["sims/base/t4/p", "sims/base/costs.txt"] {
-      stall(file)
-      wait(1s)
-    }
-  }
-
-  stall("sims/base/t4/p")
-  wait(1s)
+  // The first look, a prune's sync and the next look come before that.
+  passes = if command == "prune" { 3 } else { 2 }
+  process = start_and_stall("{command} sims --quick --budget 420", "sims/base/t4/p", passes)
   change()
-  _ = main_host().edit_disk(disk => disk.stall(none))
-  exit_code = process.wait_for_exit(1m) else panic("it ends")
-  CommandResult { exit_code, stdout: process.stdout(), stderr: process.stderr() }
+  finish(process)
 }
 
 test "a branch that's made while --quick is reading keeps its branch point" with scenarios {
@@ -1770,5 +1764,30 @@ test "whatever is saved, and whenever, a prune does what it would with the simul
         expect files_in(files(), "r{number}/{name}").size == file_count
       }
     }
+  })
+}
+
+test "what a run reaches during a prune waits, even its first save" with scenarios {
+  with_list("new@0..\nbase@3..5", () => {
+    write_file("sims/new/log", "")
+    result = run_and("prune sims --budget 300", () => {
+      grow_base(5, 5)
+      write_file("sims/new/costs.txt", "0 0")
+      add_tiny_checkpoint("new/t0", 0)
+    })
+
+    expect wanted_rows(result.stdout)
+      == ["new@0.. not reached -", "base@3..4 base/t3 40.00", "base@4..5 not reached -"]
+  })
+}
+
+test "a new branch from a checkpoint that was saved meanwhile is refused" with scenarios {
+  with_list("base@3", () => {
+    result = run_and("prune sims --budget 300", () => {
+      grow_base(5, 5)
+      write_file("sims/new/parent.txt", "base/t5")
+    })
+
+    expect result == refusal("new branches from base/t5, which isn't sealed or is changing")
   })
 }

@@ -12,17 +12,16 @@ pub fn describe(family: Family, named: [Entry], budget: Int, chosen: Plan) -> Te
 
 fn checkpoint_table(family: Family, chosen: Plan) -> Text {
   restart_points = chosen.restart_points()
-  var order = List.filled_by(family.checkpoints.size, index => index)
-  order.sort_by(index => {
-    checkpoint = family.checkpoints[index]
-    (checkpoint.address.run[..], checkpoint.time() else F64.infinity())
-  })
+  all = family.checkpoints + family.saved_meanwhile
+  kept = chosen.kept + family.saved_meanwhile.map(_ => true)
+  var order = List.filled_by(all.size, index => index)
+  order.sort_by(index => (all[index].address.run[..], all[index].time() else F64.infinity()))
 
   var rows: List<List<Text>> = [["action", "checkpoint", "time", "size", "note"]]
   for index in order {
-    checkpoint = family.checkpoints[index]
+    checkpoint = all[index]
     rows.push([
-      if chosen.kept[index] { "keep" } else { "remove" },
+      if kept[index] { "keep" } else { "remove" },
       checkpoint.address.path(),
       if checkpoint.time() is some(time) { "{time}" } else { "?" },
       size(checkpoint.bytes),
@@ -87,7 +86,13 @@ fn summary(family: Family, budget: Int, chosen: Plan) -> Text {
   longest = chosen.parts.map(part => part.restart.cost).max() else 0
   "Keep {kept_count} ({size(kept_bytes)} of {size(budget)}) and "
     + "remove {chosen.kept.size - kept_count} ({size(removed_bytes)}). "
-    + "The longest recomputation is {hours(longest)} core-hours.\n"
+    + "The longest recomputation is {hours(longest)} core-hours.{uncounted(family.saved_meanwhile)}\n"
+}
+
+fn uncounted(saved: [Checkpoint]) -> Text {
+  if saved.is_empty() { return "" }
+
+  " Saved meanwhile and not counted: {saved.size} ({size(saved.sum(each => Int(each.bytes)))})."
 }
 
 pub fn explain(refusal: Refusal) -> Text {

@@ -1,13 +1,15 @@
-// Reads a family's folder, in two passes. The first reads every byte, which can take hours while
-// simulations go on writing. The second reads no piece, so that a plan rests on a fresh view, and
-// it trusts a finding of the first only if that checkpoint hasn't changed since. A first pass may
-// also go by sizes alone, and leave it to `read_in_full` to read the checkpoints that matter.
+// Reads a family's folder. The first look notes what's there, and goes by the pieces' sizes.
+// Reading them comes next, and can take hours while simulations go on writing. The last look reads
+// no piece, so that a plan rests on a fresh view, and it only trusts a finding if that checkpoint
+// hasn't changed since.
 import file_details
 import io
 import sha256
 import ./costs { Costs, Time }
 import ./family { Address, Checkpoint, Condition, Family, Run }
 import ./inspection { Depth }
+import ./manifest
+import ./outset { Outset, Sighting }
 import ./pieces
 import ./strays
 import ./wanted { Entry }
@@ -31,9 +33,14 @@ pub fn BadLayout.message(self) -> Text {
 
 const max_attempts = 10
 
-data Finding { fingerprint: [u8; 32], condition: Condition, depth: Depth }
+// What's in the family as the command begins.
+pub type Listing { pub readonly runs: List<Run>, addresses: List<Address> }
 
-pub type Findings { by_address: Map<Address, Finding> }
+data Finding { fingerprint: [u8; 32], depth: Depth, sighting: Sighting }
+
+fn Finding.condition(self) -> read Condition { @sighting.checkpoint.condition }
+
+pub type Findings { pub readonly outset: Outset, by_address: Map<Address, Finding> }
 
 spec fn was_found(root: io.Folder, address: Address, finding: Finding) -> Bool {
   any inspect_one(top, inspected, _) returned found {
@@ -41,29 +48,87 @@ spec fn was_found(root: io.Folder, address: Address, finding: Finding) -> Bool {
   }
 }
 
-// The first pass.
-pub fn inspect(root: io.Folder, depth: Depth) -> Findings {
-  claim if depth == :sizes { pieces.measure never called }
+// The names come before the costs, since a checkpoint's line is added before it's sealed.
+pub fn list(root: io.Folder) -> Listing {
+  found = addresses(root)
+  Listing { runs: runs(root, run => costs_of(root, run)), addresses: found }
+}
+
+// The first look.
+pub fn inspect(root: io.Folder, listing: Listing) -> Findings {
+  claim pieces.measure never called
   claim if succeeds {
-    every address, finding in result.by_address {
-      was_found(root, address, finding) and finding.depth == depth
-    }
+    every address, finding in result.by_address { was_found(root, address, finding) }
   }
 
   var by_address = Map<Address, Finding>()
-  for address in addresses(root) {
-    by_address[address] = inspect_one(root, address, depth) catch e {
-      if is_change(e) { continue }  // The second pass will say that it changed.
+  for address in listing.addresses {
+    by_address[address] = retry_if_disturbed(() => inspect_one(root, address, :sizes)) catch e {
+      if is_change(e) { continue }  // It's no longer there.
       fail e
     }
   }
 
-  Findings { by_address }
+  var sightings = by_address.map((_, finding) => finding.sighting)
+  just_sealed = sealed_since(root, listing, sightings)
+  by_address.retain((address, _) => not just_sealed.has(address))
+  for edit sighting in sightings {
+    if just_sealed.has(sighting.checkpoint.address) { sighting.checkpoint.condition = changed() }
+  }
+
+  Findings { outset: Outset { runs: listing.runs, sightings }, by_address }
 }
 
-// Reads the pieces of these checkpoints, which the first pass went over by their sizes. One that
-// has changed since then loses its finding, so the second pass will say that it changed.
-pub fn read_in_full(root: io.Folder, findings: Findings, unread: [Address]) -> Findings {
+// Finds the checkpoints whose lines of costs have been added since the listing. They were half
+// saved when the command began, though they're complete by now.
+fn sealed_since(root: io.Folder, listing: Listing, sightings: [Sighting]) -> Set<Address> {
+  costs_then = costs_by_run(listing.runs)
+  var costs_now = Map<Text, Costs>(), found = Set<Address>()
+  for sighting in sightings {
+    :complete(time) = sighting.checkpoint.condition else continue
+    address = sighting.checkpoint.address
+    if costs_then.get(address.run)?.spent_by(time) is not none { continue }
+
+    latest = costs_now.get_or_insert_by(address.run, () => costs_of(root, address.run))
+    if latest.spent_by(time) is not none { found.add(address) }
+  }
+
+  found
+}
+
+fn costs_by_run(known: [Run]) -> Map<Text, Costs> { Map.of(known, run => (run.name, run.costs)) }
+
+// Reads the pieces of every checkpoint that passed for complete at the first look. One that now has
+// another time, or is gone, loses its finding, so the last look will say that it changed.
+pub fn read_all(root: io.Folder, take findings: Findings) -> Findings {
+  claim if succeeds {
+    every address, finding in result.by_address {
+      (was_found(root, address, finding) and finding.depth == :digests)
+        or finding.condition() is not :complete(_)
+    }
+  }
+
+  var by_address = Map<Address, Finding>()
+  for address, earlier in findings.by_address {
+    :complete(time) = earlier.condition() else {
+      by_address[address] = earlier
+      continue
+    }
+
+    finding = inspect_one(root, address, :digests) catch e {
+      if is_change(e) { continue }
+      fail e
+    }
+
+    if finding.sighting.checkpoint.time() == time { by_address[address] = finding }
+  }
+
+  Findings { outset: findings.outset, by_address }
+}
+
+// Reads the pieces of these checkpoints, which the first look went over by their sizes. One that
+// has changed since then loses its finding, so the last look will say that it changed.
+pub fn read_in_full(root: io.Folder, take findings: Findings, unread: [Address]) -> Findings {
   claim if succeeds {
     every address, finding in result.by_address {
       was_found(root, address, finding)
@@ -71,7 +136,7 @@ pub fn read_in_full(root: io.Folder, findings: Findings, unread: [Address]) -> F
     }
   }
 
-  var by_address = copy findings.by_address, pending = unread.reversed()
+  var by_address = findings.by_address, pending = unread.reversed()
   while pending.pop() is some(address) {
     if by_address.get(address)?.depth != :sizes { continue }
 
@@ -86,18 +151,18 @@ pub fn read_in_full(root: io.Folder, findings: Findings, unread: [Address]) -> F
 
     // The one before would take its place. If that were left to the next plan, a long streak of
     // corrupt checkpoints would cost a look at the whole family for each.
-    if finding.condition is :damaged(time, _)
+    if finding.condition() is :damaged(time, _)
         and latest_complete(by_address, address.run, time) is some(stand_in) {
       pending.push(stand_in)
     }
   }
 
-  Findings { by_address }
+  Findings { outset: findings.outset, by_address }
 }
 
 fn latest_complete(by_address: Map<Address, Finding>, run: Str, until: Time) -> Address? {
   candidates = by_address.filter_map((address, finding) => {
-    :complete(time) = finding.condition else return none
+    :complete(time) = finding.condition() else return none
     if address.run == run and time <= until { (address, time) } else { none }
   })
 
@@ -119,7 +184,7 @@ fn inspect_one(root: io.Folder, address: Address, depth: Depth) -> Finding {
   claim fingerprint.calls.size <= 1
   claim if succeeds {
     last inspection.condition_of returned condition
-      and identical(condition, result.condition)
+      and identical(condition, result.condition())
       and last fingerprint returned result.fingerprint
       and result.depth == depth
   }
@@ -129,8 +194,29 @@ fn inspect_one(root: io.Folder, address: Address, depth: Depth) -> Finding {
 
   // This comes before the pieces are read, so that a change during the reading shows too.
   before = fingerprint(folder, entries)
-  Finding { fingerprint: before, condition: inspection.condition_of(folder, entries, depth), depth }
+  var sighting = sighting_of(root, address, folder, entries)
+  sighting.checkpoint.condition = inspection.condition_of(folder, entries, depth)
+  Finding { fingerprint: before, depth, sighting }
 }
+
+// The checkpoint is in doubt until the caller gives it a condition.
+fn sighting_of(
+  root: io.Folder,
+  address: Address,
+  folder: io.Folder,
+  entries: [io.Entry],
+) -> Sighting {
+  stat = folder.stat() else fail root.error(address.path(), :missing)
+  bytes = bytes_in(entries) else fail root.error(address.path(), :too_large)
+  is_write_protected = inspection.is_write_protected(root, address, entries)
+  Sighting {
+    checkpoint: Checkpoint { address, bytes, condition: changed(), is_write_protected },
+    inode: (stat.device, stat.inode),
+    manifest: entries.first_where(entry => entry.name == manifest.file_name)?.stat,
+  }
+}
+
+fn changed() -> Condition { :doubtful(none, "changed during the check") }
 
 // Puts all that the runs hold on the disk.
 pub fn sync(root: io.Folder) {
@@ -141,7 +227,7 @@ pub fn sync(root: io.Folder) {
   root.sync()
 }
 
-// The second pass.
+// The last look.
 pub fn current_family(root: io.Folder, findings: Findings) -> Family {
   claim if succeeds {
     last strays.first(top) returned stray and identical(top, root) and stray is none
@@ -150,7 +236,9 @@ pub fn current_family(root: io.Folder, findings: Findings) -> Family {
   claim if succeeds {
     every checkpoint in result.checkpoints {
       any look_again(top, _, earlier) returned seen {
-        identical(top, root) and identical(earlier, findings) and identical(seen, checkpoint)
+        identical(top, root)
+          and identical(earlier, findings)
+          and identical(checkpoint, Checkpoint { ..seen.checkpoint, bytes: checkpoint.bytes })
       }
     }
   }
@@ -162,55 +250,54 @@ pub fn current_family(root: io.Folder, findings: Findings) -> Family {
       and identical(listed, result.listed)
   }
 
-  var checkpoints = List<Checkpoint>()
+  var sightings = List<Sighting>()
   for address in addresses(root) {
-    checkpoint = retry_if_disturbed(() => look_again(root, address, findings)) catch e {
+    sighting = retry_if_disturbed(() => look_again(root, address, findings)) catch e {
       if is_change(e) { continue }  // It's no longer there.
       fail e
     }
 
-    checkpoints.push(checkpoint)
+    sightings.push(sighting)
   }
 
   // These are read last, so that a branch or an entry that's added during the listing is seen too.
-  found = runs(root)
-  Family { runs: found, checkpoints, listed: standing_list(root, found) }
+  // But a run has only got as far as it had at the outset.
+  costs_then = costs_by_run(findings.outset.runs)
+  found = runs(root, run => costs_then.get(run) else Costs.empty())
+  findings.outset.family_now(found, sightings, standing_list(root, found))
 }
 
-fn look_again(root: io.Folder, address: Address, findings: Findings) -> Checkpoint {
+fn look_again(root: io.Folder, address: Address, findings: Findings) -> Sighting {
   claim before fingerprint(folder, _) { is_folder_of(root, address, folder) }
 
-  // Unless it's in doubt, it's as the first pass found it, and its fingerprint is still the same.
+  // Unless it's in doubt, it's as it was found, and its fingerprint is still the same.
   claim if succeeds {
-    result.address == address
-      and (result.condition is :doubtful(_, _)
+    result.checkpoint.address == address
+      and (result.checkpoint.condition is :doubtful(_, _)
         or (findings.by_address.get(address) is some(found)
-          and identical(found.condition, result.condition)
-          and result.is_unread == (found.depth == :sizes)
+          and identical(found.condition(), result.checkpoint.condition)
+          and result.checkpoint.is_unread == (found.depth == :sizes)
           and last fingerprint returned now
           and now == found.fingerprint))
   }
 
   folder = root.subfolder(address.path())
   entries = pieces.list(folder)
-  bytes = bytes_in(entries) else fail root.error(address.path(), :too_large)
-  is_write_protected = inspection.is_write_protected(root, address, entries)
-  condition = findings.condition(address, fingerprint(folder, entries))
-  is_unread = findings.by_address.get(address)?.depth == :sizes
-  checkpoint = Checkpoint { address, bytes, condition, is_write_protected, is_unread }
+  var sighting = sighting_of(root, address, folder, entries)
+  found = findings.by_address.get(address) else return sighting
+  if fingerprint(folder, entries) != found.fingerprint { return sighting }
 
-  // A job may have opened a piece since the first pass, and not have written to it yet.
-  if condition is not :doubtful(_, _) and inspection.being_written(folder, entries) is some(why) {
-    return Checkpoint { ..checkpoint, condition: :doubtful(checkpoint.time(), why) }
+  edit checkpoint = sighting.checkpoint
+  checkpoint.condition = found.condition()
+  checkpoint.is_unread = found.depth == :sizes
+
+  // A job may have opened a piece since it was found, and not have written to it yet.
+  if checkpoint.condition is not :doubtful(_, _)
+      and inspection.being_written(folder, entries) is some(why) {
+    checkpoint.condition = :doubtful(checkpoint.time(), why)
   }
 
-  checkpoint
-}
-
-fn Findings.condition(self, address: Address, now: [u8; 32]) -> Condition {
-  if @by_address.get(address) is some(found) and found.fingerprint == now { return found.condition }
-
-  :doubtful(none, "changed during the check")
+  sighting
 }
 
 // Stands for a listing, since those of a whole family could be too large to keep. A writer can put
@@ -240,11 +327,11 @@ fn is_ignored(name: Str) -> Bool { name.starts_with(".") or name == "lost+found"
 
 // A run that's renamed as it's being read would seem to be gone, or to have no parent, and so would
 // give up its branch point. So the runs only count if the same folders are still there afterward.
-pub fn runs(root: io.Folder) -> List<Run> {
+fn runs<E>(root: io.Folder, costs_for: fn(Str) -> Costs fails E) -> List<Run> {
   retry_if_disturbed(() => {
     folders = run_folders(root)
     found = folders.map(((name, _)) => {
-      Run { name, parent: parent_of(root, name), costs: costs_of(root, name) }
+      Run { name, parent: parent_of(root, name), costs: costs_for(name) }
     })
 
     if strays.first(root) is some(path) { fail BadLayout.stray_parent(path) }

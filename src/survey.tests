@@ -10,11 +10,16 @@ fn add_sealed(name: Str, time: Time = 1.0) {
   seal.seal(io.Folder.open_to_edit("sims/base/{name}"), time, 1)
 }
 
-// Surveys a family with one checkpoint, and lets `change` act between the two passes.
+fn found_in(root: io.Folder, depth: Depth) -> Findings {
+  first = inspect(root, list(root))
+  if depth == :sizes { first } else { read_all(root, first) }
+}
+
+// Surveys a family with one checkpoint, and lets `change` act just before the last look.
 fn surveyed<E>(change: fn() fails E) -> Family {
   add_sealed("a")
   root = io.Folder.open_to_read("sims")
-  findings = inspect(root, each(Depth.all))
+  findings = found_in(root, each(Depth.all))
   change()
   current_family(root, findings)
 }
@@ -42,8 +47,9 @@ test "a checkpoint that changed or appeared after it would have been read is in 
     add_sealed("b")
   })
 
-  changed = Condition.doubtful(none, "changed during the check")
-  expect conditions(found) == [changed, changed]
+  expect conditions(found) == [:doubtful(none, "changed during the check")]
+  expect found.saved_meanwhile.map(each => each.condition)
+    == [:doubtful(none, "saved during the check")]
 }
 
 const first_address = Address { run: "base", name: "a" }
@@ -55,7 +61,7 @@ test "only the checkpoints that are asked for are read in full" {
   }
 
   root = io.Folder.open_to_read("sims")
-  found = current_family(root, read_in_full(root, inspect(root, :sizes), [first_address]))
+  found = current_family(root, read_in_full(root, found_in(root, :sizes), [first_address]))
   expect conditions(found) == [:damaged(1.0, "p0 has the wrong checksum"), :complete(2.0)]
   expect found.checkpoints.map(checkpoint => checkpoint.is_unread) == [false, true]
 }
@@ -67,7 +73,7 @@ test "from a corrupt checkpoint, the reading goes back as far as a complete one"
 
   for name in ["a", "d"] { io.save("sims/base/{name}/p0", "xyz") }
   root = io.Folder.open_to_read("sims")
-  found = current_family(root, read_in_full(root, inspect(root, :sizes), [first_address]))
+  found = current_family(root, read_in_full(root, found_in(root, :sizes), [first_address]))
   expect found.checkpoints.filter(each => each.is_unread).map(each => each.address.name)
     == ["b", "e"]
 }
@@ -75,7 +81,7 @@ test "from a corrupt checkpoint, the reading goes back as far as a complete one"
 test "a checkpoint that changes before it's read in full is in doubt, even if it's sound" {
   add_sealed("a")
   root = io.Folder.open_to_read("sims")
-  findings = inspect(root, :sizes)
+  findings = found_in(root, :sizes)
   io.remove_tree("sims/base/a")
   is_back_in_time = each(false, true)
   if is_back_in_time { add_sealed("a") }
@@ -102,7 +108,7 @@ test "a file that's overwritten with the same size and time puts its checkpoint 
 test "a piece that was opened for writing after it was read puts its checkpoint in doubt" {
   add_sealed("a")
   root = io.Folder.open_to_read("sims")
-  findings = inspect(root, each(Depth.all))
+  findings = found_in(root, each(Depth.all))
   var file = io.open_to_write("sims/base/a/p0")
   expect conditions(current_family(root, findings)) == [:doubtful(1.0, "p0 is open for writing")]
   file.close()
@@ -141,8 +147,63 @@ test "a linked run is refused, since its branch point would go unprotected" {
 }
 
 test "bad costs are refused" {
-  expect surveyed(() => io.save("sims/base/costs.txt", "0 0\nx")) fails BadLayout.bad_costs(
-    "base",
-    _,
-  )
+  add_sealed("a")
+  io.save("sims/base/costs.txt", "0 0\nx")
+  expect list(io.Folder.open_to_read("sims")) fails BadLayout.bad_costs("base", _)
+}
+
+fn rename(from: Str, to: Str) { io.rename("sims/base/{from}", "sims/base/{to}") }
+
+fn names(checkpoints: [Checkpoint]) -> List<Text> { checkpoints.map(each => each.address.name) }
+
+test "an older checkpoint still counts if it's renamed, and a new one under its name doesn't" {
+  found = surveyed(() => {
+    rename("a", "previous")
+    if each(false, true) { file_details.chmod("sims/base/previous/p0", 0o444) }
+    add_sealed("a", 2.0)
+  })
+
+  expect names(found.checkpoints) == ["previous"] and names(found.saved_meanwhile) == ["a"]
+}
+
+test "an older checkpoint counts at its new size if it grows, or is replaced" {
+  found = surveyed(() => {
+    if each(false, true) { io.remove_tree("sims/base/a") }
+    io.make_folders("sims/base/a")
+    io.save("sims/base/a/plot", "x".repeat(1000))
+  })
+
+  expect found.checkpoints[0].bytes >= 1000 and found.saved_meanwhile.is_empty()
+}
+
+test "a new checkpoint in the folder of one that's gone isn't taken for it" {
+  found = surveyed(() => {
+    for name in ["p0", "checkpoint.json"] { io.remove("sims/base/a/{name}") }
+    rename("a", "b")
+    add_sealed("b", 2.0)
+  })
+
+  expect found.checkpoints.is_empty() and names(found.saved_meanwhile) == ["b"]
+}
+
+test "a checkpoint that's sealed during the first look was half saved" {
+  io.make_folders("sims/base/a")
+  io.save("sims/base/costs.txt", "0 0")
+  root = io.Folder.open_to_read("sims")
+  listing = list(root)
+  io.save("sims/base/costs.txt", "0 0\n1 1")
+  add_sealed("a")
+  found = current_family(root, read_all(root, inspect(root, listing)))
+  expect conditions(found) == [:doubtful(none, "changed during the check")]
+}
+
+test "one that's overwritten before it's read counts as read, unless it has another time" {
+  add_sealed("a")
+  root = io.Folder.open_to_read("sims")
+  first = found_in(root, :sizes)
+  io.remove_tree("sims/base/a")
+  (time, condition): (Time, Condition) =
+    each((1.0, :complete(1.0)), (2.0, :doubtful(none, "changed during the check")))
+  add_sealed("a", time)
+  expect conditions(current_family(root, read_all(root, first))) == [condition]
 }

@@ -1,0 +1,76 @@
+// Remembers a family as it was when the command began, so that a plan can be made as if its
+// simulations had paused then.
+import io
+import ./family { Address, Checkpoint, Family, Run }
+import ./wanted { Entry }
+
+// A checkpoint that's renamed is known by its folder's `inode`, with its device. A deleted folder's
+// inode is soon given to a new one, which only the `manifest` tells apart.
+pub data Sighting { checkpoint: Checkpoint, inode: (Int, Int), manifest: io.Stat? }
+
+pub data Outset { runs: List<Run>, sightings: List<Sighting> }
+
+pub fn Outset.family(self, take listed: List<Entry>) -> Family {
+  Family { runs: @runs, checkpoints: @sightings.map(each => each.checkpoint), listed }
+}
+
+// Returns the family that's there now, with all that has been saved since the outset set apart. A
+// checkpoint that was half saved then has the size that it had.
+pub fn Outset.family_now(
+  self,
+  take runs: List<Run>,
+  now: [Sighting],
+  take listed: List<Entry>,
+) -> Family {
+  half_saved = @half_saved()
+  var family = Family { runs, checkpoints: [], listed }
+  for at, origin in @origins(now, half_saved) {
+    var checkpoint = copy now[at].checkpoint
+    if origin is some(earlier) {
+      if half_saved[earlier] { checkpoint.bytes = @sightings[earlier].checkpoint.bytes }
+      family.checkpoints.push(checkpoint)
+    } else {
+      checkpoint.condition = :doubtful(none, "saved during the check")
+      family.saved_meanwhile.push(checkpoint)
+    }
+  }
+
+  family
+}
+
+// Says of each checkpoint whether it was unfinished, with no later complete one in its run.
+fn Outset.half_saved(self) -> List<Bool> {
+  then = @family([])
+  newest = then.newest_times()
+  then.checkpoints.map(checkpoint => {
+    time = checkpoint.time() else return true
+    checkpoint.condition is not :complete(_)
+      and not (newest.get(checkpoint.address.run) is some(latest) and time < latest)
+  })
+}
+
+// Returns which checkpoint of the outset each of these is, if any. One that has been renamed takes
+// its past with it, so a new folder only inherits by name from one that's gone.
+fn Outset.origins(self, now: [Sighting], half_saved: [Bool]) -> List<Size?> {
+  var by_inode = Map<(Int, Int), Size>(), by_address = Map<Address, Size>()
+  for at, earlier in @sightings {
+    by_inode[earlier.inode] = at
+    by_address[earlier.checkpoint.address] = at
+  }
+
+  var origins = now.map(sighting => {
+    at = try by_inode.get(sighting.inode)
+    if half_saved[at] or @sightings[at].manifest == sighting.manifest { at } else { none }
+  })
+
+  found = Set.of(origins.filter_map(origin => origin))
+  for at, sighting in now {
+    if origins[at] is none
+        and by_address.get(sighting.checkpoint.address) is some(namesake)
+        and not found.has(namesake) {
+      origins[at] = namesake
+    }
+  }
+
+  origins
+}
