@@ -54,7 +54,7 @@ Rule 1 outranks rule 12: a new checkpoint that holds a `parent.txt`, and isn't s
   command, or is renamed, counts as having no costs yet.
 - A checkpoint is half saved if, at the first look, it has no valid manifest, or isn't complete and has
   no later complete one in its run. Its row has the size that it had then, even if it has since been
-  renamed, as from `t5.tmp` to `t5`. If it's gone, it doesn't count.
+  renamed, as from `t5.tmp` to `t5`, or is gone.
 - Any folder that's new since the command began was saved during the check, even a copy of an old
   checkpoint. An older one that's renamed, or replaced under its own name, has changed during the check.
 - An unknown run in `wanted.txt` is refused with its line, even if the entry would wait. A run whose

@@ -11,6 +11,8 @@ pub type Condition =
   | damaged(time: Time, fault: Text)  // a piece is missing or mismatched
   | doubtful(time: Time?, why: Text)  // it may be unfinished, or hold more than a checkpoint
 
+pub fn Condition.changed() -> Condition { :doubtful(none, "changed during the check") }
+
 pub data Checkpoint {
   address: Address,
   bytes: Size,

@@ -1476,7 +1476,7 @@ data Sample { request: Text, sound: List<List<Text>> }
 
 // Writes up to three runs, with some damage, a list, and entries for the command line. Two
 // checkpoints may have the same time.
-fn add_sample(edit rng: random.Rng, has_wrong_checksums: Bool) -> Sample {
+fn add_sample(edit rng: random.Rng, has_wrong_checksums: Bool, least_room: Int = 2) -> Sample {
   var sound = List<List<Text>>(), points = List<(Text, Int)>(), entries = List<Text>()
   for number in 0..1 + rng.below(3) {
     var time = 0, own = List<Text>()
@@ -1506,7 +1506,10 @@ fn add_sample(edit rng: random.Rng, has_wrong_checksums: Bool) -> Sample {
   }
 
   write_file("sims/wanted.txt", entries[1..].join("\n"))
-  Sample { request: "sims --budget {139 * (2 + rng.below(points.size))} {entries[0]}", sound }
+  Sample {
+    request: "sims --budget {139 * (least_room + rng.below(points.size))} {entries[0]}",
+    sound,
+  }
 }
 
 fn removed_by(report: Str) -> List<Text> {
@@ -1677,7 +1680,7 @@ fn Progress.write(self, run: Str) {
 
 // Finishes that checkpoint, saves another, and is halfway through a third and its line of costs.
 // Returns how many of the three weren't there at the start.
-fn Progress.go_on(self, run: Str) -> Int {
+fn Progress.go_on(self, run: Str, third: Str) -> Int {
   write_file("sims/{run}/costs.txt", rising_costs(32) + "33 5")
   if self == :to_be_renamed {
     main_host().run_function(() => Meddling.move("{run}/draft", "{run}/next").apply())
@@ -1685,7 +1688,7 @@ fn Progress.go_on(self, run: Str) -> Int {
 
   add_tiny_checkpoint("{run}/next", 31)
   add_tiny_checkpoint("{run}/later", 32)
-  write_file("sims/{run}/draft/p", "012")
+  write_file("sims/{run}/{third}/p", "012")
   if self == :not_begun { 3 } else { 2 }
 }
 
@@ -1710,7 +1713,7 @@ test "whatever is saved, and whenever, a prune does what it would with the simul
 ) with scenarios {
   on_machine(() => {
     var rng = random.new(seed)
-    sample = add_sample(edit rng, has_wrong_checksums: false)
+    sample = add_sample(edit rng, has_wrong_checksums: false, least_room: 6)
     progress = sample.sound.map(_ => Progress.all[rng.below(4)])
     var list = read_file("sims/wanted.txt") else panic("a sample has a list")
     for number, stage in progress {
@@ -1721,6 +1724,7 @@ test "whatever is saved, and whenever, a prune does what it would with the simul
     write_file("sims/wanted.txt", list)
     write_file("sims/z/last/p", "")
     is_quick = rng.below(2) == 0
+    third: Str = if rng.below(2) == 0 { "draft" } else { "third" }
     paused = run_command("plan {sample.request}")
     if paused.exit_code != 0 { return }
     if is_quick {
@@ -1741,7 +1745,7 @@ test "whatever is saved, and whenever, a prune does what it would with the simul
       _ => {
         var count = 0
         for number, stage in progress {
-          count += stage.go_on("r{number}")
+          count += stage.go_on("r{number}", third)
           forbid_reading(["r{number}/next", "r{number}/later"])
         }
 
@@ -1760,7 +1764,7 @@ test "whatever is saved, and whenever, a prune does what it would with the simul
     expect report.count("left alone; saved during the check") <= count
     expect (meanwhile is none) == not report.contains("saved during the check")
     for number in 0..progress.size {
-      for (name, file_count) in [("next", 2), ("later", 2), ("draft", 1)] {
+      for (name, file_count) in [("next", 2), ("later", 2), (third, 1)] {
         expect files_in(files(), "r{number}/{name}").size == file_count
       }
     }

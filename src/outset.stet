@@ -1,7 +1,7 @@
 // Remembers a family as it was when the command began, so that a plan can be made as if its
 // simulations had paused then.
 import io
-import ./family { Address, Checkpoint, Family, Run }
+import ./family { Address, Checkpoint, Condition, Family, Run }
 import ./wanted { Entry }
 
 // A checkpoint that's renamed is known by its folder's `inode`, with its device. A deleted folder's
@@ -23,8 +23,9 @@ pub fn Outset.family_now(
   take listed: List<Entry>,
 ) -> Family {
   half_saved = @half_saved()
+  origins = @origins(now, half_saved)
   var family = Family { runs, checkpoints: [], listed }
-  for at, origin in @origins(now, half_saved) {
+  for at, origin in origins {
     var checkpoint = copy now[at].checkpoint
     if origin is some(earlier) {
       if half_saved[earlier] { checkpoint.bytes = @sightings[earlier].checkpoint.bytes }
@@ -32,6 +33,14 @@ pub fn Outset.family_now(
     } else {
       checkpoint.condition = :doubtful(none, "saved during the check")
       family.saved_meanwhile.push(checkpoint)
+    }
+  }
+
+  // A save may end by renaming its folder as the last look passes, or by moving its pieces out.
+  found = Set.of(origins.filter_map(origin => origin))
+  for at, earlier in @sightings {
+    if half_saved[at] and not found.has(at) {
+      family.checkpoints.push(Checkpoint { ..earlier.checkpoint, condition: Condition.changed() })
     }
   }
 

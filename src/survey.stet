@@ -73,7 +73,9 @@ pub fn inspect(root: io.Folder, listing: Listing) -> Findings {
   just_sealed = sealed_since(root, listing, sightings)
   by_address.retain((address, _) => not just_sealed.has(address))
   for edit sighting in sightings {
-    if just_sealed.has(sighting.checkpoint.address) { sighting.checkpoint.condition = changed() }
+    if just_sealed.has(sighting.checkpoint.address) {
+      sighting.checkpoint.condition = Condition.changed()
+    }
   }
 
   Findings { outset: Outset { runs: listing.runs, sightings }, by_address }
@@ -210,13 +212,11 @@ fn sighting_of(
   bytes = bytes_in(entries) else fail root.error(address.path(), :too_large)
   is_write_protected = inspection.is_write_protected(root, address, entries)
   Sighting {
-    checkpoint: Checkpoint { address, bytes, condition: changed(), is_write_protected },
+    checkpoint: Checkpoint { address, bytes, condition: Condition.changed(), is_write_protected },
     inode: (stat.device, stat.inode),
     manifest: entries.first_where(entry => entry.name == manifest.file_name)?.stat,
   }
 }
-
-fn changed() -> Condition { :doubtful(none, "changed during the check") }
 
 // Puts all that the runs hold on the disk.
 pub fn sync(root: io.Folder) {

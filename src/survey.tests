@@ -207,3 +207,15 @@ test "one that's overwritten before it's read counts as read, unless it has anot
   add_sealed("a", time)
   expect conditions(current_family(root, read_all(root, first))) == [condition]
 }
+
+test "a half-saved checkpoint counts at the size that it had, wherever it has gone" {
+  io.make_folders("sims/base/draft")
+  io.save("sims/base/draft/p0", "a")
+  found = surveyed(() => {
+    io.save("sims/base/draft/p0", "abc")
+    rename("draft", each("b", ".gone"))
+  })
+
+  expect found.checkpoints.size == 2 and found.checkpoints[1].bytes == 1
+  expect found.saved_meanwhile.is_empty()
+}
