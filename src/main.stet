@@ -117,6 +117,11 @@ claim before removal.retire(root, address) {
     }
 }
 
+// Nor before the family has been put on the disk.
+claim before removal.retire(root, _) {
+  any survey.sync(synced) returned _ { identical(synced, root) }
+}
+
 // Nothing is deleted unless its name is a retired one, and its folder has been synced.
 claim before io.Folder.remove_tree(folder, name, _) {
   is_removing_number(name) and last io.Folder.sync(folder, "") returned _

@@ -1795,3 +1795,36 @@ test "a new branch from a checkpoint that was saved meanwhile is refused" with s
     expect result == refusal("new branches from base/t5, which isn't sealed or is changing")
   })
 }
+
+// Writes these files again, as a copy would, and syncs none of them.
+fn copy_in(paths: [Text]) {
+  for path in paths {
+    contents = read_file(path) else panic("it exists")
+    main_host().run_function(() => {
+      file = in_family(path.trim_prefix("sims/"))
+      io.remove(file)
+      io.save(file, contents, durable: false)
+    })
+  }
+}
+
+test "what stays outlasts a power cut, even if it was all just copied in" (seed: u32)
+    with scenarios {
+  on_machine(() => {
+    var rng = random.new(seed)
+    sample = add_sample(edit rng, has_wrong_checksums: true, least_room: 6)
+    main_host().edit_disk(disk => disk.ignores_modes = true)
+    copy_in(files().keys().filter(path => path.starts_with("sims/r")))
+    main_host().edit_disk(disk => disk.ignores_modes = false)
+
+    arguments = "{sample.request}{if rng.below(2) == 0 { " --quick" } else { "" }}"
+    planned = run_command("plan {arguments}")
+    var expected = files()
+    expected.retain((path, _) => not is_in_any(path, removed_by(planned.stdout)))
+    expect run_command("prune {arguments}") == planned
+    if planned.exit_code != 0 { return }
+
+    power_loss()
+    expect files() == expected
+  })
+}

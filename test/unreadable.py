@@ -6,6 +6,7 @@ It takes root to give a file away. The program then runs without the right to ov
 import hashlib
 import json
 import os
+import random
 import shutil
 import subprocess
 import sys
@@ -67,3 +68,41 @@ add_run(Path("log/base"), 6)
 Path("log/base/run.log").touch()
 give_away(Path("log/base/run.log"))
 check_prunes_as_planned(Path("log"), "--budget", "2.5k", "base@2.5")
+
+# Whichever files a plan gets by without, the prune does too. Small and large runs are synced in
+# different ways. A piece that the plan does need stops both, and is named.
+rng = random.Random(1)
+for number in range(60):
+    family = Path(f"drawn{number}")
+    run, count = family / "base", rng.choice([3, 4, 6, 10, 11, 40])
+    add_run(run, count)
+    (family / "hot").mkdir()
+    (family / "hot/parent.txt").write_text(f"base/t{rng.randrange(count)}")
+    others = [family / "README", family / "hot/log", run / "log", run / ".plots/a", run / "t99/p"]
+    for path in others:
+        path.parent.mkdir(exist_ok=True)
+        path.touch()
+    damaged = run / f"t{rng.randrange(1, count)}/p"
+    damaged.write_bytes(b"short")
+
+    arguments = ["--budget", 1200 * rng.randrange(4, count + 4), f"base@{rng.randrange(count)}"]
+    pieces = {run / f"t{t}/p" for t in range(count)} - {damaged}
+    needed = pieces
+    if rng.random() < 0.7:
+        arguments.append("--quick")
+        rows = [line.split() for line in winnow("plan", family, *arguments).stdout.splitlines()]
+        newest = max(pieces, key=lambda path: int(path.parent.name[1:]))
+        needed = {newest, *(family / row[1] / "p" for row in rows if row and "@" in row[0])}
+
+    for path in [*others, run / ".plots", damaged, *sorted(pieces - needed)]:
+        if rng.random() < 0.4:
+            give_away(path)
+
+    if rng.random() < 0.7:
+        check_prunes_as_planned(family, *arguments)
+    else:
+        piece = rng.choice(sorted(needed))
+        give_away(piece)
+        prune = winnow("prune", family, *arguments)
+        assert (prune.returncode, prune.stderr) == (3, f"winnow: {piece}: access is denied\n"), prune
+        assert len(list(run.glob("t*"))) == count + 1
