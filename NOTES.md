@@ -30,6 +30,7 @@
 11. `plan` changes no file, with or without `--quick`.
 12. Saving new checkpoints during a prune changes neither which older ones go nor which are read, and
     never costs me a new one.
+13. The checkpoints that a plan relies on are on the disk before any other is given up.
 
 Rules 1, 2, 6 and 9 hold for the family as it was at prune's last look, since no check can rule out a
 write between that and the renames. Restores, overwrites, new branches and jobs that read an old
@@ -94,8 +95,8 @@ Rule 1 outranks rule 12: a new checkpoint that holds a `parent.txt`, and isn't s
 - A parent that's missing or has no known time, a circle of parents, or a complete checkpoint that's
   earlier than its run's branch time is refused.
 - A file that can't be read stops the command before anything is removed. It isn't taken for damage.
-  That goes for any folder inside a checkpoint too, even one whose name begins with a dot. With
-  `--quick`, it doesn't go for a piece that needn't be read.
+  That goes for any folder inside a checkpoint too, even one whose name begins with a dot. It
+  doesn't go for a file that needn't be read, such as a run's log, or most pieces with `--quick`.
 - A run that's moved or deleted after the plan is made can't be swept, so prune exits with 3. The
   other runs are still pruned.
 - A prune that's refused doesn't delete an earlier prune's leftovers either.

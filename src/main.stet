@@ -155,6 +155,7 @@ claim never uses files except [
   io.Folder.lock,
   io.Folder.sync,
   io.Folder.sync_tree,
+  io.File.sync,
   io.Folder.save_new,
   io.Folder.rename_new,
   io.Folder.remove_tree,

@@ -218,13 +218,37 @@ fn sighting_of(
   }
 }
 
-// Puts all that the runs hold on the disk.
+// Puts the runs on the disk, apart from any file that can't be opened. No plan relies on one of
+// those, since it can't be read either.
 pub fn sync(root: io.Folder) {
   retry_if_disturbed(() => {
-    for (run, _) in run_folders(root) { root.sync_tree(run) }
+    for (run, _) in run_folders(root) {
+      // This is far quicker, but it may give up at any file that it can't open.
+      root.sync_tree(run) catch e {
+        if not is_disturbance(e) { fail e }
+        sync_each_file(root.subfolder(run))
+      }
+    }
   })
 
   root.sync()
+}
+
+fn sync_each_file(run: io.Folder) {
+  for entry in run.walk(enter: path => not is_ignored(path)) {
+    if is_ignored(entry.name) { continue }
+    if entry.stat.kind == :folder { run.sync(entry.name) }
+    if entry.stat.kind != :file { continue }
+
+    file = run.open(entry.name) catch e {
+      if is_change(e) or e.reason is :denied { continue }
+      fail e
+    }
+
+    file.sync()
+  }
+
+  run.sync()
 }
 
 // The last look.
@@ -392,12 +416,17 @@ pub fn is_change(failure: io.Error) -> Bool {
   failure.reason is :changed | :missing | :link | :not_folder | :is_folder | :not_file
 }
 
-// Starts again if another program's change got in the way, which `sync_tree` calls busy or denied.
-// A failure that lasts is passed on. So is a disk's, since a second sync could hide lost writes.
+// `sync_tree` calls another program's change busy or denied. A disk's failure is no disturbance,
+// since a second sync could hide lost writes.
+fn is_disturbance(failure: io.Error) -> Bool {
+  is_change(failure) or failure.reason is :busy | :denied
+}
+
+// Starts again if another program's change got in the way. A failure that lasts is passed on.
 inline fn retry_if_disturbed<T, E>(attempt: fn() -> T fails E | io.Error) -> T {
   for _ in 1..max_attempts {
     return attempt() catch io.Error(e) {
-      if is_change(e) or e.reason is :busy | :denied { continue }
+      if is_disturbance(e) { continue }
       fail e
     }
   }
