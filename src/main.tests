@@ -1828,3 +1828,68 @@ test "what stays outlasts a power cut, even if it was all just copied in" (seed:
     expect files() == expected
   })
 }
+
+fn forbid_reading_base() { forbid_reading(List.filled_by(5, time => "base/t{time}")) }
+
+test "a slip is refused before any piece is read" with scenarios {
+  (arguments, parent, expected) = each(
+    ("300 base@35", "base/t4", refusal("base/costs.txt doesn't cover time 35")),
+    ("300 base@3..35", "base/t4", refusal("base/costs.txt doesn't cover time 35")),
+    ("300 base@3.5", "base/t20", refusal("hot branches from base/t20, which doesn't exist")),
+    ("275 base@2.5", "base/t4", needs_room_for(2)),
+  )
+
+  with_one_run(() => {
+    write_file("sims/hot/parent.txt", parent)
+    forbid_reading_base()
+    check_is_refused(
+      "{each("plan", "prune")} sims{each("", " --quick")} --budget {arguments}",
+      expected,
+    )
+  })
+}
+
+test "the budget that's named first is for right checksums, and a wrong one raises it"
+    with scenarios {
+  with_one_run(() => {
+    corrupt("base/t4")
+    check_is_refused("prune sims --budget 275 base@2.5", needs_room_for(2))
+    check_is_refused("prune sims --budget 276 base@2.5", needs_room_for(3))
+  })
+}
+
+test "the budget that's named first has room for an unsealed checkpoint" with scenarios {
+  with_one_run(() => {
+    write_file("sims/base/t5/p", "0123456789")
+    forbid_reading_base()
+    result = run_command("prune sims --budget 285 base@3.5")
+    expect result.exit_code == 1 and result.stderr.contains("takes 286 bytes")
+  })
+}
+
+const contradicting_report = """
+  action  checkpoint  time   size  note
+  remove  base/t0        0  138 B
+  remove  base/t1        1  138 B
+  remove  base/t2        2  138 B
+  keep    base/t3        3  138 B  restart point
+  keep    base/t4        4  138 B  newest
+  keep    base/t9        9  138 B  left alone; damaged: p has the wrong checksum
+
+  wanted    restart from  core-hours
+  base@3.5  base/t3            40.00
+
+  Keep 3 (414 B of 450 B) and remove 3 (414 B). The longest recomputation is 40.00 core-hours.
+
+  """
+
+test "a checkpoint whose time contradicts the records is only refused if it's sound"
+    with scenarios {
+  with_one_run(() => {
+    add_tiny_checkpoint("base/t9", 9)
+    command = "prune sims --budget 450 base@3.5"
+    check_is_refused(command, refusal("base/costs.txt doesn't cover time 9"))
+    corrupt("base/t9")
+    check_prunes(command, contradicting_report, ["base/t0", "base/t1", "base/t2"])
+  })
+}
