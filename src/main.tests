@@ -1893,3 +1893,52 @@ test "a checkpoint whose time contradicts the records is only refused if it's so
     check_prunes(command, contradicting_report, ["base/t0", "base/t1", "base/t2"])
   })
 }
+
+test "whatever a family with right checksums is refused for, no piece is read first" (seed: u32)
+    with scenarios {
+  on_machine(() => {
+    var rng = random.new(seed)
+    sample = add_sample(edit rng, has_wrong_checksums: false)
+    var command = "{if rng.below(2) == 0 { "plan" } else { "prune" }} {sample.request}"
+    match rng.below(5) {
+      0 => command.add(" r{rng.below(sample.sound.size)}@{rng.below(60) - 10}")
+      1 => command.add(" r{rng.below(sample.sound.size)}@0..{rng.below(60)}")
+      2 => write_file("sims/r0/parent.txt", "r{rng.below(3)}/c{rng.below(9)}")
+      3 => write_file("sims/new/parent.txt", "r{rng.below(3)}/c{rng.below(9)}")
+      else => {}
+    }
+
+    // A checkpoint that's earlier than its branch point would be no slip if it were corrupt.
+    answer = run_command(command)
+    if answer.exit_code == 0 or answer.stderr.contains("is earlier than") { return }
+    for own in sample.sound { forbid_reading(own) }
+    check_is_refused(command, answer)
+  })
+}
+
+test "a wrong checksum gets no family refused that a wrong size wouldn't" (seed: u32)
+    with scenarios {
+  on_machine(() => {
+    var rng = random.new(seed)
+    sample = add_sample(edit rng, has_wrong_checksums: true, least_room: 4)
+
+    // These times may be before a branch point, or outside the costs.
+    for number in 0..rng.below(4) {
+      path = "r{rng.below(sample.sound.size)}/odd{number}"
+      add_tiny_checkpoint(path, [-1, 0, 1, 31][rng.below(4)])
+      corrupt(path)
+    }
+
+    hidden = run_command("plan {sample.request}")
+    for path, contents in files() {
+      if contents != "0123456780".bytes { continue }
+      manifest_path = "{path.trim_suffix("/p")}/checkpoint.json"
+      listed = read_file(manifest_path) else panic("it's sealed")
+      write_file(manifest_path, listed.replace(`"size": 10`, `"size": 11`))
+    }
+
+    evident = run_command("plan {sample.request}")
+    expect hidden.exit_code == evident.exit_code
+    expect hidden.stdout.replace("wrong checksum", "wrong size") == evident.stdout
+  })
+}
