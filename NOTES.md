@@ -68,8 +68,10 @@ Rule 1 outranks rule 12: a new checkpoint that holds a `parent.txt`, and isn't s
 - `--quick` reads a checkpoint's pieces only if a plan makes it a restart point or its run's newest,
   and at most once. If that shows a wrong checksum, it has the `damaged` note, even if it then goes,
   and those before it in its run are read too, back to the first complete one.
-- With `--quick`, a refusal takes what hasn't been read for complete. So the budget that it names can
-  prove too small, and a corrupt checkpoint whose time contradicts the records is refused.
+- Whatever would be refused even if every checksum were right is refused before any piece is read, going
+  by the family and the list as the command begins. So the budget that's named can prove too small.
+- A checkpoint whose time contradicts the records is only refused once it has been read and found sound.
+  With `--quick`, it's refused unread, even if it's corrupt.
 - A checkpoint's size is the sum of its files' lengths, with its manifest. A hard link counts each
   time, and a sparse file counts in full.
 - Names that begin with a dot, `lost+found`, and a run's loose files and links are neither runs nor

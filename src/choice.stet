@@ -41,7 +41,7 @@ pub fn choose(sizes: [Size], chains: [Chain], room: Int, riders: Set<Size> = Set
     }
   }
 
-  needed = cover.fewest_bytes(sizes, chains, chains.map(chain => chain.size))
+  needed = least_room(sizes, chains)
   if needed > room { fail TooLittleRoom { needed } }
 
   // The search isn't proved, so its answer is checked against a bound that is.
@@ -52,6 +52,11 @@ pub fn choose(sizes: [Size], chains: [Chain], room: Int, riders: Set<Size> = Set
   }
 
   kept
+}
+
+// Returns the fewest bytes that give every moment a restart, however costly.
+pub fn least_room(sizes: [Size], chains: [Chain]) -> Int {
+  cover.fewest_bytes(sizes, chains, chains.map(chain => chain.size))
 }
 
 fn longest_cost(chains: [Chain], kept: [Bool]) -> Size {

@@ -115,10 +115,30 @@ pub fn History.of(family: Family) -> History {
   history
 }
 
+// Returns the family with every checkpoint marked as damaged whose time contradicts the records.
+// Only if they really are will the family be accepted.
+pub fn without_contradictions(family: Family) -> Family {
+  timelines = Map.of(family.runs, run => (run.name, empty_timeline(family, run)))
+  var plausible = copy family
+  for edit checkpoint in plausible.checkpoints {
+    :complete(time) = checkpoint.condition else continue
+    timeline = timelines.get(checkpoint.address.run) else continue
+    if not timeline.has_begun_by(time) or timeline.costs.spent_by(time) is none {
+      checkpoint.condition = :damaged(time, "its time contradicts the records")
+    }
+  }
+
+  plausible
+}
+
+fn empty_timeline(family: Family, run: Run) -> Timeline {
+  Timeline { run: run.name, costs: run.costs, fork: fork_of(family, run), stops: [] }
+}
+
 fn timeline_of(family: Family, run: Run) -> Timeline {
   claim if succeeds { is_timeline_of(family, run, result) }
 
-  var timeline = Timeline { run: run.name, costs: run.costs, fork: fork_of(family, run), stops: [] }
+  var timeline = empty_timeline(family, run)
   for index, checkpoint in family.checkpoints {
     invariant every at in 0..index {
       if family.checkpoints[at].address.run == run.name

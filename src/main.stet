@@ -44,6 +44,9 @@ spec fn is_quick() -> Bool {
   }
 }
 
+// No piece is read until the request has been tried on the family as it looks by its sizes.
+claim before survey.read_all(_, _) { plan.check returned _ }
+
 // Every piece is read before the last look, unless it's --quick.
 claim before survey.read_all(_, _) { not is_quick() }
 claim before survey.current_family(_, _) { is_quick() or survey.read_all returned _ }
@@ -231,7 +234,7 @@ fn preview(root: io.Folder, named: [Entry], budget: Int, depth: Depth) {
   claim never uses files except [files.read, io.Folder.lock]
 
   _lock = lock(root, shared: true)
-  (family, chosen) = settle(root, examine(root, named, depth), named, budget)
+  (family, chosen) = settle(root, examine(root, named, budget, depth), named, budget)
   io.write_stdout(report.describe(family, named, budget, chosen))
 }
 
@@ -239,7 +242,7 @@ fn prune(root: io.Folder, named: [Entry], budget: Int, depth: Depth) {
   claim if succeeds { has_carried_out_plan() }
 
   _lock = lock(root, shared: false)
-  findings = examine(root, named, depth)
+  findings = examine(root, named, budget, depth)
 
   // A checkpoint that was just copied in may exist only in memory. It has to be on the disk before
   // an older one is given up for it.
@@ -256,12 +259,16 @@ fn prune(root: io.Folder, named: [Entry], budget: Int, depth: Depth) {
   if failures.first() is some(e) { fail e }
 }
 
-// Takes the first look, and reads every piece unless it's to go by their sizes.
-fn examine(root: io.Folder, named: [Entry], depth: Depth) -> survey.Findings {
+// Takes the first look, and reads every piece unless it's to go by their sizes. The reading can
+// take hours, so a slip is refused before it. With --quick, the first plan sees to that.
+fn examine(root: io.Folder, named: [Entry], budget: Int, depth: Depth) -> survey.Findings {
   listing = survey.list(root)
-  check_request(root, listing.runs, named)
+  listed = check_request(root, listing.runs, named)
   findings = survey.inspect(root, listing)
-  if depth == :sizes { findings } else { survey.read_all(root, findings) }
+  if depth == :sizes { return findings }
+
+  plan.check(findings.outset.family(listed), named, budget)
+  survey.read_all(root, findings)
 }
 
 // Takes the last look, and makes the plan. If that takes an unread checkpoint on trust, it has to
@@ -306,13 +313,15 @@ fn check_not_empty(named: [Entry], listed: [Entry]) {
   if named.is_empty() and listed.is_empty() { fail NothingWanted {} }
 }
 
-// Catches a mistyped run, a bad list or a bad layout, before hours go into reading the pieces.
-fn check_request(root: io.Folder, runs: [Run], named: [Entry]) {
+// Catches a mistyped run or a bad list, and returns the list.
+fn check_request(root: io.Folder, runs: [Run], named: [Entry]) -> List<Entry> {
   for entry in named {
     if not runs.any(each => each.name == entry.run) { fail Inconsistency.no_such_run(entry.run) }
   }
 
-  check_not_empty(named, survey.standing_list(root, runs))
+  listed = survey.standing_list(root, runs)
+  check_not_empty(named, listed)
+  listed
 }
 
 fn stop(exit_code: u8, message: Str) -> u8 {

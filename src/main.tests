@@ -938,7 +938,7 @@ test "protection that's added at any point in the first pass counts" with scenar
     (result, was_in_first_pass) = sim.pause_at_file_operation(
       operation,
       1m,
-      () => run_command(prune_with_room_for(3)),
+      () => run_command(prune_with_room_for(if folder == "base" { 4 } else { 3 })),
       _ => {
         is_in_first_pass = changes_tried() == at_start
         if is_in_first_pass { write_protect(folder) }

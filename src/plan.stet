@@ -3,7 +3,7 @@ import ./choice { is_within }
 import ./costs { Time }
 import ./cover { Chain, Restart, total_bytes }
 import ./family { Address, Family, is_branch_point, is_newest_complete, is_superseded, must_stay }
-import ./history { History, Target }
+import ./history { History, Inconsistency, Target }
 import ./lineage {
   costs_at_most, costs_never_fall, is_complete_ancestor, is_restart, is_saved_before, is_saved_by,
 }
@@ -197,6 +197,31 @@ pub fn make(family: Family, named: [Entry], budget: Int) -> Plan {
   }
 
   Plan { kept, parts, waiting: spans.waiting(history, entries) }
+}
+
+// Refuses a request that's hopeless even if the unread checkpoints are complete. A wrong checksum
+// only takes away a restart point, or adds to what must stay, so `make` would refuse it too.
+pub fn check(family: Family, named: [Entry], budget: Int) {
+  plausible = history.without_contradictions(family)
+  timelines = History.of(plausible)
+  chains = chains_through(
+    plausible,
+    timelines,
+    spans.steps(plausible, timelines, named + family.listed),
+  ) catch e {
+    match e {
+      // A restart that costs too much to count may turn out to be corrupt.
+      Inconsistency(:cost_overflows(_)) => return
+
+      // The contradiction may be what's wrong, and only the reading can tell.
+      Refusal(_) if plausible.checkpoints != family.checkpoints => return
+      else => fail e
+    }
+  }
+
+  Reserve { bytes, extra_sizes } = reserve(family, sizes_of(family))
+  needed = bytes + choice.least_room(extra_sizes, chains)
+  if needed > budget { fail Refusal.budget_too_small(needed) }
 }
 
 pub spec fn relies_on(family: Family, chosen: Plan, at: Int) -> Bool {
@@ -444,17 +469,34 @@ fn essentials(
     fails Refusal.budget_too_small(_) and is_hopeless(family, chains, budget)
   }
 
-  protected = family.checkpoints.map(checkpoint => family.protection(checkpoint) is not none)
-  reserved = cover.bytes_kept(sizes, protected)
-  extra_sizes = List.filled_by(sizes.size, at => if protected[at] { Size(0) } else { sizes[at] })
-  prove every kept: List<Bool> {
-    if every at, is_protected in protected { not is_protected or kept.get(at) == true } {
-      total_bytes(sizes, kept) == reserved + total_bytes(extra_sizes, kept)
+  Reserve { bytes, extra_sizes } = reserve(family, sizes)
+  choice.choose(extra_sizes, chains, budget - bytes, riders) catch e {
+    fail Refusal.budget_too_small(bytes + e.needed)
+  }
+}
+
+// What must stay takes `bytes`, so in `extra_sizes` it takes no room.
+data Reserve { bytes: Int, extra_sizes: List<Size> }
+
+fn reserve(family: Family, sizes: [Size]) -> Reserve {
+  proved require sizes.size == family.checkpoints.size
+
+  claim result.extra_sizes.size == sizes.size and every at, checkpoint in family.checkpoints {
+    if must_stay(family, checkpoint) { result.extra_sizes[at] == 0 }
+  }
+
+  claim every kept: List<Bool> {
+    if every at, checkpoint in family.checkpoints {
+      not must_stay(family, checkpoint) or kept.get(at) == true
+    } {
+      total_bytes(sizes, kept) == result.bytes + total_bytes(result.extra_sizes, kept)
     }
   }
 
-  choice.choose(extra_sizes, chains, budget - reserved, riders) catch e {
-    fail Refusal.budget_too_small(reserved + e.needed)
+  protected = family.checkpoints.map(checkpoint => family.protection(checkpoint) is not none)
+  Reserve {
+    bytes: cover.bytes_kept(sizes, protected),
+    extra_sizes: List.filled_by(sizes.size, at => if protected[at] { Size(0) } else { sizes[at] }),
   }
 }
 
