@@ -1,0 +1,57 @@
+#!/usr/bin/env python3
+"""Plans for families that are wide and not long, which have to take seconds."""
+import functools
+import hashlib
+import json
+import os
+import subprocess
+from pathlib import Path
+
+digest = functools.cache(lambda size: hashlib.sha256(bytes(size)).hexdigest())
+
+
+def add_run(run, times, rate=1, parent=None):
+    """`parent` is a run's name and a time. Later stretches cost more, and take more room."""
+    run.mkdir(parents=True)
+    costed = [*times]
+    if parent:
+        (run / "parent.txt").write_text("{}/t{}\n".format(*parent))
+        costed.insert(0, parent[1])
+    (run / "costs.txt").write_text("".join(f"{t} {t * t * rate}\n" for t in costed))
+    for t in times:
+        folder, size = run / f"t{t}", 1000 + t
+        folder.mkdir()
+        with open(folder / "p", "wb") as sparse:
+            sparse.truncate(size)
+        piece = {"name": "p", "size": size, "sha256": digest(size)}
+        (folder / "checkpoint.json").write_text(json.dumps({"time": t, "pieces": [piece]}))
+
+
+def plan(family, budget, *arguments):
+    """Returns the report, the processor's seconds outside the kernel, and the peak megabytes."""
+    command = [os.environ["PROGRAM"], "plan", family, "--budget", str(budget), *arguments]
+    limited = ["timeout", "40", *command]
+    with subprocess.Popen(limited, stdout=subprocess.PIPE, text=True) as process:
+        report = process.stdout.read()
+        _, status, usage = os.wait4(process.pid, 0)
+        process.returncode = os.waitstatus_to_exitcode(status)
+    assert process.returncode == 0, f"{family}: exit code {process.returncode}, where 124 is too slow"
+    megabytes = usage.ru_maxrss // 1000
+    print(f"{family}: {usage.ru_utime:.1f} s, {megabytes} MB: {report.splitlines()[-1]}")
+    return report, usage.ru_utime, megabytes
+
+
+def survivors(report):
+    return [line.split()[1] for line in report.splitlines() if line.startswith("keep")]
+
+
+# The whole history of 100 branches, against the same moments with the shared part named once.
+add_run(Path("sweep/base"), range(1000))
+for b in range(100):
+    add_run(Path(f"sweep/b{b}"), range(901, 921), (100 + b) / 100, ("base", 900))
+
+once, _, _ = plan("sweep", "1M", "base@0..900", *(f"b{b}@900.." for b in range(100)))
+for options in [[], ["--quick"]]:
+    report, seconds, megabytes = plan("sweep", "1M", *options, *(f"b{b}@0.." for b in range(100)))
+    assert survivors(report) == survivors(once) and report.endswith("14313.00 core-hours.\n")
+    assert seconds < 10 and megabytes < 600
