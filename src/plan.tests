@@ -420,3 +420,43 @@ test "the early check lets a cost overflow, since the far restart may be corrupt
   check(family, asking("r29@30"), 300)
   expect make(family, asking("r29@30"), 300) fails Inconsistency.cost_overflows(_)
 }
+
+// Chooses with a chain for every step, however many entries want it.
+fn plain_choice(family: Family, entries: [Entry], budget: Int) -> (List<Bool>, List<Part>) {
+  history = History.of(family)
+  steps = spans.steps(family, history, entries)
+  chains = steps.map(step => spans.restarts(family, history, step))
+  var riders = Set<Size>()
+  for at in 1..steps.size {
+    if steps[at].entry == steps[at - 1].entry and chains[at][0].cost == 0 { riders.add(at) }
+  }
+
+  Decision { kept, restarts } = decide(family, history, chains, riders, budget)
+  (kept, spans.join(steps, restarts))
+}
+
+test "entries that overlap get the plan that they would if nothing were shared" (seed: u32) {
+  var rng = random.new(seed)
+  for _ in 0..10 {
+    var model = random_model(edit rng, has_stretches: true)
+
+    // There are many ties and free steps, which the order of the entries has to settle.
+    for edit steps in model.step_hours {
+      for edit hours in steps { hours = rng.below(3) }
+    }
+
+    for _ in 0..4 {
+      from = rng.below(end + 1)
+      model.wanted.push(ModelEntry {
+        run: rng.below(model.parents.size),
+        from,
+        to: end,
+        form: :open,
+      })
+    }
+
+    budget = rng.below(model.checkpoints.sum(checkpoint => checkpoint.bytes) + 1)
+    plan = make(model.family(), model.entries(), budget) catch Refusal(_) { continue }
+    expect (plan.kept, plan.parts) == plain_choice(model.family(), model.entries(), budget)
+  }
+}
