@@ -214,6 +214,30 @@ pub fn History.reached(self, run: Str) -> Time? {
   if costed is some(last) and last > fork.time { last } else { fork.time }
 }
 
+// Returns the run that computed this moment. Before a run's fork, that's one of its ancestors.
+pub fn History.owner(self, target: Target) -> Text {
+  var run = copy target.run
+  while @timeline(run).fork is some(fork) and target.time < fork.time { run = fork.parent }
+  run
+}
+
+// Lists the times of the complete checkpoints in the target's past, latest first.
+pub fn History.times_saved(self, target: Target) -> List<Time> {
+  var times = List<Time>(), reached = copy target
+  loop {
+    timeline = @timeline(reached.run)
+    for stop in reverse timeline.stops {
+      if stop.time <= reached.time { times.push(stop.time) }
+    }
+
+    fork = timeline.fork else return times
+    reached = Target {
+      run: fork.parent,
+      time: if reached.time < fork.time { reached.time } else { fork.time },
+    }
+  }
+}
+
 // Lists the complete checkpoints in the target's past, nearest first. Before its fork, a run's past
 // is its parent's, and each stretch costs what it cost the run that computed it.
 pub fn History.restarts(self, target: Target) -> Chain {

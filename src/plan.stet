@@ -15,7 +15,10 @@ import ./wanted { Entry }
 // parts are in the report's order.
 pub data Plan { kept: List<Bool>, parts: List<Part>, waiting: List<Entry?> }
 
-// `restarts` has an item for each step.
+// Steps that are the same work share a chain, so `chain_at` has an index for each step.
+data Demand { chains: List<Chain>, riders: Set<Size>, chain_at: List<Size> }
+
+// `restarts` has an item for each chain.
 data Decision { kept: List<Bool>, restarts: List<Restart> }
 
 pub type Refusal = no_restart_point(Target) | budget_too_small(needed: Int) | too_many_bytes
@@ -185,13 +188,13 @@ pub fn make(family: Family, named: [Entry], budget: Int) -> Plan {
     }
   }
 
-  chains = chains_through(family, history, steps)
+  Demand { chains, riders, chain_at } = demand_of(family, history, steps)
   prove every kept: List<Bool>, limit: Int {
     if serves_all(family, entries, kept, limit) { is_within(chains, kept, limit) }
   }
 
-  Decision { kept, restarts } = decide(family, history, chains, spans.riders(steps, chains), budget)
-  parts = spans.join(steps, restarts)
+  Decision { kept, restarts } = decide(family, history, chains, riders, budget)
+  parts = spans.join(steps, chain_at.map(at => restarts[at]))
   prove every part in parts { is_sound(family, entries, kept, part) } by {
     part_is_sound(family, entries, steps, chains, restarts, kept, part)
   }
@@ -204,11 +207,8 @@ pub fn make(family: Family, named: [Entry], budget: Int) -> Plan {
 pub fn check(family: Family, named: [Entry], budget: Int) {
   plausible = history.without_contradictions(family)
   timelines = History.of(plausible)
-  chains = chains_through(
-    plausible,
-    timelines,
-    spans.steps(plausible, timelines, named + family.listed),
-  ) catch e {
+  entries = named + family.listed
+  demand = demand_of(plausible, timelines, spans.steps(plausible, timelines, entries)) catch e {
     match e {
       // A restart that costs too much to count may turn out to be corrupt.
       Inconsistency(:cost_overflows(_)) => return
@@ -220,7 +220,7 @@ pub fn check(family: Family, named: [Entry], budget: Int) {
   }
 
   Reserve { bytes, extra_sizes } = reserve(family, sizes_of(family))
-  needed = bytes + choice.least_room(extra_sizes, chains)
+  needed = bytes + choice.least_room(extra_sizes, demand.chains)
   if needed > budget { fail Refusal.budget_too_small(needed) }
 }
 
@@ -417,12 +417,15 @@ fn sizes_of(family: Family) -> List<Size> {
   family.checkpoints.map(checkpoint => checkpoint.bytes)
 }
 
-fn chains_through(family: Family, history: History, steps: [Span]) -> List<Chain> {
+fn demand_of(family: Family, history: History, steps: [Span]) -> Demand {
   proved require identical(history.family, family)
 
   claim if succeeds {
-    result.size == steps.size
-      and every at, chain in result { is_chain_through(family, steps[at], chain) }
+    result.chain_at.size == steps.size
+      and (every at, index in result.chain_at {
+        result.chains.get(index) is some(chain) and is_chain_through(family, steps[at], chain)
+      })
+      and every index, _ in result.chains { result.chain_at.has(index) }
   }
 
   claim never fails Refusal.budget_too_small(_)
@@ -430,17 +433,25 @@ fn chains_through(family: Family, history: History, steps: [Span]) -> List<Chain
     any step in steps { is_chain_through(family, step, []) }
   }
 
-  var chains = List<Chain>()
-  for step in steps {
+  var chains = List<Chain>(), riders = Set<Size>(), chain_at = List<Size>()
+  for at, first in spans.first_alike(history, steps) {
+    if first < at {
+      chain_at.push(chain_at[first])
+      continue
+    }
+
+    step = steps[at]
     chain = spans.restarts(family, history, step)
     if chain.is_empty() {
       fail Refusal.no_restart_point(Target { run: step.run, time: step.start })
     }
 
+    if spans.is_rider(steps, at, chain) { riders.add(chains.size) }
+    chain_at.push(chains.size)
     chains.push(chain)
   }
 
-  chains
+  Demand { chains, riders, chain_at }
 }
 
 // Keeps the protected checkpoints, and those that serve the steps best in the room that's left.

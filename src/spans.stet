@@ -185,47 +185,46 @@ fn cut(family: Family, history: History, span: Span) -> List<Span> {
     }
   }
 
-  var found = List<Span>(), rest = copy span
-  while last_cut(family, history, rest) is some(time) {
-    invariant is_inside(span, rest) and rest.start == span.start
-    invariant every moment: Time {
-      if span.has(moment) {
-        rest.has(moment) or any step in found { step.has(moment) }
-      }
-    }
+  if span.start == span.end { return [span] }
 
-    found.push(Span { ..rest, start: time })
-    rest.end = time
+  // If the end has no cost, that's the reason to give, before any step is found to lack a restart.
+  end = Target { run: span.run, time: span.end }
+  _ = history.restarts(end)
+
+  var found = List<Span>(), rest = copy span
+  for time in history.times_saved(end) {
+    if span.start < time < rest.end {
+      found.push(Span { ..rest, start: time })
+      rest.end = time
+    }
   }
 
   found.push(rest)
   found.reversed()
 }
 
-// Returns the latest time strictly inside the span at which its past has a complete checkpoint.
-fn last_cut(family: Family, history: History, span: Span) -> Time? {
-  proved require identical(history.family, family)
+// The bits of a step's start and end, the run that computed it, and whether it `follows`.
+data Work { run: Text, start: u64, end: u64, follows: Bool }
 
-  claim if succeeds {
-    if result is some(time) {
-      span.start < time < span.end and is_uncut(family, Span { ..span, start: time })
-    } else {
-      is_uncut(family, span)
+// Returns for each step the first that's the same work, as a step in the past of two branches is.
+pub fn first_alike(history: History, steps: [Span]) -> List<Size> {
+  var firsts = Map<Work, Size>(), found = List<Size>()
+  for at, step in steps {
+    work = Work {
+      run: history.owner(Target { run: step.run, time: step.end }),
+      start: step.start.bits(),
+      end: step.end.bits(),
+      follows: follows(steps, at),
     }
+
+    found.push(firsts.get_or_insert(work, at))
   }
 
-  if span.start == span.end { return none }
-
-  var latest = span.start
-  for restart in history.restarts(Target { run: span.run, time: span.end }) {
-    if family.checkpoints[restart.checkpoint].condition is :complete(time)
-        and latest < time < span.end {
-      latest = time
-    }
-  }
-
-  if latest > span.start { latest } else { none }
+  found
 }
+
+// This step isn't the first of its stretch.
+fn follows(steps: [Span], at: Size) -> Bool { at > 0 and steps[at].entry == steps[at - 1].entry }
 
 // Lists the restarts that serve all of a step, nearest first.
 pub fn restarts(family: Family, history: History, step: Span) -> Chain {
@@ -246,15 +245,10 @@ pub fn restarts(family: Family, history: History, step: Span) -> Chain {
   chain
 }
 
-// Finds the steps that add no cost to the step before them in their stretch. A survivor that
-// shortened only such a step would leave the part before it as costly as the whole had been.
-pub fn riders(steps: [Span], chains: [Chain]) -> Set<Size> {
-  var found = Set<Size>()
-  for at in 1..steps.size {
-    if steps[at].entry == steps[at - 1].entry and chains[at][0].cost == 0 { found.add(at) }
-  }
-
-  found
+// Says whether a step adds no cost to the one before it in its stretch. A survivor that shortened
+// only such a step would leave the part before it as costly as the whole had been.
+pub fn is_rider(steps: [Span], at: Size, chain: Chain) -> Bool {
+  follows(steps, at) and chain[0].cost == 0
 }
 
 pub spec fn Span.holds(self, step: Span) -> Bool {
