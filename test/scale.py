@@ -73,3 +73,12 @@ for shape in ["nested", "scattered"]:
 
     _, seconds, megabytes = plan(shape, "400k", *entries)
     assert seconds < 5 and megabytes < 300
+
+# A suite of separate runs, with all of each wanted, and with just one moment.
+for r in range(400):
+    add_run(Path(f"suite/r{r}"), range(100), (1000 + r) / 1000)
+
+_, seconds, _ = plan("suite", "4.8M", *(f"r{r}@0.." for r in range(400)))
+assert seconds < 10
+report, seconds, _ = plan("suite", "24M", "r0@50.5")
+assert seconds < 5 and report.endswith("50.50 core-hours.\n")
