@@ -71,3 +71,38 @@ test "no subset that fits does better" (seed: u32) {
     check_against_all_subsets(tree, rng.below(tree.sizes.sum() + 1))
   }
 }
+
+// Tries one cut at a time, from the costliest down, each on the whole family.
+fn plain_choice(tree: Tree, room: Int, riders: Set<Size>) -> List<Bool> {
+  var cuts = List<(Int, Size, Size)>()
+  for moment, chain in tree.chains {
+    for count in 1..chain.size {
+      if chain[count - 1].cost < chain[count].cost and not riders.has(moment) {
+        cuts.push((-chain[count].cost, moment, count))
+      }
+    }
+  }
+
+  var reach: List<Size> = tree.chains.map(chain => chain.size)
+  for (_, moment, count) in cuts.sorted() {
+    var trial = copy reach
+    trial[moment] = count
+    if cover.fewest_bytes(tree.sizes, tree.chains, trial) <= room { reach = trial }
+  }
+
+  cover.smallest(tree.sizes, tree.chains, reach)
+}
+
+test "the search keeps just what the plain one would, however the ties fall" (seed: u32) {
+  var rng = random.new(seed)
+  for _ in 0..10 {
+    var tree = random_tree(edit rng, most_checkpoints: 40, most_moments: 40), riders = Set<Size>()
+    if rng.choice(tree.chains) is some(chain) {
+      riders.add(tree.chains.size)
+      tree.chains.push(chain)
+    }
+
+    room = least_room(tree.sizes, tree.chains) + rng.below(tree.sizes.sum() / 2 + 1)
+    expect choose(tree.sizes, tree.chains, room, riders) == plain_choice(tree, room, riders)
+  }
+}

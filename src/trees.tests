@@ -1,13 +1,13 @@
-// Generated family trees, small enough that a test can try every set of survivors.
+// Generated family trees, by default small enough that a test can try every set of survivors.
 import random
 import ./cover { Chain, Restart }
 
 pub data Tree { sizes: List<Size>, chains: List<Chain> }
 
 // Sizes and costs come from a small range, so that there are ties and zeros.
-pub fn random_tree(edit rng: random.Rng) -> Tree {
+pub fn random_tree(edit rng: random.Rng, most_checkpoints: Int = 9, most_moments: Int = 7) -> Tree {
   var sizes = List<Size>(), to_checkpoint = List<Chain>()
-  for checkpoint in 0..1 + rng.below(9) {
+  for checkpoint in 0..1 + rng.below(most_checkpoints) {
     var chain: Chain = [Restart { checkpoint, cost: 0 }]
     if checkpoint > 0 and rng.below(10) > 0 {
       parent = if rng.below(2) == 0 { checkpoint - 1 } else { rng.below(checkpoint) }
@@ -19,7 +19,7 @@ pub fn random_tree(edit rng: random.Rng) -> Tree {
   }
 
   var chains = List<Chain>()
-  for _ in 0..rng.below(8) {
+  for _ in 0..rng.below(most_moments + 1) {
     nearest = rng.below(sizes.size)
     chains.push(later(to_checkpoint[nearest], rng.below(5)))
   }

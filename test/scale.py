@@ -82,3 +82,21 @@ _, seconds, _ = plan("suite", "4.8M", *(f"r{r}@0.." for r in range(400)))
 assert seconds < 10
 report, seconds, _ = plan("suite", "24M", "r0@50.5")
 assert seconds < 5 and report.endswith("50.50 core-hours.\n")
+
+# Whatever is asked, six times the runs take about six times as long, and not 36. Half of the runs
+# are branches, and some have a corrupt checkpoint for --quick to come across.
+timings = []
+for count in [800, 4800]:
+    family = Path(f"many{count}")
+    for r in range(count):
+        parent = (f"r{rng.choice([0, r - 1])}", 4) if r % 2 else None
+        add_run(family / f"r{r}", range(5, 11) if parent else range(6), 1 + rng.random(), parent)
+        if r % 4 == 2:
+            (family / f"r{r}/t5/p").write_bytes(b"x" * 1005)
+
+    budget = count * 4800
+    one_moment = plan(family, budget, "r0@2.5")[1]
+    (family / "wanted.txt").write_text("".join(f"r{r}@0..\n" for r in range(count)))
+    timings.append([one_moment, plan(family, budget)[1], plan(family, budget, "--quick")[1]])
+
+assert all(large < 14 * small + 0.5 for small, large in zip(*timings)), timings
