@@ -1,6 +1,6 @@
 // Chooses the survivors that the wanted moments need: first to make the longest recomputation as
 // short as the room allows, and then to shorten the others, longest first.
-import ./cover { Chain, Restart, is_cover, total_bytes }
+import ./cover { Chain, Cover, Restart, is_cover, total_bytes }
 
 pub data TooLittleRoom { needed: Int }
 
@@ -104,52 +104,134 @@ pub fn best_restart(chain: Chain, kept: [Bool]) -> Restart? {
 // Rules out restarts from the costliest down. When ruling one out would overfill the room, its
 // moment is settled, and the others go on. Cuts are tried in batches, which double while they fit
 // and halve when they don't, since a cover for each cut would be too slow.
-//
-// A cut that fails shows that none of the checkpoints that it left can be kept. So a cut that
-// leaves only such checkpoints needs no trial, which settles all the steps of a long part at once.
 fn shortest_reach(sizes: [Size], chains: [Chain], room: Int, riders: Set<Size>) -> List<Size> {
-  cuts = costliest_first(chains)
-  var reach: List<Size> = chains.map(chain => chain.size)
-  var is_unaffordable = List.filled(sizes.size, false)
-
-  // No cut is tried that would leave a moment this many restarts, or fewer.
-  var too_few =
-    List.filled_by(chains.size, moment => if riders.has(moment) { chains[moment].size } else { 0 })
+  var search = Search.new(sizes, chains, room, riders)
+  cuts = costliest_first(chains, search.reach)
   var done = 0, batch_size = 1
   while done < cuts.size {
     batch = cuts[done..].first_items(batch_size)
-    var trial = copy reach
-    for cut in batch {
-      if cut.reach > too_few[cut.moment] { trial[cut.moment] = cut.reach }
-    }
-
-    if trial == reach or cover.fewest_bytes(sizes, chains, trial) <= room {
-      reach = trial
+    if search.makes(batch) {
       done += batch.size
       batch_size = batch.size * 2
     } else if batch.size > 1 {
       batch_size = batch.size / 2
     } else {
-      failed = batch[0]
-      for restart in chains[failed.moment][..failed.reach] {
-        is_unaffordable[restart.checkpoint] = true
-      }
-
-      for moment, chain in chains {
-        while chain.get(too_few[moment]) is some(next) and is_unaffordable[next.checkpoint] {
-          too_few[moment] += 1
-        }
-      }
+      search.give_up(batch[0])
     }
   }
 
-  reach
+  search.reach
 }
 
-fn costliest_first(chains: [Chain]) -> List<Cut> {
+// Moments that may compete for a checkpoint, and the smallest cover of them at present. A cut only
+// takes a new cover of its own group, so it's tried as quickly in a family of many runs.
+data Group { moments: List<Size> = [], cover: Cover = Cover {} }
+
+type Search {
+  sizes: List<Size>,
+  chains: [Chain],
+  reach: List<Size>,
+  trial: List<Size>,    // the same as `reach`, except while a batch is tried
+  too_few: List<Size>,  // no cut is tried that would leave a moment this many restarts, or fewer
+  leaders: List<Size>,  // for each moment, the checkpoint that its group goes by
+  groups: List<Group>,  // for each checkpoint, the moments that it leads
+  is_unaffordable: List<Bool>,
+  spare: Int,
+}
+
+fn Search.new(sizes: [Size], chains: [Chain], room: Int, riders: Set<Size>) -> Search {
+  reach = chains.map(chain => useful_reach(sizes, chain))
+  var search = Search {
+    sizes: copy sizes,
+    chains,
+    reach,
+    trial: reach,
+    too_few: List.filled_by(chains.size, moment => if riders.has(moment) {
+      chains[moment].size
+    } else {
+      0
+    }),
+    leaders: List.filled_by(chains.size, moment => leader(sizes, chains[moment][..reach[moment]])),
+    groups: List.filled(sizes.size, Group {}),
+    is_unaffordable: List.filled(sizes.size, false),
+    spare: room,
+  }
+
+  for moment, at in search.leaders { search.groups[at].moments.push(moment) }
+  for edit group in search.groups {
+    group.cover = cover.smallest_for(group.moments, edit search.sizes, chains, reach)
+    search.spare -= group.cover.bytes
+  }
+
+  search
+}
+
+// Makes all of these cuts if the room allows, and otherwise none.
+fn Search.makes(edit self, cuts: [Cut]) -> Bool {
+  var moments = List<Size>()
+  for cut in cuts {
+    if cut.reach <= @too_few[cut.moment] { continue }
+    if @trial[cut.moment] == @reach[cut.moment] { moments.push(cut.moment) }
+    @trial[cut.moment] = cut.reach
+  }
+
+  // A group keeps its cover if that still serves all of it.
+  var covers = Map<Size, Cover>(), extra = 0
+  for moment in moments {
+    at = @leaders[moment]
+    group = @groups[at]
+    left = @chains[moment][..@trial[moment]]
+    if covers.has(at) or left.any(each => group.cover.checkpoints.has(each.checkpoint)) { continue }
+
+    covers[at] = cover.smallest_for(group.moments, edit @sizes, @chains, @trial)
+    extra += covers[at].bytes - group.cover.bytes
+    if extra > @spare {
+      for each in moments { @trial[each] = @reach[each] }
+      return false
+    }
+  }
+
+  for moment in moments { @reach[moment] = @trial[moment] }
+  for at, better in covers { @groups[at].cover = better }
+  @spare -= extra
+  true
+}
+
+// A cut that fails shows that none of the checkpoints that it left can be kept. So a cut that
+// leaves only such checkpoints needs no trial, which settles all the steps of a long part at once.
+fn Search.give_up(edit self, failed: Cut) {
+  for restart in @chains[failed.moment][..failed.reach] {
+    @is_unaffordable[restart.checkpoint] = true
+  }
+
+  for moment in @groups[@leaders[failed.moment]].moments {
+    while @chains[moment].get(@too_few[moment]) is some(next)
+        and @is_unaffordable[next.checkpoint] {
+      @too_few[moment] += 1
+    }
+  }
+}
+
+// A checkpoint that takes no room is always kept, so nothing beyond it is of any use.
+fn useful_reach(sizes: [Size], chain: Chain) -> Size {
+  if chain.find_where(restart => sizes[restart.checkpoint] == 0) is some(at) {
+    at + 1
+  } else {
+    chain.size
+  }
+}
+
+// Returns the farthest of a moment's useful restarts that takes room, or else its only one. Chains
+// that meet go on together, so moments can only compete for a checkpoint if they have the same
+// leader.
+fn leader(sizes: [Size], useful: [Restart]) -> Size {
+  (useful.last_where(restart => sizes[restart.checkpoint] > 0) else useful[0]).checkpoint
+}
+
+fn costliest_first(chains: [Chain], useful: [Size]) -> List<Cut> {
   var cuts = List<Cut>()
   for moment, chain in chains {
-    for reach in 1..chain.size {
+    for reach in 1..useful[moment] {
       // A cut between equal costs would gain nothing, and could use room that another moment needs.
       cost = chain[reach].cost
       if chain[reach - 1].cost < cost { cuts.push(Cut { moment, reach, cost }) }

@@ -23,28 +23,29 @@ pub spec fn is_cover(chains: [Chain], reach: [Int], kept: [Bool]) -> Bool {
   }
 }
 
-// `checkpoint` is the one to keep for `moment`, unless another choice already serves it.
-data Pick { moment: Size, checkpoint: Size }
+// `checkpoint` is the one to keep for `moment`, unless another choice already serves it. `amount`
+// is what the moment bid.
+data Pick { moment: Size, checkpoint: Size, amount: Size }
 
 // No cover takes fewer bytes than `total`, and the picks lead to one that takes just that many.
 data Bidding { total: Int, picks: List<Pick> }
 
-// Each moment bids as many bytes as its cheapest candidate still lacks, and the bid counts toward
-// all of its candidates. Moment m may use the first `reach[m]` restarts of its chain.
-fn bid(sizes: [Size], chains: [Chain], reach: [Size]) -> Bidding {
+// Each of these moments bids as many bytes as its cheapest candidate still lacks, and the bid
+// counts toward all of its candidates. Moment m may use the first `reach[m]` restarts of its chain.
+fn bid(edit unpaid: [Size], chains: [Chain], reach: [Size], moments: [Size]) -> Bidding {
   claim every rival: List<Bool> {
-    if is_cover(chains, reach, rival) { result.total <= total_bytes(sizes, rival) }
+    if is_cover(chains, reach, rival) { result.total <= total_bytes(old unpaid, rival) }
   }
 
   // Those whose candidates end farthest from the family's start have to bid first.
-  var order = List.filled_by(chains.size, moment => moment)
+  var order = copy moments
   order.sort_by_int(moment => reach[moment] - chains[moment].size)
 
-  var unpaid = copy sizes, total = 0, picks = List<Pick>()
+  var total = 0, picks = List<Pick>()
   for moment in order {
     invariant every rival: List<Bool> {
       if is_cover(chains, reach, rival) {
-        total + total_bytes(unpaid, rival) <= total_bytes(sizes, rival)
+        total + total_bytes(unpaid, rival) <= total_bytes(old unpaid, rival)
       }
     }
 
@@ -55,11 +56,13 @@ fn bid(sizes: [Size], chains: [Chain], reach: [Size]) -> Bidding {
 
     pay(edit unpaid, candidates, amount)
     total += amount
-    picks.push(Pick { moment, checkpoint: cheapest })
+    picks.push(Pick { moment, checkpoint: cheapest, amount })
   }
 
   Bidding { total, picks }
 }
+
+fn all_moments(chains: [Chain]) -> List<Size> { List.filled_by(chains.size, moment => moment) }
 
 // A tie has to go to the earliest checkpoint, since that can serve the most later bidders.
 fn earliest_cheapest(candidates: [Restart], unpaid: [Size]) -> Size {
@@ -104,20 +107,36 @@ pub fn fewest_bytes(sizes: [Size], chains: [Chain], reach: [Size]) -> Int {
     if is_cover(chains, reach, rival) { result <= total_bytes(sizes, rival) }
   }
 
-  bid(sizes, chains, reach).total
+  var unpaid = copy sizes
+  bid(edit unpaid, chains, reach, all_moments(chains)).total
+}
+
+// The checkpoints that take room in a smallest cover, and their total.
+pub data Cover { checkpoints: Set<Size> = Set(), bytes: Int = 0 }
+
+// Covers just these moments, in a time that doesn't depend on the others. It works in `sizes`, and
+// leaves them as they were.
+pub fn smallest_for(moments: [Size], edit sizes: [Size], chains: [Chain], reach: [Size]) -> Cover {
+  bidding = bid(edit sizes, chains, reach, moments)
+  var checkpoints = Set<Size>()
+  for pick in reverse bidding.picks {
+    candidates = chains[pick.moment][..reach[pick.moment]]
+    for candidate in candidates { sizes[candidate.checkpoint] += pick.amount }
+    if not candidates.any(candidate => checkpoints.has(candidate.checkpoint)) {
+      checkpoints.add(pick.checkpoint)
+    }
+  }
+
+  Cover { checkpoints, bytes: bidding.total }
 }
 
 // Returns which checkpoints to keep, so as to take `fewest_bytes`. All that take no room are kept.
 pub fn smallest(sizes: [Size], chains: [Chain], reach: [Size]) -> List<Bool> {
   claim result.size == sizes.size and every at, size in sizes { size > 0 or result[at] }
 
-  var kept = sizes.map(size => size == 0)
-  for pick in bid(sizes, chains, reach).picks.reversed() {
-    candidates = chains[pick.moment][..reach[pick.moment]]
-    if not candidates.any(candidate => kept[candidate.checkpoint]) { kept[pick.checkpoint] = true }
-  }
-
-  kept
+  var scratch = copy sizes
+  chosen = smallest_for(all_moments(chains), edit scratch, chains, reach).checkpoints
+  List.filled_by(sizes.size, at => sizes[at] == 0 or chosen.has(at))
 }
 
 pub fn bytes_kept(sizes: [Size], kept: [Bool]) -> Int {

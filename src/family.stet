@@ -38,18 +38,6 @@ pub fn Checkpoint.time(self) -> Time? {
   }
 }
 
-// Returns the time of each run's newest complete checkpoint.
-pub fn Family.newest_times(self) -> Map<Text, Time> {
-  var newest = Map<Text, Time>()
-  for checkpoint in @checkpoints {
-    :complete(time) = checkpoint.condition else continue
-    run = checkpoint.address.run
-    if newest.get(run) is not some(latest) or latest < time { newest[run] = time }
-  }
-
-  newest
-}
-
 // The spec's words, for claims.
 pub spec fn is_branch_point(family: Family, checkpoint: Checkpoint) -> Bool {
   any run in family.runs { run.parent is some(parent) and parent == checkpoint.address }
@@ -79,33 +67,70 @@ pub spec fn must_stay(family: Family, checkpoint: Checkpoint) -> Bool {
 
 pub type Protection = branch_point | newest | in_doubt | write_protected
 
+// What a family's branch points are, and the time of each run's newest complete checkpoint.
+pub type Landmarks {
+  branch_points: Set<Address>,
+  newest: Map<Text, Time>,
+  pub readonly family: ProofOnly<Family>,
+}
+  claim every address: Address {
+    @branch_points.has(address) == any run in @family.runs { run.parent == address }
+  }
+  claim are_newest_of(@family.checkpoints, @newest)
+
+spec fn are_newest_of(checkpoints: [Checkpoint], newest: Map<Text, Time>) -> Bool {
+  (every checkpoint in checkpoints {
+    if checkpoint.condition is :complete(time) {
+      newest.get(checkpoint.address.run) is some(latest) and time <= latest
+    }
+  })
+    and every run, latest in newest {
+      any checkpoint in checkpoints {
+        checkpoint.address.run == run and checkpoint.condition is :complete(time) and time == latest
+      }
+    }
+}
+
+pub fn Landmarks.of(family: Family) -> Landmarks {
+  claim identical(result.family, family)
+
+  var newest = Map<Text, Time>()
+  for done, checkpoint in family.checkpoints {
+    invariant are_newest_of(family.checkpoints[..done], newest)
+
+    :complete(time) = checkpoint.condition else continue
+    run = checkpoint.address.run
+    if newest.get(run) is not some(latest) or latest < time { newest[run] = time }
+  }
+
+  branch_points = Set.of(family.runs.filter_map(run => run.parent))
+  Landmarks { branch_points, newest, family: proof_only(family) }
+}
+
 // Returns the first reason why this checkpoint stays whatever the budget, or none if it may be
 // removed.
-pub fn Family.protection(self, checkpoint: Checkpoint) -> Protection? {
-  claim (result is not none) == must_stay(self, checkpoint)
+pub fn Landmarks.protection(self, checkpoint: Checkpoint) -> Protection? {
+  claim (result is not none) == must_stay(@family, checkpoint)
 
-  if @runs.any(branch => branch.parent == checkpoint.address) { return :branch_point }
+  if @branch_points.has(checkpoint.address) { return :branch_point }
+  if @is_newest(checkpoint) { return :newest }
 
-  run = checkpoint.address.run
-  match checkpoint.condition {
-    :complete(time) => if not @has_complete_after(run, time) { return :newest }
-
-    // Until a later one is complete, its missing pieces may still be on their way.
-    :damaged(time, _) => if not @has_complete_after(run, time) { return :in_doubt }
-    :doubtful(_, _) => return :in_doubt
+  // Until a later one is complete, a damaged one's missing pieces may still be on their way.
+  if checkpoint.condition is :doubtful(_, _) or not @has_complete_after(checkpoint) {
+    return :in_doubt
   }
 
   if checkpoint.is_write_protected { :write_protected } else { none }
 }
 
-pub fn Family.is_newest(self, checkpoint: Checkpoint) -> Bool {
-  claim result == is_newest_complete(self, checkpoint)
+pub fn Landmarks.is_newest(self, checkpoint: Checkpoint) -> Bool {
+  claim result == is_newest_complete(@family, checkpoint)
 
-  checkpoint.condition is :complete(time) and not @has_complete_after(checkpoint.address.run, time)
+  checkpoint.condition is :complete(_) and not @has_complete_after(checkpoint)
 }
 
-fn Family.has_complete_after(self, run: Str, time: Time) -> Bool {
-  @checkpoints.any(other => {
-    other.condition is :complete(later) and later > time and other.address.run == run
-  })
+pub fn Landmarks.has_complete_after(self, checkpoint: Checkpoint) -> Bool {
+  checkpoint.time() is some(time)
+    and @newest.get(checkpoint.address.run) is some(latest)
+    and time < latest
 }

@@ -1,7 +1,8 @@
 import ./families { complete, damaged, run, three_runs, unsealed }
 
 fn protections(family: Family) -> List<Protection?> {
-  family.checkpoints.map(checkpoint => family.protection(checkpoint))
+  landmarks = Landmarks.of(family)
+  family.checkpoints.map(checkpoint => landmarks.protection(checkpoint))
 }
 
 fn one_run(take checkpoints: List<Checkpoint>) -> Family {

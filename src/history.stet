@@ -93,9 +93,19 @@ pub spec fn is_chain_to(family: Family, target: Target, chain: [Restart]) -> Boo
   }
 }
 
+// Where each run's checkpoints are in the family's list.
+type Positions = Map<Text, List<Size>>
+
+fn positions_in(family: Family) -> Positions {
+  List
+    .filled_by(family.checkpoints.size, at => Size(at))
+    .group_by(at => family.checkpoints[at].address.run)
+}
+
 pub fn History.of(family: Family) -> History {
   claim if succeeds { identical(result.family, family) }
 
+  positions = positions_in(family)
   var timelines = Map<Text, Timeline>()
   for done, run in family.runs {
     invariant timelines.size <= done
@@ -104,7 +114,7 @@ pub fn History.of(family: Family) -> History {
         and is_timeline_of(family, found, timeline)
     }
 
-    timelines[run.name] = timeline_of(family, run)
+    timelines[run.name] = timeline_of(family, positions, run)
   }
 
   history = History { timelines, family: proof_only(family) }
@@ -118,7 +128,8 @@ pub fn History.of(family: Family) -> History {
 // Returns the family with every checkpoint marked as damaged whose time contradicts the records.
 // Only if they really are will the family be accepted.
 pub fn without_contradictions(family: Family) -> Family {
-  timelines = Map.of(family.runs, run => (run.name, empty_timeline(family, run)))
+  positions = positions_in(family)
+  timelines = Map.of(family.runs, run => (run.name, empty_timeline(family, positions, run)))
   var plausible = copy family
   for edit checkpoint in plausible.checkpoints {
     :complete(time) = checkpoint.condition else continue
@@ -131,23 +142,17 @@ pub fn without_contradictions(family: Family) -> Family {
   plausible
 }
 
-fn empty_timeline(family: Family, run: Run) -> Timeline {
-  Timeline { run: run.name, costs: run.costs, fork: fork_of(family, run), stops: [] }
+fn empty_timeline(family: Family, positions: Positions, run: Run) -> Timeline {
+  Timeline { run: run.name, costs: run.costs, fork: fork_of(family, positions, run), stops: [] }
 }
 
-fn timeline_of(family: Family, run: Run) -> Timeline {
+fn timeline_of(family: Family, positions: Positions, run: Run) -> Timeline {
   claim if succeeds { is_timeline_of(family, run, result) }
 
-  var timeline = empty_timeline(family, run)
-  for index, checkpoint in family.checkpoints {
-    invariant every at in 0..index {
-      if family.checkpoints[at].address.run == run.name
-          and family.checkpoints[at].condition is :complete(_) {
-        any stop in timeline.stops { stop.checkpoint == at }
-      }
-    }
-
-    if checkpoint.address.run != run.name { continue }
+  var timeline = empty_timeline(family, positions, run)
+  own = positions.get(run.name) else return timeline
+  for index in own {
+    checkpoint = family.checkpoints[index]
     :complete(time) = checkpoint.condition else continue
     if not timeline.has_begun_by(time) { fail Inconsistency.before_its_fork(checkpoint.address) }
     timeline.stops.push(Stop { checkpoint: index, time, spent: timeline.spent_by(time) })
@@ -157,15 +162,18 @@ fn timeline_of(family: Family, run: Run) -> Timeline {
   timeline
 }
 
-fn fork_of(family: Family, run: Run) -> Fork? {
+fn fork_of(family: Family, positions: Positions, run: Run) -> Fork? {
   parent = try run.parent
-  if family.saved_meanwhile.any(checkpoint => checkpoint.address == parent) {
-    fail Inconsistency.undated_branch_point(run.name, parent)
+  at = positions.get(parent.run)?.first_where(at => family.checkpoints[at].address == parent) else {
+    if family.saved_meanwhile.any(checkpoint => checkpoint.address == parent) {
+      fail Inconsistency.undated_branch_point(run.name, parent)
+    }
+
+    fail Inconsistency.no_branch_point(run.name, parent)
   }
 
-  point = family.checkpoints.first_where(checkpoint => checkpoint.address == parent)
-    else fail Inconsistency.no_branch_point(run.name, parent)
-  time = point.time() else fail Inconsistency.undated_branch_point(run.name, parent)
+  time =
+    family.checkpoints[at].time() else fail Inconsistency.undated_branch_point(run.name, parent)
   Fork { parent: parent.run, time }
 }
 

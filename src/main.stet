@@ -315,8 +315,9 @@ fn check_not_empty(named: [Entry], listed: [Entry]) {
 
 // Catches a mistyped run or a bad list, and returns the list.
 fn check_request(root: io.Folder, runs: [Run], named: [Entry]) -> List<Entry> {
+  known = Set.of(runs.map(each => each.name))
   for entry in named {
-    if not runs.any(each => each.name == entry.run) { fail Inconsistency.no_such_run(entry.run) }
+    if not known.has(entry.run) { fail Inconsistency.no_such_run(entry.run) }
   }
 
   listed = survey.standing_list(root, runs)

@@ -1,7 +1,7 @@
 // Remembers a family as it was when the command began, so that a plan can be made as if its
 // simulations had paused then.
 import io
-import ./family { Address, Checkpoint, Condition, Family, Run }
+import ./family { Address, Checkpoint, Condition, Family, Landmarks, Run }
 import ./wanted { Entry }
 
 // A checkpoint that's renamed is known by its folder's `inode`, with its device. A deleted folder's
@@ -50,11 +50,9 @@ pub fn Outset.family_now(
 // Says of each checkpoint whether it was unfinished, with no later complete one in its run.
 fn Outset.half_saved(self) -> List<Bool> {
   then = @family([])
-  newest = then.newest_times()
+  landmarks = Landmarks.of(then)
   then.checkpoints.map(checkpoint => {
-    time = checkpoint.time() else return true
-    checkpoint.condition is not :complete(_)
-      and not (newest.get(checkpoint.address.run) is some(latest) and time < latest)
+    checkpoint.condition is not :complete(_) and not landmarks.has_complete_after(checkpoint)
   })
 }
 

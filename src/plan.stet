@@ -2,7 +2,9 @@
 import ./choice { is_within }
 import ./costs { Time }
 import ./cover { Chain, Restart, total_bytes }
-import ./family { Address, Family, is_branch_point, is_newest_complete, is_superseded, must_stay }
+import ./family {
+  Address, Family, Landmarks, is_branch_point, is_newest_complete, is_superseded, must_stay,
+}
 import ./history { History, Inconsistency, Target }
 import ./lineage {
   costs_at_most, costs_never_fall, is_complete_ancestor, is_restart, is_saved_before, is_saved_by,
@@ -245,9 +247,10 @@ pub fn Plan.taken_on_trust(self, family: Family) -> List<Address> {
   }
 
   restart_points = @restart_points()
+  landmarks = Landmarks.of(family)
   var found = List<Address>()
   for at, checkpoint in family.checkpoints {
-    if checkpoint.is_unread and (restart_points.has(at) or family.is_newest(checkpoint)) {
+    if checkpoint.is_unread and (restart_points.has(at) or landmarks.is_newest(checkpoint)) {
       found.push(checkpoint.address)
     }
   }
@@ -504,7 +507,8 @@ fn reserve(family: Family, sizes: [Size]) -> Reserve {
     }
   }
 
-  protected = family.checkpoints.map(checkpoint => family.protection(checkpoint) is not none)
+  landmarks = Landmarks.of(family)
+  protected = family.checkpoints.map(checkpoint => landmarks.protection(checkpoint) is not none)
   Reserve {
     bytes: cover.bytes_kept(sizes, protected),
     extra_sizes: List.filled_by(sizes.size, at => if protected[at] { Size(0) } else { sizes[at] }),

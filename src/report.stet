@@ -1,6 +1,6 @@
 // Puts a plan into words.
 import unicode
-import ./family { Checkpoint, Family }
+import ./family { Checkpoint, Family, Landmarks }
 import ./plan { Plan, Refusal }
 import ./spans { Span }
 import ./wanted { Entry }
@@ -12,6 +12,7 @@ pub fn describe(family: Family, named: [Entry], budget: Int, chosen: Plan) -> Te
 
 fn checkpoint_table(family: Family, chosen: Plan) -> Text {
   restart_points = chosen.restart_points()
+  landmarks = Landmarks.of(family)
   all = family.checkpoints + family.saved_meanwhile
   kept = chosen.kept + family.saved_meanwhile.map(_ => true)
   var order = List.filled_by(all.size, index => index)
@@ -25,16 +26,16 @@ fn checkpoint_table(family: Family, chosen: Plan) -> Text {
       checkpoint.address.path(),
       if checkpoint.time() is some(time) { "{time}" } else { "?" },
       size(checkpoint.bytes),
-      notes(family, checkpoint, restart_points.has(index)).join("; "),
+      notes(landmarks, checkpoint, restart_points.has(index)).join("; "),
     ])
   }
 
   unicode.format_table(rows, [:left, :left, :right, :right, :left])
 }
 
-fn notes(family: Family, checkpoint: Checkpoint, is_restart_point: Bool) -> List<Text> {
+fn notes(landmarks: Landmarks, checkpoint: Checkpoint, is_restart_point: Bool) -> List<Text> {
   var found = List<Text>()
-  match family.protection(checkpoint) {
+  match landmarks.protection(checkpoint) {
     some(:branch_point) => found.push("branch point")
     some(:newest) => found.push("newest")
     some(:in_doubt) => found.push("left alone")

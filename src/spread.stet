@@ -6,22 +6,47 @@ import ./history { History, Timeline }
 // this one. `gap` is the cost to the nearest survivor on either side.
 data Candidate { checkpoint: Size, is_first: Bool, gap: Int }
 
+// A run's best candidate, as it was when there may have been more room.
+data Offer { run: Size, candidate: Candidate }
+
 // Lists the complete checkpoints that aren't kept yet and fit in `room`, most useful first.
 pub fn preferences(history: History, sizes: [Size], kept: [Bool], room: Int) -> List<Size> {
-  var chosen = copy kept, left = room, order = List<Size>()
-  loop {
-    var best: Candidate? = none
-    for _, timeline in history.timelines {
-      for_each_candidate(timeline, chosen, candidate => {
-        if sizes[candidate.checkpoint] <= left and candidate.beats(best) { best = candidate }
-      })
+  timelines = history.timelines.values()
+  var chosen = copy kept, left = room, order = List<Size>(), offers = Heap<Offer>()
+  for run, timeline in timelines {
+    if best_of(timeline, sizes, chosen, left) is some(candidate) {
+      offers.push(Offer { run, candidate }, Offer.is_before)
+    }
+  }
+
+  // A pick only changes the gaps in its own run.
+  while offers.pop(Offer.is_before) is some(offer) {
+    next = offer.candidate.checkpoint
+    if sizes[next] <= left {
+      chosen[next] = true
+      left -= sizes[next]
+      order.push(next)
     }
 
-    next = best else return order
-    chosen[next.checkpoint] = true
-    left -= sizes[next.checkpoint]
-    order.push(next.checkpoint)
+    if best_of(timelines[offer.run], sizes, chosen, left) is some(candidate) {
+      offers.push(Offer { ..offer, candidate }, Offer.is_before)
+    }
   }
+
+  order
+}
+
+fn Offer.is_before(self, other: Offer) -> Bool {
+  @candidate.beats(other.candidate) or (not other.candidate.beats(@candidate) and @run < other.run)
+}
+
+fn best_of(timeline: Timeline, sizes: [Size], kept: [Bool], room: Int) -> Candidate? {
+  var best: Candidate? = none
+  for_each_candidate(timeline, kept, candidate => {
+    if sizes[candidate.checkpoint] <= room and candidate.beats(best) { best = candidate }
+  })
+
+  best
 }
 
 fn Candidate.beats(self, rival: Candidate?) -> Bool {

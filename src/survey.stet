@@ -138,6 +138,7 @@ pub fn read_in_full(root: io.Folder, take findings: Findings, unread: [Address])
     }
   }
 
+  by_run = findings.by_address.keys().group_by(address => address.run)
   var by_address = findings.by_address, pending = unread.reversed()
   while pending.pop() is some(address) {
     if by_address.get(address)?.depth != :sizes { continue }
@@ -154,7 +155,7 @@ pub fn read_in_full(root: io.Folder, take findings: Findings, unread: [Address])
     // The one before would take its place. If that were left to the next plan, a long streak of
     // corrupt checkpoints would cost a look at the whole family for each.
     if finding.condition() is :damaged(time, _)
-        and latest_complete(by_address, address.run, time) is some(stand_in) {
+        and latest_complete(by_address, by_run[address.run], time) is some(stand_in) {
       pending.push(stand_in)
     }
   }
@@ -162,13 +163,15 @@ pub fn read_in_full(root: io.Folder, take findings: Findings, unread: [Address])
   Findings { outset: findings.outset, by_address }
 }
 
-fn latest_complete(by_address: Map<Address, Finding>, run: Str, until: Time) -> Address? {
-  candidates = by_address.filter_map((address, finding) => {
-    :complete(time) = finding.condition() else return none
-    if address.run == run and time <= until { (address, time) } else { none }
+// A tie goes to the one that's first in the map.
+fn latest_complete(by_address: Map<Address, Finding>, among: [Address], until: Time) -> Address? {
+  candidates = among.filter_map(address => {
+    at = try by_address.position(address)
+    :complete(time) = by_address.value_at(at).condition() else return none
+    if time <= until { (address, (time, -at)) } else { none }
   })
 
-  (latest, _) = try candidates.max_by(((_, time)) => time)
+  (latest, _) = try candidates.max_by(((_, rank)) => rank)
   latest
 }
 

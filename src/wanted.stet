@@ -59,6 +59,7 @@ pub fn Mistake.message(self) -> Text {
 
 // Reads an entry from each line that has one. A # starts a comment.
 pub fn parse_list(text: Str, runs: [Text]) -> List<Entry> {
+  known = Set.of(runs)
   var entries = List<Entry>()
   for index, line in text.lines() {
     (content, _) = line.cut('#')
@@ -66,7 +67,7 @@ pub fn parse_list(text: Str, runs: [Text]) -> List<Entry> {
 
     line_number = index + 1
     entry = Entry.read(content.trim()) else fail BadLine { line_number, mistake: :not_an_entry }
-    if not runs.has(entry.run) {
+    if not known.has(entry.run) {
       fail BadLine { line_number, mistake: :no_such_run(entry.run) }
     }
 
