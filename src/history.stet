@@ -1,8 +1,11 @@
 // Joins a family's runs into one branching history, and lists the ways to reach a moment in it.
 import ./costs { Costs, Time }
 import ./cover { Chain, Restart }
-import ./family { Address, Family, Run }
-import ./lineage { has_reached, is_own_restart, is_restart, is_restart_within, run_named, time_of }
+import ./family { Address, Checkpoint, Family, Run }
+import ./lineage {
+  has_reached, have_same_past, is_in_past, is_own_restart, is_restart, is_restart_within, is_rooted,
+  run_named, time_of,
+}
 
 pub data Target { run: Text, time: Time }
 
@@ -22,10 +25,8 @@ pub type History {
   pub readonly timelines: Map<Text, Timeline>,
   pub readonly family: ProofOnly<Family>,
 }
-  claim @timelines.size <= @family.runs.size
-  claim every name, timeline in @timelines {
-    run_named(@family, name) is some(run) and is_timeline_of(@family, run, timeline)
-  }
+  claim are_timelines_of(@family, @timelines)
+  claim every name, _ in @timelines { is_rooted(@family, name, @family.runs.size) }
 
 pub type Inconsistency =
   | no_such_run(Text)
@@ -47,6 +48,12 @@ pub fn Inconsistency.message(self) -> Text {
     :before_its_fork(address) => "{address.path()} is earlier than its run's branch point"
     :no_cost(target) => "{target.run}/costs.txt doesn't cover time {target.time}"
     :cost_overflows(target) => "the cost of reaching {target} is too large to count"
+  }
+}
+
+spec fn are_timelines_of(family: Family, timelines: Map<Text, Timeline>) -> Bool {
+  timelines.size <= family.runs.size and every name, timeline in timelines {
+    run_named(family, name) is some(run) and is_timeline_of(family, run, timeline)
   }
 }
 
@@ -96,10 +103,28 @@ pub spec fn is_chain_to(family: Family, target: Target, chain: [Restart]) -> Boo
 // Where each run's checkpoints are in the family's list.
 type Positions = Map<Text, List<Size>>
 
+spec fn are_positions_in(checkpoints: [Checkpoint], positions: Positions) -> Bool {
+  (every at, checkpoint in checkpoints {
+    positions.get(checkpoint.address.run) is some(own) and own.has(at)
+  })
+    and every run, own in positions {
+      every index, at in own {
+        checkpoints.get(at)?.address.run == run and every earlier in own[..index] { earlier < at }
+      }
+    }
+}
+
 fn positions_in(family: Family) -> Positions {
-  List
-    .filled_by(family.checkpoints.size, at => Size(at))
-    .group_by(at => family.checkpoints[at].address.run)
+  claim are_positions_in(family.checkpoints, result)
+
+  var positions = Positions()
+  for at, checkpoint in family.checkpoints {
+    invariant are_positions_in(family.checkpoints[..at], positions)
+
+    positions.get_or_insert(checkpoint.address.run, []).push(at)
+  }
+
+  positions
 }
 
 pub fn History.of(family: Family) -> History {
@@ -117,12 +142,11 @@ pub fn History.of(family: Family) -> History {
     timelines[run.name] = timeline_of(family, positions, run)
   }
 
-  history = History { timelines, family: proof_only(family) }
-  for run in family.runs {
-    if not history.has_root(run.name) { fail Inconsistency.own_ancestor(run.name) }
+  for name, _ in timelines {
+    if not has_root(family, timelines, name) { fail Inconsistency.own_ancestor(name) }
   }
 
-  history
+  History { timelines, family: proof_only(family) }
 }
 
 // Returns the family with every checkpoint marked as damaged whose time contradicts the records.
@@ -143,15 +167,25 @@ pub fn without_contradictions(family: Family) -> Family {
 }
 
 fn empty_timeline(family: Family, positions: Positions, run: Run) -> Timeline {
+  proved require are_positions_in(family.checkpoints, positions)
+
   Timeline { run: run.name, costs: run.costs, fork: fork_of(family, positions, run), stops: [] }
 }
 
 fn timeline_of(family: Family, positions: Positions, run: Run) -> Timeline {
+  proved require are_positions_in(family.checkpoints, positions)
+
   claim if succeeds { is_timeline_of(family, run, result) }
 
   var timeline = empty_timeline(family, positions, run)
   own = positions.get(run.name) else return timeline
-  for index in own {
+  for done, index in own {
+    invariant every at in own[..done] {
+      if family.checkpoints[at].condition is :complete(_) {
+        any stop in timeline.stops { stop.checkpoint == at }
+      }
+    }
+
     checkpoint = family.checkpoints[index]
     :complete(time) = checkpoint.condition else continue
     if not timeline.has_begun_by(time) { fail Inconsistency.before_its_fork(checkpoint.address) }
@@ -163,6 +197,10 @@ fn timeline_of(family: Family, positions: Positions, run: Run) -> Timeline {
 }
 
 fn fork_of(family: Family, positions: Positions, run: Run) -> Fork? {
+  proved require are_positions_in(family.checkpoints, positions)
+
+  claim if succeeds { is_fork_of(family, run, result) }
+
   parent = try run.parent
   at = positions.get(parent.run)?.first_where(at => family.checkpoints[at].address == parent) else {
     if family.saved_meanwhile.any(checkpoint => checkpoint.address == parent) {
@@ -198,10 +236,18 @@ fn History.timeline(self, run: Str) -> read Timeline {
   @timelines.get(run) else fail Inconsistency.no_such_run(run)
 }
 
-fn History.has_root(self, run: Str) -> Bool {
+fn has_root(family: Family, timelines: Map<Text, Timeline>, run: Str) -> Bool {
+  proved require are_timelines_of(family, timelines)
+
+  claim if succeeds and result { is_rooted(family, run, family.runs.size) }
+
   var ancestor: Text = run
-  for _ in 0..@timelines.size {
-    fork = @timeline(ancestor).fork else return true
+  for passed in 0..family.runs.size {
+    invariant is_rooted(family, run, family.runs.size)
+      == is_rooted(family, ancestor, family.runs.size - passed)
+
+    timeline = timelines.get(ancestor) else fail Inconsistency.no_such_run(ancestor)
+    fork = timeline.fork else return true
     ancestor = fork.parent
   }
 
@@ -224,26 +270,99 @@ pub fn History.reached(self, run: Str) -> Time? {
 
 // Returns the run that computed this moment. Before a run's fork, that's one of its ancestors.
 pub fn History.owner(self, target: Target) -> Text {
+  claim if succeeds { have_same_past(@family, target.run, result, target.time) }
+
   var run = copy target.run
-  while @timeline(run).fork is some(fork) and target.time < fork.time { run = fork.parent }
-  run
+  loop {
+    invariant have_same_past(@family, target.run, run, target.time)
+
+    timeline = @timeline(run)
+    fork = timeline.fork else return run
+    if fork.time <= target.time { return run }
+
+    proof none_before_the_fork(@family, run_named(@family, run) else never, timeline, target.time)
+    prove every at: Int, cost: Int {
+      is_restart(@family, at, cost, run, target.time)
+        == is_restart(@family, at, cost, fork.parent, target.time)
+    } by {
+      lineage.counts_past_the_root(
+        @family,
+        at,
+        cost,
+        fork.parent,
+        target.time,
+        @family.runs.size - 1,
+      )
+    }
+
+    run = fork.parent
+  }
 }
 
 // Lists the times of the complete checkpoints in the target's past, latest first.
 pub fn History.times_saved(self, target: Target) -> List<Time> {
-  var times = List<Time>(), reached = copy target
-  loop {
-    timeline = @timeline(reached.run)
-    for stop in reverse timeline.stops {
-      if stop.time <= reached.time { times.push(stop.time) }
-    }
-
-    fork = timeline.fork else return times
-    reached = Target {
-      run: fork.parent,
-      time: if reached.time < fork.time { reached.time } else { fork.time },
+  claim if succeeds {
+    every checkpoint in @family.checkpoints {
+      if checkpoint.condition is :complete(saved)
+          and is_in_past(
+            @family, checkpoint.address.run, saved, target.run, target.time, @family.runs.size,
+          ) {
+        any time in result { time == saved }
+      }
     }
   }
+
+  claim if succeeds {
+    every at, time in result {
+      every before in result[..at] { time <= before }
+    }
+  }
+
+  var times = List<Time>(), reached = copy target
+  spec var runs_left = Int(@family.runs.size)
+  loop {
+    invariant every checkpoint in @family.checkpoints {
+      if checkpoint.condition is :complete(saved)
+          and is_in_past(
+            @family, checkpoint.address.run, saved, target.run, target.time, @family.runs.size,
+          ) {
+        (any time in times { time == saved })
+          or is_in_past(
+            @family, checkpoint.address.run, saved, reached.run, reached.time, runs_left,
+          )
+      }
+    }
+
+    timeline = @timeline(reached.run)
+    spec before = times
+    times.append(timeline.times_by(reached.time))
+    prove every time in before { times.has(time) }
+    prove every checkpoint in @family.checkpoints {
+      if checkpoint.address.run == reached.run
+          and checkpoint.condition is :complete(saved)
+          and saved <= reached.time {
+        any time in times { time == saved }
+      }
+    }
+
+    fork = timeline.fork else break
+    reached.run = fork.parent
+    if fork.time <= reached.time { reached.time = fork.time }
+    spec runs_left -= 1
+  }
+
+  times.sort_with((one, other) => one > other)
+  times
+}
+
+fn Timeline.times_by(self, until: Time) -> List<Time> {
+  claim every stop in @stops {
+    if stop.time <= until {
+      any time in result { time == stop.time }
+    }
+  }
+
+  @stops.map(stop => stop.time).filter(time => time <= until).reversed()
 }
 
 // Lists the complete checkpoints in the target's past, nearest first. Before its fork, a run's past

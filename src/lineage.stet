@@ -176,6 +176,83 @@ pub proof fn stays_in_past_of(
   }
 }
 
+// What's in the past of a moment is in the past of every later one.
+pub proof fn stays_in_past_later(
+  family: Family,
+  start_run: Str,
+  saved: Time,
+  run: Str,
+  time: Time,
+  later: Time,
+  runs_left: Int,
+) {
+  claim if is_in_past(family, start_run, saved, run, time, runs_left) and time <= later {
+    is_in_past(family, start_run, saved, run, later, runs_left)
+  }
+
+  if runs_left > 0
+      and run_named(family, run)?.parent is some(parent)
+      and time_of(family, parent) is some(forked) {
+    stays_in_past_later(
+      family,
+      start_run,
+      saved,
+      parent.run,
+      if time < forked { time } else { forked },
+      if later < forked { later } else { forked },
+      runs_left - 1,
+    )
+  }
+}
+
+// The run's line of descent ends within so many runs.
+pub spec fn is_rooted(family: Family, run: Str, runs_left: Int) -> Bool {
+  if runs_left <= 0 { return false }
+
+  parent = run_named(family, run)?.parent else return true
+  is_rooted(family, parent.run, runs_left - 1)
+}
+
+pub proof fn stays_rooted(family: Family, run: Str, runs_left: Int, more: Int) {
+  claim if is_rooted(family, run, runs_left) and runs_left <= more { is_rooted(family, run, more) }
+
+  if runs_left > 0 and run_named(family, run)?.parent is some(parent) {
+    stays_rooted(family, parent.run, runs_left - 1, more - 1)
+  }
+}
+
+// Once the count is high enough to reach the root, a higher one changes nothing.
+pub proof fn counts_past_the_root(
+  family: Family,
+  at: Int,
+  cost: Int,
+  run: Str,
+  time: Time,
+  runs_left: Int,
+) {
+  claim if is_rooted(family, run, runs_left) {
+    is_restart_within(family, at, cost, run, time, runs_left + 1)
+      == is_restart_within(family, at, cost, run, time, runs_left)
+  }
+
+  if runs_left > 0
+      and run_named(family, run) is some(this)
+      and this.parent is some(parent)
+      and time_of(family, parent) is some(forked) {
+    counts_past_the_root(family, at, cost, parent.run, time, runs_left - 1)
+    if stretch(this, forked, time) is some(since_fork) {
+      counts_past_the_root(family, at, cost - since_fork, parent.run, forked, runs_left - 1)
+    }
+  }
+}
+
+// At this time, the two runs have the same restarts, at the same costs.
+pub spec fn have_same_past(family: Family, run: Str, other: Str, time: Time) -> Bool {
+  every at: Int, cost: Int {
+    is_restart(family, at, cost, run, time) == is_restart(family, at, cost, other, time)
+  }
+}
+
 // Between two times that have a cost, a run's cost never falls. That's only tested, in costs.tests,
 // since the prover can't follow the rounding.
 pub spec fn costs_never_fall(family: Family) -> Bool {

@@ -22,6 +22,13 @@ pub fn Outset.family_now(
   now: [Sighting],
   take listed: List<Entry>,
 ) -> Family {
+  claim identical(result.runs, old runs) and identical(result.listed, old listed)
+  claim every checkpoint in result.checkpoints {
+    checkpoint.condition is :doubtful(_, _) or any sighting in now {
+      identical(checkpoint, Checkpoint { ..sighting.checkpoint, bytes: checkpoint.bytes })
+    }
+  }
+
   half_saved = @half_saved()
   origins = @origins(now, half_saved)
   var family = Family { runs, checkpoints: [], listed }

@@ -196,9 +196,10 @@ pub fn make(family: Family, named: [Entry], budget: Int) -> Plan {
   }
 
   Decision { kept, restarts } = decide(family, history, chains, riders, budget)
-  parts = spans.join(steps, chain_at.map(at => restarts[at]))
+  chosen = chain_at.map(at => restarts[at])
+  parts = spans.join(steps, chosen)
   prove every part in parts { is_sound(family, entries, kept, part) } by {
-    part_is_sound(family, entries, steps, chains, restarts, kept, part)
+    part_is_sound(family, entries, steps, chain_at.map(at => chains[at]), chosen, kept, part)
   }
 
   Plan { kept, parts, waiting: spans.waiting(history, entries) }
@@ -438,6 +439,12 @@ fn demand_of(family: Family, history: History, steps: [Span]) -> Demand {
 
   var chains = List<Chain>(), riders = Set<Size>(), chain_at = List<Size>()
   for at, first in spans.first_alike(history, steps) {
+    invariant chain_at.size == at and every done, index in chain_at {
+      chains.get(index) is some(chain) and is_chain_through(family, steps[done], chain)
+    }
+
+    invariant every index, _ in chains { chain_at.has(index) }
+
     if first < at {
       chain_at.push(chain_at[first])
       continue

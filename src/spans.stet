@@ -6,7 +6,7 @@ import ./costs { Time }
 import ./cover { Chain, Restart }
 import ./family { Family }
 import ./history { History, Target, lists }
-import ./lineage { has_reached, is_restart, is_saved_before, is_saved_by }
+import ./lineage { has_reached, have_same_past, is_restart, is_saved_before, is_saved_by }
 import ./wanted { Entry }
 
 // Some of what entry number `entry` wants, with both ends included.
@@ -191,8 +191,32 @@ fn cut(family: Family, history: History, span: Span) -> List<Span> {
   end = Target { run: span.run, time: span.end }
   _ = history.restarts(end)
 
+  times = history.times_saved(end)
+  prove every time: Time, at: Int, cost: Int {
+    if time <= span.end and is_restart(family, at, cost, span.run, time) {
+      family.checkpoints.get(at)?.condition is some(:complete(saved))
+        and any each in times { each == saved }
+    }
+  } by {
+    lineage.restart_is_an_ancestor(family, at, cost, span.run, time, family.runs.size)
+    if family.checkpoints.get(at) is some(start) and start.condition is :complete(saved) {
+      lineage.stays_in_past_later(
+        family, start.address.run, saved, span.run, time, span.end, family.runs.size,
+      )
+    }
+  }
+
   var found = List<Span>(), rest = copy span
-  for time in history.times_saved(end) {
+  for done, time in times {
+    invariant is_inside(span, rest) and rest.start == span.start
+    invariant every passed in times[..done] { passed <= span.start or rest.end <= passed }
+    invariant every step in found { is_step_of(family, span, step) }
+    invariant every moment: Time {
+      if span.has(moment) {
+        rest.has(moment) or any step in found { step.has(moment) }
+      }
+    }
+
     if span.start < time < rest.end {
       found.push(Span { ..rest, start: time })
       rest.end = time
@@ -203,13 +227,33 @@ fn cut(family: Family, history: History, span: Span) -> List<Span> {
   found.reversed()
 }
 
+// The two steps have the same chain.
+pub spec fn are_alike(family: Family, step: Span, other: Span) -> Bool {
+  identical(step.start, other.start)
+    and identical(step.end, other.end)
+    and have_same_past(family, step.run, other.run, step.end)
+}
+
 // The bits of a step's start and end, the run that computed it, and whether it `follows`.
 data Work { run: Text, start: u64, end: u64, follows: Bool }
 
 // Returns for each step the first that's the same work, as a step in the past of two branches is.
 pub fn first_alike(history: History, steps: [Span]) -> List<Size> {
+  claim if succeeds {
+    result.size == steps.size and every at, first in result {
+      first <= at and are_alike(history.family, steps[at], steps[first])
+    }
+  }
+
   var firsts = Map<Work, Size>(), found = List<Size>()
   for at, step in steps {
+    invariant every work, first in firsts {
+      first < at
+        and steps[first].start.bits() == work.start
+        and steps[first].end.bits() == work.end
+        and have_same_past(history.family, steps[first].run, work.run, steps[first].end)
+    }
+
     work = Work {
       run: history.owner(Target { run: step.run, time: step.end }),
       start: step.start.bits(),

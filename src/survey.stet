@@ -48,6 +48,11 @@ spec fn was_found(root: io.Folder, address: Address, finding: Finding) -> Bool {
   }
 }
 
+// A checkpoint with no finding is in doubt, so this keeps a later one from being removed.
+spec fn has_no_newcomer(findings: Findings, earlier: Findings) -> Bool {
+  every address, _ in findings.by_address { earlier.by_address.has(address) }
+}
+
 // The names come before the costs, since a checkpoint's line is added before it's sealed.
 pub fn list(root: io.Folder) -> Listing {
   found = addresses(root)
@@ -58,7 +63,9 @@ pub fn list(root: io.Folder) -> Listing {
 pub fn inspect(root: io.Folder, listing: Listing) -> Findings {
   claim pieces.measure never called
   claim if succeeds {
-    every address, finding in result.by_address { was_found(root, address, finding) }
+    every address, finding in result.by_address {
+      was_found(root, address, finding) and listing.addresses.has(address)
+    }
   }
 
   var by_address = Map<Address, Finding>()
@@ -110,6 +117,8 @@ pub fn read_all(root: io.Folder, take findings: Findings) -> Findings {
     }
   }
 
+  claim if succeeds { has_no_newcomer(result, old findings) }
+
   var by_address = Map<Address, Finding>()
   for address, earlier in findings.by_address {
     :complete(time) = earlier.condition() else {
@@ -134,9 +143,11 @@ pub fn read_in_full(root: io.Folder, take findings: Findings, unread: [Address])
   claim if succeeds {
     every address, finding in result.by_address {
       was_found(root, address, finding)
-        or (findings.by_address.get(address) is some(earlier) and identical(earlier, finding))
+        or ((old findings).by_address.get(address) is some(earlier) and identical(earlier, finding))
     }
   }
+
+  claim if succeeds { has_no_newcomer(result, old findings) }
 
   by_run = findings.by_address.keys().group_by(address => address.run)
   var by_address = findings.by_address, pending = unread.reversed()
@@ -254,15 +265,22 @@ fn sync_each_file(run: io.Folder) {
   run.sync()
 }
 
+spec fn was_seen(root: io.Folder, findings: Findings, sighting: Sighting) -> Bool {
+  any look_again(top, _, earlier) returned seen {
+    identical(top, root) and identical(earlier, findings) and identical(seen, sighting)
+  }
+}
+
 // The last look.
 pub fn current_family(root: io.Folder, findings: Findings) -> Family {
   claim if succeeds {
     last strays.first(top) returned stray and identical(top, root) and stray is none
   }
 
+  // One that's in doubt stays whatever else is said of it.
   claim if succeeds {
     every checkpoint in result.checkpoints {
-      any look_again(top, _, earlier) returned seen {
+      checkpoint.condition is :doubtful(_, _) or any look_again(top, _, earlier) returned seen {
         identical(top, root)
           and identical(earlier, findings)
           and identical(checkpoint, Checkpoint { ..seen.checkpoint, bytes: checkpoint.bytes })
@@ -279,6 +297,8 @@ pub fn current_family(root: io.Folder, findings: Findings) -> Family {
 
   var sightings = List<Sighting>()
   for address in addresses(root) {
+    invariant every sighting in sightings { was_seen(root, findings, sighting) }
+
     sighting = retry_if_disturbed(() => look_again(root, address, findings)) catch e {
       if is_change(e) { continue }  // It's no longer there.
       fail e
