@@ -101,7 +101,12 @@ fn sweep_run(run: io.Folder) {
 
   var failures = List<io.Error>()
   for name in retired {
-    run.remove_tree(name) catch e { failures.push(e) }
+    run.remove_tree(name, durable: false) catch e { failures.push(e) }
+  }
+
+  // One sync serves for them all, where one for each could take minutes in a large suite.
+  if not retired.is_empty() {
+    run.sync() catch e { failures.push(e) }
   }
 
   if failures.first() is some(e) { fail e }
