@@ -1942,3 +1942,85 @@ test "a wrong checksum gets no family refused that a wrong size wouldn't" (seed:
     expect hidden.stdout.replace("wrong checksum", "wrong size") == evident.stdout
   })
 }
+
+const shared_past_report = """
+  action  checkpoint  time   size  note
+  keep    b0/t5          5  138 B  restart point
+  keep    b0/t6          6  138 B  newest
+  remove  b1/t5          5  138 B
+  keep    b1/t6          6  138 B  newest
+  keep    base/t0        0  138 B  restart point
+  remove  base/t1        1  138 B
+  remove  base/t2        2  138 B
+  keep    base/t3        3  138 B  restart point
+  keep    base/t4        4  138 B  branch point; restart point
+  keep    base/t5        5  138 B  newest
+
+  wanted   restart from  core-hours
+  b0@0..3  base/t0            41.00
+  b0@3..4  base/t3            29.00
+  b0@4..5  base/t4            33.00
+  b0@5..6  b0/t5              42.00
+  b1@0..3  base/t0            41.00
+  b1@3..4  base/t3            29.00
+  b1@4..6  base/t4            44.00
+
+  Keep 7 (966 B of 1.0 kB) and remove 3 (414 B). The longest recomputation is 44.00 core-hours.
+
+  """
+
+test "branches that share a past each get their own rows for it" with scenarios {
+  on_machine(() => {
+    write_file("sims/base/costs.txt", "0 0\n1 10\n2 23\n3 41\n4 70\n5 100\n")
+    for time in 0..=5 { add_tiny_checkpoint("base/t{time}", time) }
+    for (run, costs) in [("b0", "4 0\n5 33\n6 75\n"), ("b1", "4 0\n5 20\n6 44\n")] {
+      write_file("sims/{run}/costs.txt", costs)
+      write_file("sims/{run}/parent.txt", "base/t4\n")
+      for time in 5..=6 { add_tiny_checkpoint("{run}/t{time}", time) }
+    }
+
+    check_prunes("prune sims --budget 1000 b0@0.. b1@0..", shared_past_report, [
+      "b1/t5", "base/t1", "base/t2",
+    ])
+  })
+}
+
+const suite_report = """
+  action  checkpoint  time   size  note
+  keep    r0/t0          0  138 B  restart point
+  remove  r0/t1          1  138 B
+  keep    r0/t2          2  138 B  restart point
+  keep    r0/t3          3  138 B  newest
+  keep    r1/t0          0  138 B  restart point
+  keep    r1/t1          1  138 B  restart point
+  keep    r1/t2          2  138 B  restart point
+  keep    r1/t3          3  138 B  newest
+  keep    r2/t0          0  138 B  restart point
+  remove  r2/t1          1  138 B
+  remove  r2/t2          2  138 B
+  keep    r2/t3          3  138 B  newest
+
+  wanted   restart from  core-hours
+  r0@0..2  r0/t0              25.00
+  r0@2..3  r0/t2              22.00
+  r1@0..1  r1/t0              30.00
+  r1@1..2  r1/t1              32.00
+  r1@2..3  r1/t2              33.00
+  r2@0..3  r2/t0              21.00
+
+  Keep 9 (1.2 kB of 1.3 kB) and remove 3 (414 B). The longest recomputation is 33.00 core-hours.
+
+  """
+
+test "separate runs share one budget, and the costliest gets the most" with scenarios {
+  on_machine(() => {
+    write_file("sims/r0/costs.txt", "0 0\n1 10\n2 25\n3 47\n")
+    write_file("sims/r1/costs.txt", "0 0\n1 30\n2 62\n3 95\n")
+    write_file("sims/r2/costs.txt", "0 0\n1 5\n2 12\n3 21\n")
+    for number in 0..3 {
+      for time in 0..=3 { add_tiny_checkpoint("r{number}/t{time}", time) }
+    }
+
+    check_prunes("plan sims --quick --budget 1300 r0@0.. r1@0.. r2@0..", suite_report, [])
+  })
+}
