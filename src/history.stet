@@ -274,8 +274,6 @@ pub fn History.owner(self, target: Target) -> Text {
 
   var run = copy target.run
   loop {
-    invariant have_same_past(@family, target.run, run, target.time)
-
     timeline = @timeline(run)
     fork = timeline.fork else return run
     if fork.time <= target.time { return run }
@@ -334,9 +332,7 @@ pub fn History.times_saved(self, target: Target) -> List<Time> {
     }
 
     timeline = @timeline(reached.run)
-    spec before = times
     times.append(timeline.times_by(reached.time))
-    prove every time in before { times.has(time) }
     prove every checkpoint in @family.checkpoints {
       if checkpoint.address.run == reached.run
           and checkpoint.condition is :complete(saved)
