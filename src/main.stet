@@ -32,7 +32,10 @@ spec fn is_previewed(root: io.Folder) -> Bool {
   }
 }
 
-claim before survey.list(root) { is_pruned(root) or is_previewed(root) }
+// There's one listing, so what's saved after it never gets a finding.
+claim before survey.list(root) {
+  (is_pruned(root) or is_previewed(root)) and survey.list never called
+}
 
 claim before survey.inspect(root, listing) {
   any survey.list(listed) returned found { identical(listed, root) and identical(found, listing) }
