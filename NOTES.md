@@ -35,7 +35,9 @@
 Rules 1, 2, 6 and 9 hold for the family as it was at prune's last look, since no check can rule out a
 write between that and the renames. Restores, overwrites, new branches and jobs that read an old
 checkpoint run under `flock -s FAMILY`. Rule 7 holds for the modes as they are just before each rename.
-Rule 1 outranks rule 12: a new checkpoint that holds a `parent.txt`, and isn't sealed yet, is refused.
+Rule 1 outranks rule 12: a new checkpoint stops the prune if it holds a `parent.txt` and isn't sealed
+yet, or has a folder that can't be searched for one. A new hard link is a change to the older checkpoints
+that share the piece.
 
 ## Other rules
 - A family has a folder for each run, a folder in that for each checkpoint, and a manifest of sizes
@@ -63,8 +65,6 @@ Rule 1 outranks rule 12: a new checkpoint that holds a `parent.txt`, and isn't s
 - A `wanted.txt` that's a folder, or isn't UTF-8, is unreadable. If the list has been emptied by the
   last look, and the command line has no entry, the command exits with 2 and removes nothing.
 - A missing family folder is named, with exit code 3, even if the command line has no entry.
-- An empty family folder isn't a missing one, even if it's a mount point.
-- `--quick` may read a checkpoint that then goes, when it has to plan again.
 - `--quick` reads a checkpoint's pieces only if a plan makes it a restart point or its run's newest,
   and at most once. If that shows a wrong checksum, it has the `damaged` note, even if it then goes,
   and those before it in its run are read too, back to the first complete one.
@@ -107,7 +107,7 @@ Rule 1 outranks rule 12: a new checkpoint that holds a `parent.txt`, and isn't s
 - Linux only shows that a file is open for writing if it's the user's own, on a local disk. Elsewhere
   a write is noticed only by the next rule.
 - A checkpoint is left alone if a file's size, inode, modification time or change time (ctime)
-  differs between its reading and the last look, or from the first look if it wasn't complete then or
-  with `--quick`. So a `chmod` or a new hard link counts as a change.
+  differs at the last look from when it was read. If it wasn't complete at the first look, or with
+  `--quick`, that's from the first look. So a `chmod` or a new hard link counts as a change.
   One that gets `chmod -R a-w` meanwhile is both left alone and write-protected, for that prune.
 - A leftover is no checkpoint, so write-protecting it or its run doesn't make prune spare it.

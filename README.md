@@ -77,7 +77,9 @@ hot@6      not reached            -
 ```
 
 A stretch over 1,000 checkpoints adds well under a second, or a few in a family of 10,000.
-Time and memory grow with the square of its length, so one over 10,000 takes about 40 s and 3 GB.
+Time and memory grow with the square of its length, so one over 10,000 takes about 40 s and 3 GB. A past
+that several entries share is planned for once, so the whole history of 100 branches takes about a second.
+Otherwise time grows in step with the family: 1,000 runs of 100 small checkpoints take about 15 s.
 
 ## A family on disk
 
@@ -121,6 +123,13 @@ failed rename, so the report says `remove` and prune exits with 3.
 All of these count toward the budget. `2T` is 2×10¹² bytes, and `2TiB` is 2×2⁴⁰. If the budget is too
 small, or a wanted moment has no restart point, nothing is removed.
 
+A slip is refused before any piece is read: a time that its run hasn't reached, a `parent.txt` that
+names no checkpoint, or a budget that's too small even if every checksum is right. The refusal names the
+budget that would do in that case, and a wrong checksum may later raise it.
+
+Before anything goes, what the plan relies on is synced to the disk. A file that needn't be read, such
+as a colleague's log, stops nothing if it's unreadable. A piece that has to be read does, and is named.
+
 Each checkpoint that goes is renamed to `RUN/.removing-NUMBER`, and the rename is synced before any
 piece is deleted. If a prune is cut short, the next one deletes what's left. If one checkpoint can't
 be renamed or deleted, the others still go, and prune exits with 3 and names the first that failed.
@@ -132,10 +141,10 @@ Simulations can go on saving during a prune, which plans as if they had paused w
 - A run has reached only as far as its `costs.txt` had.
 
 Once a prune has read the pieces, it looks at every file again. It sees new branches then, and leaves
-alone an older checkpoint that has changed meanwhile, even by `cp -p`. But it can't see a
-job that's reading or restoring an old checkpoint, or a branch or an overwrite that comes after that
-last look, so run those under `flock -s FAMILY COMMAND`. On a network disk, that lock may only hold on
-one machine, so prune from that machine alone.
+alone an older checkpoint that has changed meanwhile, even by `cp -p`. But it can't see a job that's
+reading or restoring an old checkpoint, or a branch or an overwrite that comes after that last look,
+so run those under `flock -s FAMILY COMMAND`. On a network disk, that lock may only hold on one
+machine, so prune from that machine alone.
 
 | Exit code | Meaning |
 |-|-|
@@ -156,7 +165,7 @@ again. On an undamaged family, the report and the removals are those of a full r
 or when you want only a few moments. If they're 5% of 50 TB, then at 1.4 GB a second ten hours become
 half an hour. That's for each budget that you try, since nothing is remembered between commands. It
 saves little if you want long stretches and have room for most of them, since every survivor inside a
-stretch is a restart point. On tiny checkpoints it's slower, since it lists and plans at least twice.
+stretch is a restart point. On tiny checkpoints it saves nothing, since it plans at least twice.
 
 **It can miss** a wrong checksum, or a piece that can't be read, in any other checkpoint:
 - One that goes has no `damaged` note, so you lose that warning of a failing disk.
@@ -167,12 +176,30 @@ stretch is a restart point. On tiny checkpoints it's slower, since it lists and 
 So run a full `plan` now and then, and before you restart from a checkpoint that no report has named.
 A missing piece, or one of the wrong size, is always found.
 
+## Limits
+
+- **Records are believed.** A mistyped time in a manifest can cost a run its real newest checkpoint. A last
+  line that's cut short, in `costs.txt`, `wanted.txt` or `parent.txt`, counts if it still makes sense.
+- **A branch behind a link in a run protects nothing,** and there's no warning.
+- **Without `flock -s`, a checkpoint that's in use can go,** such as one that's being read or restored.
+- **A branch point that changes during a prune gets it refused.** `chmod -R a-w` counts as a change. A
+  new branch from a checkpoint that was saved during the prune is refused too. The next prune passes.
+- **A new hard link changes every checkpoint that shares the piece.** So a simulation that links one
+  unchanged piece into each checkpoint can't save during a prune without having them all left alone.
+- **A colleague's checkpoint in your run is renamed even if it can't be deleted.** It then frees nothing
+  and isn't counted, and each prune exits with 3 until somebody deletes it.
+- **A tie goes to the entry that's named first,** even if the other would gain far more.
+- **`--quick` can keep a corrupt checkpoint and remove a sound one,** as above. It reads more whenever it
+  has to plan again, and may then remove some that it read. With 1% corrupt, it reads nearly twice as much.
+- **An empty mount point isn't a missing folder.** With no entry named, it gives "nothing is wanted" and 2.
+- **On a disk that has no `flock`, it can't run.** It exits with 3, saying that the disk or system doesn't
+  support that.
+
 ## What's proved, and what isn't
 
-All of this is about the family as it was read. A checkpoint that's saved or changed during the reading
-must stay and is no restart point, so a plan made beside a running simulation can be much worse than
-one made at rest. With `--quick`, "complete" takes in any unread checkpoint that has the right files
-and sizes.
+All of this is about the family as it was read, without what was saved meanwhile. An older checkpoint that
+changes during the reading must stay and is no restart point, which can make a plan much worse. With
+`--quick`, "complete" takes in any unread checkpoint that has the right files and sizes.
 
 **Proved** of every plan:
 - It keeps every branch point, each run's newest complete checkpoint, and every write-protected one.
@@ -185,6 +212,7 @@ and sizes.
   No other survivor would be cheaper for the whole row.
 - No moment in a row costs more than the row does, as long as interpolated costs never fall.
 - A refusal only blames the budget, or a lack of restart points, when no choice of survivors would do.
+  For one that comes before a full reading, that's only tested.
 
 **Checked on every run,** before anything is renamed:
 - The survivors fit the budget, and include a restart point for every wanted moment that doesn't wait.
@@ -198,9 +226,10 @@ answer from it would stop the program.
   match its manifest, and no change to it was seen between the reading and the last look.
 - With `--quick`, the same holds for every restart point in the report, and for each run's newest
   complete checkpoint before anything is renamed.
-- With `--quick`, the first pass reads no piece, and each plan only picks its own survivors for reading.
-  That doesn't limit how much is read in all, since a wrong checksum or a new checkpoint can lead to
-  another plan, with other survivors.
+- The first look reads no piece, and a full reading only begins once the check for slips has passed.
+- With `--quick`, each plan only picks its own survivors for reading. That doesn't limit how much is read
+  in all, since a wrong checksum or a change to an older checkpoint can lead to another plan.
+- A checkpoint is never removed unless its name was in the family's first listing.
 - A checkpoint is left alone if it's found to hold a file that its manifest doesn't name, apart from
   the manifest itself and a draft of it, `.checkpoint.json.*`.
 - A plan is only made if the search for a misplaced `parent.txt` found none.
@@ -229,7 +258,12 @@ answer from it would stop the program.
   is lost when a run is moved, even to or from a wrong folder.
 - That `--quick` finds missing pieces and wrong sizes, does just what a full reading does if no checksum
   is wrong, and otherwise has the same longest recomputation.
-- That `--quick` reads nothing that goes, if no checksum is wrong and the family doesn't change meanwhile.
+- That `--quick` reads nothing that goes, if no checksum is wrong and the family only gains checkpoints.
+- That saves during a prune change neither what goes nor what's read, and the size that a half-saved
+  checkpoint counts at. Generated families are compared with the same ones at rest.
+- That the check for slips catches them, and refuses nothing that a full reading would accept.
+- That the sync covers what a plan relies on, and passes over what can't be opened.
+- How long a plan takes.
 - That contradictory records are refused, and sound ones aren't.
 - The choice among plans with the same longest recomputation, and the use of spare room. Generated
   families are compared with a model that tries every set of survivors.
