@@ -178,7 +178,8 @@ A missing piece, or one of the wrong size, is always found.
 
 ## Limits
 
-- **Records are believed.** A mistyped time in a manifest can cost a run its real newest checkpoint. A last
+- **Records are believed.** No simulation's own file headers are read, so a piece that was wrong before it
+  was sealed goes unseen. A mistyped time in a manifest can cost a run its real newest checkpoint. A last
   line that's cut short, in `costs.txt`, `wanted.txt` or `parent.txt`, counts if it still makes sense.
 - **A branch behind a link in a run protects nothing,** and there's no warning.
 - **Without `flock -s`, a checkpoint that's in use can go,** such as one that's being read or restored.
