@@ -2024,3 +2024,139 @@ test "separate runs share one budget, and the costliest gets the most" with scen
     check_prunes("plan sims --quick --budget 1300 r0@0.. r1@0.. r2@0..", suite_report, [])
   })
 }
+
+const sealed_report = """
+  action  checkpoint  time   size  note
+  remove  base/t0        0  138 B
+  keep    base/t1        1  138 B  restart point
+  keep    base/t2        2  177 B  newest
+
+  wanted    restart from  core-hours
+  base@1.5  base/t1             1.50
+
+  Keep 2 (315 B of 400 B) and remove 1 (138 B). The longest recomputation is 1.50 core-hours.
+
+  """
+
+test "a checkpoint keeps its first seal, and a prune goes by that" with scenarios {
+  on_machine(() => {
+    write_file("sims/base/costs.txt", "0 0\n1 1\n2 4\n")
+    for time in 0..=1 { add_tiny_checkpoint("base/t{time}", time) }
+    write_file("sims/base/t2/p", "0123456789")
+    expect run_command("seal sims/base/t2 --time 2 --pieces 1") == CommandResult {}
+    expect read_file("sims/base/t2/checkpoint.json")?.words().list().join("")
+      == `{"time":2,"pieces":[` + digits_piece.replace(" ", "") + "]}"
+
+    check_is_refused(
+      "seal sims/base/t2 --time 1 --pieces 1",
+      refusal("can't seal the checkpoint: it's already sealed"),
+    )
+    check_prunes("prune sims --budget 400 base@1.5", sealed_report, ["base/t0"])
+  })
+}
+
+const left_alone_report = """
+  action  checkpoint  time   size  note
+  remove  base/t0        0  138 B
+  keep    base/t1        1  142 B  left alone; notes.txt isn't in its manifest
+  keep    base/t2        2  138 B  restart point
+  remove  base/t3        3  138 B
+  keep    base/t4        4  138 B  newest
+  keep    base/t4b       4  138 B  newest
+  keep    base/t5        ?  460 B  left alone; not sealed
+
+  wanted    restart from  core-hours
+  base@2.5  base/t2             8.00
+
+  Keep 5 (1.0 kB of 1.0 kB) and remove 2 (276 B). The longest recomputation is 8.00 core-hours.
+
+  """
+
+test "an unlisted file, a missing seal or a tie for newest keeps a checkpoint" with scenarios {
+  with_one_run(() => {
+    write_file("sims/base/t1/notes.txt", "mine")
+    write_file("sims/base/t5/p", "0123456789".repeat(46))
+    add_tiny_checkpoint("base/t4b", 4)
+    check_prunes("prune sims --budget 1KiB base@2.5", left_alone_report, ["base/t0", "base/t3"])
+  })
+}
+
+const spare_room_report = """
+  action  checkpoint  time   size  note
+  keep    base/t0        0  138 B
+  keep    base/t1        1  128 B  damaged: p is missing
+  remove  base/t2        2  138 B
+  remove  base/t3        3  138 B
+  keep    base/t4        4  138 B
+  keep    base/t5        5  138 B  restart point
+  keep    base/t6        6  138 B  newest
+
+  wanted    restart from  core-hours
+  base@5.5  base/t5           300.00
+
+  Keep 5 (680 B of 680 B) and remove 2 (276 B). The longest recomputation is 300.00 core-hours.
+
+  """
+
+test "spare room goes to complete checkpoints, and what's left to a damaged one" with scenarios {
+  on_machine(() => {
+    write_file("sims/base/costs.txt", "0 0\n1 1\n2 4\n3 20\n4 100\n5 400\n6 1000\n")
+    for time in 0..=6 { add_tiny_checkpoint("base/t{time}", time) }
+    main_host().run_function(() => io.remove("sims/base/t1/p"))
+    check_prunes("prune sims --budget 680 base@5.5", spare_room_report, ["base/t2", "base/t3"])
+  })
+}
+
+const tie_report = """
+  action  checkpoint  time   size  note
+  keep    a/t0           0  138 B  restart point
+  remove  a/t1           1  138 B
+  keep    a/t3           3  138 B  newest
+  keep    b/t0           0  138 B  restart point
+  keep    b/t1           1  138 B  restart point
+  keep    b/t3           3  138 B  newest
+
+  wanted  restart from  core-hours
+  b@2     b/t1               99.00
+  a@2     a/t0              100.00
+  a@0     a/t0                0.00
+  b@0     b/t0                0.00
+
+  Keep 5 (690 B of 700 B) and remove 1 (138 B). The longest recomputation is 100.00 core-hours.
+
+  """
+
+test "a tie goes to the entry that's named first, even if the other would gain more"
+    with scenarios {
+  on_machine(() => {
+    for (run, hours) in [("a", 99), ("b", 1)] {
+      write_file("sims/{run}/costs.txt", "0 0\n1 {hours}\n2 100\n3 150\n")
+      for time in [0, 1, 3] { add_tiny_checkpoint("{run}/t{time}", time) }
+    }
+
+    check_prunes("plan sims --budget 700 b@2 a@2 a@0 b@0", tie_report, [])
+  })
+}
+
+test "runs that branch from each other are refused" with scenarios {
+  on_machine(() => {
+    for (run, costs, parent) in [("a", "0 0\n1 1\n2 4\n", "b"), ("b", "1 1\n2 4\n", "a")] {
+      write_file("sims/{run}/costs.txt", costs)
+      write_file("sims/{run}/parent.txt", "{parent}/t1\n")
+      for time in 1..=2 { add_tiny_checkpoint("{run}/t{time}", time) }
+    }
+
+    check_is_refused("prune sims --budget 1G a@2", refusal("the parents of a go round in a circle"))
+  })
+}
+
+test "a cost that falls is refused, with its line" with scenarios {
+  on_machine(() => {
+    write_file("sims/base/costs.txt", "0 0\n1 10\n2 4\n")
+    for time in 0..=2 { add_tiny_checkpoint("base/t{time}", time) }
+    check_is_refused(
+      "prune sims --budget 300 base@1",
+      refusal("base/costs.txt, line 3: core-hours are a running total, so they can't fall"),
+    )
+  })
+}
