@@ -4,9 +4,11 @@ import io
 import settings
 import system
 import ./costs { Time }
+import ./durability
 import ./family { Family, Run, is_newest_complete, must_stay }
 import ./history { Inconsistency }
 import ./inspection { Depth }
+import ./layout { BadLayout }
 import ./plan { Plan }
 import ./removal { is_removing_number }
 import ./report
@@ -125,7 +127,7 @@ claim before removal.retire(root, address) {
 
 // Nor before the family has been put on the disk.
 claim before removal.retire(root, _) {
-  any survey.sync(synced) returned _ { identical(synced, root) }
+  any durability.sync(synced) returned _ { identical(synced, root) }
 }
 
 // Nothing is deleted unless its name is a retired one, and its folder has been synced.
@@ -249,7 +251,7 @@ fn prune(root: io.Folder, named: [Entry], budget: Int, depth: Depth) {
 
   // A checkpoint that was just copied in may exist only in memory. It has to be on the disk before
   // an older one is given up for it.
-  survey.sync(root)
+  durability.sync(root)
 
   (family, chosen) = settle(root, findings, named, budget)
 
@@ -323,7 +325,7 @@ fn check_request(root: io.Folder, runs: [Run], named: [Entry]) -> List<Entry> {
     if not known.has(entry.run) { fail Inconsistency.no_such_run(entry.run) }
   }
 
-  listed = survey.standing_list(root, runs)
+  listed = layout.standing_list(root, runs)
   check_not_empty(named, listed)
   listed
 }
@@ -352,7 +354,7 @@ fn main() -> u8 {
         stop(misused, "nothing is wanted, on the command line or in FAMILY/{wanted.file_name}")
       }
       Locked(_) => stop(refused, "the family is locked by another program")
-      survey.BadLayout(layout) => stop(refused, layout.message())
+      BadLayout(mistake) => stop(refused, mistake.message())
       Inconsistency(inconsistency) => stop(refused, inconsistency.message())
       plan.Refusal(refusal) => stop(refused, report.explain(refusal))
       io.Error(failure) => stop(io_failed, failure.unquoted())

@@ -3,11 +3,10 @@
 import file_trees
 import io
 import system
+import ./disturbance
 import ./inspection
+import ./layout { parent_file }
 import ./removal
-import ./survey
-
-const file_name = "parent.txt"
 
 // Returns the path in the family of the first one that isn't a piece of its checkpoint.
 pub fn first(root: io.Folder) -> Text? {
@@ -24,7 +23,7 @@ pub fn first(root: io.Folder) -> Text? {
 
 fn checkpoint_above(path: Text) -> Text? {
   [run, name, _, ..] = path.split('/').list() else return none
-  if name.starts_with(".") { none } else { "{run}/{name}" }
+  if layout.is_ignored(name) { none } else { "{run}/{name}" }
 }
 
 // This walk goes by the names alone, so it's quick however many pieces there are.
@@ -35,17 +34,19 @@ fn candidates(root: io.Folder) -> List<Text> {
     name = system.decode_file_name(entry.name)
     is_in_run = path.count("/") == 1
     match entry.event {
-      :found(:folder) if name == "lost+found" => return :skip
       :found(:folder) if is_in_run and removal.is_retired_name(name) => return :skip
-      :found(:folder) if name.starts_with(".") => {
-        if has_own_parent(root, path) { found.push("{path}/{file_name}") }
+      :found(:folder) if layout.is_ignored(name) => {
+        if layout.is_hidden(name) and has_own_parent(root, path) {
+          found.push("{path}/{parent_file}")
+        }
+
         return :skip
       }
       :found(:folder) | :leaving(..) => {}
-      :found(_) => if name == file_name and not is_in_run { found.push(path) }
+      :found(_) => if name == parent_file and not is_in_run { found.push(path) }
       :failed(reason) => {
         failure = root.error(path, reason)
-        if not survey.is_change(failure) { fail failure }
+        if not disturbance.is_change(failure) { fail failure }
       }
     }
 
@@ -57,6 +58,6 @@ fn candidates(root: io.Folder) -> List<Text> {
 
 // A hidden folder may be a disk's own, such as .snapshot, which the user has no right to read.
 fn has_own_parent(root: io.Folder, hidden: Str) -> Bool {
-  stat = root.stat("{hidden}/{file_name}") catch _ { return false }
+  stat = root.stat("{hidden}/{parent_file}") catch _ { return false }
   stat is some(file) and file.kind != :folder
 }

@@ -6,32 +6,14 @@ import file_details
 import io
 import sha256
 import ./costs { Costs, Time }
+import ./disturbance { is_change, retry_if_disturbed }
 import ./family { Address, Checkpoint, Condition, Family, Run }
 import ./inspection { Depth }
+import ./layout { BadLayout }
 import ./manifest
 import ./outset { Outset, Sighting }
 import ./pieces
 import ./strays
-import ./wanted { Entry }
-
-pub type BadLayout =
-  | linked_run(Text)
-  | stray_parent(path: Text)
-  | bad_parent(run: Text)
-  | bad_costs(run: Text, costs.BadLine)
-  | bad_list(wanted.BadLine)
-
-pub fn BadLayout.message(self) -> Text {
-  match self {
-    :linked_run(name) => "{name} is a link, and a run behind one would have no say in what stays"
-    :stray_parent(path) => "{path} is misplaced: only RUN/parent.txt protects a branch point"
-    :bad_parent(run) => "{run}/parent.txt has to hold one line, as RUN/CHECKPOINT"
-    :bad_costs(run, line) => "{run}/costs.txt, line {line.line_number}: {line.mistake.message}"
-    :bad_list(line) => "{wanted.file_name}, line {line.line_number}: {line.mistake.message()}"
-  }
-}
-
-const max_attempts = 10
 
 // What's in the family as the command begins.
 pub type Listing { pub readonly runs: List<Run>, addresses: List<Address> }
@@ -55,8 +37,8 @@ spec fn has_no_newcomer(findings: Findings, earlier: Findings) -> Bool {
 
 // The names come before the costs, since a checkpoint's line is added before it's sealed.
 pub fn list(root: io.Folder) -> Listing {
-  found = addresses(root)
-  Listing { runs: runs(root, run => costs_of(root, run)), addresses: found }
+  found = layout.addresses(root)
+  Listing { runs: runs(root, run => layout.costs_of(root, run)), addresses: found }
 }
 
 // The first look.
@@ -98,7 +80,7 @@ fn sealed_since(root: io.Folder, listing: Listing, sightings: [Sighting]) -> Set
     address = sighting.checkpoint.address
     if costs_then.get(address.run)?.spent_by(time) is not none { continue }
 
-    latest = costs_now.get_or_insert_by(address.run, () => costs_of(root, address.run))
+    latest = costs_now.get_or_insert_by(address.run, () => layout.costs_of(root, address.run))
     if latest.spent_by(time) is not none { found.add(address) }
   }
 
@@ -232,39 +214,6 @@ fn sighting_of(
   }
 }
 
-// Puts the runs on the disk, apart from any file that can't be opened. No plan relies on one of
-// those, since it can't be read either.
-pub fn sync(root: io.Folder) {
-  retry_if_disturbed(() => {
-    for (run, _) in run_folders(root) {
-      // This is far quicker, but it may give up at any file that it can't open.
-      root.sync_tree(run) catch e {
-        if not is_disturbance(e) { fail e }
-        sync_each_file(root.subfolder(run))
-      }
-    }
-  })
-
-  root.sync()
-}
-
-fn sync_each_file(run: io.Folder) {
-  for entry in run.walk(enter: path => not is_ignored(path)) {
-    if is_ignored(entry.name) { continue }
-    if entry.stat.kind == :folder { run.sync(entry.name) }
-    if entry.stat.kind != :file { continue }
-
-    file = run.open(entry.name) catch e {
-      if is_change(e) or e.reason is :denied { continue }
-      fail e
-    }
-
-    file.sync()
-  }
-
-  run.sync()
-}
-
 spec fn was_seen(root: io.Folder, findings: Findings, sighting: Sighting) -> Bool {
   any look_again(top, _, earlier) returned seen {
     identical(top, root) and identical(earlier, findings) and identical(seen, sighting)
@@ -290,13 +239,13 @@ pub fn current_family(root: io.Folder, findings: Findings) -> Family {
 
   // The list is read afresh, from the same folder.
   claim if succeeds {
-    last standing_list(top, _) returned listed
+    last layout.standing_list(top, _) returned listed
       and identical(top, root)
       and identical(listed, result.listed)
   }
 
   var sightings = List<Sighting>()
-  for address in addresses(root) {
+  for address in layout.addresses(root) {
     invariant every sighting in sightings { was_seen(root, findings, sighting) }
 
     sighting = retry_if_disturbed(() => look_again(root, address, findings)) catch e {
@@ -311,7 +260,7 @@ pub fn current_family(root: io.Folder, findings: Findings) -> Family {
   // But a run has only got as far as it had at the outset.
   costs_then = costs_by_run(findings.outset.runs)
   found = runs(root, run => costs_then.get(run) else Costs.empty())
-  findings.outset.family_now(found, sightings, standing_list(root, found))
+  findings.outset.family_now(found, sightings, layout.standing_list(root, found))
 }
 
 fn look_again(root: io.Folder, address: Address, findings: Findings) -> Sighting {
@@ -370,89 +319,17 @@ fn bytes_in(entries: [io.Entry]) -> Size? {
   total
 }
 
-fn is_ignored(name: Str) -> Bool { name.starts_with(".") or name == "lost+found" }
-
 // A run that's renamed as it's being read would seem to be gone, or to have no parent, and so would
 // give up its branch point. So the runs only count if the same folders are still there afterward.
 fn runs<E>(root: io.Folder, costs_for: fn(Str) -> Costs fails E) -> List<Run> {
   retry_if_disturbed(() => {
-    folders = run_folders(root)
+    folders = layout.run_folders(root)
     found = folders.map(((name, _)) => {
-      Run { name, parent: parent_of(root, name), costs: costs_for(name) }
+      Run { name, parent: layout.parent_of(root, name), costs: costs_for(name) }
     })
 
     if strays.first(root) is some(path) { fail BadLayout.stray_parent(path) }
-    if run_folders(root) != folders { fail root.error("", :changed) }
+    if layout.run_folders(root) != folders { fail root.error("", :changed) }
     found
   })
-}
-
-// Returns each run's name and inode.
-fn run_folders(root: io.Folder) -> List<(Text, Int)> {
-  var found = List<(Text, Int)>()
-  for entry in root.list() {
-    if is_ignored(entry.name) { continue }
-    if entry.stat.kind == :link { fail BadLayout.linked_run(entry.name) }
-    if entry.stat.kind == :folder { found.push((entry.name, entry.stat.inode)) }
-  }
-
-  found
-}
-
-// A link in a run, such as `latest`, is no checkpoint.
-fn addresses(root: io.Folder) -> List<Address> {
-  retry_if_disturbed(() => {
-    var found = List<Address>()
-    for (run, _) in run_folders(root) {
-      for entry in root.list(run) {
-        if entry.stat.kind == :folder and not is_ignored(entry.name) {
-          found.push(Address { run, name: entry.name })
-        }
-      }
-    }
-
-    found
-  })
-}
-
-fn parent_of(root: io.Folder, run: Str) -> Address? {
-  text = root.read_text("{run}/parent.txt") catch io.Error { reason: :missing, .. } { return none }
-  [line] = text.trim().lines() else fail BadLayout.bad_parent(run)
-  [parent_run, name] = line.trim_suffix("/").split('/').list() else fail BadLayout.bad_parent(run)
-  Address { run: parent_run, name }
-}
-
-// A run that has only just begun may have no costs yet.
-fn costs_of(root: io.Folder, run: Str) -> Costs {
-  text = root.read_text("{run}/costs.txt") catch io.Error { reason: :missing, .. } { "" }
-  costs.parse(text) catch line { fail BadLayout.bad_costs(run, line) }
-}
-
-// A list that's a link has been refused by `runs`, like any other link in the family's folder.
-pub fn standing_list(root: io.Folder, known: [Run]) -> List<Entry> {
-  text = root.read_text(wanted.file_name) catch io.Error { reason: :missing, .. } { "" }
-  wanted.parse_list(text, known.map(run => run.name)) catch line { fail BadLayout.bad_list(line) }
-}
-
-// Something that was just listed has since been changed, removed or replaced by another kind.
-pub fn is_change(failure: io.Error) -> Bool {
-  failure.reason is :changed | :missing | :link | :not_folder | :is_folder | :not_file
-}
-
-// `sync_tree` calls another program's change busy or denied. A disk's failure is no disturbance,
-// since a second sync could hide lost writes.
-fn is_disturbance(failure: io.Error) -> Bool {
-  is_change(failure) or failure.reason is :busy | :denied
-}
-
-// Starts again if another program's change got in the way. A failure that lasts is passed on.
-inline fn retry_if_disturbed<T, E>(attempt: fn() -> T fails E | io.Error) -> T {
-  for _ in 1..max_attempts {
-    return attempt() catch io.Error(e) {
-      if is_disturbance(e) { continue }
-      fail e
-    }
-  }
-
-  attempt()
 }
