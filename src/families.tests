@@ -17,7 +17,13 @@ pub fn address(path: Str) -> Address {
 }
 
 fn writable(path: Str, bytes: Size, take condition: Condition) -> Checkpoint {
-  Checkpoint { address: address(path), bytes, condition, is_write_protected: false }
+  Checkpoint {
+    address: address(path),
+    bytes,
+    condition,
+    depth: :digests,
+    is_write_protected: false,
+  }
 }
 
 pub fn complete(path: Str, time: Time, bytes: Size = 10) -> Checkpoint {

@@ -13,12 +13,15 @@ pub type Condition =
 
 pub fn Condition.changed() -> Condition { :doubtful(none, "changed during the check") }
 
+// How closely a checkpoint's pieces are compared with its manifest. Only :digests reads them.
+pub type Depth = sizes | digests
+
 pub data Checkpoint {
   address: Address,
   bytes: Size,
   condition: Condition,
+  depth: Depth,  // what its condition goes by
   is_write_protected: Bool,
-  is_unread: Bool = false,  // its condition goes by the pieces' sizes alone
 }
 
 // `parent` is the checkpoint that the run branched from.

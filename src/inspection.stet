@@ -2,12 +2,9 @@
 import file_details
 import io
 import json
-import ./family { Address, Condition }
+import ./family { Address, Condition, Depth }
 import ./manifest { Manifest, Piece }
 import ./pieces
-
-// How closely the pieces are compared with their manifest. Only :digests reads their contents.
-pub type Depth = sizes | digests
 
 // Nobody's work would be lost with this entry: it's a folder, a piece, the manifest or its draft.
 spec fn is_accounted_for(sealed: Manifest, entry: io.Entry) -> Bool {

@@ -7,7 +7,6 @@ import ./costs { Time }
 import ./durability
 import ./family { Family, Run, is_newest_complete, must_stay }
 import ./history { Inconsistency }
-import ./inspection { Depth }
 import ./layout { BadLayout }
 import ./plan { Plan }
 import ./removal { is_removing_number }
@@ -85,14 +84,14 @@ claim before survey.read_in_full(_, _, unread) {
 // I'm never told to restart from a checkpoint whose digests haven't been checked.
 claim before report.describe(planned, _, _, chosen) {
   every part in chosen.parts {
-    planned.checkpoints.get(part.restart.checkpoint)?.is_unread == false
+    planned.checkpoints.get(part.restart.checkpoint)?.depth == :digests
   }
 }
 
 // Nor is a checkpoint retired unless its run's newest ones have had theirs checked.
 claim before removal.retire(_, _) {
   last plan.make(planned, _, _) returned _ and every checkpoint in planned.checkpoints {
-    not (checkpoint.is_unread and is_newest_complete(planned, checkpoint))
+    not (checkpoint.depth == :sizes and is_newest_complete(planned, checkpoint))
   }
 }
 
@@ -186,10 +185,6 @@ data Options {
   quick: Bool,     // check the digests of only the restart points and each run's newest checkpoint
 }
 
-fn Options.depth(self) -> Depth {
-  if @quick { :sizes } else { :digests }
-}
-
 type Budget { bytes: Int } where bytes >= 0
 
 Budget is Shown, FromText {
@@ -226,28 +221,30 @@ fn run(command: Command) {
     }
     :plan(family, named, options) => {
       check_has_request(family.path(), named)
-      preview(io.Folder.open_to_read(family.path()), named, options.budget.bytes, options.depth())
+      preview(io.Folder.open_to_read(family.path()), named, options)
     }
     :prune(family, named, options) => {
       check_has_request(family.path(), named)
-      prune(io.Folder.open_to_edit(family.path()), named, options.budget.bytes, options.depth())
+      prune(io.Folder.open_to_edit(family.path()), named, options)
     }
   }
 }
 
-fn preview(root: io.Folder, named: [Entry], budget: Int, depth: Depth) {
+fn preview(root: io.Folder, named: [Entry], options: Options) {
   claim never uses files except [files.read, io.Folder.lock]
 
   _lock = lock(root, shared: true)
-  (family, chosen) = settle(root, examine(root, named, budget, depth), named, budget)
+  budget = options.budget.bytes
+  (family, chosen) = settle(root, examine(root, named, options), named, budget)
   io.write_stdout(report.describe(family, named, budget, chosen))
 }
 
-fn prune(root: io.Folder, named: [Entry], budget: Int, depth: Depth) {
+fn prune(root: io.Folder, named: [Entry], options: Options) {
   claim if succeeds { has_carried_out_plan() }
 
   _lock = lock(root, shared: false)
-  findings = examine(root, named, budget, depth)
+  budget = options.budget.bytes
+  findings = examine(root, named, options)
 
   // A checkpoint that was just copied in may exist only in memory. It has to be on the disk before
   // an older one is given up for it.
@@ -264,15 +261,16 @@ fn prune(root: io.Folder, named: [Entry], budget: Int, depth: Depth) {
   if failures.first() is some(e) { fail e }
 }
 
-// Takes the first look, and reads every piece unless it's to go by their sizes. The reading can
-// take hours, so a slip is refused before it. With --quick, the first plan sees to that.
-fn examine(root: io.Folder, named: [Entry], budget: Int, depth: Depth) -> survey.Findings {
+// Takes the first look, and reads every piece unless it's --quick. That's all that the option does,
+// since from here on each checkpoint's depth says whether it has been read. The reading can take
+// hours, so a slip is refused before it. With --quick, the first plan sees to that.
+fn examine(root: io.Folder, named: [Entry], options: Options) -> survey.Findings {
   listing = survey.list(root)
   listed = check_request(root, listing.runs, named)
   findings = survey.inspect(root, listing)
-  if depth == :sizes { return findings }
+  if options.quick { return findings }
 
-  plan.check(findings.outset.family(listed), named, budget)
+  plan.check(findings.outset.family(listed), named, options.budget.bytes)
   survey.read_all(root, findings)
 }
 

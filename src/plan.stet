@@ -237,7 +237,7 @@ pub spec fn relies_on(family: Family, chosen: Plan, at: Int) -> Bool {
 pub fn Plan.taken_on_trust(self, family: Family) -> List<Address> {
   claim if result.is_empty() {
     every at, checkpoint in family.checkpoints {
-      not (checkpoint.is_unread and relies_on(family, self, at))
+      not (checkpoint.depth == :sizes and relies_on(family, self, at))
     }
   }
 
@@ -251,7 +251,7 @@ pub fn Plan.taken_on_trust(self, family: Family) -> List<Address> {
   landmarks = Landmarks.of(family)
   var found = List<Address>()
   for at, checkpoint in family.checkpoints {
-    if checkpoint.is_unread and (restart_points.has(at) or landmarks.is_newest(checkpoint)) {
+    if checkpoint.depth == :sizes and (restart_points.has(at) or landmarks.is_newest(checkpoint)) {
       found.push(checkpoint.address)
     }
   }

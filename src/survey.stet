@@ -7,8 +7,8 @@ import io
 import sha256
 import ./costs { Costs, Time }
 import ./disturbance { is_change, retry_if_disturbed }
-import ./family { Address, Checkpoint, Condition, Family, Run }
-import ./inspection { Depth }
+import ./family { Address, Checkpoint, Condition, Depth, Family, Run }
+import ./inspection
 import ./layout { BadLayout }
 import ./manifest
 import ./outset { Outset, Sighting }
@@ -18,7 +18,7 @@ import ./strays
 // What's in the family as the command begins.
 pub type Listing { pub readonly runs: List<Run>, addresses: List<Address> }
 
-data Finding { fingerprint: [u8; 32], depth: Depth, sighting: Sighting }
+data Finding { fingerprint: [u8; 32], sighting: Sighting }
 
 fn Finding.condition(self) -> read Condition { @sighting.checkpoint.condition }
 
@@ -94,7 +94,7 @@ fn costs_by_run(known: [Run]) -> Map<Text, Costs> { Map.of(known, run => (run.na
 pub fn read_all(root: io.Folder, take findings: Findings) -> Findings {
   claim if succeeds {
     every address, finding in result.by_address {
-      (was_found(root, address, finding) and finding.depth == :digests)
+      (was_found(root, address, finding) and finding.sighting.checkpoint.depth == :digests)
         or finding.condition() is not :complete(_)
     }
   }
@@ -134,7 +134,7 @@ pub fn read_in_full(root: io.Folder, take findings: Findings, unread: [Address])
   by_run = findings.by_address.keys().group_by(address => address.run)
   var by_address = findings.by_address, pending = unread.reversed()
   while pending.pop() is some(address) {
-    if by_address.get(address)?.depth != :sizes { continue }
+    if by_address.get(address)?.sighting.checkpoint.depth != :sizes { continue }
 
     earlier = by_address.swap_remove(address)
     finding = inspect_one(root, address, :digests) catch e {
@@ -184,7 +184,7 @@ fn inspect_one(root: io.Folder, address: Address, depth: Depth) -> Finding {
     last inspection.condition_of returned condition
       and identical(condition, result.condition())
       and last fingerprint returned result.fingerprint
-      and result.depth == depth
+      and result.sighting.checkpoint.depth == depth
   }
 
   folder = root.subfolder(address.path())
@@ -194,7 +194,8 @@ fn inspect_one(root: io.Folder, address: Address, depth: Depth) -> Finding {
   before = fingerprint(folder, entries)
   var sighting = sighting_of(root, address, folder, entries)
   sighting.checkpoint.condition = inspection.condition_of(folder, entries, depth)
-  Finding { fingerprint: before, depth, sighting }
+  sighting.checkpoint.depth = depth
+  Finding { fingerprint: before, sighting }
 }
 
 // The checkpoint is in doubt until the caller gives it a condition.
@@ -208,7 +209,13 @@ fn sighting_of(
   bytes = bytes_in(entries) else fail root.error(address.path(), :too_large)
   is_write_protected = inspection.is_write_protected(root, address, entries)
   Sighting {
-    checkpoint: Checkpoint { address, bytes, condition: Condition.changed(), is_write_protected },
+    checkpoint: Checkpoint {
+      address,
+      bytes,
+      condition: Condition.changed(),
+      depth: :sizes,
+      is_write_protected,
+    },
     inode: (stat.device, stat.inode),
     manifest: entries.first_where(entry => entry.name == manifest.file_name)?.stat,
   }
@@ -272,7 +279,7 @@ fn look_again(root: io.Folder, address: Address, findings: Findings) -> Sighting
       and (result.checkpoint.condition is :doubtful(_, _)
         or (findings.by_address.get(address) is some(found)
           and identical(found.condition(), result.checkpoint.condition)
-          and result.checkpoint.is_unread == (found.depth == :sizes)
+          and result.checkpoint.depth == found.sighting.checkpoint.depth
           and last fingerprint returned now
           and now == found.fingerprint))
   }
@@ -285,7 +292,7 @@ fn look_again(root: io.Folder, address: Address, findings: Findings) -> Sighting
 
   edit checkpoint = sighting.checkpoint
   checkpoint.condition = found.condition()
-  checkpoint.is_unread = found.depth == :sizes
+  checkpoint.depth = found.sighting.checkpoint.depth
 
   // A job may have opened a piece since it was found, and not have written to it yet.
   if checkpoint.condition is not :doubtful(_, _)

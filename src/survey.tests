@@ -63,7 +63,7 @@ test "only the checkpoints that are asked for are read in full" {
   root = io.Folder.open_to_read("sims")
   found = current_family(root, read_in_full(root, found_in(root, :sizes), [first_address]))
   expect conditions(found) == [:damaged(1.0, "p0 has the wrong checksum"), :complete(2.0)]
-  expect found.checkpoints.map(checkpoint => checkpoint.is_unread) == [false, true]
+  expect found.checkpoints.map(checkpoint => checkpoint.depth) == [:digests, :sizes]
 }
 
 test "from a corrupt checkpoint, the reading goes back as far as a complete one" {
@@ -74,7 +74,7 @@ test "from a corrupt checkpoint, the reading goes back as far as a complete one"
   for name in ["a", "d"] { io.save("sims/base/{name}/p0", "xyz") }
   root = io.Folder.open_to_read("sims")
   found = current_family(root, read_in_full(root, found_in(root, :sizes), [first_address]))
-  expect found.checkpoints.filter(each => each.is_unread).map(each => each.address.name)
+  expect found.checkpoints.filter(each => each.depth == :sizes).map(each => each.address.name)
     == ["b", "e"]
 }
 
