@@ -34,6 +34,10 @@ pub data Family {
   saved_meanwhile: List<Checkpoint> = [],  // since the command began, so no plan counts them
 }
 
+pub fn Checkpoint.changed(self) -> Checkpoint {
+  Checkpoint { ..self, condition: Condition.changed() }
+}
+
 pub fn Checkpoint.time(self) -> Time? {
   match @condition {
     :complete(time) | :damaged(time, _) => time

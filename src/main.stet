@@ -33,12 +33,12 @@ spec fn is_previewed(root: io.Folder) -> Bool {
   }
 }
 
-// There's one listing, so what's saved after it never gets a finding.
+// There's one listing, so what's saved after it is never inspected.
 claim before survey.list(root) {
   (is_pruned(root) or is_previewed(root)) and survey.list never called
 }
 
-claim before survey.inspect(root, listing) {
+claim before survey.first_look(root, listing) {
   any survey.list(listed) returned found { identical(listed, root) and identical(found, listing) }
 }
 
@@ -56,7 +56,7 @@ claim before survey.read_all(_, _) { not is_quick() }
 claim before survey.current_family(_, _) { is_quick() or survey.read_all returned _ }
 
 spec fn were_found_in(root: io.Folder, findings: survey.Findings) -> Bool {
-  (survey.read_all never called and any survey.inspect(inspected, _) returned found {
+  (survey.read_all never called and any survey.first_look(inspected, _) returned found {
     identical(inspected, root) and identical(found, findings)
   })
     or (any survey.read_all(inspected, _) returned found {
@@ -267,10 +267,10 @@ fn prune(root: io.Folder, named: [Entry], options: Options) {
 fn examine(root: io.Folder, named: [Entry], options: Options) -> survey.Findings {
   listing = survey.list(root)
   listed = check_request(root, listing.runs, named)
-  findings = survey.inspect(root, listing)
+  findings = survey.first_look(root, listing)
   if options.quick { return findings }
 
-  plan.check(findings.outset.family(listed), named, options.budget.bytes)
+  plan.check(findings.family_at_outset(listed), named, options.budget.bytes)
   survey.read_all(root, findings)
 }
 

@@ -1,25 +1,15 @@
-// Remembers a family as it was when the command began, so that a plan can be made as if its
-// simulations had paused then.
-import io
-import ./family { Address, Checkpoint, Condition, Family, Landmarks, Run }
+// Compares the last look with the first, so that a plan can be made as if the simulations had
+// paused at the outset, when the command began.
+import ./family { Address, Checkpoint, Family, Landmarks, Run }
+import ./sighting { Sighting }
 import ./wanted { Entry }
-
-// A checkpoint that's renamed is known by its folder's `inode`, with its device. A deleted folder's
-// inode is soon given to a new one, which only the `manifest` tells apart.
-pub data Sighting { checkpoint: Checkpoint, inode: (Int, Int), manifest: io.Stat? }
-
-pub data Outset { runs: List<Run>, sightings: List<Sighting> }
-
-pub fn Outset.family(self, take listed: List<Entry>) -> Family {
-  Family { runs: @runs, checkpoints: @sightings.map(each => each.checkpoint), listed }
-}
 
 // Returns the family that's there now, with all that has been saved since the outset set apart. A
 // checkpoint that was half saved then has the size that it had.
-pub fn Outset.family_now(
-  self,
-  take runs: List<Run>,
+pub fn family_now(
+  outset: [Sighting],
   now: [Sighting],
+  take runs: List<Run>,
   take listed: List<Entry>,
 ) -> Family {
   claim identical(result.runs, old runs) and identical(result.listed, old listed)
@@ -29,13 +19,13 @@ pub fn Outset.family_now(
     }
   }
 
-  half_saved = @half_saved()
-  origins = @origins(now, half_saved)
+  half_saved = half_saved_in(outset)
+  origins = origins_in(outset, now, half_saved)
   var family = Family { runs, checkpoints: [], listed }
   for at, origin in origins {
     var checkpoint = copy now[at].checkpoint
     if origin is some(earlier) {
-      if half_saved[earlier] { checkpoint.bytes = @sightings[earlier].checkpoint.bytes }
+      if half_saved[earlier] { checkpoint.bytes = outset[earlier].checkpoint.bytes }
       family.checkpoints.push(checkpoint)
     } else {
       checkpoint.condition = :doubtful(none, "saved during the check")
@@ -45,9 +35,9 @@ pub fn Outset.family_now(
 
   // A save may end by renaming its folder as the last look passes, or by moving its pieces out.
   found = Set.of(origins.filter_map(origin => origin))
-  for at, earlier in @sightings {
+  for at, earlier in outset {
     if half_saved[at] and not found.has(at) {
-      family.checkpoints.push(Checkpoint { ..earlier.checkpoint, condition: Condition.changed() })
+      family.checkpoints.push(earlier.checkpoint.changed())
     }
   }
 
@@ -55,8 +45,8 @@ pub fn Outset.family_now(
 }
 
 // Says of each checkpoint whether it was unfinished, with no later complete one in its run.
-fn Outset.half_saved(self) -> List<Bool> {
-  then = @family([])
+fn half_saved_in(outset: [Sighting]) -> List<Bool> {
+  then = Family { runs: [], checkpoints: outset.map(seen => seen.checkpoint) }
   landmarks = Landmarks.of(then)
   then.checkpoints.map(checkpoint => {
     checkpoint.condition is not :complete(_) and not landmarks.has_complete_after(checkpoint)
@@ -65,16 +55,16 @@ fn Outset.half_saved(self) -> List<Bool> {
 
 // Returns which checkpoint of the outset each of these is, if any. One that has been renamed takes
 // its past with it, so a new folder only inherits by name from one that's gone.
-fn Outset.origins(self, now: [Sighting], half_saved: [Bool]) -> List<Size?> {
+fn origins_in(outset: [Sighting], now: [Sighting], half_saved: [Bool]) -> List<Size?> {
   var by_inode = Map<(Int, Int), Size>(), by_address = Map<Address, Size>()
-  for at, earlier in @sightings {
+  for at, earlier in outset {
     by_inode[earlier.inode] = at
     by_address[earlier.checkpoint.address] = at
   }
 
   var origins = now.map(sighting => {
     at = try by_inode.get(sighting.inode)
-    if half_saved[at] or @sightings[at].manifest == sighting.manifest { at } else { none }
+    if half_saved[at] or outset[at].manifest == sighting.manifest { at } else { none }
   })
 
   found = Set.of(origins.filter_map(origin => origin))

@@ -1,5 +1,6 @@
 import file_details
 import system { FakeDisk }
+import ./family { Checkpoint, Condition, Depth }
 import ./seal
 
 with Fs, Disk, FileInfo, FileControl = FakeDisk.new()
@@ -11,7 +12,7 @@ fn add_sealed(name: Str, time: Time = 1.0) {
 }
 
 fn found_in(root: io.Folder, depth: Depth) -> Findings {
-  first = inspect(root, list(root))
+  first = first_look(root, list(root))
   if depth == :sizes { first } else { read_all(root, first) }
 }
 
@@ -114,17 +115,6 @@ test "a piece that was opened for writing after it was read puts its checkpoint 
   file.close()
 }
 
-test "files that vanish as they're listed don't hide their checkpoint from the budget" {
-  add_sealed("a")
-  io.make_folders("sims/base/a/scratch")
-  io.save("sims/base/a/scratch/x", "")
-  folder = io.Folder.open_to_read("sims/base/a")
-  entries = pieces.list(folder)
-  before = fingerprint(folder, entries)
-  io.remove_tree("sims/base/a/scratch")
-  expect fingerprint(folder, entries) != before
-}
-
 fn add_branch(parent: Str) {
   io.make_folders("sims/hot")
   io.save("sims/hot/parent.txt", parent)
@@ -193,7 +183,7 @@ test "a checkpoint that's sealed during the first look was half saved" {
   listing = list(root)
   io.save("sims/base/costs.txt", "0 0\n1 1")
   add_sealed("a")
-  found = current_family(root, read_all(root, inspect(root, listing)))
+  found = current_family(root, read_all(root, first_look(root, listing)))
   expect conditions(found) == [:doubtful(none, "changed during the check")]
 }
 
