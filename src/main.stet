@@ -62,7 +62,7 @@ spec fn were_found_in(root: io.Folder, findings: survey.Findings) -> Bool {
     or (any survey.read_all(inspected, _) returned found {
       identical(inspected, root) and identical(found, findings)
     })
-    or any survey.read_in_full(inspected, _, _) returned found {
+    or any survey.read_chosen(inspected, _, _) returned found {
       identical(inspected, root) and identical(found, findings)
     }
 }
@@ -70,10 +70,10 @@ spec fn were_found_in(root: io.Folder, findings: survey.Findings) -> Bool {
 // Each later pass is given what an earlier one found in the same folder.
 claim before survey.read_all(root, findings) { were_found_in(root, findings) }
 claim before survey.current_family(root, findings) { were_found_in(root, findings) }
-claim before survey.read_in_full(root, findings, _) { were_found_in(root, findings) }
+claim before survey.read_chosen(root, findings, _) { were_found_in(root, findings) }
 
 // Only what the latest plan keeps is picked to be read with --quick.
-claim before survey.read_in_full(_, _, unread) {
+claim before survey.read_chosen(_, _, unread) {
   last plan.make(planned, _, _) returned chosen and every address in unread {
     any at, checkpoint in planned.checkpoints {
       checkpoint.address == address and chosen.kept.get(at) == true
@@ -291,7 +291,7 @@ fn settle(
     unread = chosen.taken_on_trust(family)
     if unread.is_empty() { return (family, chosen) }
 
-    findings = survey.read_in_full(root, findings, unread)
+    findings = survey.read_chosen(root, findings, unread)
   }
 }
 

@@ -13,6 +13,8 @@ import ./sighting { Sighting, inspect, look_again }
 import ./strays
 import ./wanted { Entry }
 
+part reading
+
 // The runs and the checkpoints' names as the command begins, before any checkpoint is opened.
 pub type Listing { pub readonly runs: List<Run>, addresses: List<Address> }
 
@@ -29,11 +31,6 @@ spec fn was_found(root: io.Folder, address: Address, seen: Sighting) -> Bool {
   any inspect(top, inspected, _) returned found {
     identical(top, root) and inspected == address and identical(found, seen)
   }
-}
-
-// A checkpoint with no sighting is in doubt, so this keeps a later one from being removed.
-spec fn has_no_newcomer(findings: Findings, earlier: Findings) -> Bool {
-  every address, _ in findings.latest { earlier.latest.has(address) }
 }
 
 // The names come before the costs, since a checkpoint's line is added before it's sealed.
@@ -98,85 +95,6 @@ fn sealed_since(root: io.Folder, listing: Listing, sightings: [Sighting]) -> Set
 }
 
 fn costs_by_run(known: [Run]) -> Map<Text, Costs> { Map.of(known, run => (run.name, run.costs)) }
-
-// Reads the pieces of every checkpoint that passed for complete at the first look. One that now has
-// another time, or is gone, loses its sighting, so the last look will say that it changed.
-pub fn read_all(root: io.Folder, take findings: Findings) -> Findings {
-  claim if succeeds {
-    every address, seen in result.latest {
-      (was_found(root, address, seen) and seen.checkpoint.depth == :digests)
-        or seen.checkpoint.condition is not :complete(_)
-    }
-  }
-
-  claim if succeeds { has_no_newcomer(result, old findings) }
-
-  var latest = Map<Address, Sighting>()
-  for address, earlier in findings.latest {
-    :complete(time) = earlier.checkpoint.condition else {
-      latest[address] = earlier
-      continue
-    }
-
-    seen = inspect(root, address, :digests) catch e {
-      if is_change(e) { continue }
-      fail e
-    }
-
-    if seen.checkpoint.time() == time { latest[address] = seen }
-  }
-
-  Findings { ..findings, latest }
-}
-
-// Reads the pieces of these checkpoints, which the first look went over by their sizes. One that
-// has changed since then loses its sighting, so the last look will say that it changed.
-pub fn read_in_full(root: io.Folder, take findings: Findings, unread: [Address]) -> Findings {
-  claim if succeeds {
-    every address, seen in result.latest {
-      was_found(root, address, seen)
-        or ((old findings).latest.get(address) is some(earlier) and identical(earlier, seen))
-    }
-  }
-
-  claim if succeeds { has_no_newcomer(result, old findings) }
-
-  by_run = findings.latest.keys().group_by(address => address.run)
-  var latest = findings.latest, pending = unread.reversed()
-  while pending.pop() is some(address) {
-    if latest.get(address)?.checkpoint.depth != :sizes { continue }
-
-    earlier = latest.swap_remove(address)
-    seen = inspect(root, address, :digests) catch e {
-      if is_change(e) { continue }
-      fail e
-    }
-
-    if seen.fingerprint != earlier?.fingerprint { continue }
-    latest[address] = seen
-
-    // The one before would take its place. If that were left to the next plan, a long streak of
-    // corrupt checkpoints would cost a look at the whole family for each.
-    if seen.checkpoint.condition is :damaged(time, _)
-        and last_complete(latest, by_run[address.run], time) is some(stand_in) {
-      pending.push(stand_in)
-    }
-  }
-
-  Findings { runs: findings.runs, outset: findings.outset, latest }
-}
-
-// A tie goes to the one that's first in the map.
-fn last_complete(sightings: Map<Address, Sighting>, among: [Address], until: Time) -> Address? {
-  candidates = among.filter_map(address => {
-    at = try sightings.position(address)
-    :complete(time) = sightings.value_at(at).checkpoint.condition else return none
-    if time <= until { (address, (time, -at)) } else { none }
-  })
-
-  (last, _) = try candidates.max_by(((_, rank)) => rank)
-  last
-}
 
 spec fn was_seen_again(root: io.Folder, findings: Findings, seen: Sighting) -> Bool {
   any look_again(top, address, earlier) returned found {
