@@ -1,5 +1,11 @@
 # Notes
 
+## Open question
+- **At what size does a half-saved folder count if it replaces a complete checkpoint of the same time,**
+  as when `t5.tmp` is renamed over `t5` before a full reading gets there? It's read like any other, so it
+  can be complete, and a complete checkpoint has to count at the size that the last look saw. We let
+  that win over the size that it had when it was half saved, which understated what stays.
+
 ## Rules that must always hold
 1. My branch points, each run's newest complete checkpoint, and whatever I've write-protected are never
    renamed or deleted, whoever runs the program. Nor does a branch point go because I put its branch in
@@ -70,7 +76,7 @@ yet, or has a folder that can't be searched for one.
   that appears during the command, or is renamed, counts as having no costs yet.
 - A checkpoint is half saved if, at the first look, it has no valid manifest, or isn't complete and has
   no later complete one in its run. Its row has the size that it had then, even if it has since been
-  renamed, as from `t5.tmp` to `t5`, or is gone.
+  renamed, as from `t5.tmp` to `t5`, or is gone. The open question has the one exception.
 - Any folder that's new since the command began was saved during the check, even a copy of an old
   checkpoint. An older one that's renamed, or replaced under its own name, has changed during the check.
 - A checkpoint has also changed if a file's size, inode, modification time or change time (ctime)

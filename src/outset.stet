@@ -1,11 +1,12 @@
 // Compares the last look with the first, so that a plan can be made as if the simulations had
 // paused at the outset, when the command began.
-import ./family { Address, Checkpoint, Family, Landmarks, Run }
+import ./family { Address, Family, Landmarks, Run }
 import ./sighting { Sighting }
 import ./wanted { Entry }
 
 // Returns the family that's there now, with all that has been saved since the outset set apart. A
-// checkpoint that was half saved then has the size that it had.
+// checkpoint that was half saved then has the size that it had, unless a reading has since told its
+// condition.
 pub fn family_now(
   outset: [Sighting],
   now: [Sighting],
@@ -14,9 +15,8 @@ pub fn family_now(
 ) -> Family {
   claim identical(result.runs, old runs) and identical(result.listed, old listed)
   claim every checkpoint in result.checkpoints {
-    checkpoint.condition is :doubtful(_, _) or any sighting in now {
-      identical(checkpoint, Checkpoint { ..sighting.checkpoint, bytes: checkpoint.bytes })
-    }
+    checkpoint.condition is :doubtful(_, _)
+      or any sighting in now { identical(checkpoint, sighting.checkpoint) }
   }
 
   half_saved = half_saved_in(outset)
@@ -25,7 +25,10 @@ pub fn family_now(
   for at, origin in origins {
     var checkpoint = copy now[at].checkpoint
     if origin is some(earlier) {
-      if half_saved[earlier] { checkpoint.bytes = outset[earlier].checkpoint.bytes }
+      if half_saved[earlier] and checkpoint.condition is :doubtful(_, _) {
+        checkpoint.bytes = outset[earlier].checkpoint.bytes
+      }
+
       family.checkpoints.push(checkpoint)
     } else {
       checkpoint.condition = :doubtful(none, "saved during the check")

@@ -5,7 +5,7 @@
 import io
 import ./costs { Costs, Time }
 import ./disturbance { is_change, retry_if_disturbed }
-import ./family { Address, Checkpoint, Family, Run }
+import ./family { Address, Family, Run }
 import ./layout { BadLayout }
 import ./outset
 import ./pieces
@@ -110,6 +110,7 @@ pub fn current_family(root: io.Folder, findings: Findings) -> Family {
     last strays.first(top) returned stray and identical(top, root) and stray is none
   }
 
+  // A complete or damaged checkpoint is just as the last look saw it, and so counts at that size.
   // One that's in doubt stays whatever else is said of it.
   claim if succeeds {
     every checkpoint in result.checkpoints {
@@ -117,7 +118,7 @@ pub fn current_family(root: io.Folder, findings: Findings) -> Family {
         or any look_again(top, address, earlier) returned seen {
           identical(top, root)
             and identical(earlier, findings.latest.get(address))
-            and identical(checkpoint, Checkpoint { ..seen.checkpoint, bytes: checkpoint.bytes })
+            and identical(checkpoint, seen.checkpoint)
         }
     }
   }

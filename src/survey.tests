@@ -159,3 +159,22 @@ test "a half-saved checkpoint counts at the size that it had, wherever it has go
   expect found.checkpoints.size == 2 and found.checkpoints[1].bytes == 1
   expect found.saved_meanwhile.is_empty()
 }
+
+test "a draft that replaces a checkpoint in time to be read counts at the size that's seen last" {
+  add_sealed("a")
+  io.make_folders("sims/base/draft")
+  io.save("sims/base/draft/p0", "a")
+  root = io.Folder.open_to_read("sims")
+  first = found_in(root, :sizes)
+
+  add_sealed("draft")
+  (contents, condition): (Str, Condition) =
+    each(("abc", :complete(1.0)), ("xyz", :damaged(1.0, "p0 has the wrong checksum")))
+  io.save("sims/base/draft/p0", contents)
+  io.remove_tree("sims/base/a")
+  rename("draft", "a")
+
+  found = current_family(root, read_all(root, first))
+  expect conditions(found) == [condition]
+  expect found.checkpoints[0].bytes == 3 + io.read("sims/base/a/checkpoint.json").size
+}
