@@ -141,16 +141,20 @@ fn is_in_any(path: Str, checkpoints: [Text]) -> Bool {
   checkpoints.any(checkpoint => path.starts_with("sims/{checkpoint}/"))
 }
 
+fn files_without(checkpoints: [Text]) -> Map<Text, List<u8>> {
+  var left = files()
+  left.retain((path, _) => not is_in_any(path, checkpoints))
+  left
+}
+
 const victims: List<Text> = ["base/t0", "base/t1", "base/t3", "hot/t3"]
 
 test "prune deletes what the plan names, and nothing else" with scenarios {
   with_family(() => {
     write_file("sims/base/run.log", "step 1")
-    var expected = files()
-    expected.retain((path, _) => not is_in_any(path, victims))
-    expect run_command("prune {request}") == CommandResult { stdout: expected_report }
-    expect files() == expected
+    check_prunes("prune {request}", expected_report, victims)
 
+    expected = files()
     again = run_command("prune {request}")
     expect again.stdout.contains("remove 0 (0 B). The longest recomputation is 150.00")
     expect files() == expected
@@ -183,8 +187,8 @@ test "a leftover that's numbered like a checkpoint's inode doesn't get in its wa
 
 test "whichever numbers the leftovers have, a prune does the same" (seed: u32) with scenarios {
   with_family(() => {
-    var expected = files(), rng = random.new(seed)
-    expected.retain((path, _) => not is_in_any(path, victims))
+    expected = files_without(victims)
+    var rng = random.new(seed)
 
     // The simulated disk counts its inodes from 0, so these cover the family's.
     for number in 0..60 {
@@ -224,6 +228,9 @@ test "prune works on a full disk" with scenarios {
   })
 }
 
+// Root isn't bound by the files' modes.
+fn be_root(is_root: Bool) { main_host().edit_disk(disk => disk.ignores_modes = is_root) }
+
 fn write_protect(path: Str) {
   main_host().run_function(() => file_details.chmod(in_family(path), 0o555))
 }
@@ -233,13 +240,28 @@ fn retired_file_count() -> Int { files().count((path, _) => path.contains("/.rem
 // Holds up calls on this file, and lets those on any other go on.
 fn stall(path: Text) { expect main_host().edit_disk(disk => disk.stall(path)) }
 
-// Starts a command, lets it pass the last checkpoint's piece so many times, and holds it up when it
-// next gets there. The first look is the first pass, and without --quick the reading is the second.
-fn start_and_stall(command: Str, last_piece: Text, passes: Int) -> HostProcess {
+// Each of these goes over the checkpoints' pieces in order.
+type Pass = first_look | reading | sync | last_look
+
+// Lists a command's passes, up to the end of its first reading or its first plan, whichever is
+// later.
+fn passes_of(command: Str) -> List<Pass> {
+  passes: List<Pass> = if command.contains("--quick") {
+    [:first_look, :sync, :last_look, :reading]
+  } else {
+    [:first_look, :reading, :sync, :last_look]
+  }
+
+  passes.filter(pass => pass != :sync or command.starts_with("prune"))
+}
+
+// Starts a command, and holds it up when this pass gets to the last checkpoint's piece.
+fn start_and_stall(command: Str, pass: Pass, last_piece: Text = "sims/base/t4/p") -> HostProcess {
+  earlier_passes = passes_of(command).find(pass) else panic("the command has that pass")
   stall(last_piece)
   process = start_command(command)
   wait(1s)
-  for _ in 0..passes {
+  for _ in 0..earlier_passes {
     for path in ["sims/base/t0", last_piece] {
       stall(path)
       wait(1s)
@@ -249,16 +271,22 @@ fn start_and_stall(command: Str, last_piece: Text, passes: Int) -> HostProcess {
   process
 }
 
+fn result_of(process: HostProcess, limit: Duration) -> CommandResult {
+  exit_code = process.wait_for_exit(limit) else panic("it ends")
+  CommandResult { exit_code, stdout: process.stdout(), stderr: process.stderr() }
+}
+
+// Lets a stalled command go on to its end.
 fn finish(process: HostProcess) -> CommandResult {
   _ = main_host().edit_disk(disk => disk.stall(none))
-  exit_code = process.wait_for_exit(1m) else panic("it ends")
-  CommandResult { exit_code, stdout: process.stdout(), stderr: process.stderr() }
+  result_of(process, 1m)
 }
 
 // Prunes, and write-protects these folders too late for the plan.
 fn prune_and_protect_late(folders: [Text]) -> CommandResult {
-  // The sync and the last look follow the reading, and then it goes back to search for strays.
-  process = start_and_stall("prune {request}", "sims/hot/t4/p0", passes: 3)
+  process = start_and_stall("prune {request}", :last_look, last_piece: "sims/hot/t4/p0")
+
+  // Once it has seen every checkpoint, it goes back to search for strays.
   stall("sims/base/t0")
   wait(1s)
   for folder in folders { write_protect(folder) }
@@ -286,10 +314,8 @@ test "what's protected too late for the plan stays, and the rest is removed and 
   with_family(() => {
     protected = (victims + ["base", "hot"]).filter(_ => each(false, true))
     freed = victims.filter(victim => not protected.any(path => victim.starts_with(path)))
-    var expected = files()
-    expected.retain((path, _) => not is_in_any(path, freed))
-    is_root = each(false, true)
-    main_host().edit_disk(disk => disk.ignores_modes = is_root)
+    expected = files_without(freed)
+    be_root(each(false, true))
 
     result = prune_and_protect_late(protected)
     expect result.exit_code == if protected.is_empty() { 0 } else { 3 }
@@ -336,13 +362,12 @@ test "whatever fails, no checkpoint is torn, and the next prune finishes the job
   set_time_limit(120s)
   with_family(() => {
     before = files()
+    expected = files_without(victims)
     simulate(() => { _ = run_command("prune {request}") })
     check_nothing_is_torn(before)
 
     expect run_command("prune {request}").exit_code == 0
     power_loss()
-    var expected = copy before
-    expected.retain((path, _) => not is_in_any(path, victims))
     expect files() == expected
   })
 }
@@ -408,39 +433,48 @@ fn spoil_newest_of_base() {
 test "a piece overwritten after it was read doesn't cost its run the one before" with scenarios {
   with_family(() => {
     // The prune has read all of `base` by the time that it waits for this piece.
-    process = start_and_stall("prune sims --budget 10k base@5", "sims/hot/t4/p0", passes: 1)
+    process =
+      start_and_stall("prune sims --budget 10k base@5", :reading, last_piece: "sims/hot/t4/p0")
     spoil_newest_of_base()
-    _ = main_host().edit_disk(disk => disk.stall(none))
-    expect process.wait_for_exit(1m) == 0
-    expect process.stdout().contains("left alone; changed during the check")
-    expect process.stdout().contains("base@5  base/t4")
+    result = finish(process)
+    expect result.exit_code == 0
+    expect result.stdout.contains("left alone; changed during the check")
+    expect result.stdout.contains("base@5  base/t4")
     expect files_in(files(), "base/t4").size == 3
   })
 }
 
 fn changes_tried() -> Int { main_host().edit_disk(disk => disk.changes_tried) }
 
-test "a piece that's overwritten at any point in the first pass is noticed" with scenarios {
+// Runs the test once for each of a prune's first `most` file operations, and lets `change` act just
+// before that one, unless the sync has begun. Returns the result, and whether it did act.
+fn change_before_sync(command: Str, most: Int, change: fn()) -> (CommandResult, Bool) {
+  at_start = changes_tried()
+  operation = each(1..=most)
+  (result, was_changed) = sim.pause_at_file_operation(
+    operation,
+    1m,
+    () => run_command(command),
+    _ => {
+      // A prune's first change to the disk is its sync.
+      is_before_sync = changes_tried() == at_start
+      if is_before_sync { change() }
+      is_before_sync
+    },
+  )
+
+  if operation == 1 { expect was_changed == true }
+  if operation == most { expect was_changed == false }  // So no operation was left out.
+  (result, was_changed == true)
+}
+
+test "a piece that's overwritten at any point before the sync is noticed" with scenarios {
   set_time_limit(120s)
   with_family(() => {
-    at_start = changes_tried()
-    operation = each(1..=650)
-    (result, was_in_first_pass) = sim.pause_at_file_operation(
-      operation,
-      1m,
-      () => run_command("prune sims --budget 10k base@5"),
-      _ => {
-        // A prune's first change to the disk is the sync between its passes.
-        is_in_first_pass = changes_tried() == at_start
-        if is_in_first_pass { spoil_newest_of_base() }
-        is_in_first_pass
-      },
-    )
-
-    if operation == 1 { expect was_in_first_pass == true }
-    if operation == 650 { expect was_in_first_pass == false }  // So no operation was left out.
+    (result, was_changed) =
+      change_before_sync("prune sims --budget 10k base@5", most: 650, spoil_newest_of_base)
     expect result.exit_code == 0
-    if was_in_first_pass == true {
+    if was_changed {
       expect result.stdout.contains("base@5  base/t4")
       expect files_in(files(), "base/t4").size == 3
     }
@@ -630,6 +664,8 @@ fn with_one_run(scene: fn()) {
   })
 }
 
+const base_checkpoints: List<Text> = ["base/t0", "base/t1", "base/t2", "base/t3", "base/t4"]
+
 fn add_branch(folder: Str) {
   write_file("sims/{folder}/costs.txt", "2 0\n3 30\n")
   write_file("sims/{folder}/parent.txt", "base/t2\n")
@@ -640,11 +676,7 @@ fn misplaced(path: Str) -> CommandResult {
   refusal("{path} is misplaced: only RUN/parent.txt protects a branch point")
 }
 
-fn check_is_refused(command: Str, expected: CommandResult) {
-  before = files()
-  expect run_command(command) == expected
-  expect files() == before
-}
+fn check_is_refused(command: Str, expected: CommandResult) { check_command(command, expected, []) }
 
 test "a branch in the wrong folder is refused" with scenarios {
   with_one_run(() => {
@@ -718,7 +750,7 @@ test "a parent.txt that's a piece of its checkpoint stops nothing" with scenario
 
 fn is_hidden(name: Text) -> Bool { name.starts_with(".") }
 
-// A model, from the ticket's words, of whether an unlisted parent.txt in these folders is refused.
+// A model of README.md's rule for whether an unlisted parent.txt in these folders is refused.
 fn is_wrong_place(folders: [Text]) -> Bool {
   is_run = folders.size == 1 and not is_hidden(folders[0])
   is_in_leftover = folders.get(1) == ".removing-7"
@@ -756,13 +788,11 @@ test "a misplaced parent.txt is named, whatever it says and whatever is asked" w
 test "a misplaced branch that appears while the pieces are being read is refused" with scenarios {
   with_one_run(() => {
     command = "{each("plan", "prune")} sims --budget 500 base@3.5"
-    process = start_and_stall(command, "sims/base/t4/p", passes: 1)
+    process = start_and_stall(command, :reading)
     folder = each("variants/hot", ".hot", "base/hot", "base/.hot", "base/t0/hot")
     add_branch(folder)
     before = files()
-    _ = main_host().edit_disk(disk => disk.stall(none))
-    expect process.wait_for_exit(1m) == 1
-    expect process.stdout() == "" and process.stderr() == misplaced("{folder}/parent.txt").stderr
+    expect finish(process) == misplaced("{folder}/parent.txt")
     expect files() == before
   })
 }
@@ -801,8 +831,7 @@ fn make_t1_files_read_only() {
 // Runs the scene twice: as a user whom the modes bind, and as root.
 fn with_one_run_as_anyone(scene: fn()) {
   with_one_run(() => {
-    is_root = each(false, true)
-    main_host().edit_disk(disk => disk.ignores_modes = is_root)
+    be_root(each(false, true))
     scene()
   })
 }
@@ -819,11 +848,9 @@ fn needs_room_for(count: Int) -> CommandResult {
 // Prunes, and checks the report's rows that say keep, its cost, and that just those are on the
 // disk.
 fn check_keeps(room: Int, kept: [(Str, Str)], hours: Str) {
-  var expected = files()
-  expected.retain((path, _) => {
-    path == "sims/base/costs.txt" or kept.any(((name, _)) => path.starts_with("sims/base/{name}/"))
-  })
-
+  expected = files_without(
+    base_checkpoints.filter(path => not kept.any(((name, _)) => path == "base/{name}"))
+  )
   result = run_command(prune_with_room_for(room))
   expect result.exit_code == 0 and result.stderr == ""
   expect result.stdout.lines().filter(line => line.starts_with("keep")).map(line => Text(line))
@@ -927,28 +954,15 @@ test "a checkpoint stays just if one of its folders lacks the owner's write bit"
   })
 }
 
-test "protection that's added at any point in the first pass counts" with scenarios {
+test "protection that's added at any point before the sync counts" with scenarios {
   set_time_limit(120s)
   with_one_run(() => {
     main_host().run_function(() => io.make_folders("sims/base/t1/empty"))
     before = files_in(files(), "base/t1")
-    at_start = changes_tried()
     folder = each("base", "base/t1", "base/t1/empty")
-    operation = each(1..=400)
-    (result, was_in_first_pass) = sim.pause_at_file_operation(
-      operation,
-      1m,
-      () => run_command(prune_with_room_for(if folder == "base" { 4 } else { 3 })),
-      _ => {
-        is_in_first_pass = changes_tried() == at_start
-        if is_in_first_pass { write_protect(folder) }
-        is_in_first_pass
-      },
-    )
-
-    if operation == 1 { expect was_in_first_pass == true }
-    if operation == 400 { expect was_in_first_pass == false }  // So no operation was left out.
-    if was_in_first_pass == true {
+    command = prune_with_room_for(if folder == "base" { 4 } else { 3 })
+    (result, was_changed) = change_before_sync(command, most: 400, () => write_protect(folder))
+    if was_changed {
       expect files_in(files(), "base/t1") == before
       if folder == "base" {
         expect result == needs_room_for(5)
@@ -971,11 +985,15 @@ fn rising_costs(last: Int) -> Text {
   List.filled_by(last + 1, time => "{time} {5 * time * (time + 1)}\n").join("")
 }
 
+// Runs a command, which has to remove these checkpoints and change no other file.
+fn check_command(command: Str, expected: CommandResult, removed: [Text]) {
+  left = files_without(removed)
+  expect run_command(command) == expected
+  expect files() == left
+}
+
 fn check_prunes(command: Str, report: Str, removed: [Text]) {
-  var expected = files()
-  expected.retain((path, _) => not is_in_any(path, removed))
-  expect run_command(command) == CommandResult { stdout: report }
-  expect files() == expected
+  check_command(command, CommandResult { stdout: report }, removed)
 }
 
 const stretch_report = """
@@ -1139,8 +1157,7 @@ test "a bad line or an unknown run is refused before the pieces are read" with s
     before = files()
     stall("sims/base/t0/p")
     process = start_command("{each("plan", "prune")} sims --budget 300 base@3.5")
-    expect process.wait_for_exit(1s) == 1
-    expect process.stdout() == "" and process.stderr() == refusal(message).stderr
+    expect result_of(process, 1s) == refusal(message)
     expect files() == before
   })
 }
@@ -1170,15 +1187,15 @@ test "a list that can't be read stops the command, and one that's a link is refu
   })
 }
 
-// Runs the command, and lets `change` act in the pass that follows the first look.
-fn run_and(command: Str, change: fn()) -> CommandResult {
-  process = start_and_stall(command, "sims/base/t4/p", passes: 1)
+// Runs a command on a family that has base/t4, and lets `change` act when this pass gets there.
+fn run_and(command: Str, pass: Pass, change: fn()) -> CommandResult {
+  process = start_and_stall(command, pass)
   change()
   finish(process)
 }
 
 fn run_and_relist(command: Str, list: Str) -> CommandResult {
-  run_and(command, () => write_file("sims/wanted.txt", list))
+  run_and(command, :reading, () => write_file("sims/wanted.txt", list))
 }
 
 test "the list counts as it is at the last look" with scenarios {
@@ -1526,15 +1543,9 @@ test "with no wrong checksum, --quick does the same without reading what goes" (
     sample = add_sample(edit rng, has_wrong_checksums: false)
     full = run_command("plan {sample.request}")
     removed = removed_by(full.stdout)
-    for path in removed {
-      main_host().run_function(() => file_details.chmod(in_family("{path}/p"), 0))
-    }
-
-    var expected = files()
-    expect run_command("plan --quick {sample.request}") == full and files() == expected
-
-    expected.retain((path, _) => not is_in_any(path, removed))
-    expect run_command("prune --quick {sample.request}") == full and files() == expected
+    forbid_reading(removed)
+    check_command("plan --quick {sample.request}", full, [])
+    check_command("prune --quick {sample.request}", full, removed)
   })
 }
 
@@ -1544,14 +1555,13 @@ test "wrong checksums cost a quick prune no newest checkpoint and no longer reco
   on_machine(() => {
     var rng = random.new(seed)
     sample = add_sample(edit rng, has_wrong_checksums: true)
-    var expected = files()
+    before = files()
     full = run_command("plan {sample.request}")
     quick = run_command("plan --quick {sample.request}")
-    expect quick.exit_code == full.exit_code and files() == expected
+    expect quick.exit_code == full.exit_code and files() == before
 
     removed = removed_by(quick.stdout)
-    expected.retain((path, _) => not is_in_any(path, removed))
-    expect run_command("prune --quick {sample.request}") == quick and files() == expected
+    check_command("prune --quick {sample.request}", quick, removed)
     if quick.exit_code != 0 { return }
 
     for own in sample.sound {
@@ -1573,11 +1583,7 @@ test "wrong checksums cost a quick prune no newest checkpoint and no longer reco
 
 // Lets `change` act while a quick command is reading the checkpoints that its first plan relies on.
 fn run_quick_and(command: Str, change: fn()) -> CommandResult {
-  // The first look, a prune's sync and the next look come before that.
-  passes = if command == "prune" { 3 } else { 2 }
-  process = start_and_stall("{command} sims --quick --budget 420", "sims/base/t4/p", passes)
-  change()
-  finish(process)
+  run_and("{command} sims --quick --budget 420", :reading, change)
 }
 
 test "a branch that's made while --quick is reading keeps its branch point" with scenarios {
@@ -1608,7 +1614,7 @@ test "a restart point that's overwritten after --quick has read it is left alone
 
 test "a restart point that can't be read stops a quick prune" with scenarios {
   with_one_run(() => {
-    main_host().run_function(() => file_details.chmod("sims/base/t3/p", 0))
+    forbid_reading(["base/t3"])
     before = files()
     result = run_command("prune sims --quick --budget 300 base@3.5")
     expect result.exit_code == 3 and result.stderr.contains("t3/p") and files() == before
@@ -1657,8 +1663,9 @@ const live_report = """
 test "what's saved during a prune stays, and crowds out no older checkpoint" with scenarios {
   on_machine(() => {
     grow_base(0, 6)
-    command = "prune sims --budget 600 base@0..{each("", " --quick")}"
-    expect run_and(command, () => grow_base(7, 8)) == CommandResult { stdout: live_report }
+    (option, pass): (Str, Pass) = each(("", :reading), (" --quick", :sync))
+    result = run_and("prune sims --budget 600 base@0..{option}", pass, () => grow_base(7, 8))
+    expect result == CommandResult { stdout: live_report }
     for time in [7, 8] { expect files_in(files(), "base/t{time}").size == 2 }
   })
 }
@@ -1735,13 +1742,10 @@ test "whatever is saved, and whenever, a prune does what it would with the simul
     stall("sims/z/last/p")
     process = start_command("prune {sample.request}{if is_quick { " --quick" } else { "" }}")
     wait(1s)
-    (exit_code, saved) = sim.pause_at_file_operation(
+    (result, saved) = sim.pause_at_file_operation(
       1 + rng.below(30 * files().size),
       1m,
-      () => {
-        _ = main_host().edit_disk(disk => disk.stall(none))
-        process.wait_for_exit(1m)
-      },
+      () => finish(process),
       _ => {
         var count = 0
         for number, stage in progress {
@@ -1753,8 +1757,8 @@ test "whatever is saved, and whenever, a prune does what it would with the simul
       },
     )
 
-    report = process.stdout()
-    expect exit_code == 0 and removed_by(report) == removed_by(paused.stdout)
+    report = result.stdout
+    expect result.exit_code == 0 and removed_by(report) == removed_by(paused.stdout)
     expect wanted_rows(report) == wanted_rows(paused.stdout)
     (totals, meanwhile) =
       report.cut_text("\nKeep").1?.cut_text(" Saved meanwhile") else panic("it ends so")
@@ -1774,7 +1778,7 @@ test "whatever is saved, and whenever, a prune does what it would with the simul
 test "what a run reaches during a prune waits, even its first save" with scenarios {
   with_list("new@0..\nbase@3..5", () => {
     write_file("sims/new/log", "")
-    result = run_and("prune sims --budget 300", () => {
+    result = run_and("prune sims --budget 300", :reading, () => {
       grow_base(5, 5)
       write_file("sims/new/costs.txt", "0 0")
       add_tiny_checkpoint("new/t0", 0)
@@ -1787,7 +1791,7 @@ test "what a run reaches during a prune waits, even its first save" with scenari
 
 test "a new branch from a checkpoint that was saved meanwhile is refused" with scenarios {
   with_list("base@3", () => {
-    result = run_and("prune sims --budget 300", () => {
+    result = run_and("prune sims --budget 300", :reading, () => {
       grow_base(5, 5)
       write_file("sims/new/parent.txt", "base/t5")
     })
@@ -1813,14 +1817,13 @@ test "what stays outlasts a power cut, even if it was all just copied in" (seed:
   on_machine(() => {
     var rng = random.new(seed)
     sample = add_sample(edit rng, has_wrong_checksums: true, least_room: 6)
-    main_host().edit_disk(disk => disk.ignores_modes = true)
+    be_root(true)
     copy_in(files().keys().filter(path => path.starts_with("sims/r")))
-    main_host().edit_disk(disk => disk.ignores_modes = false)
+    be_root(false)
 
     arguments = "{sample.request}{if rng.below(2) == 0 { " --quick" } else { "" }}"
     planned = run_command("plan {arguments}")
-    var expected = files()
-    expected.retain((path, _) => not is_in_any(path, removed_by(planned.stdout)))
+    expected = files_without(removed_by(planned.stdout))
     expect run_command("prune {arguments}") == planned
     if planned.exit_code != 0 { return }
 
@@ -1828,8 +1831,6 @@ test "what stays outlasts a power cut, even if it was all just copied in" (seed:
     expect files() == expected
   })
 }
-
-fn forbid_reading_base() { forbid_reading(List.filled_by(5, time => "base/t{time}")) }
 
 test "a slip is refused before any piece is read" with scenarios {
   (arguments, parent, expected) = each(
@@ -1841,7 +1842,7 @@ test "a slip is refused before any piece is read" with scenarios {
 
   with_one_run(() => {
     write_file("sims/hot/parent.txt", parent)
-    forbid_reading_base()
+    forbid_reading(base_checkpoints)
     check_is_refused(
       "{each("plan", "prune")} sims{each("", " --quick")} --budget {arguments}",
       expected,
@@ -1861,7 +1862,7 @@ test "the budget that's named first is for right checksums, and a wrong one rais
 test "the budget that's named first has room for an unsealed checkpoint" with scenarios {
   with_one_run(() => {
     write_file("sims/base/t5/p", "0123456789")
-    forbid_reading_base()
+    forbid_reading(base_checkpoints)
     result = run_command("prune sims --budget 285 base@3.5")
     expect result.exit_code == 1 and result.stderr.contains("takes 286 bytes")
   })
