@@ -1,17 +1,29 @@
-// These tests run the real main on a simulated machine.
+// These tests run the real main on a simulated machine. Their helpers are in commands/helpers/.
 import file_details
 import random
 import sim
 import server/scenarios {
-  CommandResult, HostProcess, check_all_or_nothing, check_concurrent, main_host, power_loss,
-  read_file, start_command, run_command, wait, write_file,
+  CommandResult, check_all_or_nothing, check_concurrent, main_host, power_loss, read_file,
+  run_command, start_command, wait, write_file,
+}
+import ./commands/helpers/fixtures {
+  add_branch, add_checkpoint, add_sample, add_tiny_checkpoint, base_checkpoints, corrupt,
+  digits_piece, expected_report, grow_base, request, rising_costs, stretch_report, victims,
+  with_family, with_list, with_one_run, with_small_family,
+}
+import ./commands/helpers/machine {
+  be_root, changes_tried, files, files_in, files_without, forbid_reading, in_family, is_in_any,
+  write_protect,
+}
+import ./commands/helpers/meddling { Meddling, run_with }
+import ./commands/helpers/outcomes {
+  check_command, check_is_refused, check_prunes, needs_room_for, refusal, removed_by, wanted_rows,
+}
+import ./commands/helpers/timing {
+  Pass, change_before_sync, finish, result_of, run_and, stall, start_and_stall,
 }
 
-fn on_machine(scene: fn()) { scenarios.run(main, autostart: false, scene) }
-
-fn refusal(message: Str) -> CommandResult {
-  CommandResult { exit_code: 1, stderr: "winnow: {message}\n" }
-}
+pub fn on_machine(scene: fn()) { scenarios.run(main, autostart: false, scene) }
 
 const abc_digest = "ba7816bf8f01cfea414140de5dae2223b00361a396177a9cb410ff61f20015ad"
 
@@ -61,49 +73,6 @@ test "of two seals at once, one wins" with scenarios {
   })
 }
 
-// Each checkpoint takes a little over 2,000 bytes, with its manifest.
-fn add_checkpoint(path: Str, time: Int) {
-  for piece in ["p0", "p1"] { write_file("sims/{path}/{piece}", "{time}".repeat(1000)) }
-  expect run_command("seal sims/{path} --time {time} --pieces 2").exit_code == 0
-}
-
-// `hot` branches from base/t2, and base/t3 is damaged.
-fn with_family(scene: fn()) {
-  on_machine(() => {
-    write_file("sims/base/costs.txt", "0 0\n1 1\n2 4\n3 20\n4 100\n5 400\n")
-    for time in 0..=5 { add_checkpoint("base/t{time}", time) }
-    write_file("sims/base/t3/p1", "x".repeat(1000))
-    write_file("sims/hot/parent.txt", "base/t2\n")
-    write_file("sims/hot/costs.txt", "2 0\n3 30\n4 200\n")
-    for time in 3..=4 { add_checkpoint("hot/t{time}", time) }
-    scene()
-  })
-}
-
-const request = "sims --budget 10k base@3.5 base@4.5 hot@3.5"
-
-// Three checkpoints must stay, and there's room for a fourth. Without base/t4, base@4.5 would cost
-// 250 - 4 hours.
-const expected_report = """
-  action  checkpoint  time    size  note
-  remove  base/t0        0  2.3 kB
-  remove  base/t1        1  2.3 kB
-  keep    base/t2        2  2.3 kB  branch point; restart point
-  remove  base/t3        3  2.3 kB  damaged: p1 has the wrong checksum
-  keep    base/t4        4  2.3 kB  restart point
-  keep    base/t5        5  2.3 kB  newest
-  remove  hot/t3         3  2.3 kB
-  keep    hot/t4         4  2.3 kB  newest
-
-  wanted    restart from  core-hours
-  base@3.5  base/t2            56.00
-  base@4.5  base/t4           150.00
-  hot@3.5   base/t2           115.00
-
-  Keep 4 (9.2 kB of 10.0 kB) and remove 4 (9.2 kB). The longest recomputation is 150.00 core-hours.
-
-  """
-
 test "plan prints the survivors and each moment's restart, and removes nothing" with scenarios {
   with_family(() => {
     expect run_command("plan {request}") == CommandResult { stdout: expected_report }
@@ -134,20 +103,6 @@ test "plan checks its arguments" with scenarios {
     expect run_command("plan sims {arguments}").exit_code == 2
   })
 }
-
-fn files() -> Map<Text, List<u8>> { main_host().edit_disk(disk => disk.files) }
-
-fn is_in_any(path: Str, checkpoints: [Text]) -> Bool {
-  checkpoints.any(checkpoint => path.starts_with("sims/{checkpoint}/"))
-}
-
-fn files_without(checkpoints: [Text]) -> Map<Text, List<u8>> {
-  var left = files()
-  left.retain((path, _) => not is_in_any(path, checkpoints))
-  left
-}
-
-const victims: List<Text> = ["base/t0", "base/t1", "base/t3", "hot/t3"]
 
 test "prune deletes what the plan names, and nothing else" with scenarios {
   with_family(() => {
@@ -228,59 +183,7 @@ test "prune works on a full disk" with scenarios {
   })
 }
 
-// Root isn't bound by the files' modes.
-fn be_root(is_root: Bool) { main_host().edit_disk(disk => disk.ignores_modes = is_root) }
-
-fn write_protect(path: Str) {
-  main_host().run_function(() => file_details.chmod(in_family(path), 0o555))
-}
-
 fn retired_file_count() -> Int { files().count((path, _) => path.contains("/.removing-")) }
-
-// Holds up calls on this file, and lets those on any other go on.
-fn stall(path: Text) { expect main_host().edit_disk(disk => disk.stall(path)) }
-
-// Each of these goes over the checkpoints' pieces in order.
-type Pass = first_look | reading | sync | last_look
-
-// Lists a command's passes, up to the end of its first reading or its first plan, whichever is
-// later.
-fn passes_of(command: Str) -> List<Pass> {
-  passes: List<Pass> = if command.contains("--quick") {
-    [:first_look, :sync, :last_look, :reading]
-  } else {
-    [:first_look, :reading, :sync, :last_look]
-  }
-
-  passes.filter(pass => pass != :sync or command.starts_with("prune"))
-}
-
-// Starts a command, and holds it up when this pass gets to the last checkpoint's piece.
-fn start_and_stall(command: Str, pass: Pass, last_piece: Text = "sims/base/t4/p") -> HostProcess {
-  earlier_passes = passes_of(command).find(pass) else panic("the command has that pass")
-  stall(last_piece)
-  process = start_command(command)
-  wait(1s)
-  for _ in 0..earlier_passes {
-    for path in ["sims/base/t0", last_piece] {
-      stall(path)
-      wait(1s)
-    }
-  }
-
-  process
-}
-
-fn result_of(process: HostProcess, limit: Duration) -> CommandResult {
-  exit_code = process.wait_for_exit(limit) else panic("it ends")
-  CommandResult { exit_code, stdout: process.stdout(), stderr: process.stderr() }
-}
-
-// Lets a stalled command go on to its end.
-fn finish(process: HostProcess) -> CommandResult {
-  _ = main_host().edit_disk(disk => disk.stall(none))
-  result_of(process, 1m)
-}
 
 // Prunes, and write-protects these folders too late for the plan.
 fn prune_and_protect_late(folders: [Text]) -> CommandResult {
@@ -337,12 +240,6 @@ test "a quick prune takes turns with another too" with scenarios {
       "locked",
     ])
   })
-}
-
-fn files_in(all: Map<Text, List<u8>>, checkpoint: Text) -> Map<Text, List<u8>> {
-  var inside = copy all
-  inside.retain((path, _) => is_in_any(path, [checkpoint]))
-  inside
 }
 
 // Only the victims may be gone, and each of them is either gone or as it was.
@@ -444,30 +341,6 @@ test "a piece overwritten after it was read doesn't cost its run the one before"
   })
 }
 
-fn changes_tried() -> Int { main_host().edit_disk(disk => disk.changes_tried) }
-
-// Runs the test once for each of a prune's first `most` file operations, and lets `change` act just
-// before that one, unless the sync has begun. Returns the result, and whether it did act.
-fn change_before_sync(command: Str, most: Int, change: fn()) -> (CommandResult, Bool) {
-  at_start = changes_tried()
-  operation = each(1..=most)
-  (result, was_changed) = sim.pause_at_file_operation(
-    operation,
-    1m,
-    () => run_command(command),
-    _ => {
-      // A prune's first change to the disk is its sync.
-      is_before_sync = changes_tried() == at_start
-      if is_before_sync { change() }
-      is_before_sync
-    },
-  )
-
-  if operation == 1 { expect was_changed == true }
-  if operation == most { expect was_changed == false }  // So no operation was left out.
-  (result, was_changed == true)
-}
-
 test "a piece that's overwritten at any point before the sync is noticed" with scenarios {
   set_time_limit(120s)
   with_family(() => {
@@ -488,71 +361,6 @@ test "the space is freed even if nobody reads the report" with scenarios {
     expect process.wait_for_exit(1m) == 3
     expect files().all((path, _) => not is_in_any(path, victims) and not path.contains(".removing"))
   })
-}
-
-// What another program does to the family.
-type Meddling =
-  | move(from: Text, to: Text)
-  | start_afresh(Text)  // moves a folder aside, and makes an empty one in its place
-  | swap(Text, Text)
-  | cut_short(Text)
-  | delete(Text)
-  | archive(Text)  // moves it out of the family, and leaves a link
-  | replace_with_file(Text)
-  | replace_with_folder(Text)
-
-fn in_family(path: Str) -> Path {
-  family: Path = "sims"
-  family.inside(path) else panic("it's a plain path")
-}
-
-fn Meddling.apply(self) {
-  match self {
-    :move(from, to) => io.rename(in_family(from), in_family(to))
-    :start_afresh(path) => {
-      io.rename(in_family(path), in_family("{path}.old"))
-      io.make_folders(in_family(path))
-    }
-    :swap(one, other) => expect io.swap(in_family(one), in_family(other))
-    :cut_short(path) => io.open_to_write(in_family(path)).resize(1)
-    :delete(path) => io.remove_tree(in_family(path))
-    :archive(path) => {
-      io.rename(in_family(path), "archived")
-      file_details.make_symlink("/here/archived", in_family(path))
-    }
-    :replace_with_file(path) => {
-      io.remove_tree(in_family(path))
-      io.save(in_family(path), "")
-    }
-    :replace_with_folder(path) => {
-      io.remove_tree(in_family(path))
-      io.make_folders(in_family(path))
-    }
-  }
-}
-
-// `hot` branches from base/t2. A small family keeps the number of file operations down.
-fn with_small_family(scene: fn()) {
-  on_machine(() => {
-    write_file("sims/base/costs.txt", "0 0\n9 9\n")
-    for time in 0..=3 { add_checkpoint("base/t{time}", time) }
-    write_file("sims/hot/parent.txt", "base/t2\n")
-    scene()
-  })
-}
-
-// Runs the test once for each file operation of the command, and meddles just before that one.
-fn run_with(meddling: Meddling, command: Str) -> CommandResult {
-  operation = each(1..=650)
-  (result, meddled) = sim.pause_at_file_operation(
-    operation,
-    1m,
-    () => run_command(command),
-    _ => main_host().run_function(() => meddling.apply()),
-  )
-
-  if operation == 650 { expect meddled is none }  // So no operation was left out.
-  result
 }
 
 test "a new branch that's renamed during a prune keeps its branch point" with scenarios {
@@ -647,36 +455,9 @@ test "a seal is refused if a piece is cut short as it's read" with scenarios {
   })
 }
 
-const digits_piece = `{"name": "p", "size": 10, "sha256": `
-  + `"84d89877f0d4041efb6bf91a16f0248f2fd573e6af05c19f96bedb9f882f7882"}`
-
-// It takes 138 bytes, with a manifest as a simulation might write it.
-fn add_tiny_checkpoint(path: Str, time: Int) {
-  write_file("sims/{path}/p", "0123456789")
-  write_file("sims/{path}/checkpoint.json", "\{\"time\": {time}, \"pieces\": [{digits_piece}]}")
-}
-
-fn with_one_run(scene: fn()) {
-  on_machine(() => {
-    write_file("sims/base/costs.txt", "0 0\n1 1\n2 4\n3 20\n4 100\n")
-    for time in 0..=4 { add_tiny_checkpoint("base/t{time}", time) }
-    scene()
-  })
-}
-
-const base_checkpoints: List<Text> = ["base/t0", "base/t1", "base/t2", "base/t3", "base/t4"]
-
-fn add_branch(folder: Str) {
-  write_file("sims/{folder}/costs.txt", "2 0\n3 30\n")
-  write_file("sims/{folder}/parent.txt", "base/t2\n")
-  add_tiny_checkpoint("{folder}/t3", 3)
-}
-
 fn misplaced(path: Str) -> CommandResult {
   refusal("{path} is misplaced: only RUN/parent.txt protects a branch point")
 }
-
-fn check_is_refused(command: Str, expected: CommandResult) { check_command(command, expected, []) }
 
 test "a branch in the wrong folder is refused" with scenarios {
   with_one_run(() => {
@@ -838,13 +619,6 @@ fn with_one_run_as_anyone(scene: fn()) {
 
 fn prune_with_room_for(count: Int) -> Text { "prune sims --budget {138 * count} base@3.5" }
 
-fn needs_room_for(count: Int) -> CommandResult {
-  refusal(
-    "the budget is too small: what must stay, with a restart point for each wanted moment, "
-      + "takes {138 * count} bytes ({138 * count} B)"
-  )
-}
-
 // Prunes, and checks the report's rows that say keep, its cost, and that just those are on the
 // disk.
 fn check_keeps(room: Int, kept: [(Str, Str)], hours: Str) {
@@ -974,47 +748,6 @@ test "protection that's added at any point before the sync counts" with scenario
   })
 }
 
-// Writes the costs of `base` up to its last time, and a checkpoint at each time from `first`.
-fn grow_base(first: Int, last: Int) {
-  write_file("sims/base/costs.txt", rising_costs(last))
-  for time in first..=last { add_tiny_checkpoint("base/t{time}", time) }
-}
-
-// Each unit of time costs 10 hours more than the one before.
-fn rising_costs(last: Int) -> Text {
-  List.filled_by(last + 1, time => "{time} {5 * time * (time + 1)}\n").join("")
-}
-
-// Runs a command, which has to remove these checkpoints and change no other file.
-fn check_command(command: Str, expected: CommandResult, removed: [Text]) {
-  left = files_without(removed)
-  expect run_command(command) == expected
-  expect files() == left
-}
-
-fn check_prunes(command: Str, report: Str, removed: [Text]) {
-  check_command(command, CommandResult { stdout: report }, removed)
-}
-
-const stretch_report = """
-  action  checkpoint  time   size  note
-  keep    base/t0        0  138 B  restart point
-  remove  base/t1        1  138 B
-  remove  base/t2        2  138 B
-  keep    base/t3        3  138 B  restart point
-  remove  base/t4        4  138 B
-  keep    base/t5        5  138 B  restart point
-  keep    base/t6        6  138 B  newest
-
-  wanted       restart from  core-hours
-  base@0.5..3  base/t0            60.00
-  base@3..5    base/t3            90.00
-  base@5..6    base/t5            60.00
-
-  Keep 4 (552 B of 600 B) and remove 3 (414 B). The longest recomputation is 90.00 core-hours.
-
-  """
-
 test "a stretch is cut into parts, of which the longest is as short as it can be" with scenarios {
   on_machine(() => {
     grow_base(0, 6)
@@ -1082,20 +815,6 @@ test "a bad stretch is a mistake in the command line" with scenarios {
     result = run_command("prune sims --budget 300 base@{each("0...5", "..3", "3..1")}")
     expect result.exit_code == 2 and result.stdout == "" and files() == before
   })
-}
-
-fn with_list(list: Str, scene: fn()) {
-  on_machine(() => {
-    grow_base(0, 4)
-    write_file("sims/wanted.txt", list)
-    scene()
-  })
-}
-
-// Returns the report's rows for what's wanted, each with single spaces.
-fn wanted_rows(report: Str) -> List<Text> {
-  [_, table, _] = report.split_text("\n\n").list() else panic("a report has three sections")
-  table.lines()[1..].map(line => line.words().list().join(" "))
 }
 
 test "a list alone does what the command line would, and takes none of the budget" with scenarios {
@@ -1185,13 +904,6 @@ test "a list that can't be read stops the command, and one that's a link is refu
     expect result.exit_code == exit_code and result.stderr.contains("wanted.txt")
     expect result.stdout == "" and files() == before
   })
-}
-
-// Runs a command on a family that has base/t4, and lets `change` act when this pass gets there.
-fn run_and(command: Str, pass: Pass, change: fn()) -> CommandResult {
-  process = start_and_stall(command, pass)
-  change()
-  finish(process)
 }
 
 fn run_and_relist(command: Str, list: Str) -> CommandResult {
@@ -1368,9 +1080,6 @@ test "a quick plan serves the command line and the list, and changes no file" wi
   })
 }
 
-// The piece keeps its size, so only its digest shows the damage.
-fn corrupt(path: Str) { write_file("sims/{path}/p", "0123456780") }
-
 const unnoticed_report = """
   action  checkpoint  time   size  note
   remove  base/t0        0  138 B
@@ -1485,54 +1194,6 @@ test "a quick prune doesn't give up a run's newest complete checkpoint for a cor
     full = run_command("plan sims --budget 414 base@0").stdout
     expect full.contains("keep    base/t3        3  138 B  newest\n")
     check_prunes("prune sims --quick --budget 414 base@0", full, ["base/t1", "base/t2"])
-  })
-}
-
-// `sound` has each run's complete checkpoints, earliest first.
-data Sample { request: Text, sound: List<List<Text>> }
-
-// Writes up to three runs, with some damage, a list, and entries for the command line. Two
-// checkpoints may have the same time.
-fn add_sample(edit rng: random.Rng, has_wrong_checksums: Bool, least_room: Int = 2) -> Sample {
-  var sound = List<List<Text>>(), points = List<(Text, Int)>(), entries = List<Text>()
-  for number in 0..1 + rng.below(3) {
-    var time = 0, own = List<Text>()
-    if rng.choice(points) is some((parent, forked)) {
-      write_file("sims/r{number}/parent.txt", parent)
-      time = forked
-    }
-
-    write_file("sims/r{number}/costs.txt", rising_costs(30))
-    for index in 0..2 + rng.below(5) {
-      path = "r{number}/c{index}"
-      add_tiny_checkpoint(path, time)
-      match if points.is_empty() { 9 } else { rng.below(10) } {
-        0 => write_file("sims/{path}/p", "01234")
-        1..=3 if has_wrong_checksums => corrupt(path)
-        else => own.push(path)
-      }
-
-      if rng.below(12) == 0 { write_protect(path) }
-      points.push((path, time))
-      time += min(rng.below(5), 1)
-    }
-
-    from = rng.below(time + 1)
-    entries.push(if rng.below(2) == 0 { "r{number}@{from}.5" } else { "r{number}@{from}..{time}" })
-    sound.push(own)
-  }
-
-  write_file("sims/wanted.txt", entries[1..].join("\n"))
-  Sample {
-    request: "sims --budget {139 * (least_room + rng.below(points.size))} {entries[0]}",
-    sound,
-  }
-}
-
-fn removed_by(report: Str) -> List<Text> {
-  report.lines().filter_map(line => {
-    ["remove", path, ..] = line.words().list() else return none
-    Text(path)
   })
 }
 
@@ -1697,13 +1358,6 @@ fn Progress.go_on(self, run: Str, third: Str) -> Int {
   add_tiny_checkpoint("{run}/later", 32)
   write_file("sims/{run}/{third}/p", "012")
   if self == :not_begun { 3 } else { 2 }
-}
-
-// Makes a command fail if it reads one of these checkpoints' pieces.
-fn forbid_reading(checkpoints: [Text]) {
-  for path in checkpoints {
-    main_host().run_function(() => file_details.chmod(in_family("{path}/p"), 0))
-  }
 }
 
 // Lists the checkpoints that a report calls neither newest nor a restart point.
