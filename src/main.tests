@@ -1,10 +1,11 @@
-// These tests run the real main on a simulated machine. Their helpers are in commands/helpers/.
+// These tests run the real main on a simulated machine. Most are in commands/, with a file for each
+// subject, and the helpers that they share are in commands/helpers/.
 import file_details
 import random
 import sim
 import server/scenarios {
-  CommandResult, check_all_or_nothing, check_concurrent, main_host, power_loss, read_file,
-  run_command, start_command, wait, write_file,
+  CommandResult, check_concurrent, main_host, power_loss, read_file, run_command, start_command,
+  wait, write_file,
 }
 import ./commands/helpers/fixtures {
   add_branch, add_checkpoint, add_sample, add_tiny_checkpoint, base_checkpoints, corrupt,
@@ -25,77 +26,6 @@ import ./commands/helpers/timing {
 
 pub fn on_machine(scene: fn()) { scenarios.run(main, autostart: false, scene) }
 
-const abc_digest = "ba7816bf8f01cfea414140de5dae2223b00361a396177a9cb410ff61f20015ad"
-
-test "seal records each piece's size and digest" with scenarios {
-  on_machine(() => {
-    write_file("c/gas/p0", "abc")
-    expect run_command("seal c --time 1.5 --pieces 1") == CommandResult {}
-    expect read_file("c/checkpoint.json")?.words().list().join("")
-      == `{"time":1.5,"pieces":[{"name":"gas/p0","size":3,"sha256":"` + abc_digest + `"}]}`
-  })
-}
-
-test "seal refuses a checkpoint that lacks a piece, or is already sealed" with scenarios {
-  on_machine(() => {
-    write_file("c/p0", "abc")
-    expect run_command("seal c --time 1 --pieces 2")
-      == refusal("can't seal the checkpoint: it has 1 piece, not 2")
-    expect run_command("seal c --time 1 --pieces 1").exit_code == 0
-    expect run_command("seal c --time 1 --pieces 1")
-      == refusal("can't seal the checkpoint: it's already sealed")
-  })
-}
-
-test "seal checks its arguments" with scenarios {
-  on_machine(() => {
-    write_file("c/p0", "abc")
-    options = each("--time inf --pieces 1", "--time 1 --pieces 0", "--time 1", "--pieces 1")
-    expect run_command("seal c {options}").exit_code == 2
-    expect run_command("seal x --time 1 --pieces 1")
-      == CommandResult { exit_code: 3, stderr: "winnow: x: no such file or folder\n" }
-  })
-}
-
-test "whatever fails, a seal is whole or absent" with scenarios {
-  on_machine(() => {
-    write_file("c/p0", "abc")
-    check_all_or_nothing("seal c --time 1 --pieces 1")
-  })
-}
-
-test "of two seals at once, one wins" with scenarios {
-  on_machine(() => {
-    write_file("c/p0", "abc")
-    check_concurrent("seal c --time 1 --pieces 1", "seal c --time 2 --pieces 1", busy: [
-      "busy", "changed", "exists", "not 1",
-    ])
-  })
-}
-
-test "plan prints the survivors and each moment's restart, and removes nothing" with scenarios {
-  with_family(() => {
-    expect run_command("plan {request}") == CommandResult { stdout: expected_report }
-    expect read_file("sims/base/t0/p0") is not none
-  })
-}
-
-test "a request that can't be met is refused, with the reason" with scenarios {
-  with_family(() => {
-    expect run_command("plan sims --budget 1k base@4") == refusal(
-      "the budget is too small: what must stay, with a restart point for each wanted moment, "
-        + "takes 6918 bytes (6.9 kB)"
-    )
-    expect run_command("plan sims --budget 1T warm@4") == refusal("there's no run named warm")
-    expect run_command("plan sims --budget 1T hot@9")
-      == refusal("hot/costs.txt doesn't cover time 9")
-
-    write_file("sims/base/t0/p0", "")
-    expect run_command("plan sims --budget 1T hot@0.5")
-      == refusal("hot@0.5 has no complete checkpoint in its past")
-  })
-}
-
 test "plan checks its arguments" with scenarios {
   on_machine(() => {
     write_file("sims/a/costs.txt", "")
@@ -103,87 +33,6 @@ test "plan checks its arguments" with scenarios {
     expect run_command("plan sims {arguments}").exit_code == 2
   })
 }
-
-test "prune deletes what the plan names, and nothing else" with scenarios {
-  with_family(() => {
-    write_file("sims/base/run.log", "step 1")
-    check_prunes("prune {request}", expected_report, victims)
-
-    expected = files()
-    again = run_command("prune {request}")
-    expect again.stdout.contains("remove 0 (0 B). The longest recomputation is 150.00")
-    expect files() == expected
-  })
-}
-
-test "the sweep takes a leftover, but no name that only looks like one" with scenarios {
-  with_family(() => {
-    for ending in ["notes", "", "-", "12.bak", "12 ", "v2", "+12", "012", "9".repeat(20)] {
-      write_file("sims/base/.removing-{ending}/mine", "keep this")
-    }
-
-    write_file("sims/.removing-12/mine", "keep this")
-    expected = files()
-
-    // An inode number with its top bit set is negative.
-    for inode in [0, 12, -12] { write_file("sims/base/.removing-{inode}/p0", "") }
-    expect run_command("prune sims --budget 1T base@4").exit_code == 0
-    expect files() == expected
-  })
-}
-
-test "a leftover that's numbered like a checkpoint's inode doesn't get in its way" with scenarios {
-  with_family(() => {
-    stat = main_host().run_function(() => io.stat("sims/base/t0")) else panic("it exists")
-    write_file("sims/base/.removing-{stat.inode}/p0", "")
-    expect run_command("prune {request}") == CommandResult { stdout: expected_report }
-  })
-}
-
-test "whichever numbers the leftovers have, a prune does the same" (seed: u32) with scenarios {
-  with_family(() => {
-    expected = files_without(victims)
-    var rng = random.new(seed)
-
-    // The simulated disk counts its inodes from 0, so these cover the family's.
-    for number in 0..60 {
-      if rng.below(2) == 0 { write_file("sims/base/.removing-{number}/p0", "") }
-    }
-
-    expect run_command("prune {request}") == CommandResult { stdout: expected_report }
-    expect files() == expected
-  })
-}
-
-test "a prune that's refused, or has room for everything, deletes nothing" with scenarios {
-  with_family(() => {
-    before = files()
-    expect run_command("prune sims --budget 6917 base@4").exit_code == 1
-    expect run_command("prune sims --budget 1T base@4").exit_code == 0
-    write_file("sims/hot/parent.txt", "base/t22")
-    expect run_command("prune {request}")
-      == refusal("hot branches from base/t22, which doesn't exist")
-    write_file("sims/hot/parent.txt", "base/t2\n")
-    expect files() == before
-  })
-}
-
-test "an unsealed checkpoint stays, and counts toward the budget" with scenarios {
-  with_family(() => {
-    write_file("sims/base/t6/p0", "6".repeat(1000))
-    expect run_command("prune {request}").stdout.contains("Keep 4 (7.9 kB of 10.0 kB)")
-    expect read_file("sims/base/t6/p0") is not none
-  })
-}
-
-test "prune works on a full disk" with scenarios {
-  with_family(() => {
-    main_host().edit_disk(disk => disk.free_bytes = 0)
-    expect run_command("prune {request}") == CommandResult { stdout: expected_report }
-  })
-}
-
-fn retired_file_count() -> Int { files().count((path, _) => path.contains("/.removing-")) }
 
 // Prunes, and write-protects these folders too late for the plan.
 fn prune_and_protect_late(folders: [Text]) -> CommandResult {
@@ -194,22 +43,6 @@ fn prune_and_protect_late(folders: [Text]) -> CommandResult {
   wait(1s)
   for folder in folders { write_protect(folder) }
   finish(process)
-}
-
-test "a leftover that can't be deleted doesn't keep the others' space from being freed"
-    with scenarios {
-  with_family(() => {
-    leftovers: List<Text> = ["base/.removing--1", "base/.removing-99", "hot/.removing--1"]
-    stuck = leftovers.filter(_ => each(false, true))
-    for path in leftovers { write_file("sims/{path}/p0", "") }
-    for path in stuck { write_protect(path) }
-
-    result = run_command("prune {request}")
-    expect result.exit_code == if stuck.is_empty() { 0 } else { 3 }
-    expect retired_file_count() == stuck.size
-    expect files().all((path, _) => not is_in_any(path, victims))
-    expect result.stdout == expected_report
-  })
 }
 
 test "what's protected too late for the plan stays, and the rest is removed and reported"
@@ -354,15 +187,6 @@ test "a piece that's overwritten at any point before the sync is noticed" with s
   })
 }
 
-test "the space is freed even if nobody reads the report" with scenarios {
-  with_family(() => {
-    process = start_command("prune {request}")
-    process.close_output()
-    expect process.wait_for_exit(1m) == 3
-    expect files().all((path, _) => not is_in_any(path, victims) and not path.contains(".removing"))
-  })
-}
-
 test "a new branch that's renamed during a prune keeps its branch point" with scenarios {
   set_time_limit(120s)
   with_small_family(() => {
@@ -443,15 +267,6 @@ test "whenever a run is moved or deleted, a prune still makes its plan" with sce
   with_small_family(() => {
     result = run_with(each(:move("hot", "z"), :delete("hot")), "prune sims --budget 1T base@3")
     expect result.stdout.contains("base@3  base/t3")
-  })
-}
-
-test "a seal is refused if a piece is cut short as it's read" with scenarios {
-  on_machine(() => {
-    write_file("sims/c/p0", "abc")
-    result = run_with(:cut_short("c/p0"), "seal sims/c --time 1 --pieces 1")
-    expect result == CommandResult {}
-      or result == refusal("can't seal the checkpoint: it changed while it was being read")
   })
 }
 
@@ -1637,181 +1452,5 @@ test "branches that share a past each get their own rows for it" with scenarios 
     check_prunes("prune sims --budget 1000 b0@0.. b1@0..", shared_past_report, [
       "b1/t5", "base/t1", "base/t2",
     ])
-  })
-}
-
-const suite_report = """
-  action  checkpoint  time   size  note
-  keep    r0/t0          0  138 B  restart point
-  remove  r0/t1          1  138 B
-  keep    r0/t2          2  138 B  restart point
-  keep    r0/t3          3  138 B  newest
-  keep    r1/t0          0  138 B  restart point
-  keep    r1/t1          1  138 B  restart point
-  keep    r1/t2          2  138 B  restart point
-  keep    r1/t3          3  138 B  newest
-  keep    r2/t0          0  138 B  restart point
-  remove  r2/t1          1  138 B
-  remove  r2/t2          2  138 B
-  keep    r2/t3          3  138 B  newest
-
-  wanted   restart from  core-hours
-  r0@0..2  r0/t0              25.00
-  r0@2..3  r0/t2              22.00
-  r1@0..1  r1/t0              30.00
-  r1@1..2  r1/t1              32.00
-  r1@2..3  r1/t2              33.00
-  r2@0..3  r2/t0              21.00
-
-  Keep 9 (1.2 kB of 1.3 kB) and remove 3 (414 B). The longest recomputation is 33.00 core-hours.
-
-  """
-
-test "separate runs share one budget, and the costliest gets the most" with scenarios {
-  on_machine(() => {
-    write_file("sims/r0/costs.txt", "0 0\n1 10\n2 25\n3 47\n")
-    write_file("sims/r1/costs.txt", "0 0\n1 30\n2 62\n3 95\n")
-    write_file("sims/r2/costs.txt", "0 0\n1 5\n2 12\n3 21\n")
-    for number in 0..3 {
-      for time in 0..=3 { add_tiny_checkpoint("r{number}/t{time}", time) }
-    }
-
-    check_prunes("plan sims --quick --budget 1300 r0@0.. r1@0.. r2@0..", suite_report, [])
-  })
-}
-
-const sealed_report = """
-  action  checkpoint  time   size  note
-  remove  base/t0        0  138 B
-  keep    base/t1        1  138 B  restart point
-  keep    base/t2        2  177 B  newest
-
-  wanted    restart from  core-hours
-  base@1.5  base/t1             1.50
-
-  Keep 2 (315 B of 400 B) and remove 1 (138 B). The longest recomputation is 1.50 core-hours.
-
-  """
-
-test "a checkpoint keeps its first seal, and a prune goes by that" with scenarios {
-  on_machine(() => {
-    write_file("sims/base/costs.txt", "0 0\n1 1\n2 4\n")
-    for time in 0..=1 { add_tiny_checkpoint("base/t{time}", time) }
-    write_file("sims/base/t2/p", "0123456789")
-    expect run_command("seal sims/base/t2 --time 2 --pieces 1") == CommandResult {}
-    expect read_file("sims/base/t2/checkpoint.json")?.words().list().join("")
-      == `{"time":2,"pieces":[` + digits_piece.replace(" ", "") + "]}"
-
-    check_is_refused(
-      "seal sims/base/t2 --time 1 --pieces 1",
-      refusal("can't seal the checkpoint: it's already sealed"),
-    )
-    check_prunes("prune sims --budget 400 base@1.5", sealed_report, ["base/t0"])
-  })
-}
-
-const left_alone_report = """
-  action  checkpoint  time   size  note
-  remove  base/t0        0  138 B
-  keep    base/t1        1  142 B  left alone; notes.txt isn't in its manifest
-  keep    base/t2        2  138 B  restart point
-  remove  base/t3        3  138 B
-  keep    base/t4        4  138 B  newest
-  keep    base/t4b       4  138 B  newest
-  keep    base/t5        ?  460 B  left alone; not sealed
-
-  wanted    restart from  core-hours
-  base@2.5  base/t2             8.00
-
-  Keep 5 (1.0 kB of 1.0 kB) and remove 2 (276 B). The longest recomputation is 8.00 core-hours.
-
-  """
-
-test "an unlisted file, a missing seal or a tie for newest keeps a checkpoint" with scenarios {
-  with_one_run(() => {
-    write_file("sims/base/t1/notes.txt", "mine")
-    write_file("sims/base/t5/p", "0123456789".repeat(46))
-    add_tiny_checkpoint("base/t4b", 4)
-    check_prunes("prune sims --budget 1KiB base@2.5", left_alone_report, ["base/t0", "base/t3"])
-  })
-}
-
-const spare_room_report = """
-  action  checkpoint  time   size  note
-  keep    base/t0        0  138 B
-  keep    base/t1        1  128 B  damaged: p is missing
-  remove  base/t2        2  138 B
-  remove  base/t3        3  138 B
-  keep    base/t4        4  138 B
-  keep    base/t5        5  138 B  restart point
-  keep    base/t6        6  138 B  newest
-
-  wanted    restart from  core-hours
-  base@5.5  base/t5           300.00
-
-  Keep 5 (680 B of 680 B) and remove 2 (276 B). The longest recomputation is 300.00 core-hours.
-
-  """
-
-test "spare room goes to complete checkpoints, and what's left to a damaged one" with scenarios {
-  on_machine(() => {
-    write_file("sims/base/costs.txt", "0 0\n1 1\n2 4\n3 20\n4 100\n5 400\n6 1000\n")
-    for time in 0..=6 { add_tiny_checkpoint("base/t{time}", time) }
-    main_host().run_function(() => io.remove("sims/base/t1/p"))
-    check_prunes("prune sims --budget 680 base@5.5", spare_room_report, ["base/t2", "base/t3"])
-  })
-}
-
-const tie_report = """
-  action  checkpoint  time   size  note
-  keep    a/t0           0  138 B  restart point
-  remove  a/t1           1  138 B
-  keep    a/t3           3  138 B  newest
-  keep    b/t0           0  138 B  restart point
-  keep    b/t1           1  138 B  restart point
-  keep    b/t3           3  138 B  newest
-
-  wanted  restart from  core-hours
-  b@2     b/t1               99.00
-  a@2     a/t0              100.00
-  a@0     a/t0                0.00
-  b@0     b/t0                0.00
-
-  Keep 5 (690 B of 700 B) and remove 1 (138 B). The longest recomputation is 100.00 core-hours.
-
-  """
-
-test "a tie goes to the entry that's named first, even if the other would gain more"
-    with scenarios {
-  on_machine(() => {
-    for (run, hours) in [("a", 99), ("b", 1)] {
-      write_file("sims/{run}/costs.txt", "0 0\n1 {hours}\n2 100\n3 150\n")
-      for time in [0, 1, 3] { add_tiny_checkpoint("{run}/t{time}", time) }
-    }
-
-    check_prunes("plan sims --budget 700 b@2 a@2 a@0 b@0", tie_report, [])
-  })
-}
-
-test "runs that branch from each other are refused" with scenarios {
-  on_machine(() => {
-    for (run, costs, parent) in [("a", "0 0\n1 1\n2 4\n", "b"), ("b", "1 1\n2 4\n", "a")] {
-      write_file("sims/{run}/costs.txt", costs)
-      write_file("sims/{run}/parent.txt", "{parent}/t1\n")
-      for time in 1..=2 { add_tiny_checkpoint("{run}/t{time}", time) }
-    }
-
-    check_is_refused("prune sims --budget 1G a@2", refusal("the parents of a go round in a circle"))
-  })
-}
-
-test "a cost that falls is refused, with its line" with scenarios {
-  on_machine(() => {
-    write_file("sims/base/costs.txt", "0 0\n1 10\n2 4\n")
-    for time in 0..=2 { add_tiny_checkpoint("base/t{time}", time) }
-    check_is_refused(
-      "prune sims --budget 300 base@1",
-      refusal("base/costs.txt, line 3: core-hours are a running total, so they can't fall"),
-    )
   })
 }
