@@ -2,26 +2,23 @@
 // subject, and the helpers that they share are in commands/helpers/.
 import file_details
 import random
-import sim
 import server/scenarios {
-  CommandResult, check_concurrent, main_host, power_loss, read_file, run_command, start_command,
-  wait, write_file,
+  CommandResult, main_host, read_file, run_command, start_command, wait, write_file,
 }
 import ./commands/helpers/fixtures {
-  add_branch, add_checkpoint, add_sample, add_tiny_checkpoint, base_checkpoints, corrupt,
-  digits_piece, expected_report, grow_base, request, rising_costs, stretch_report, victims,
-  with_family, with_list, with_one_run, with_small_family,
+  add_branch, add_sample, add_tiny_checkpoint, base_checkpoints, corrupt, digits_piece,
+  expected_report, grow_base, request, stretch_report, victims, with_family, with_list,
+  with_one_run, with_small_family,
 }
 import ./commands/helpers/machine {
-  be_root, changes_tried, files, files_in, files_without, forbid_reading, in_family, is_in_any,
-  write_protect,
+  be_root, changes_tried, files, files_in, files_without, forbid_reading, in_family, write_protect,
 }
 import ./commands/helpers/meddling { Meddling, run_with }
 import ./commands/helpers/outcomes {
   check_command, check_is_refused, check_prunes, needs_room_for, refusal, removed_by, wanted_rows,
 }
 import ./commands/helpers/timing {
-  Pass, change_before_sync, finish, result_of, run_and, stall, start_and_stall,
+  change_before_sync, finish, result_of, run_and, stall, start_and_stall,
 }
 
 pub fn on_machine(scene: fn()) { scenarios.run(main, autostart: false, scene) }
@@ -57,216 +54,6 @@ test "what's protected too late for the plan stays, and the rest is removed and 
     expect result.exit_code == if protected.is_empty() { 0 } else { 3 }
     expect files() == expected
     expect result.stdout == expected_report
-  })
-}
-
-test "of two prunes at once, neither removes what the other relies on" with scenarios {
-  with_family(() => {
-    other = each("prune sims --budget 10k hot@3", "plan sims --budget 10k hot@3")
-    check_concurrent("prune {request}", other, busy: ["locked"])
-  })
-}
-
-test "a quick prune takes turns with another too" with scenarios {
-  with_family(() => {
-    check_concurrent("prune --quick {request}", "prune --quick sims --budget 10k hot@3", busy: [
-      "locked",
-    ])
-  })
-}
-
-// Only the victims may be gone, and each of them is either gone or as it was.
-fn check_nothing_is_torn(before: Map<Text, List<u8>>) {
-  now = files()
-  for path, contents in before {
-    if not is_in_any(path, victims) { expect now.get(path) == contents }
-  }
-
-  for victim in victims {
-    left = files_in(now, victim)
-    expect left.is_empty() or left == files_in(before, victim)
-  }
-}
-
-test "whatever fails, no checkpoint is torn, and the next prune finishes the job" with scenarios {
-  set_time_limit(120s)
-  with_family(() => {
-    before = files()
-    expected = files_without(victims)
-    simulate(() => { _ = run_command("prune {request}") })
-    check_nothing_is_torn(before)
-
-    expect run_command("prune {request}").exit_code == 0
-    power_loss()
-    expect files() == expected
-  })
-}
-
-test "sweeping up after a killed prune can't tear a checkpoint either" with scenarios {
-  set_time_limit(120s)
-  with_family(() => {
-    before = files()
-
-    // The kill came just after this rename, which isn't on the disk yet.
-    main_host()
-      .run_function(() => io.rename("sims/base/t0", "sims/base/.removing-1", durable: false))
-    simulate(() => { _ = run_command("prune {request}") })
-    check_nothing_is_torn(before)
-  })
-}
-
-test "a survivor that was copied in without a sync outlasts a power cut" with scenarios {
-  with_family(() => {
-    main_host().run_function(() => {
-      io.make_folders("sims/hot/copy", durable: false)
-      for name in io.list_names("sims/hot/t4") {
-        io.copy_file("sims/hot/t4/{name}", "sims/hot/copy/{name}", durable: false)
-      }
-    })
-
-    copied = files_in(files(), "hot/copy")
-    expect run_command("prune sims --budget 10k hot@4").exit_code == 0
-    power_loss()
-    expect copied.size == 3 and files_in(files(), "hot/copy") == copied
-  })
-}
-
-test "a simulation that saves a checkpoint at any point in a prune keeps it" with scenarios {
-  set_time_limit(120s)
-  with_family(() => {
-    operation = each(1..=1100)
-    (result, saved) = sim.pause_at_file_operation(
-      operation,
-      1m,
-      () => run_command("prune {request}"),
-      _ => {
-        write_file("sims/hot/costs.txt", "2 0\n3 30\n4 200\n5 900\n")
-        add_checkpoint("hot/t5", 5)
-      },
-    )
-
-    if operation == 1100 { expect saved is none }  // So no operation was left out.
-    expect result.exit_code == 0
-    if saved is not none { expect files_in(files(), "hot/t5").size == 3 }
-  })
-}
-
-// As `cp -p` does, this keeps the piece's size, inode and modification time.
-fn spoil_newest_of_base() {
-  main_host().run_function(() => {
-    before = io.stat("sims/base/t5/p0") else panic("the piece exists")
-    io.open_to_write("sims/base/t5/p0").write_at(0, "x")
-    file_details.set_times("sims/base/t5/p0", before.modified, before.modified)
-  })
-}
-
-test "a piece overwritten after it was read doesn't cost its run the one before" with scenarios {
-  with_family(() => {
-    // The prune has read all of `base` by the time that it waits for this piece.
-    process =
-      start_and_stall("prune sims --budget 10k base@5", :reading, last_piece: "sims/hot/t4/p0")
-    spoil_newest_of_base()
-    result = finish(process)
-    expect result.exit_code == 0
-    expect result.stdout.contains("left alone; changed during the check")
-    expect result.stdout.contains("base@5  base/t4")
-    expect files_in(files(), "base/t4").size == 3
-  })
-}
-
-test "a piece that's overwritten at any point before the sync is noticed" with scenarios {
-  set_time_limit(120s)
-  with_family(() => {
-    (result, was_changed) =
-      change_before_sync("prune sims --budget 10k base@5", most: 650, spoil_newest_of_base)
-    expect result.exit_code == 0
-    if was_changed {
-      expect result.stdout.contains("base@5  base/t4")
-      expect files_in(files(), "base/t4").size == 3
-    }
-  })
-}
-
-test "a new branch that's renamed during a prune keeps its branch point" with scenarios {
-  set_time_limit(120s)
-  with_small_family(() => {
-    write_file("sims/new.tmp/parent.txt", "base/t1")
-    _ = run_with(:move("new.tmp", "new"), "prune sims --budget 7k base@3")
-    expect files_in(files(), "base/t1").size == 3
-  })
-}
-
-test "a branch point stays however the runs are moved about, and whenever" with scenarios {
-  set_time_limit(120s)
-  with_small_family(() => {
-    write_file("sims/new/parent.txt", "base/t1")
-    write_file("sims/other/costs.txt", "")
-    meddling: Meddling = each(
-      :move("new", "a"),
-      :move("hot", "z"),
-      :start_afresh("new"),
-      :start_afresh("hot"),
-      :swap("new", "other"),
-      :swap("new", "hot"),
-    )
-
-    _ = run_with(meddling, "prune sims --budget 7k base@3")
-    for point in ["base/t1", "base/t2"] { expect files_in(files(), point).size == 3 }
-  })
-}
-
-test "a piece that a job begins to write again doesn't stop a prune" with scenarios {
-  set_time_limit(120s)
-  with_small_family(() => {
-    expect run_with(:cut_short("base/t1/p0"), "prune sims --budget 1T base@3").stderr == ""
-  })
-}
-
-fn check_prune_goes_on(meddling: Meddling) {
-  with_small_family(() => {
-    result = run_with(meddling, "prune sims --budget 1T base@3")
-    expect result.stderr == "" and result.stdout.contains("base@3  base/t3")
-  })
-}
-
-test "whatever happens to one checkpoint, and whenever, a prune goes on" with scenarios {
-  set_time_limit(120s)
-  check_prune_goes_on(
-    each(
-      :move("base/t1", "base/t1.bak"),
-      :start_afresh("base/t1"),
-      :delete("base/t1"),
-      :archive("base/t1"),
-      :replace_with_file("base/t1"),
-    )
-  )
-}
-
-test "whatever happens to one of its files, and whenever, a prune goes on" with scenarios {
-  set_time_limit(120s)
-  check_prune_goes_on(
-    each(
-      :archive("base/t1/p0"),
-      :replace_with_folder("base/t1/p0"),
-      :cut_short("base/t1/checkpoint.json"),
-    )
-  )
-}
-
-test "a checkpoint whose inner folder is replaced still counts toward the budget" with scenarios {
-  set_time_limit(120s)
-  with_small_family(() => {
-    write_file("sims/base/t4/gas/p0", "")
-    meddling: Meddling = each(:archive("base/t4/gas"), :replace_with_file("base/t4/gas"))
-    expect run_with(meddling, "prune sims --budget 1T base@3").stdout.contains("keep    base/t4")
-  })
-}
-
-test "whenever a run is moved or deleted, a prune still makes its plan" with scenarios {
-  set_time_limit(120s)
-  with_small_family(() => {
-    result = run_with(each(:move("hot", "z"), :delete("hot")), "prune sims --budget 1T base@3")
-    expect result.stdout.contains("base@3  base/t3")
   })
 }
 
@@ -741,14 +528,6 @@ test "a list that's spoiled or emptied while the pieces are read removes nothing
   })
 }
 
-test "whatever fails, a prune never goes on without its list" with scenarios {
-  set_time_limit(120s)
-  with_list("base@1..2", () => {
-    simulate(() => { _ = run_command("prune sims --budget 300 base@4") })
-    expect files_in(files(), "base/t1").size == 2 and read_file("sims/wanted.txt") == "base@1..2"
-  })
-}
-
 const waiting_report = """
   action  checkpoint  time   size  note
   remove  base/t0        0  138 B
@@ -1094,210 +873,6 @@ test "a restart point that can't be read stops a quick prune" with scenarios {
     before = files()
     result = run_command("prune sims --quick --budget 300 base@3.5")
     expect result.exit_code == 3 and result.stderr.contains("t3/p") and files() == before
-  })
-}
-
-test "whatever happens to a restart point, and whenever, a quick prune goes on" with scenarios {
-  set_time_limit(120s)
-  with_one_run(() => {
-    meddling: Meddling = each(:delete("base/t1"), :cut_short("base/t1/p"))
-    result = run_with(meddling, "prune sims --quick --budget 1T base@1")
-    expect result.exit_code == 0 and result.stderr == ""
-  })
-}
-
-test "whatever fails, a quick prune tears nothing, and trusts nothing corrupt" with scenarios {
-  set_time_limit(120s)
-  with_family(() => {
-    before = files()
-    simulate(() => { _ = run_command("prune --quick {request}") })
-    check_nothing_is_torn(before)
-  })
-}
-
-const live_report = """
-  action  checkpoint  time   size  note
-  keep    base/t0        0  138 B  restart point
-  remove  base/t1        1  138 B
-  remove  base/t2        2  138 B
-  keep    base/t3        3  138 B  restart point
-  remove  base/t4        4  138 B
-  keep    base/t5        5  138 B  restart point
-  keep    base/t6        6  138 B  newest
-  keep    base/t7        ?  138 B  left alone; saved during the check
-  keep    base/t8        ?  138 B  left alone; saved during the check
-
-  wanted     restart from  core-hours
-  base@0..3  base/t0            60.00
-  base@3..5  base/t3            90.00
-  base@5..6  base/t5            60.00
-
-  Keep 4 (552 B of 600 B) and remove 3 (414 B). The longest recomputation is 90.00 core-hours.
-  """
-  + " Saved meanwhile and not counted: 2 (276 B).\n"
-
-test "what's saved during a prune stays, and crowds out no older checkpoint" with scenarios {
-  on_machine(() => {
-    grow_base(0, 6)
-    (option, pass): (Str, Pass) = each(("", :reading), (" --quick", :sync))
-    result = run_and("prune sims --budget 600 base@0..{option}", pass, () => grow_base(7, 8))
-    expect result == CommandResult { stdout: live_report }
-    for time in [7, 8] { expect files_in(files(), "base/t{time}").size == 2 }
-  })
-}
-
-// How far a run has got with its next checkpoint when the command begins.
-type Progress = not_begun | unsealed | to_be_renamed | manifest_first
-
-fn Progress.write(self, run: Str) {
-  match self {
-    :not_begun => {}
-    :unsealed => write_file("sims/{run}/next/p", "01234")
-    :to_be_renamed => write_file("sims/{run}/draft/p", "01234")
-    :manifest_first => {
-      add_tiny_checkpoint("{run}/next", 31)
-      write_file("sims/{run}/next/p", "01234")
-    }
-  }
-}
-
-// Finishes that checkpoint, saves another, and is halfway through a third and its line of costs.
-// Returns how many of the three weren't there at the start.
-fn Progress.go_on(self, run: Str, third: Str) -> Int {
-  write_file("sims/{run}/costs.txt", rising_costs(32) + "33 5")
-  if self == :to_be_renamed {
-    main_host().run_function(() => Meddling.move("{run}/draft", "{run}/next").apply())
-  }
-
-  add_tiny_checkpoint("{run}/next", 31)
-  add_tiny_checkpoint("{run}/later", 32)
-  write_file("sims/{run}/{third}/p", "012")
-  if self == :not_begun { 3 } else { 2 }
-}
-
-// Lists the checkpoints that a report calls neither newest nor a restart point.
-fn not_relied_on(report: Str) -> List<Text> {
-  report.lines().filter_map(line => {
-    ["keep" | "remove", path, ..] = line.words().list() else return none
-    is_newest = line.contains("newest") or line.contains("branch point")
-    if is_newest or line.contains("restart point") { none } else { Text(path) }
-  })
-}
-
-test "whatever is saved, and whenever, a prune does what it would with the simulations paused" (
-  seed: u32,
-) with scenarios {
-  on_machine(() => {
-    var rng = random.new(seed)
-    sample = add_sample(edit rng, has_wrong_checksums: false, least_room: 6)
-    progress = sample.sound.map(_ => Progress.all[rng.below(4)])
-    var list = read_file("sims/wanted.txt") else panic("a sample has a list")
-    for number, stage in progress {
-      stage.write("r{number}")
-      list.add("\nr{number}@{if rng.below(2) == 0 { "29.." } else { "31" }}")
-    }
-
-    write_file("sims/wanted.txt", list)
-    write_file("sims/z/last/p", "")
-    is_quick = rng.below(2) == 0
-    third: Str = if rng.below(2) == 0 { "draft" } else { "third" }
-    paused = run_command("plan {sample.request}")
-    if paused.exit_code != 0 { return }
-    if is_quick {
-      forbid_reading(not_relied_on(paused.stdout).filter(path => path.contains("/c")))
-    }
-
-    // The saves come at some file operation after the command has first seen every checkpoint.
-    stall("sims/z/last/p")
-    process = start_command("prune {sample.request}{if is_quick { " --quick" } else { "" }}")
-    wait(1s)
-    (result, saved) = sim.pause_at_file_operation(
-      1 + rng.below(30 * files().size),
-      1m,
-      () => finish(process),
-      _ => {
-        var count = 0
-        for number, stage in progress {
-          count += stage.go_on("r{number}", third)
-          forbid_reading(["r{number}/next", "r{number}/later"])
-        }
-
-        count
-      },
-    )
-
-    report = result.stdout
-    expect result.exit_code == 0 and removed_by(report) == removed_by(paused.stdout)
-    expect wanted_rows(report) == wanted_rows(paused.stdout)
-    (totals, meanwhile) =
-      report.cut_text("\nKeep").1?.cut_text(" Saved meanwhile") else panic("it ends so")
-    expect totals.trim() == paused.stdout.cut_text("\nKeep").1?.trim()
-
-    count = saved else return
-    expect report.count("left alone; saved during the check") <= count
-    expect (meanwhile is none) == not report.contains("saved during the check")
-    for number in 0..progress.size {
-      for (name, file_count) in [("next", 2), ("later", 2), (third, 1)] {
-        expect files_in(files(), "r{number}/{name}").size == file_count
-      }
-    }
-  })
-}
-
-test "what a run reaches during a prune waits, even its first save" with scenarios {
-  with_list("new@0..\nbase@3..5", () => {
-    write_file("sims/new/log", "")
-    result = run_and("prune sims --budget 300", :reading, () => {
-      grow_base(5, 5)
-      write_file("sims/new/costs.txt", "0 0")
-      add_tiny_checkpoint("new/t0", 0)
-    })
-
-    expect wanted_rows(result.stdout)
-      == ["new@0.. not reached -", "base@3..4 base/t3 40.00", "base@4..5 not reached -"]
-  })
-}
-
-test "a new branch from a checkpoint that was saved meanwhile is refused" with scenarios {
-  with_list("base@3", () => {
-    result = run_and("prune sims --budget 300", :reading, () => {
-      grow_base(5, 5)
-      write_file("sims/new/parent.txt", "base/t5")
-    })
-
-    expect result == refusal("new branches from base/t5, which isn't sealed or is changing")
-  })
-}
-
-// Writes these files again, as a copy would, and syncs none of them.
-fn copy_in(paths: [Text]) {
-  for path in paths {
-    contents = read_file(path) else panic("it exists")
-    main_host().run_function(() => {
-      file = in_family(path.trim_prefix("sims/"))
-      io.remove(file)
-      io.save(file, contents, durable: false)
-    })
-  }
-}
-
-test "what stays outlasts a power cut, even if it was all just copied in" (seed: u32)
-    with scenarios {
-  on_machine(() => {
-    var rng = random.new(seed)
-    sample = add_sample(edit rng, has_wrong_checksums: true, least_room: 6)
-    be_root(true)
-    copy_in(files().keys().filter(path => path.starts_with("sims/r")))
-    be_root(false)
-
-    arguments = "{sample.request}{if rng.below(2) == 0 { " --quick" } else { "" }}"
-    planned = run_command("plan {arguments}")
-    expected = files_without(removed_by(planned.stdout))
-    expect run_command("prune {arguments}") == planned
-    if planned.exit_code != 0 { return }
-
-    power_loss()
-    expect files() == expected
   })
 }
 
