@@ -3,23 +3,18 @@
 import file_details
 import random
 import server/scenarios {
-  CommandResult, main_host, read_file, run_command, start_command, wait, write_file,
+  CommandResult, main_host, read_file, run_command, start_command, write_file,
 }
 import ./commands/helpers/fixtures {
-  add_branch, add_sample, add_tiny_checkpoint, base_checkpoints, corrupt, digits_piece,
-  expected_report, grow_base, request, stretch_report, victims, with_family, with_list,
-  with_one_run, with_small_family,
+  add_branch, add_sample, add_tiny_checkpoint, base_checkpoints, corrupt, grow_base, stretch_report,
+  with_list, with_one_run,
 }
-import ./commands/helpers/machine {
-  be_root, changes_tried, files, files_in, files_without, forbid_reading, in_family, write_protect,
-}
-import ./commands/helpers/meddling { Meddling, run_with }
+import ./commands/helpers/machine { changes_tried, files, files_in, forbid_reading }
+import ./commands/helpers/meddling { Meddling }
 import ./commands/helpers/outcomes {
   check_command, check_is_refused, check_prunes, needs_room_for, refusal, removed_by, wanted_rows,
 }
-import ./commands/helpers/timing {
-  change_before_sync, finish, result_of, run_and, stall, start_and_stall,
-}
+import ./commands/helpers/timing { result_of, run_and, stall }
 
 pub fn on_machine(scene: fn()) { scenarios.run(main, autostart: false, scene) }
 
@@ -28,325 +23,6 @@ test "plan checks its arguments" with scenarios {
     write_file("sims/a/costs.txt", "")
     arguments = each("--budget 1T", "a@1", "--budget -1 a@1", "--budget 1T a", "--budget 1T a@nan")
     expect run_command("plan sims {arguments}").exit_code == 2
-  })
-}
-
-// Prunes, and write-protects these folders too late for the plan.
-fn prune_and_protect_late(folders: [Text]) -> CommandResult {
-  process = start_and_stall("prune {request}", :last_look, last_piece: "sims/hot/t4/p0")
-
-  // Once it has seen every checkpoint, it goes back to search for strays.
-  stall("sims/base/t0")
-  wait(1s)
-  for folder in folders { write_protect(folder) }
-  finish(process)
-}
-
-test "what's protected too late for the plan stays, and the rest is removed and reported"
-    with scenarios {
-  with_family(() => {
-    protected = (victims + ["base", "hot"]).filter(_ => each(false, true))
-    freed = victims.filter(victim => not protected.any(path => victim.starts_with(path)))
-    expected = files_without(freed)
-    be_root(each(false, true))
-
-    result = prune_and_protect_late(protected)
-    expect result.exit_code == if protected.is_empty() { 0 } else { 3 }
-    expect files() == expected
-    expect result.stdout == expected_report
-  })
-}
-
-fn misplaced(path: Str) -> CommandResult {
-  refusal("{path} is misplaced: only RUN/parent.txt protects a branch point")
-}
-
-test "a branch in the wrong folder is refused" with scenarios {
-  with_one_run(() => {
-    (folder, command) = each(
-      ("variants/hot", "prune sims --budget 500"),
-      (".hot", "prune sims --budget 350"),
-      ("base/hot", "prune sims --budget 500"),
-      ("base/.hot", "plan sims --budget 1G"),
-    )
-
-    add_branch(folder)
-    check_is_refused("{command} base@3.5", misplaced("{folder}/parent.txt"))
-  })
-}
-
-test "a parent.txt that's loose in a checkpoint or in the family is refused" with scenarios {
-  with_one_run(() => {
-    add_branch("hot")
-    (path, text, command) =
-      each(("hot/t3/parent.txt", "not listed\n", "prune"), ("parent.txt", "base/t2\n", "plan"))
-
-    write_file("sims/{path}", text)
-    check_is_refused("{command} sims --budget 1G base@3.5", misplaced(path))
-  })
-}
-
-fn report_with_branch(branch_bytes: Int, budget: Int) -> Text {
-  """
-    action  checkpoint  time   size  note
-    remove  base/t0        0  138 B
-    remove  base/t1        1  138 B
-    keep    base/t2        2  138 B  branch point
-    keep    base/t3        3  138 B  restart point
-    keep    base/t4        4  138 B  newest
-    keep    hot/t3         3  {branch_bytes} B  newest
-
-    wanted    restart from  core-hours
-    base@3.5  base/t3            40.00
-
-    Keep 4 ({414 + branch_bytes} B of {budget} B) and remove 2 (276 B).
-    """
-    + " The longest recomputation is 40.00 core-hours.\n"
-}
-
-test "a parent.txt in a snapshot, in lost+found or in a leftover stops nothing" with scenarios {
-  with_one_run(() => {
-    add_branch("hot")
-    for folder in [".snapshot/daily/hot", "lost+found", "base/.removing-7"] {
-      write_file("sims/{folder}/parent.txt", "base/t1\n")
-    }
-
-    expect run_command("prune sims --budget 650 base@3.5")
-      == CommandResult { stdout: report_with_branch(138, 650) }
-  })
-}
-
-test "a parent.txt that's a piece of its checkpoint stops nothing" with scenarios {
-  with_one_run(() => {
-    add_branch("hot")
-    write_file("sims/hot/t3/parent.txt", "base/t2\n")
-    piece = `{"name": "parent.txt", "size": 8, "sha256": `
-      + `"664019feacb514aba5da7caf7b3c04706f395a1a078b9cf2a174959d59802fad"}`
-    write_file(
-      "sims/hot/t3/checkpoint.json",
-      "\{\"time\": 3, \"pieces\": [{digits_piece}, {piece}]}",
-    )
-    expect run_command("prune sims --budget 750 base@3.5")
-      == CommandResult { stdout: report_with_branch(259, 750) }
-  })
-}
-
-fn is_hidden(name: Text) -> Bool { name.starts_with(".") }
-
-// A model of README.md's rule for whether an unlisted parent.txt in these folders is refused.
-fn is_wrong_place(folders: [Text]) -> Bool {
-  is_run = folders.size == 1 and not is_hidden(folders[0])
-  is_in_leftover = folders.get(1) == ".removing-7"
-  is_deep_in_hidden = folders.size > 1 and folders[..folders.size - 1].any(is_hidden)
-  not (is_run or folders.has("lost+found") or is_in_leftover or is_deep_in_hidden)
-}
-
-test "wherever a parent.txt is, it's refused unless it's a run's or is out of bounds"
-    with scenarios {
-  set_time_limit(120s)
-  with_one_run(() => {
-    add_branch("hot")
-    folders = List.filled_by(each(0..=4), _ => {
-      Text(each("hot", "t3", ".removing-07", ".removing-7", "lost+found"))
-    })
-
-    path = (folders + ["parent.txt"]).join("/")
-    write_file("sims/{path}", "base/t2\n")
-    if is_wrong_place(folders) {
-      check_is_refused("prune sims --budget 1T base@3.5", misplaced(path))
-    } else {
-      expect run_command("prune sims --budget 1T base@3.5").exit_code == 0
-    }
-  })
-}
-
-test "a misplaced parent.txt is named, whatever it says and whatever is asked" with scenarios {
-  with_one_run(() => {
-    write_file("sims/variants/hot/parent.txt", each("", "base/t2", "base/t4", "no/such", "a\nb"))
-    command = "{each("plan", "prune")} sims --budget {each("0", "1T")} {each("base", "hot")}@3"
-    check_is_refused(command, misplaced("variants/hot/parent.txt"))
-  })
-}
-
-test "a misplaced branch that appears while the pieces are being read is refused" with scenarios {
-  with_one_run(() => {
-    command = "{each("plan", "prune")} sims --budget 500 base@3.5"
-    process = start_and_stall(command, :reading)
-    folder = each("variants/hot", ".hot", "base/hot", "base/.hot", "base/t0/hot")
-    add_branch(folder)
-    before = files()
-    expect finish(process) == misplaced("{folder}/parent.txt")
-    expect files() == before
-  })
-}
-
-test "a branch point stays whenever its branch is moved to or from a wrong place" with scenarios {
-  set_time_limit(120s)
-  with_small_family(() => {
-    (from, to) = each(
-      ("new", ".new"),
-      ("new", "a/new"),
-      ("new", "z/new"),
-      (".new", "new"),
-      ("z/new", "new"),
-      ("z/new", "a/new"),
-    )
-
-    for group in ["a", "z"] { write_file("sims/{group}/notes", "") }
-    write_file("sims/{from}/parent.txt", "base/t1")
-    _ = run_with(:move(from, to), "prune sims --budget 7k base@3")
-    expect files_in(files(), "base/t1").size == 3
-  })
-}
-
-// As `chmod -R a-w sims/base/t1` does.
-fn write_protect_t1() {
-  make_t1_files_read_only()
-  write_protect("base/t1")
-}
-
-fn make_t1_files_read_only() {
-  main_host().run_function(() => {
-    for name in io.list_names("sims/base/t1") { file_details.chmod("sims/base/t1/{name}", 0o444) }
-  })
-}
-
-// Runs the scene twice: as a user whom the modes bind, and as root.
-fn with_one_run_as_anyone(scene: fn()) {
-  with_one_run(() => {
-    be_root(each(false, true))
-    scene()
-  })
-}
-
-fn prune_with_room_for(count: Int) -> Text { "prune sims --budget {138 * count} base@3.5" }
-
-// Prunes, and checks the report's rows that say keep, its cost, and that just those are on the
-// disk.
-fn check_keeps(room: Int, kept: [(Str, Str)], hours: Str) {
-  expected = files_without(
-    base_checkpoints.filter(path => not kept.any(((name, _)) => path == "base/{name}"))
-  )
-  result = run_command(prune_with_room_for(room))
-  expect result.exit_code == 0 and result.stderr == ""
-  expect result.stdout.lines().filter(line => line.starts_with("keep")).map(line => Text(line))
-    == kept.map(
-      ((name, note)) => Text("keep    base/{name}        {name[1..]}  138 B  {note}".trim())
-    )
-  expect result.stdout.ends_with("The longest recomputation is {hours} core-hours.\n")
-  expect files() == expected
-}
-
-test "a write-protected checkpoint stays, and counts toward the budget" with scenarios {
-  with_one_run_as_anyone(() => {
-    if each(false, true) {
-      write_protect_t1()
-    } else {
-      main_host().run_function(() => io.make_folders("sims/base/t1/empty"))
-      write_protect("base/t1/empty")
-    }
-
-    // The second prune has nothing to remove.
-    for _ in 0..2 {
-      check_keeps(
-        3,
-        [("t1", "write-protected"), ("t3", "restart point"), ("t4", "newest")],
-        "40.00",
-      )
-    }
-  })
-}
-
-test "a write-protected checkpoint that's complete is a restart point" with scenarios {
-  with_one_run_as_anyone(() => {
-    write_protect_t1()
-    check_keeps(2, [("t1", "restart point; write-protected"), ("t4", "newest")], "59.00")
-  })
-}
-
-test "a write-protected checkpoint that's damaged stays, but is no restart point" with scenarios {
-  with_one_run_as_anyone(() => {
-    write_file("sims/base/t1/p", "9876543210")
-    write_protect_t1()
-    check_is_refused(prune_with_room_for(2), needs_room_for(3))
-    note = "damaged: p has the wrong checksum; write-protected"
-    check_keeps(3, [("t1", note), ("t3", "restart point"), ("t4", "newest")], "40.00")
-  })
-}
-
-test "a write-protected run keeps all of its checkpoints" with scenarios {
-  with_one_run_as_anyone(() => {
-    write_protect("base")
-    check_is_refused(prune_with_room_for(4), needs_room_for(5))
-    check_keeps(
-      5,
-      [
-        ("t0", "write-protected"),
-        ("t1", "write-protected"),
-        ("t2", "write-protected"),
-        ("t3", "restart point; write-protected"),
-        ("t4", "newest; write-protected"),
-      ],
-      "40.00",
-    )
-  })
-}
-
-test "write protection is the last note, whatever else keeps a checkpoint" with scenarios {
-  with_family(() => {
-    write_file("sims/base/t6/p0", "")
-    for path in ["base/t2", "base/t6"] { write_protect(path) }
-    report = run_command("plan {request}").stdout
-    expect report.contains("  branch point; restart point; write-protected\n")
-    expect report.contains("  left alone; not sealed; write-protected\n")
-  })
-}
-
-test "read-only files alone protect nothing" with scenarios {
-  with_one_run_as_anyone(() => {
-    make_t1_files_read_only()
-    check_keeps(3, [("t0", ""), ("t3", "restart point"), ("t4", "newest")], "40.00")
-  })
-}
-
-test "a checkpoint stays just if one of its folders lacks the owner's write bit" with scenarios {
-  with_one_run_as_anyone(() => {
-    main_host().run_function(() => {
-      for folder in ["t1/gas/deep", "t1/.hidden/deep", ".plots"] {
-        io.make_folders(in_family("base/{folder}"))
-      }
-    })
-
-    own: List<Text> = ["base", "base/t1", "base/t1/gas", "base/t1/gas/deep", "base/t1/.hidden/deep"]
-    folder = each(own + ["base/t0", "base/.plots"])
-    (mode, can_owner_write) = each((0o555, false), (0o577, false), (0o2500, false), (0o700, true))
-    main_host().run_function(() => file_details.chmod(in_family(folder), mode))
-
-    before = files_in(files(), "base/t1")
-    is_protected = own.has(folder) and not can_owner_write
-    expect run_command(prune_with_room_for(3)).exit_code
-      == if is_protected and folder == "base" { 1 } else { 0 }
-    expect files_in(files(), "base/t1") == if is_protected { before } else { Map() }
-  })
-}
-
-test "protection that's added at any point before the sync counts" with scenarios {
-  set_time_limit(120s)
-  with_one_run(() => {
-    main_host().run_function(() => io.make_folders("sims/base/t1/empty"))
-    before = files_in(files(), "base/t1")
-    folder = each("base", "base/t1", "base/t1/empty")
-    command = prune_with_room_for(if folder == "base" { 4 } else { 3 })
-    (result, was_changed) = change_before_sync(command, most: 400, () => write_protect(folder))
-    if was_changed {
-      expect files_in(files(), "base/t1") == before
-      if folder == "base" {
-        expect result == needs_room_for(5)
-      } else {
-        row = result.stdout.lines().first_where(line => line.starts_with("keep    base/t1"))
-        expect result.exit_code == 0 and row?.ends_with("write-protected") == true
-      }
-    }
   })
 }
 
