@@ -9,6 +9,7 @@ import ./family { Family, Run, is_newest_complete, must_stay }
 import ./history { Inconsistency }
 import ./layout { BadLayout }
 import ./plan { Plan }
+import ./refusal { Refusal }
 import ./removal { is_removing_number }
 import ./report
 import ./seal
@@ -354,7 +355,7 @@ fn main() -> u8 {
       Locked(_) => stop(refused, "the family is locked by another program")
       BadLayout(mistake) => stop(refused, mistake.message())
       Inconsistency(inconsistency) => stop(refused, inconsistency.message())
-      plan.Refusal(refusal) => stop(refused, report.explain(refusal))
+      Refusal(refusal) => stop(refused, report.explain(refusal))
       io.Error(failure) => stop(io_failed, failure.unquoted())
     }
   }

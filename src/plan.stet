@@ -2,13 +2,13 @@
 import ./choice { is_within }
 import ./costs { Time }
 import ./cover { Chain, Restart, total_bytes }
+import ./demand { Demand, serves_all }
 import ./family {
   Address, Family, Landmarks, is_branch_point, is_newest_complete, is_superseded, must_stay,
 }
-import ./history { History, Inconsistency, Target }
-import ./lineage {
-  costs_at_most, costs_never_fall, is_complete_ancestor, is_restart, is_saved_before, is_saved_by,
-}
+import ./history { History, Inconsistency }
+import ./lineage { costs_at_most, costs_never_fall, is_complete_ancestor, is_restart, is_saved_by }
+import ./refusal { Refusal }
 import ./spans { Part, Span, is_chain_through, is_due }
 import ./spread
 import ./wanted { Entry }
@@ -17,13 +17,8 @@ import ./wanted { Entry }
 // parts are in the report's order.
 pub data Plan { kept: List<Bool>, parts: List<Part>, waiting: List<Entry?> }
 
-// Steps that are the same work share a chain, so `chain_at` has an index for each step.
-data Demand { chains: List<Chain>, riders: Set<Size>, chain_at: List<Size> }
-
 // `restarts` has an item for each chain.
 data Decision { kept: List<Bool>, restarts: List<Restart> }
-
-pub type Refusal = no_restart_point(Target) | budget_too_small(needed: Int) | too_many_bytes
 
 spec fn bytes_of(family: Family, kept: [Bool]) -> Int {
   total_bytes(family.checkpoints.map(checkpoint => checkpoint.bytes), kept)
@@ -32,25 +27,6 @@ spec fn bytes_of(family: Family, kept: [Bool]) -> Int {
 spec fn is_allowed(family: Family, budget: Int, kept: [Bool]) -> Bool {
   bytes_of(family, kept) <= budget and every at, checkpoint in family.checkpoints {
     if must_stay(family, checkpoint) { kept.get(at) == true }
-  }
-}
-
-// This moment of the entry can be recomputed from a survivor for at most `limit`. Past the entry's
-// first moment, that has to be an earlier survivor, since a part is paid for right up to its end.
-spec fn is_served(family: Family, entry: Entry, time: Time, kept: [Bool], limit: Int) -> Bool {
-  any at: Int, cost: Int {
-    is_restart(family, at, cost, entry.run, time)
-      and kept.get(at) == true
-      and cost <= limit
-      and (time == entry.from or is_saved_before(family, at, time))
-  }
-}
-
-spec fn serves_all(family: Family, entries: [Entry], kept: [Bool], limit: Int) -> Bool {
-  every entry in entries {
-    every time: Time {
-      if is_due(family, entry, time) { is_served(family, entry, time, kept, limit) }
-    }
   }
 }
 
@@ -179,22 +155,7 @@ pub fn make(family: Family, named: [Entry], budget: Int) -> Plan {
 
   history = History.of(family)
   entries = named + family.listed
-  steps = spans.steps(family, history, entries)
-  prove every kept: List<Bool>, limit: Int {
-    if serves_all(family, entries, kept, limit) {
-      every step in steps { is_step_served(family, step, kept, limit) }
-    }
-  } by {
-    prove every step in steps { is_step_served(family, step, kept, limit) } by {
-      serving_all_serves_a_step(family, entries, step, kept, limit)
-    }
-  }
-
-  Demand { chains, riders, chain_at } = demand_of(family, history, steps)
-  prove every kept: List<Bool>, limit: Int {
-    if serves_all(family, entries, kept, limit) { is_within(chains, kept, limit) }
-  }
-
+  Demand { steps, chain_at, chains, riders } = Demand.of(family, history, entries)
   Decision { kept, restarts } = decide(family, history, chains, riders, budget)
   chosen = chain_at.map(at => restarts[at])
   parts = spans.join(steps, chosen)
@@ -211,7 +172,7 @@ pub fn check(family: Family, named: [Entry], budget: Int) {
   plausible = history.without_contradictions(family)
   timelines = History.of(plausible)
   entries = named + family.listed
-  demand = demand_of(plausible, timelines, spans.steps(plausible, timelines, entries)) catch e {
+  demand = Demand.of(plausible, timelines, entries) catch e {
     match e {
       // A restart that costs too much to count may turn out to be corrupt.
       Inconsistency(:cost_overflows(_)) => return
@@ -261,33 +222,6 @@ pub fn Plan.taken_on_trust(self, family: Family) -> List<Address> {
 
 pub fn Plan.restart_points(self) -> Set<Size> {
   Set.of(@parts.map(part => part.restart.checkpoint))
-}
-
-spec fn is_step_served(family: Family, step: Span, kept: [Bool], limit: Int) -> Bool {
-  any at: Int, cost: Int {
-    is_restart(family, at, cost, step.run, step.end)
-      and is_saved_by(family, at, step.start)
-      and kept.get(at) == true
-      and cost <= limit
-  }
-}
-
-proof fn serving_all_serves_a_step(
-  family: Family,
-  entries: [Entry],
-  step: Span,
-  kept: [Bool],
-  limit: Int,
-) {
-  require spans.is_step(family, entries, step), serves_all(family, entries, kept, limit)
-
-  claim is_step_served(family, step, kept, limit)
-
-  prove every at: Int, cost: Int {
-    if is_restart(family, at, cost, step.run, step.end) { is_saved_by(family, at, step.end) }
-  } by {
-    lineage.restart_is_an_ancestor(family, at, cost, step.run, step.end, family.runs.size)
-  }
 }
 
 spec fn is_sound(family: Family, entries: [Entry], kept: [Bool], part: Part) -> Bool {
@@ -419,49 +353,6 @@ fn sizes_of(family: Family) -> List<Size> {
   }
 
   family.checkpoints.map(checkpoint => checkpoint.bytes)
-}
-
-fn demand_of(family: Family, history: History, steps: [Span]) -> Demand {
-  proved require identical(history.family, family)
-
-  claim if succeeds {
-    result.chain_at.size == steps.size
-      and (every at, index in result.chain_at {
-        result.chains.get(index) is some(chain) and is_chain_through(family, steps[at], chain)
-      })
-      and every index, _ in result.chains { result.chain_at.has(index) }
-  }
-
-  claim never fails Refusal.budget_too_small(_)
-  claim if fails Refusal.no_restart_point(_) {
-    any step in steps { is_chain_through(family, step, []) }
-  }
-
-  var chains = List<Chain>(), riders = Set<Size>(), chain_at = List<Size>()
-  for at, first in spans.first_alike(history, steps) {
-    invariant chain_at.size == at and every done, index in chain_at {
-      chains.get(index) is some(chain) and is_chain_through(family, steps[done], chain)
-    }
-
-    invariant every index, _ in chains { chain_at.has(index) }
-
-    if first < at {
-      chain_at.push(chain_at[first])
-      continue
-    }
-
-    step = steps[at]
-    chain = spans.restarts(family, history, step)
-    if chain.is_empty() {
-      fail Refusal.no_restart_point(Target { run: step.run, time: step.start })
-    }
-
-    if spans.is_rider(steps, at, chain) { riders.add(chains.size) }
-    chain_at.push(chains.size)
-    chains.push(chain)
-  }
-
-  Demand { chains, riders, chain_at }
 }
 
 // Keeps the protected checkpoints, and those that serve the steps best in the room that's left.

@@ -1,7 +1,8 @@
 // Puts a plan into words.
 import unicode
 import ./family { Checkpoint, Family, Landmarks }
-import ./plan { Plan, Refusal }
+import ./plan { Plan }
+import ./refusal { Refusal }
 import ./spans { Span }
 import ./wanted { Entry }
 

@@ -268,7 +268,9 @@ pub fn first_alike(history: History, steps: [Span]) -> List<Size> {
 }
 
 // This step isn't the first of its stretch.
-fn follows(steps: [Span], at: Size) -> Bool { at > 0 and steps[at].entry == steps[at - 1].entry }
+pub fn follows(steps: [Span], at: Size) -> Bool {
+  at > 0 and steps[at].entry == steps[at - 1].entry
+}
 
 // Lists the restarts that serve all of a step, nearest first.
 pub fn restarts(family: Family, history: History, step: Span) -> Chain {
@@ -287,12 +289,6 @@ pub fn restarts(family: Family, history: History, step: Span) -> Chain {
   }
 
   chain
-}
-
-// Says whether a step adds no cost to the one before it in its stretch. A survivor that shortened
-// only such a step would leave the part before it as costly as the whole had been.
-pub fn is_rider(steps: [Span], at: Size, chain: Chain) -> Bool {
-  follows(steps, at) and chain[0].cost == 0
 }
 
 pub spec fn Span.holds(self, step: Span) -> Bool {
