@@ -431,7 +431,7 @@ fn plain_choice(family: Family, entries: [Entry], budget: Int) -> (List<Bool>, L
     if steps[at].entry == steps[at - 1].entry and chains[at][0].cost == 0 { riders.add(at) }
   }
 
-  Decision { kept, restarts } = decide(family, history, chains, riders, budget)
+  Decision { kept, restarts } = allotment.decide(family, history, chains, riders, budget)
   (kept, spans.join(steps, restarts))
 }
 
