@@ -84,8 +84,13 @@ pub fn decide(
   Decision { kept, restarts }
 }
 
+// Refuses the budget just if `decide` would, without the search.
+pub fn check_budget(family: Family, chains: [Chain], budget: Int) {
+  Reserve.of(family, sizes_of(family)).check_room(chains, budget)
+}
+
 // Checks here, once, that no sum of these can overflow.
-pub fn sizes_of(family: Family) -> List<Size> {
+fn sizes_of(family: Family) -> List<Size> {
   var total = Size(0)
   for checkpoint in family.checkpoints {
     total = Size.of(total + checkpoint.bytes) else fail Refusal.too_many_bytes
@@ -120,16 +125,15 @@ fn essentials(
     fails Refusal.budget_too_small(_) and is_hopeless(family, chains, budget)
   }
 
-  Reserve { bytes, extra_sizes } = reserve(family, sizes)
-  choice.choose(extra_sizes, chains, budget - bytes, riders) catch e {
-    fail Refusal.budget_too_small(bytes + e.needed)
-  }
+  reserve = Reserve.of(family, sizes)
+  reserve.check_room(chains, budget)
+  choice.choose(reserve.extra_sizes, chains, budget - reserve.bytes, riders)
 }
 
 // What must stay takes `bytes`, so in `extra_sizes` it takes no room.
-pub data Reserve { bytes: Int, extra_sizes: List<Size> }
+data Reserve { bytes: Int, extra_sizes: List<Size> }
 
-pub fn reserve(family: Family, sizes: [Size]) -> Reserve {
+fn Reserve.of(family: Family, sizes: [Size]) -> Reserve {
   proved require sizes.size == family.checkpoints.size
 
   claim result.extra_sizes.size == sizes.size and every at, checkpoint in family.checkpoints {
@@ -150,6 +154,12 @@ pub fn reserve(family: Family, sizes: [Size]) -> Reserve {
     bytes: cover.bytes_kept(sizes, protected),
     extra_sizes: List.filled_by(sizes.size, at => if protected[at] { Size(0) } else { sizes[at] }),
   }
+}
+
+// Refuses a budget that can't hold the reserve, with a restart from each chain.
+fn Reserve.check_room(self, chains: [Chain], budget: Int) {
+  needed = @bytes + choice.least_room(@extra_sizes, chains)
+  if needed > budget { fail Refusal.budget_too_small(needed) }
 }
 
 // Also keeps each of `candidates`, in turn, that fits.

@@ -1,8 +1,6 @@
 // Chooses the survivors that the wanted moments need: first to make the longest recomputation as
 // short as the room allows, and then to shorten the others, longest first.
-import ./cover { Chain, Cover, Restart, is_cover, total_bytes }
-
-pub data TooLittleRoom { needed: Int }
+import ./cover { Chain, Cover, Restart, total_bytes }
 
 // Every moment has a survivor that it can be recomputed from for at most `limit`.
 pub spec fn is_within(chains: [Chain], kept: [Bool], limit: Int) -> Bool {
@@ -16,33 +14,20 @@ pub spec fn is_within(chains: [Chain], kept: [Bool], limit: Int) -> Bool {
 // Limits a moment to its `reach` nearest restarts, which rules out all that cost `cost` or more.
 data Cut { moment: Size, reach: Size, cost: Size }
 
-// Returns which checkpoints to keep. Every chain has to have a restart in it. No room is spent on
-// the `riders`, which are moments that never cost more than some other one does.
+// Returns which checkpoints to keep. Every chain has to have a restart in it, and `room` has to be
+// at least `least_room`. No room is spent on the `riders`, which are moments that never cost more
+// than some other one does.
 pub fn choose(sizes: [Size], chains: [Chain], room: Int, riders: Set<Size> = Set()) -> List<Bool> {
-  claim if succeeds {
-    result.size == sizes.size
-      and total_bytes(sizes, result) <= room
-      and every at, size in sizes { size > 0 or result[at] }
-  }
+  claim result.size == sizes.size
+    and total_bytes(sizes, result) <= room
+    and every at, size in sizes { size > 0 or result[at] }
 
   // Whatever limit on the longest recomputation another choice meets, this one meets too.
-  claim if succeeds {
-    every rival: List<Bool>, limit: Int {
-      if total_bytes(sizes, rival) <= room and is_within(chains, rival, limit) {
-        is_within(chains, result, limit)
-      }
+  claim every rival: List<Bool>, limit: Int {
+    if total_bytes(sizes, rival) <= room and is_within(chains, rival, limit) {
+      is_within(chains, result, limit)
     }
   }
-
-  // It only gives up when no choice would do.
-  claim if fails {
-    every rival: List<Bool>, limit: Int {
-      if is_within(chains, rival, limit) { total_bytes(sizes, rival) > room }
-    }
-  }
-
-  needed = least_room(sizes, chains)
-  if needed > room { fail TooLittleRoom { needed } }
 
   // The search isn't proved, so its answer is checked against a bound that is.
   kept = cover.smallest(sizes, chains, shortest_reach(sizes, chains, room, riders))
@@ -56,6 +41,11 @@ pub fn choose(sizes: [Size], chains: [Chain], room: Int, riders: Set<Size> = Set
 
 // Returns the fewest bytes that give every moment a restart, however costly.
 pub fn least_room(sizes: [Size], chains: [Chain]) -> Int {
+  // No choice would do with less.
+  claim every rival: List<Bool>, limit: Int {
+    if is_within(chains, rival, limit) { total_bytes(sizes, rival) >= result }
+  }
+
   cover.fewest_bytes(sizes, chains, chains.map(chain => chain.size))
 }
 

@@ -28,8 +28,8 @@ test "no room is spent on a nearer restart that costs the same" {
   expect choose([1, 2, 1, 2], chains, 3) == [false, true, true, false]
 }
 
-test "too little room is refused, with the room that would do" {
-  expect choose([5, 3], one_run([0, 10], [10]), 2) fails TooLittleRoom { needed: 3 }
+test "the least room is that of the smallest checkpoint that would do" {
+  expect least_room([5, 3], one_run([0, 10], [10])) == 3
 }
 
 // Returns each moment's cost, or none if one of them has no restart.
@@ -46,10 +46,8 @@ fn costs_with(tree: Tree, kept: [Bool]) -> List<Size>? {
 fn check_against_all_subsets(tree: Tree, room: Int) {
   affordable = all_subsets(tree.sizes.size).filter(subset => tree.bytes(subset) <= room)
   rivals = affordable.filter_map(subset => costs_with(tree, subset))
-  if rivals.is_empty() {
-    expect choose(tree.sizes, tree.chains, room) fails TooLittleRoom { .. }
-    return
-  }
+  expect rivals.is_empty() == (least_room(tree.sizes, tree.chains) > room)
+  if rivals.is_empty() { return }
 
   kept = choose(tree.sizes, tree.chains, room)
   costs = costs_with(tree, kept) else panic("a moment has no restart")

@@ -1,6 +1,7 @@
 // Families for tests, which need no disk.
 import ./costs { Time }
 import ./family { Address, Checkpoint, Condition, Family, Run }
+import ./wanted { Entry }
 
 // `parent` is written as RUN/CHECKPOINT.
 pub fn run(name: Str, cost_lines: Str, parent: Str = "") -> Run {
@@ -9,6 +10,10 @@ pub fn run(name: Str, cost_lines: Str, parent: Str = "") -> Run {
     parent: if parent.is_empty() { none } else { address(parent) },
     costs: costs.parse(cost_lines) catch e { panic("bad costs on line {e.line_number}") },
   }
+}
+
+pub fn asking(texts: Str) -> List<Entry> {
+  texts.words().map(text => Entry.read(text) else panic("it's an entry"))
 }
 
 pub fn address(path: Str) -> Address {

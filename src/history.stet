@@ -149,21 +149,19 @@ pub fn History.of(family: Family) -> History {
   History { timelines, family: proof_only(family) }
 }
 
-// Returns the family with every checkpoint marked as damaged whose time contradicts the records.
-// Only if they really are will the family be accepted.
-pub fn without_contradictions(family: Family) -> Family {
+// Lists the complete checkpoints that `History.of` would refuse, for being earlier than their run's
+// fork or outside its costs.
+pub fn find_contradictions(family: Family) -> List<Size> {
   positions = positions_in(family)
   timelines = Map.of(family.runs, run => (run.name, empty_timeline(family, positions, run)))
-  var plausible = copy family
-  for edit checkpoint in plausible.checkpoints {
+  var found = List<Size>()
+  for at, checkpoint in family.checkpoints {
     :complete(time) = checkpoint.condition else continue
     timeline = timelines.get(checkpoint.address.run) else continue
-    if not timeline.has_begun_by(time) or timeline.costs.spent_by(time) is none {
-      checkpoint.condition = :damaged(time, "its time contradicts the records")
-    }
+    if not timeline.has_begun_by(time) or timeline.costs.spent_by(time) is none { found.push(at) }
   }
 
-  plausible
+  found
 }
 
 fn empty_timeline(family: Family, positions: Positions, run: Run) -> Timeline {

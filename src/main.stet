@@ -13,6 +13,7 @@ import ./refusal { Refusal }
 import ./removal { is_removing_number }
 import ./report
 import ./seal
+import ./slips
 import ./survey
 import ./wanted { Entry }
 
@@ -50,7 +51,7 @@ spec fn is_quick() -> Bool {
 }
 
 // No piece is read until the request has been tried on the family as it looks by its sizes.
-claim before survey.read_all(_, _) { plan.check returned _ }
+claim before survey.read_all(_, _) { slips.check returned _ }
 
 // Every piece is read before the last look, unless it's --quick.
 claim before survey.read_all(_, _) { not is_quick() }
@@ -271,7 +272,7 @@ fn examine(root: io.Folder, named: [Entry], options: Options) -> survey.Findings
   findings = survey.first_look(root, listing)
   if options.quick { return findings }
 
-  plan.check(findings.family_at_outset(listed), named, options.budget.bytes)
+  slips.check(findings.family_at_outset(listed), named, options.budget.bytes)
   survey.read_all(root, findings)
 }
 

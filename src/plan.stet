@@ -1,11 +1,10 @@
 // Decides, for a family, a budget and what's wanted, which checkpoints stay.
-import ./allotment { Decision, Reserve, bytes_of, is_allowed }
-import ./choice
+import ./allotment { Decision, bytes_of, is_allowed }
 import ./costs { Time }
 import ./cover { Chain, Restart }
 import ./demand { Demand, serves_all }
 import ./family { Address, Family, Landmarks, is_branch_point, is_newest_complete, is_superseded }
-import ./history { History, Inconsistency }
+import ./history { History }
 import ./lineage { costs_at_most, costs_never_fall, is_complete_ancestor, is_restart, is_saved_by }
 import ./refusal { Refusal }
 import ./spans { Part, Span, is_chain_through, is_due }
@@ -151,28 +150,6 @@ pub fn make(family: Family, named: [Entry], budget: Int) -> Plan {
   }
 
   Plan { kept, parts, waiting: spans.waiting(history, entries) }
-}
-
-// Refuses a request that's hopeless even if the unread checkpoints are complete. A wrong checksum
-// only takes away a restart point, or adds to what must stay, so `make` would refuse it too.
-pub fn check(family: Family, named: [Entry], budget: Int) {
-  plausible = history.without_contradictions(family)
-  timelines = History.of(plausible)
-  entries = named + family.listed
-  demand = Demand.of(plausible, timelines, entries) catch e {
-    match e {
-      // A restart that costs too much to count may turn out to be corrupt.
-      Inconsistency(:cost_overflows(_)) => return
-
-      // The contradiction may be what's wrong, and only the reading can tell.
-      Refusal(_) if plausible.checkpoints != family.checkpoints => return
-      else => fail e
-    }
-  }
-
-  Reserve { bytes, extra_sizes } = allotment.reserve(family, allotment.sizes_of(family))
-  needed = bytes + choice.least_room(extra_sizes, demand.chains)
-  if needed > budget { fail Refusal.budget_too_small(needed) }
 }
 
 pub spec fn relies_on(family: Family, chosen: Plan, at: Int) -> Bool {

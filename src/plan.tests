@@ -1,11 +1,8 @@
 import random
-import ./families { address, complete, damaged, run, three_runs, unsealed }
+import ./families { address, asking, complete, damaged, run, three_runs, unsealed }
 import ./family { Checkpoint }
+import ./slips
 import ./trees { all_subsets }
-
-fn asking(texts: Str) -> List<Entry> {
-  texts.words().map(text => Entry.read(text) else panic("it's an entry"))
-}
 
 fn survivors(family: Family, entries: [Entry], budget: Int) -> Text {
   var names = ""
@@ -387,38 +384,9 @@ test "the early check refuses what a plan would if nothing is corrupt, and nothi
   model = random_model(edit rng, has_stretches: true)
   budget = rng.below(model.checkpoints.sum(checkpoint => checkpoint.bytes) + 1)
   var early: Refusal? = none, late: Refusal? = none
-  check(model.family(), model.entries(), budget) catch Refusal(refusal) { early = refusal }
+  slips.check(model.family(), model.entries(), budget) catch Refusal(refusal) { early = refusal }
   _ = make(model.family(), model.entries(), budget) catch Refusal(refusal) { late = refusal }
   expect early == late
-}
-
-test "the early check leaves to the reading what a corrupt checkpoint would explain" {
-  // r/a is before the costs begin, and r/d after they end.
-  family = Family {
-    runs: [run("r", "1 0\n3 9")],
-    checkpoints: [
-      complete("r/a", 0.0),
-      complete("r/b", 2.0),
-      complete("r/c", 3.0),
-      complete("r/d", 9.0),
-    ],
-  }
-
-  check(family, asking("r@1"), 40)
-  check(family, asking("r@2"), 20)
-  expect check(family, asking("r@2"), 19) fails Refusal.budget_too_small(20)
-  expect check(family, asking("r@4"), 40) fails Inconsistency.no_cost(_)
-}
-
-test "the early check lets a cost overflow, since the far restart may be corrupt" {
-  var family = Family { runs: [run("r0", "0 0\n1 1e12")], checkpoints: [complete("r0/a", 1.0)] }
-  for n in 1..30 {
-    family.runs.push(run("r{n}", "{n} 0\n{n + 1} 1e12", parent: "r{n - 1}/a"))
-    family.checkpoints.push(complete("r{n}/a", F64(n + 1)))
-  }
-
-  check(family, asking("r29@30"), 300)
-  expect make(family, asking("r29@30"), 300) fails Inconsistency.cost_overflows(_)
 }
 
 // Chooses with a chain for every step, however many entries want it.
