@@ -200,14 +200,8 @@ fn fork_of(family: Family, positions: Positions, run: Run) -> Fork? {
   claim if succeeds { is_fork_of(family, run, result) }
 
   parent = try run.parent
-  at = positions.get(parent.run)?.first_where(at => family.checkpoints[at].address == parent) else {
-    if family.saved_meanwhile.any(checkpoint => checkpoint.address == parent) {
-      fail Inconsistency.undated_branch_point(run.name, parent)
-    }
-
-    fail Inconsistency.no_branch_point(run.name, parent)
-  }
-
+  at = positions.get(parent.run)?.first_where(at => family.checkpoints[at].address == parent)
+    else fail Inconsistency.no_branch_point(run.name, parent)
   time =
     family.checkpoints[at].time() else fail Inconsistency.undated_branch_point(run.name, parent)
   Fork { parent: parent.run, time }

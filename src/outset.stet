@@ -21,6 +21,7 @@ pub fn family_now(
 
   half_saved = half_saved_in(outset)
   origins = origins_in(outset, now, half_saved)
+  branch_points = Set.of(runs.filter_map(run => run.parent))
   var family = Family { runs, checkpoints: [], listed }
   for at, origin in origins {
     var checkpoint = copy now[at].checkpoint
@@ -32,7 +33,13 @@ pub fn family_now(
       family.checkpoints.push(checkpoint)
     } else {
       checkpoint.condition = :doubtful(none, "saved during the check")
-      family.saved_meanwhile.push(checkpoint)
+
+      // A new branch makes it part of the family, which is then refused, since it has no time.
+      if branch_points.has(checkpoint.address) {
+        family.checkpoints.push(checkpoint)
+      } else {
+        family.saved_meanwhile.push(checkpoint)
+      }
     }
   }
 
