@@ -70,6 +70,10 @@ pub fn Costs.last_time(self) -> Time? {
   @marks.last()?.time
 }
 
+pub spec fn Costs.covers(self, time: Time) -> Bool {
+  @marks.any(mark => mark.time <= time) and @marks.any(mark => mark.time >= time)
+}
+
 // What `spent_by` gives, for claims. Unlike it, this is known not to panic.
 pub spec fn Costs.on_the_line(self, time: Time) -> Int? {
   opaque
@@ -94,8 +98,7 @@ pub fn Costs.spent_by(self, time: Time) -> Size? {
 
   // Only the marks' span has costs, and at a mark it's that mark's. The line between two marks is
   // only tested, since the prover can't follow rounding over a float's whole range.
-  claim (result is not none)
-    == (@marks.any(mark => mark.time <= time) and @marks.any(mark => mark.time >= time))
+  claim (result is not none) == @covers(time)
   claim every mark in @marks {
     if mark.time == time {
       result is some(spent) and spent == mark.seconds.round().to_int()

@@ -112,7 +112,10 @@ fn find_chains(family: Family, history: History, take steps: List<Span>) -> Dema
     step = steps[at]
     chain = spans.restarts(family, history, step)
     if chain.is_empty() {
-      fail Refusal.no_restart_point(Target { run: step.run, time: step.start })
+      // If the start has no cost, that's the reason to give, as it would be for that moment alone.
+      start = Target { run: step.run, time: step.start }
+      history.check_has_cost(start)
+      fail Refusal.no_restart_point(start)
     }
 
     if is_rider(steps, at, chain) { riders.add(chains.size) }

@@ -3,8 +3,8 @@ import ./costs { Costs, Time }
 import ./cover { Chain, Restart }
 import ./family { Address, Checkpoint, Family, Run }
 import ./lineage {
-  has_reached, have_same_past, is_in_past, is_own_restart, is_restart, is_restart_within, is_rooted,
-  run_named, time_of,
+  has_reached, have_same_past, is_complete_ancestor, is_in_past, is_own_restart, is_restart,
+  is_restart_within, is_rooted, run_named, time_of,
 }
 
 pub data Target { run: Text, time: Time }
@@ -86,11 +86,16 @@ spec fn is_stop_of(family: Family, run: Run, stop: Stop) -> Bool {
     and checkpoint.address.run == run.name
     and checkpoint.condition is :complete(time)
     and identical(time, stop.time)
+    and run.costs.covers(time)
     and run.costs.on_the_line(time) == Int(stop.spent)
 }
 
 pub spec fn lists(chain: [Restart], at: Int, cost: Int) -> Bool {
   any restart in chain { restart.checkpoint == at and restart.cost == cost }
+}
+
+pub spec fn has_checkpoint(chain: [Restart], at: Int) -> Bool {
+  any restart in chain { restart.checkpoint == at }
 }
 
 // The chain has every complete checkpoint in the target's past, at its true cost, and nothing else.
@@ -289,74 +294,27 @@ pub fn History.owner(self, target: Target) -> Text {
   }
 }
 
-// Lists the times of the complete checkpoints in the target's past, latest first.
-pub fn History.times_saved(self, target: Target) -> List<Time> {
-  claim if succeeds {
-    every checkpoint in @family.checkpoints {
-      if checkpoint.condition is :complete(saved)
-          and is_in_past(
-            @family, checkpoint.address.run, saved, target.run, target.time, @family.runs.size,
-          ) {
-        any time in result { time == saved }
-      }
-    }
+// Fails unless the run that computed this moment has a cost for it.
+pub fn History.check_has_cost(self, target: Target) {
+  timeline = @timeline(@owner(target))
+  if timeline.costs.spent_by(target.time) is none and not timeline.is_uncosted_fork(target.time) {
+    fail Inconsistency.no_cost(Target { run: timeline.run, time: target.time })
   }
-
-  claim if succeeds {
-    every at, time in result {
-      every before in result[..at] { time <= before }
-    }
-  }
-
-  var times = List<Time>(), reached = copy target
-  spec var runs_left = Int(@family.runs.size)
-  loop {
-    invariant every checkpoint in @family.checkpoints {
-      if checkpoint.condition is :complete(saved)
-          and is_in_past(
-            @family, checkpoint.address.run, saved, target.run, target.time, @family.runs.size,
-          ) {
-        (any time in times { time == saved })
-          or is_in_past(
-            @family, checkpoint.address.run, saved, reached.run, reached.time, runs_left,
-          )
-      }
-    }
-
-    timeline = @timeline(reached.run)
-    times.append(timeline.times_by(reached.time))
-    prove every checkpoint in @family.checkpoints {
-      if checkpoint.address.run == reached.run
-          and checkpoint.condition is :complete(saved)
-          and saved <= reached.time {
-        any time in times { time == saved }
-      }
-    }
-
-    fork = timeline.fork else break
-    reached.run = fork.parent
-    if fork.time <= reached.time { reached.time = fork.time }
-    spec runs_left -= 1
-  }
-
-  times.sort_with((one, other) => one > other)
-  times
-}
-
-fn Timeline.times_by(self, until: Time) -> List<Time> {
-  claim every stop in @stops {
-    if stop.time <= until {
-      any time in result { time == stop.time }
-    }
-  }
-
-  @stops.map(stop => stop.time).filter(time => time <= until).reversed()
 }
 
 // Lists the complete checkpoints in the target's past, nearest first. Before its fork, a run's past
 // is its parent's, and each stretch costs what it cost the run that computed it.
 pub fn History.restarts(self, target: Target) -> Chain {
   claim if succeeds { is_chain_to(@family, target, result) }
+
+  // None is left out for want of a cost.
+  claim if succeeds {
+    every at, checkpoint in @family.checkpoints {
+      if is_complete_ancestor(@family, checkpoint, target.run, target.time) {
+        has_checkpoint(result, at)
+      }
+    }
+  }
 
   var chain = List<Restart>(), reached = copy target, cost_after = Size(0)
   var passed = 0
@@ -374,6 +332,12 @@ pub fn History.restarts(self, target: Target) -> Chain {
           ))
     }
 
+    invariant every at: Int {
+      if is_behind(@family, at, target, @family.runs.size) {
+        has_checkpoint(chain, at) or is_behind(@family, at, reached, @family.runs.size - passed)
+      }
+    }
+
     timeline = @timeline(reached.run)
     if passed >= @timelines.size {
       panic("History.of refuses parents that go round in a circle")
@@ -383,6 +347,7 @@ pub fn History.restarts(self, target: Target) -> Chain {
 
     spec run = run_named(@family, reached.run) else never
     proof none_before_the_fork(@family, run, timeline, reached.time)
+    proof is_own_or_inherited(@family, timeline, reached, @family.runs.size - passed)
     if timeline.has_begun_by(reached.time) and not timeline.is_uncosted_fork(reached.time) {
       spent = timeline.spent_by(reached.time)
       spec before = chain
@@ -415,6 +380,12 @@ fn add_stops(edit chain: Chain, stops: [Stop], time: Time, total: Int, target: T
     }
   }
 
+  claim if succeeds {
+    (every at: Int {
+      has_checkpoint(chain, at) or not has_checkpoint(old chain, at)
+    }) and every stop in stops { stop.time > time or has_checkpoint(chain, stop.checkpoint) }
+  }
+
   for stop in reverse stops {
     if stop.time > time { continue }
     chain.push(Restart {
@@ -429,6 +400,39 @@ proof fn none_before_the_fork(family: Family, run: Run, timeline: Timeline, time
 
   claim if not timeline.has_begun_by(time) {
     every at: Int, cost: Int { not is_own_restart(family, at, cost, run, time) }
+  }
+}
+
+// Checkpoint number `at` is complete, and in the target's past.
+spec fn is_behind(family: Family, at: Int, target: Target, runs_left: Int) -> Bool {
+  family.checkpoints.get(at) is some(start)
+    and start.condition is :complete(saved)
+    and is_in_past(family, start.address.run, saved, target.run, target.time, runs_left)
+}
+
+proof fn is_own_or_inherited(family: Family, timeline: Timeline, target: Target, runs_left: Int) {
+  require run_named(family, target.run) is some(run) and is_timeline_of(family, run, timeline)
+
+  claim every at: Int {
+    if is_behind(family, at, target, runs_left + 1) {
+      (any stop in timeline.stops {
+        stop.checkpoint == at and stop.time <= target.time and timeline.costs.covers(stop.time)
+      })
+        or (timeline.fork is some(fork)
+          and is_behind(family, at, Target { run: fork.parent, time: target.time }, runs_left)
+          and is_behind(family, at, Target { run: fork.parent, time: fork.time }, runs_left))
+    }
+  } by {
+    if family.checkpoints.get(at) is some(start)
+        and start.condition is :complete(saved)
+        and timeline.fork is some(fork) {
+      lineage.stays_in_past_later(
+        family, start.address.run, saved, fork.parent, target.time, fork.time, runs_left,
+      )
+      lineage.stays_in_past_later(
+        family, start.address.run, saved, fork.parent, fork.time, target.time, runs_left,
+      )
+    }
   }
 }
 

@@ -6,7 +6,9 @@ import ./costs { Time }
 import ./cover { Chain, Restart }
 import ./family { Family }
 import ./history { History, Target, lists }
-import ./lineage { has_reached, have_same_past, is_restart, is_saved_before, is_saved_by }
+import ./lineage {
+  has_reached, have_same_past, is_complete_ancestor, is_restart, is_saved_before, is_saved_by,
+}
 import ./wanted { Entry }
 
 // Some of what entry number `entry` wants, with both ends included.
@@ -187,11 +189,7 @@ fn cut(family: Family, history: History, span: Span) -> List<Span> {
 
   if span.start == span.end { return [span] }
 
-  // If the end has no cost, that's the reason to give, before any step is found to lack a restart.
-  end = Target { run: span.run, time: span.end }
-  _ = history.restarts(end)
-
-  times = history.times_saved(end)
+  times = times_saved(family, history, Target { run: span.run, time: span.end })
   prove every time: Time, at: Int, cost: Int {
     if time <= span.end and is_restart(family, at, cost, span.run, time) {
       family.checkpoints.get(at)?.condition is some(:complete(saved))
@@ -225,6 +223,36 @@ fn cut(family: Family, history: History, span: Span) -> List<Span> {
 
   found.push(rest)
   found.reversed()
+}
+
+// Lists the times of the complete checkpoints in the past of a stretch's end, latest first. If the
+// end has no cost, that's the reason that's given, before any step is found to lack a restart.
+fn times_saved(family: Family, history: History, end: Target) -> List<Time> {
+  proved require identical(history.family, family)
+
+  claim if succeeds {
+    every checkpoint in family.checkpoints {
+      if checkpoint.condition is :complete(saved)
+          and is_complete_ancestor(family, checkpoint, end.run, end.time) {
+        any time in result { time == saved }
+      }
+    }
+  }
+
+  claim if succeeds {
+    every at, time in result {
+      every before in result[..at] { time <= before }
+    }
+  }
+
+  var times = List<Time>()
+  for restart in history.restarts(end) {
+    :complete(time) = family.checkpoints[restart.checkpoint].condition else continue
+    times.push(time)
+  }
+
+  times.sort_with((one, other) => one > other)
+  times
 }
 
 // The two steps have the same chain.
@@ -282,11 +310,6 @@ pub fn restarts(family: Family, history: History, step: Span) -> Chain {
   chain.retain(restart => {
     family.checkpoints[restart.checkpoint].condition is :complete(time) and time <= step.start
   })
-
-  // If the start has no cost, that's the reason to give, as it would be for that moment alone.
-  if chain.is_empty() {
-    _ = history.restarts(Target { run: step.run, time: step.start })
-  }
 
   chain
 }
