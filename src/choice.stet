@@ -1,8 +1,8 @@
-// Chooses the survivors that the wanted moments need: first to make the longest recomputation as
+// Chooses the survivors that the steps need: first to make the longest recomputation as
 // short as the room allows, and then to shorten the others, longest first.
 import ./cover { Chain, Cover, Restart, total_bytes }
 
-// Every moment has a survivor that it can be recomputed from for at most `limit`.
+// Every step has a survivor that it can be recomputed from for at most `limit`.
 pub spec fn is_within(chains: [Chain], kept: [Bool], limit: Int) -> Bool {
   every chain in chains {
     any restart in chain {
@@ -11,11 +11,11 @@ pub spec fn is_within(chains: [Chain], kept: [Bool], limit: Int) -> Bool {
   }
 }
 
-// Limits a moment to its `reach` nearest restarts, which rules out all that cost `cost` or more.
-data Cut { moment: Size, reach: Size, cost: Size }
+// Limits a step to its `width` nearest restarts, which rules out all that cost `cost` or more.
+data Narrowing { step: Size, width: Size, cost: Size }
 
 // Returns which checkpoints to keep. Every chain has to have a restart in it, and `room` has to be
-// at least `least_room`. No room is spent on the `riders`, which are moments that never cost more
+// at least `least_room`. No room is spent on the `riders`, which are steps that never cost more
 // than some other one does.
 pub fn choose(sizes: [Size], chains: [Chain], room: Int, riders: Set<Size> = Set()) -> List<Bool> {
   claim result.size == sizes.size
@@ -30,7 +30,7 @@ pub fn choose(sizes: [Size], chains: [Chain], room: Int, riders: Set<Size> = Set
   }
 
   // The search isn't proved, so its answer is checked against a bound that is.
-  kept = cover.smallest(sizes, chains, shortest_reach(sizes, chains, room, riders))
+  kept = cover.smallest(sizes, chains, narrowest_widths(sizes, chains, room, riders))
   if cover.bytes_kept(sizes, kept) > room { panic("the survivors don't fit") }
   if not chains.is_empty() and not is_unbeatable(sizes, chains, room, longest_cost(chains, kept)) {
     panic("other survivors might do better")
@@ -39,7 +39,7 @@ pub fn choose(sizes: [Size], chains: [Chain], room: Int, riders: Set<Size> = Set
   kept
 }
 
-// Returns the fewest bytes that give every moment a restart, however costly.
+// Returns the fewest bytes that give every step a restart, however costly.
 pub fn least_room(sizes: [Size], chains: [Chain]) -> Int {
   // No choice would do with less.
   claim every rival: List<Bool>, limit: Int {
@@ -54,14 +54,14 @@ fn longest_cost(chains: [Chain], kept: [Bool]) -> Size {
 
   var longest = Size(0)
   for chain in chains {
-    restart = best_restart(chain, kept) else panic("a moment has no survivor")
+    restart = best_restart(chain, kept) else panic("a step has no survivor")
     longest = max(longest, restart.cost)
   }
 
   longest
 }
 
-// Returns true only if nothing that fits gets every moment's cost below `longest`.
+// Returns true only if nothing that fits gets every step's cost below `longest`.
 fn is_unbeatable(sizes: [Size], chains: [Chain], room: Int, longest: Size) -> Bool {
   claim every rival: List<Bool>, limit: Int {
     if result and limit < longest and is_within(chains, rival, limit) {
@@ -69,11 +69,11 @@ fn is_unbeatable(sizes: [Size], chains: [Chain], room: Int, longest: Size) -> Bo
     }
   }
 
-  reach = chains.map(chain => reach_below(chain, longest))
-  reach.has(0) or cover.fewest_bytes(sizes, chains, reach) > room
+  widths = chains.map(chain => width_below(chain, longest))
+  widths.has(0) or cover.fewest_bytes(sizes, chains, widths) > room
 }
 
-fn reach_below(chain: Chain, cost: Size) -> Size {
+fn width_below(chain: Chain, cost: Size) -> Size {
   claim every at, restart in chain { at < result or restart.cost >= cost }
 
   if chain.find_last_where(restart => restart.cost < cost) is some(at) { at + 1 } else { 0 }
@@ -92,14 +92,14 @@ pub fn best_restart(chain: Chain, kept: [Bool]) -> Restart? {
 }
 
 // Rules out restarts from the costliest down. When ruling one out would overfill the room, its
-// moment is settled, and the others go on. Cuts are tried in batches, which double while they fit
-// and halve when they don't, since a cover for each cut would be too slow.
-fn shortest_reach(sizes: [Size], chains: [Chain], room: Int, riders: Set<Size>) -> List<Size> {
+// step is settled, and the others go on. Narrowings are tried in batches, which double while they
+// fit and halve when they don't, since a cover for each narrowing would be too slow.
+fn narrowest_widths(sizes: [Size], chains: [Chain], room: Int, riders: Set<Size>) -> List<Size> {
   var search = Search.new(sizes, chains, room, riders)
-  cuts = costliest_first(chains, search.reach)
+  narrowings = costliest_first(chains, search.widths)
   var done = 0, batch_size = 1
-  while done < cuts.size {
-    batch = cuts[done..].first_items(batch_size)
+  while done < narrowings.size {
+    batch = narrowings[done..].first_items(batch_size)
     if search.makes(batch) {
       done += batch.size
       batch_size = batch.size * 2
@@ -110,100 +110,101 @@ fn shortest_reach(sizes: [Size], chains: [Chain], room: Int, riders: Set<Size>) 
     }
   }
 
-  search.reach
+  search.widths
 }
 
-// Moments that may compete for a checkpoint, and the smallest cover of them at present. A cut only
-// takes a new cover of its own group, so it's tried as quickly in a family of many runs.
-data Group { moments: List<Size> = [], cover: Cover = Cover {} }
+// Steps that may compete for a checkpoint, and the smallest cover of them at present. A narrowing
+// only takes a new cover of its own group, so it's tried as quickly in a family of many runs.
+data Group { steps: List<Size> = [], cover: Cover = Cover {} }
 
 type Search {
   sizes: List<Size>,
   chains: [Chain],
-  reach: List<Size>,
-  trial: List<Size>,    // the same as `reach`, except while a batch is tried
-  too_few: List<Size>,  // no cut is tried that would leave a moment this many restarts, or fewer
-  leaders: List<Size>,  // for each moment, the checkpoint that its group goes by
-  groups: List<Group>,  // for each checkpoint, the moments that it leads
+  widths: List<Size>,
+  trial: List<Size>,  // the same as `widths`, except while a batch is tried
+  // no narrowing is tried that would leave a step this many restarts, or fewer
+  too_few: List<Size>,
+  leaders: List<Size>,  // for each step, the checkpoint that its group goes by
+  groups: List<Group>,  // for each checkpoint, the steps that it leads
   is_unaffordable: List<Bool>,
   spare: Int,
 }
 
 fn Search.new(sizes: [Size], chains: [Chain], room: Int, riders: Set<Size>) -> Search {
-  reach = chains.map(chain => useful_reach(sizes, chain))
+  widths = chains.map(chain => useful_width(sizes, chain))
   var search = Search {
     sizes: copy sizes,
     chains,
-    reach,
-    trial: reach,
-    too_few: List.filled_by(chains.size, moment => if riders.has(moment) {
-      chains[moment].size
+    widths,
+    trial: widths,
+    too_few: List.filled_by(chains.size, step => if riders.has(step) {
+      chains[step].size
     } else {
       0
     }),
-    leaders: List.filled_by(chains.size, moment => leader(sizes, chains[moment][..reach[moment]])),
+    leaders: List.filled_by(chains.size, step => leader(sizes, chains[step][..widths[step]])),
     groups: List.filled(sizes.size, Group {}),
     is_unaffordable: List.filled(sizes.size, false),
     spare: room,
   }
 
-  for moment, at in search.leaders { search.groups[at].moments.push(moment) }
+  for step, at in search.leaders { search.groups[at].steps.push(step) }
   for edit group in search.groups {
-    group.cover = cover.smallest_for(group.moments, edit search.sizes, chains, reach)
+    group.cover = cover.smallest_for(group.steps, edit search.sizes, chains, widths)
     search.spare -= group.cover.bytes
   }
 
   search
 }
 
-// Makes all of these cuts if the room allows, and otherwise none.
-fn Search.makes(edit self, cuts: [Cut]) -> Bool {
-  var moments = List<Size>()
-  for cut in cuts {
-    if cut.reach <= @too_few[cut.moment] { continue }
-    if @trial[cut.moment] == @reach[cut.moment] { moments.push(cut.moment) }
-    @trial[cut.moment] = cut.reach
+// Makes all of these narrowings if the room allows, and otherwise none.
+fn Search.makes(edit self, narrowings: [Narrowing]) -> Bool {
+  var steps = List<Size>()
+  for narrowing in narrowings {
+    if narrowing.width <= @too_few[narrowing.step] { continue }
+    if @trial[narrowing.step] == @widths[narrowing.step] { steps.push(narrowing.step) }
+    @trial[narrowing.step] = narrowing.width
   }
 
   // A group keeps its cover if that still serves all of it.
   var covers = Map<Size, Cover>(), extra = 0
-  for moment in moments {
-    at = @leaders[moment]
+  for step in steps {
+    at = @leaders[step]
     group = @groups[at]
-    left = @chains[moment][..@trial[moment]]
+    left = @chains[step][..@trial[step]]
     if covers.has(at) or left.any(each => group.cover.checkpoints.has(each.checkpoint)) { continue }
 
-    covers[at] = cover.smallest_for(group.moments, edit @sizes, @chains, @trial)
+    covers[at] = cover.smallest_for(group.steps, edit @sizes, @chains, @trial)
     extra += covers[at].bytes - group.cover.bytes
     if extra > @spare {
-      for each in moments { @trial[each] = @reach[each] }
+      for each in steps { @trial[each] = @widths[each] }
       return false
     }
   }
 
-  for moment in moments { @reach[moment] = @trial[moment] }
+  for step in steps { @widths[step] = @trial[step] }
   for at, better in covers { @groups[at].cover = better }
   @spare -= extra
   true
 }
 
-// A cut that fails shows that none of the checkpoints that it left can be kept. So a cut that
-// leaves only such checkpoints needs no trial, which settles all the steps of a long part at once.
-fn Search.give_up(edit self, failed: Cut) {
-  for restart in @chains[failed.moment][..failed.reach] {
+// A narrowing that fails shows that none of the checkpoints that it left can be kept. So a
+// narrowing that leaves only such checkpoints needs no trial, which settles all the steps of a long
+// part at once.
+fn Search.give_up(edit self, failed: Narrowing) {
+  for restart in @chains[failed.step][..failed.width] {
     @is_unaffordable[restart.checkpoint] = true
   }
 
-  for moment in @groups[@leaders[failed.moment]].moments {
-    while @chains[moment].get(@too_few[moment]) is some(next)
-        and @is_unaffordable[next.checkpoint] {
-      @too_few[moment] += 1
+  for step in @groups[@leaders[failed.step]].steps {
+    while @chains[step].get(@too_few[step]) is some(next) and @is_unaffordable[next.checkpoint] {
+      @too_few[step] += 1
     }
   }
 }
 
 // A checkpoint that takes no room is always kept, so nothing beyond it is of any use.
-fn useful_reach(sizes: [Size], chain: Chain) -> Size {
+fn useful_width(sizes: [Size], chain: Chain) -> Size {
   if chain.find_where(restart => sizes[restart.checkpoint] == 0) is some(at) {
     at + 1
   } else {
@@ -211,23 +212,24 @@ fn useful_reach(sizes: [Size], chain: Chain) -> Size {
   }
 }
 
-// Returns the farthest of a moment's useful restarts that takes room, or else its only one. Chains
-// that meet go on together, so moments can only compete for a checkpoint if they have the same
+// Returns the farthest of a step's useful restarts that takes room, or else its only one. Chains
+// that meet go on together, so steps can only compete for a checkpoint if they have the same
 // leader.
 fn leader(sizes: [Size], useful: [Restart]) -> Size {
   (useful.last_where(restart => sizes[restart.checkpoint] > 0) else useful[0]).checkpoint
 }
 
-fn costliest_first(chains: [Chain], useful: [Size]) -> List<Cut> {
-  var cuts = List<Cut>()
-  for moment, chain in chains {
-    for reach in 1..useful[moment] {
-      // A cut between equal costs would gain nothing, and could use room that another moment needs.
-      cost = chain[reach].cost
-      if chain[reach - 1].cost < cost { cuts.push(Cut { moment, reach, cost }) }
+fn costliest_first(chains: [Chain], useful: [Size]) -> List<Narrowing> {
+  var narrowings = List<Narrowing>()
+  for step, chain in chains {
+    for width in 1..useful[step] {
+      // A narrowing between equal costs would gain nothing, and could use room that another step
+      // needs.
+      cost = chain[width].cost
+      if chain[width - 1].cost < cost { narrowings.push(Narrowing { step, width, cost }) }
     }
   }
 
-  cuts.sort_by_int(cut => -cut.cost)
-  cuts
+  narrowings.sort_by_int(narrowing => -narrowing.cost)
+  narrowings
 }

@@ -1,68 +1,71 @@
-// Finds the smallest set of checkpoints that gives every wanted moment a restart point.
+// Finds the smallest set of checkpoints that gives every step a restart point.
 //
-// That's a weighted hitting set, which is hard in general. But here each moment's candidates are a
+// That's a weighted hitting set, which is hard in general. But here each step's candidates are a
 // path in one family tree, and for those a greedy primal-dual method is exact (Hoffman, Kolen and
 // Sakarovitch, "Totally-balanced and greedy matrices", 1985).
+//
+// Here and in the modules that choose by it, a step is known by the index of its chain, however
+// many entries share it. Its width is how many of its nearest restarts it may use.
 
-// One way to reach a moment: an index into the checkpoints, and the core-seconds from there.
+// One way to recompute a step: an index into the checkpoints, and the core-seconds from there.
 pub data Restart { checkpoint: Size, cost: Size }
 
-// Every way to reach one moment, from the nearest checkpoint back to the family's first.
+// Every way to recompute one step, from the nearest checkpoint back to the family's first.
 pub type Chain = List<Restart>
 
 pub spec fn total_bytes(sizes: [Int], kept: [Bool]) -> Int {
   range_list(0, sizes.size).sum(at => if kept.get(at) == true { sizes[at] } else { 0 })
 }
 
-// Each moment m has a survivor among the first `reach[m]` restarts of its chain.
-pub spec fn is_cover(chains: [Chain], reach: [Int], kept: [Bool]) -> Bool {
-  every moment, chain in chains {
+// Each step s has a survivor among the first `widths[s]` restarts of its chain.
+pub spec fn is_cover(chains: [Chain], widths: [Int], kept: [Bool]) -> Bool {
+  every step, chain in chains {
     any at, restart in chain {
-      at < (reach.get(moment) else 0) and kept.get(restart.checkpoint) == true
+      at < (widths.get(step) else 0) and kept.get(restart.checkpoint) == true
     }
   }
 }
 
-// `checkpoint` is the one to keep for `moment`, unless another choice already serves it. `amount`
-// is what the moment bid.
-data Pick { moment: Size, checkpoint: Size, amount: Size }
+// `checkpoint` is the one to keep for `step`, unless another choice already serves it. `amount`
+// is what the step bid.
+data Pick { step: Size, checkpoint: Size, amount: Size }
 
 // No cover takes fewer bytes than `total`, and the picks lead to one that takes just that many.
 data Bidding { total: Int, picks: List<Pick> }
 
-// Each of these moments bids as many bytes as its cheapest candidate still lacks, and the bid
-// counts toward all of its candidates. Moment m may use the first `reach[m]` restarts of its chain.
-fn bid(edit unpaid: [Size], chains: [Chain], reach: [Size], moments: [Size]) -> Bidding {
+// Each of these steps bids as many bytes as its cheapest candidate still lacks, and the bid
+// counts toward all of its candidates. Step s may use the first `widths[s]` restarts of its chain.
+fn bid(edit unpaid: [Size], chains: [Chain], widths: [Size], steps: [Size]) -> Bidding {
   claim every rival: List<Bool> {
-    if is_cover(chains, reach, rival) { result.total <= total_bytes(old unpaid, rival) }
+    if is_cover(chains, widths, rival) { result.total <= total_bytes(old unpaid, rival) }
   }
 
   // Those whose candidates end farthest from the family's start have to bid first.
-  var order = copy moments
-  order.sort_by_int(moment => reach[moment] - chains[moment].size)
+  var order = copy steps
+  order.sort_by_int(step => widths[step] - chains[step].size)
 
   var total = 0, picks = List<Pick>()
-  for moment in order {
+  for step in order {
     invariant every rival: List<Bool> {
-      if is_cover(chains, reach, rival) {
+      if is_cover(chains, widths, rival) {
         total + total_bytes(unpaid, rival) <= total_bytes(old unpaid, rival)
       }
     }
 
-    candidates = chains[moment][..reach[moment]]
+    candidates = chains[step][..widths[step]]
     cheapest = earliest_cheapest(candidates, unpaid)
     amount = unpaid[cheapest]
     if amount == 0 { continue }
 
     pay(edit unpaid, candidates, amount)
     total += amount
-    picks.push(Pick { moment, checkpoint: cheapest, amount })
+    picks.push(Pick { step, checkpoint: cheapest, amount })
   }
 
   Bidding { total, picks }
 }
 
-fn all_moments(chains: [Chain]) -> List<Size> { List.filled_by(chains.size, moment => moment) }
+fn all_steps(chains: [Chain]) -> List<Size> { List.filled_by(chains.size, step => step) }
 
 // A tie has to go to the earliest checkpoint, since that can serve the most later bidders.
 fn earliest_cheapest(candidates: [Restart], unpaid: [Size]) -> Size {
@@ -101,26 +104,26 @@ fn pay(edit unpaid: [Size], candidates: [Restart], amount: Size) {
   }
 }
 
-// Returns the fewest bytes that give each moment m one of the first `reach[m]` of its restarts.
-pub fn fewest_bytes(sizes: [Size], chains: [Chain], reach: [Size]) -> Int {
+// Returns the fewest bytes that give each step s one of the first `widths[s]` of its restarts.
+pub fn fewest_bytes(sizes: [Size], chains: [Chain], widths: [Size]) -> Int {
   claim every rival: List<Bool> {
-    if is_cover(chains, reach, rival) { result <= total_bytes(sizes, rival) }
+    if is_cover(chains, widths, rival) { result <= total_bytes(sizes, rival) }
   }
 
   var unpaid = copy sizes
-  bid(edit unpaid, chains, reach, all_moments(chains)).total
+  bid(edit unpaid, chains, widths, all_steps(chains)).total
 }
 
 // The checkpoints that take room in a smallest cover, and their total.
 pub data Cover { checkpoints: Set<Size> = Set(), bytes: Int = 0 }
 
-// Covers just these moments, in a time that doesn't depend on the others. It works in `sizes`, and
+// Covers just these steps, in a time that doesn't depend on the others. It works in `sizes`, and
 // leaves them as they were.
-pub fn smallest_for(moments: [Size], edit sizes: [Size], chains: [Chain], reach: [Size]) -> Cover {
-  bidding = bid(edit sizes, chains, reach, moments)
+pub fn smallest_for(steps: [Size], edit sizes: [Size], chains: [Chain], widths: [Size]) -> Cover {
+  bidding = bid(edit sizes, chains, widths, steps)
   var checkpoints = Set<Size>()
   for pick in reverse bidding.picks {
-    candidates = chains[pick.moment][..reach[pick.moment]]
+    candidates = chains[pick.step][..widths[pick.step]]
     for candidate in candidates { sizes[candidate.checkpoint] += pick.amount }
     if not candidates.any(candidate => checkpoints.has(candidate.checkpoint)) {
       checkpoints.add(pick.checkpoint)
@@ -131,11 +134,11 @@ pub fn smallest_for(moments: [Size], edit sizes: [Size], chains: [Chain], reach:
 }
 
 // Returns which checkpoints to keep, so as to take `fewest_bytes`. All that take no room are kept.
-pub fn smallest(sizes: [Size], chains: [Chain], reach: [Size]) -> List<Bool> {
+pub fn smallest(sizes: [Size], chains: [Chain], widths: [Size]) -> List<Bool> {
   claim result.size == sizes.size and every at, size in sizes { size > 0 or result[at] }
 
   var scratch = copy sizes
-  chosen = smallest_for(all_moments(chains), edit scratch, chains, reach).checkpoints
+  chosen = smallest_for(all_steps(chains), edit scratch, chains, widths).checkpoints
   List.filled_by(sizes.size, at => sizes[at] == 0 or chosen.has(at))
 }
 

@@ -12,9 +12,9 @@ test "one large checkpoint above a fork is kept only if it beats one in each bra
   expect smallest([5, 3, 3], chains, [1, 2]) == [false, true, true]
 }
 
-fn serves_all(tree: Tree, reach: [Size], kept: [Bool]) -> Bool {
-  for moment, chain in tree.chains {
-    if not chain[..reach[moment]].any(restart => kept[restart.checkpoint]) { return false }
+fn serves_all(tree: Tree, widths: [Size], kept: [Bool]) -> Bool {
+  for step, chain in tree.chains {
+    if not chain[..widths[step]].any(restart => kept[restart.checkpoint]) { return false }
   }
 
   true
@@ -24,14 +24,14 @@ test "the cover is as small as the best of all subsets" (seed: u32) {
   var rng = random.new(seed)
   for _ in 0..10 {
     tree = random_tree(edit rng)
-    var reach = List<Size>()
-    for chain in tree.chains { reach.push(1 + rng.below(chain.size)) }
+    var widths = List<Size>()
+    for chain in tree.chains { widths.push(1 + rng.below(chain.size)) }
 
-    covers = all_subsets(tree.sizes.size).filter(subset => serves_all(tree, reach, subset))
-    kept = smallest(tree.sizes, tree.chains, reach)
-    expect serves_all(tree, reach, kept)
+    covers = all_subsets(tree.sizes.size).filter(subset => serves_all(tree, widths, subset))
+    kept = smallest(tree.sizes, tree.chains, widths)
+    expect serves_all(tree, widths, kept)
     expect covers.map(subset => tree.bytes(subset)).min() == tree.bytes(kept)
-    expect fewest_bytes(tree.sizes, tree.chains, reach) == tree.bytes(kept)
+    expect fewest_bytes(tree.sizes, tree.chains, widths) == tree.bytes(kept)
     expect bytes_kept(tree.sizes, kept) == tree.bytes(kept)
   }
 }

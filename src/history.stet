@@ -303,7 +303,7 @@ pub fn History.check_has_cost(self, target: Target) {
 }
 
 // Lists the complete checkpoints in the target's past, nearest first. Before its fork, a run's past
-// is its parent's, and each stretch costs what it cost the run that computed it.
+// is its parent's, and each part of the way costs what it cost the run that computed it.
 pub fn History.restarts(self, target: Target) -> Chain {
   claim if succeeds { is_chain_to(@family, target, result) }
 

@@ -75,7 +75,7 @@ pub spec fn is_restart(family: Family, at: Int, cost: Int, run: Str, time: Time)
   is_restart_within(family, at, cost, run, time, family.runs.size)
 }
 
-// Each stretch costs what it cost the run that computed it.
+// Each part of the way costs what it cost the run that computed it.
 pub spec fn is_restart_within(
   family: Family,
   at: Int,
@@ -97,7 +97,7 @@ pub spec fn is_restart_within(
     return is_restart_within(family, at, cost, parent.run, time, runs_left - 1)
   }
 
-  since_fork = stretch(this, forked, time) else return false
+  since_fork = cost_between(this, forked, time) else return false
   is_restart_within(family, at, cost - since_fork, parent.run, forked, runs_left - 1)
 }
 
@@ -106,10 +106,10 @@ pub spec fn is_own_restart(family: Family, at: Int, cost: Int, run: Run, time: T
     and start.address.run == run.name
     and start.condition is :complete(saved)
     and saved <= time
-    and stretch(run, saved, time) == cost
+    and cost_between(run, saved, time) == cost
 }
 
-pub spec fn stretch(run: Run, from: Time, to: Time) -> Int? {
+pub spec fn cost_between(run: Run, from: Time, to: Time) -> Int? {
   if run.costs.on_the_line(from) is some(before) and run.costs.on_the_line(to) is some(after) {
     after - before
   } else {
@@ -140,7 +140,7 @@ pub proof fn restart_is_an_ancestor(
       if not (time < forked) {
         stays_in_past_of(family, at, parent.run, time, forked, runs_left - 1)
       }
-    } else if stretch(this, forked, time) is some(since_fork) {
+    } else if cost_between(this, forked, time) is some(since_fork) {
       restart_is_an_ancestor(family, at, cost - since_fork, parent.run, forked, runs_left - 1)
     }
   }
@@ -213,14 +213,6 @@ pub spec fn is_rooted(family: Family, run: Str, runs_left: Int) -> Bool {
   is_rooted(family, parent.run, runs_left - 1)
 }
 
-pub proof fn stays_rooted(family: Family, run: Str, runs_left: Int, more: Int) {
-  claim if is_rooted(family, run, runs_left) and runs_left <= more { is_rooted(family, run, more) }
-
-  if runs_left > 0 and run_named(family, run)?.parent is some(parent) {
-    stays_rooted(family, parent.run, runs_left - 1, more - 1)
-  }
-}
-
 // Once the count is high enough to reach the root, a higher one changes nothing.
 pub proof fn counts_past_the_root(
   family: Family,
@@ -240,7 +232,7 @@ pub proof fn counts_past_the_root(
       and this.parent is some(parent)
       and time_of(family, parent) is some(forked) {
     counts_past_the_root(family, at, cost, parent.run, time, runs_left - 1)
-    if stretch(this, forked, time) is some(since_fork) {
+    if cost_between(this, forked, time) is some(since_fork) {
       counts_past_the_root(family, at, cost - since_fork, parent.run, forked, runs_left - 1)
     }
   }
@@ -259,8 +251,8 @@ pub spec fn costs_never_fall(family: Family) -> Bool {
   every name: Text, from: Time, time: Time, to: Time {
     if run_named(family, name) is some(run)
         and from <= time <= to
-        and stretch(run, from, to) is some(whole) {
-      stretch(run, from, time) is some(begun) and 0 <= begun <= whole
+        and cost_between(run, from, to) is some(whole) {
+      cost_between(run, from, time) is some(begun) and 0 <= begun <= whole
     }
   }
 }
@@ -297,7 +289,7 @@ pub proof fn is_on_the_way(
   this = run_named(family, run) else never
   if is_own_restart(family, at, cost, this, end) {
     :complete(saved) = family.checkpoints[at].condition else never
-    begun = stretch(this, saved, time) else never
+    begun = cost_between(this, saved, time) else never
     prove is_restart_within(family, at, begun, run, time, runs_left)
     return
   }
@@ -305,12 +297,12 @@ pub proof fn is_on_the_way(
   parent = this.parent else never
   forked = time_of(family, parent) else never
   if end < forked or (end == forked and this.costs.on_the_line(end) is none) {
-    prove time < forked or stretch(this, time, time) is none
+    prove time < forked or cost_between(this, time, time) is none
     is_on_the_way(family, at, cost, parent.run, end, time, runs_left - 1)
     return
   }
 
-  since_fork = stretch(this, forked, end) else never
+  since_fork = cost_between(this, forked, end) else never
   if time < forked {
     is_on_the_way(family, at, cost - since_fork, parent.run, forked, time, runs_left - 1)
     prove every less: Int {
@@ -319,7 +311,7 @@ pub proof fn is_on_the_way(
       }
     }
   } else {
-    begun = stretch(this, forked, time) else never
+    begun = cost_between(this, forked, time) else never
     cost_is_not_negative(family, at, cost - since_fork, parent.run, forked, runs_left - 1)
     prove is_restart_within(family, at, cost - since_fork + begun, run, time, runs_left)
   }

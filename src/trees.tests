@@ -5,7 +5,7 @@ import ./cover { Chain, Restart }
 pub data Tree { sizes: List<Size>, chains: List<Chain> }
 
 // Sizes and costs come from a small range, so that there are ties and zeros.
-pub fn random_tree(edit rng: random.Rng, most_checkpoints: Int = 9, most_moments: Int = 7) -> Tree {
+pub fn random_tree(edit rng: random.Rng, most_checkpoints: Int = 9, most_steps: Int = 7) -> Tree {
   var sizes = List<Size>(), to_checkpoint = List<Chain>()
   for checkpoint in 0..1 + rng.below(most_checkpoints) {
     var chain: Chain = [Restart { checkpoint, cost: 0 }]
@@ -19,7 +19,7 @@ pub fn random_tree(edit rng: random.Rng, most_checkpoints: Int = 9, most_moments
   }
 
   var chains = List<Chain>()
-  for _ in 0..rng.below(most_moments + 1) {
+  for _ in 0..rng.below(most_steps + 1) {
     nearest = rng.below(sizes.size)
     chains.push(later(to_checkpoint[nearest], rng.below(5)))
   }
