@@ -117,14 +117,20 @@ pub fn fewest_bytes(sizes: [Size], chains: [Chain], widths: [Size]) -> Int {
 // The checkpoints that take room in a smallest cover, and their total.
 pub data Cover { checkpoints: Set<Size> = Set(), bytes: Int = 0 }
 
-// Covers just these steps, in a time that doesn't depend on the others. It works in `sizes`, and
-// leaves them as they were.
-pub fn smallest_for(steps: [Size], edit sizes: [Size], chains: [Chain], widths: [Size]) -> Cover {
-  bidding = bid(edit sizes, chains, widths, steps)
+// Finds covers for a few steps at a time. Bidding uses up a list of all the checkpoints' sizes, and
+// copying that for each cover would make a family of many runs slow. So a solver keeps one list,
+// and refunds the bids after each cover.
+pub type Solver { unpaid: List<Size> }
+
+pub fn Solver.new(sizes: [Size]) -> Solver { Solver { unpaid: copy sizes } }
+
+// Covers just these steps, in a time that doesn't depend on the others.
+pub fn Solver.smallest_for(edit self, steps: [Size], chains: [Chain], widths: [Size]) -> Cover {
+  bidding = bid(edit @unpaid, chains, widths, steps)
   var checkpoints = Set<Size>()
   for pick in reverse bidding.picks {
     candidates = chains[pick.step][..widths[pick.step]]
-    for candidate in candidates { sizes[candidate.checkpoint] += pick.amount }
+    refund(edit @unpaid, candidates, pick.amount)
     if not candidates.any(candidate => checkpoints.has(candidate.checkpoint)) {
       checkpoints.add(pick.checkpoint)
     }
@@ -133,12 +139,16 @@ pub fn smallest_for(steps: [Size], edit sizes: [Size], chains: [Chain], widths: 
   Cover { checkpoints, bytes: bidding.total }
 }
 
+fn refund(edit unpaid: [Size], candidates: [Restart], amount: Size) {
+  for candidate in candidates { unpaid[candidate.checkpoint] += amount }
+}
+
 // Returns which checkpoints to keep, so as to take `fewest_bytes`. All that take no room are kept.
 pub fn smallest(sizes: [Size], chains: [Chain], widths: [Size]) -> List<Bool> {
   claim result.size == sizes.size and every at, size in sizes { size > 0 or result[at] }
 
-  var scratch = copy sizes
-  chosen = smallest_for(all_steps(chains), edit scratch, chains, widths).checkpoints
+  var solver = Solver.new(sizes)
+  chosen = solver.smallest_for(all_steps(chains), chains, widths).checkpoints
   List.filled_by(sizes.size, at => sizes[at] == 0 or chosen.has(at))
 }
 
