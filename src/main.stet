@@ -5,6 +5,7 @@ import settings
 import system
 import ./costs { Time }
 import ./durability
+import ./failures { Failures }
 import ./family { Family, Run, is_newest_complete, must_stay }
 import ./history { Inconsistency }
 import ./layout { BadLayout }
@@ -256,11 +257,11 @@ fn prune(root: io.Folder, named: [Entry], options: Options) {
 
   // The report comes before the slow part. The space is freed even if nobody is reading, or if some
   // checkpoint couldn't be retired.
-  var failures = List<io.Error>()
-  removal.retire_all_but(root, family, chosen.kept) catch e { failures.push(e) }
-  io.write_stdout(report.describe(family, named, budget, chosen)) catch e { failures.push(e) }
-  removal.sweep(root, family) catch e { failures.push(e) }
-  if failures.first() is some(e) { fail e }
+  var failures = Failures.new()
+  failures.attempt(() => removal.retire_all_but(root, family, chosen.kept))
+  failures.attempt(() => io.write_stdout(report.describe(family, named, budget, chosen)))
+  failures.attempt(() => removal.sweep(root, family))
+  failures.raise_first()
 }
 
 // Takes the first look, and reads every piece unless it's --quick. That's all that the option does,

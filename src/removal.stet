@@ -3,6 +3,7 @@
 // writes any data, so both work on a full disk. Both go on past a failure and report it at the
 // end, or one leftover that can't be deleted would keep every prune from freeing any space.
 import io
+import ./failures { Failures }
 import ./family { Address, Family }
 import ./inspection
 import ./pieces
@@ -35,14 +36,12 @@ pub spec fn has_retired_all_but(family: Family, kept: [Bool]) -> Bool {
 pub fn retire_all_but(root: io.Folder, family: Family, kept: [Bool]) {
   claim if succeeds { has_retired_all_but(family, kept) }
 
-  var failures = List<io.Error>()
+  var failures = Failures.new()
   for index, checkpoint in family.checkpoints {
-    if not kept[index] {
-      retire(root, checkpoint.address) catch e { failures.push(e) }
-    }
+    if not kept[index] { failures.attempt(() => retire(root, checkpoint.address)) }
   }
 
-  if failures.first() is some(e) { fail e }
+  failures.raise_first()
 }
 
 fn retire(root: io.Folder, address: Address) {
@@ -84,12 +83,10 @@ pub fn sweep(root: io.Folder, family: Family) {
   claim before io.Folder.remove_tree(run, _, _) { last io.Folder.sync(run, "") returned _ }
   claim never uses io.Folder.rename_new
 
-  var failures = List<io.Error>()
-  for run in family.runs {
-    sweep_run(root.subfolder(run.name)) catch e { failures.push(e) }
-  }
+  var failures = Failures.new()
+  for run in family.runs { failures.attempt(() => sweep_run(root.subfolder(run.name))) }
 
-  if failures.first() is some(e) { fail e }
+  failures.raise_first()
 }
 
 fn sweep_run(run: io.Folder) {
@@ -99,15 +96,13 @@ fn sweep_run(run: io.Folder) {
   // without all of its pieces. That goes for an earlier run's renames too.
   run.sync()
 
-  var failures = List<io.Error>()
+  var failures = Failures.new()
   for name in retired {
-    run.remove_tree(name, durable: false) catch e { failures.push(e) }
+    failures.attempt(() => run.remove_tree(name, durable: false))
   }
 
   // One sync serves for them all, where one for each could take minutes in a large suite.
-  if not retired.is_empty() {
-    run.sync() catch e { failures.push(e) }
-  }
+  if not retired.is_empty() { failures.attempt(() => run.sync()) }
 
-  if failures.first() is some(e) { fail e }
+  failures.raise_first()
 }
