@@ -3,49 +3,35 @@
 
 Usage: large.py [RUNS CHECKPOINTS_PER_RUN WANTED_MOMENTS]
 """
-import hashlib
-import json
-import os
 import random
-import subprocess
 import sys
-import time
 from pathlib import Path
+
+from helpers import add_run, bytes_in, winnow
 
 run_count, per_run, wanted_count = map(int, sys.argv[1:] or [10, 300, 300])
 rng = random.Random(1)
 family = Path("sims")
 
 
-def add_checkpoint(folder, moment):
-    """Writes the manifest as a simulation might, without the seal command."""
-    folder.mkdir()
-    pieces = []
-    for name in ["p0", "p1"]:
-        data = rng.randbytes(rng.randrange(500, 1500))
-        (folder / name).write_bytes(data)
-        pieces.append({"name": name, "size": len(data), "sha256": hashlib.sha256(data).hexdigest()})
-    (folder / "checkpoint.json").write_text(json.dumps({"time": moment, "pieces": pieces}))
+def random_pieces(_):
+    return {name: rng.randbytes(rng.randrange(500, 1500)) for name in ["p0", "p1"]}
 
 
 def bytes_used():
-    return sum(file.stat().st_size for file in family.glob("*/*/*"))
+    return bytes_in(family, "*/*/*")
 
 
 # Each run branches from the middle of the one before, so that histories are long.
 must_stay = []
 for number in range(run_count):
-    run = family / f"r{number}"
-    run.mkdir(parents=True)
     start = number * (per_run // 2)
     times = range(start, start + per_run)
-    (run / "costs.txt").write_text("".join(f"{t} {t ** 3 / 1000}\n" for t in times))
-    for t in times:
-        add_checkpoint(run / f"t{t}", t)
+    parent = (f"r{number - 1}", start) if number > 0 else None
+    add_run(family / f"r{number}", times, lambda t: t**3 / 1000, random_pieces, parent)
     must_stay.append(f"r{number}/t{times[-1]}")
-    if number > 0:
+    if parent:
         must_stay.append(f"r{number - 1}/t{start}")
-        (run / "parent.txt").write_text(must_stay[-1])
 
 wanted = []
 for _ in range(wanted_count):
@@ -54,13 +40,7 @@ for _ in range(wanted_count):
 
 
 def prune(budget):
-    began = time.monotonic()
-    command = [os.environ["PROGRAM"], "prune", family, "--budget", str(budget), *wanted]
-    report = subprocess.run(command, check=True, stdout=subprocess.PIPE, text=True).stdout
-    _, restarts, summary = report.split("\n\n")
-    print(f"{time.monotonic() - began:.1f} s: {summary}", end="")
-
-    restart_points = [line.split()[1] for line in restarts.splitlines()[1:]]
+    restart_points = winnow("prune", family, budget, *wanted).restart_points()
     assert len(restart_points) == wanted_count
     assert all((family / path / "p1").exists() for path in must_stay + restart_points)
     assert budget - 3500 < bytes_used() <= budget

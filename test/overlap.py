@@ -3,23 +3,18 @@
 import random
 from pathlib import Path
 
-from wide import add_run, plan
-
-
-def survivors(report):
-    return [line.split()[1] for line in report.splitlines() if line.startswith("keep")]
-
+from helpers import add_run, rising, winnow
 
 # The whole history of 100 branches, against the same moments with the shared part named once.
 add_run(Path("sweep/base"), range(1000))
 for b in range(100):
-    add_run(Path(f"sweep/b{b}"), range(901, 921), (100 + b) / 100, ("base", 900))
+    add_run(Path(f"sweep/b{b}"), range(901, 921), rising((100 + b) / 100), parent=("base", 900))
 
-once, _, _ = plan("sweep", "1M", "base@0..900", *(f"b{b}@900.." for b in range(100)))
+once = winnow("plan", "sweep", "1M", "base@0..900", *(f"b{b}@900.." for b in range(100)))
 for options in [[], ["--quick"]]:
-    report, seconds, megabytes = plan("sweep", "1M", *options, *(f"b{b}@0.." for b in range(100)))
-    assert survivors(report) == survivors(once) and report.endswith("14313.00 core-hours.\n")
-    assert seconds < 10 and megabytes < 600
+    whole = winnow("plan", "sweep", "1M", *options, *(f"b{b}@0.." for b in range(100)))
+    assert whole.kept() == once.kept() and whole.summary().endswith("14313.00 core-hours.")
+    assert whole.cpu_seconds < 10 and whole.megabytes < 600
 
 # However the entries overlap, what they share is paid for once. Each branch forks from anywhere in
 # the run before it or in any other, and each entry begins anywhere in its run's past.
@@ -31,9 +26,10 @@ for shape in ["nested", "scattered"]:
         parent = number - 1 if shape == "nested" else rng.choice([0, rng.randrange(number)])
         fork = rng.choice(times[parent][-100:])
         times.append(range(fork + 1, fork + 6))
-        add_run(Path(f"{shape}/r{number}"), times[-1], 1 + rng.random(), (f"r{parent}", fork))
+        hours = rising(1 + rng.random())
+        add_run(Path(f"{shape}/r{number}"), times[-1], hours, parent=(f"r{parent}", fork))
         for run in [number, number, rng.randrange(number)]:
             entries.append(f"r{run}@{rng.randrange(100) / 2}..")
 
-    _, seconds, megabytes = plan(shape, "400k", *entries)
-    assert seconds < 5 and megabytes < 300
+    result = winnow("plan", shape, "400k", *entries)
+    assert result.cpu_seconds < 5 and result.megabytes < 300

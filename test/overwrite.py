@@ -6,14 +6,7 @@ import subprocess
 import time
 from pathlib import Path
 
-program = os.environ["PROGRAM"]
-
-
-def add_checkpoint(folder, moment):
-    folder.mkdir(parents=True)
-    (folder.parent / "costs.txt").write_text("0 0\n9 9\n")
-    (folder / "p0").write_bytes(b"a" * 1000)
-    subprocess.run([program, "seal", folder, "--time", str(moment), "--pieces", "1"], check=True)
+from helpers import Sparse, add_run, bytes_in, digest_of_zeros, program
 
 
 def has_open(process, file):
@@ -23,22 +16,18 @@ def has_open(process, file):
         return False
 
 
-older, newer, slow = Path("sims/a/t1"), Path("sims/a/t2"), Path("sims/b/t1")
-add_checkpoint(older, 1)
-add_checkpoint(newer, 2)
+add_run(Path("sims/a"), [1, 2], pieces=lambda _: {"p0": b"a" * 1000})
 
 # Run b is read after run a, and its sparse piece takes long enough to catch the prune there.
-add_checkpoint(slow, 1)
-os.truncate(slow / "p0", 1_000_000_000)
-manifest = slow / "checkpoint.json"
-manifest.write_text(manifest.read_text().replace('"size": 1000', '"size": 1000000000'))
+add_run(Path("sims/b"), [1], pieces=lambda _: {"p0": Sparse(10**9, digest_of_zeros(1))})
+older, newer, slow = Path("sims/a/t1"), Path("sims/a/t2"), Path("sims/b/t1")
 
 other = Path("other")
 other.write_bytes(b"b" * 1000)
 subprocess.run(["touch", "-r", newer / "p0", other], check=True)
 
 # The budget has no room for both of run a's checkpoints.
-budget = sum(file.stat().st_size for file in Path("sims").glob("*/*/*")) - 1
+budget = bytes_in(Path("sims"), "*/*/*") - 1
 command = [program, "prune", "sims", "--budget", str(budget), "a@2"]
 prune = subprocess.Popen(command, stdout=subprocess.PIPE, stderr=subprocess.STDOUT, text=True)
 while not has_open(prune, slow / "p0"):

@@ -3,46 +3,36 @@
 
 Usage: quick.py [CHECKPOINTS]
 """
-import hashlib
-import json
 import os
-import subprocess
 import sys
-import time
 from pathlib import Path
+
+from helpers import Sparse, add_run, digest_of_zeros, winnow
 
 count = int(sys.argv[1]) if sys.argv[1:] else 3000
 last = count - 1
 
 
-def add_run(run, size_at):
+def add_base(family, size_at):
     """Every manifest has the digest of one zero byte, so only pieces of that size are sound."""
-    for t in range(count):
-        folder = run / f"t{t}"
-        folder.mkdir(parents=True)
-        with open(folder / "p", "wb") as sparse:
-            sparse.truncate(size_at(t))
-        piece = {"name": "p", "size": size_at(t), "sha256": hashlib.sha256(b"\0").hexdigest()}
-        (folder / "checkpoint.json").write_text(json.dumps({"time": t, "pieces": [piece]}))
-    (run / "costs.txt").write_text(f"0 0\n{last} {last}\n")
+    def pieces(t):
+        return {"p": Sparse(size_at(t), digest_of_zeros(1))}
+
+    add_run(Path(family, "base"), range(count), lambda t: t, pieces)
 
 
-def winnow(*arguments):
-    began = time.monotonic()
-    command = [os.environ["PROGRAM"], *arguments, "--budget", "300", f"base@{last - 1}"]
-    report = subprocess.run(command, check=True, stdout=subprocess.PIPE, text=True, timeout=40).stdout
-    print(f"{time.monotonic() - began:.1f} s: {report.splitlines()[-1]}")
-    return report
+def report_of(command, family, *options):
+    return winnow(command, family, 300, *options, f"base@{last - 1}", limit=40).report
 
 
 # What goes is 100 GB for each checkpoint, and none of it may be read.
-add_run(Path("huge/base"), lambda t: 1 if t >= last - 1 else 10**11)
-report = winnow("plan", "huge", "--quick")
+add_base("huge", lambda t: 1 if t >= last - 1 else 10**11)
+report = report_of("plan", "huge", "--quick")
 assert "damaged" not in report
-assert winnow("prune", "huge", "--quick") == report
+assert report_of("prune", "huge", "--quick") == report
 assert set(os.listdir("huge/base")) == {"costs.txt", f"t{last - 1}", f"t{last}"}
 
 # Every restart point but the first turns out to be corrupt.
-add_run(Path("corrupt/base"), lambda t: 1 if t in (0, last) else 2)
-assert winnow("plan", "corrupt") == winnow("prune", "corrupt", "--quick")
+add_base("corrupt", lambda t: 1 if t in (0, last) else 2)
+assert report_of("plan", "corrupt") == report_of("prune", "corrupt", "--quick")
 assert set(os.listdir("corrupt/base")) == {"costs.txt", "t0", f"t{last}"}

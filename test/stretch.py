@@ -3,15 +3,12 @@
 
 Usage: stretch.py [CHECKPOINTS]
 """
-import hashlib
 import itertools
-import json
-import os
 import random
-import subprocess
 import sys
-import time
 from pathlib import Path
+
+from helpers import add_run, bytes_in, winnow
 
 count = int(sys.argv[1]) if sys.argv[1:] else 1000
 last = count - 1
@@ -20,17 +17,9 @@ run = Path("sims/base")
 
 # Later steps cost far more, and the sizes vary.
 spent = [0, *itertools.accumulate(rng.randrange(1, 10 + t * t) for t in range(last))]
-sizes = []
-for t in range(count):
-    folder = run / f"t{t}"
-    folder.mkdir(parents=True)
-    data = rng.randbytes(rng.randrange(500, 1500))
-    piece = {"name": "p", "size": len(data), "sha256": hashlib.sha256(data).hexdigest()}
-    manifest = json.dumps({"time": t, "pieces": [piece]})
-    (folder / "p").write_bytes(data)
-    (folder / "checkpoint.json").write_text(manifest)
-    sizes.append(len(data) + len(manifest))
-(run / "costs.txt").write_text("".join(f"{t} {hours}\n" for t, hours in enumerate(spent)))
+contents = [rng.randbytes(rng.randrange(500, 1500)) for _ in range(count)]
+add_run(run, range(count), lambda t: spent[t], lambda t: {"p": contents[t]})
+sizes = [bytes_in(run, f"t{t}/*") for t in range(count)]
 Path("sims/wanted.txt").write_text("base@0..\n")
 
 
@@ -44,18 +33,13 @@ def fewest_bytes(limit):
 
 
 def check(command, budget):
-    began = time.monotonic()
-    arguments = [os.environ["PROGRAM"], command, "sims", "--budget", str(budget)]
-    report = subprocess.run(arguments, check=True, stdout=subprocess.PIPE, text=True).stdout
-    seconds = time.monotonic() - began
-    checkpoints, rows, summary = report.split("\n\n")
-    print(f"{seconds:.1f} s: {summary}", end="")
-    assert command == "prune" or count > 1000 or seconds < 5
+    result = winnow(command, "sims", budget)
+    assert command == "prune" or count > 1000 or result.wall_seconds < 5
 
-    kept = [int(line.split()[2]) for line in checkpoints.splitlines() if line.startswith("keep")]
+    kept = [int(path.removeprefix("base/t")) for path in result.kept()]
     parts = list(zip(kept, kept[1:]))
     assert kept[0] == 0 and kept[-1] == last and sum(sizes[t] for t in kept) <= budget
-    assert [row.split() for row in rows.splitlines()[1:]] == [
+    assert result.wanted_rows() == [
         [f"base@{start}..{end}", f"base/t{start}", f"{spent[end] - spent[start]}.00"]
         for start, end in parts
     ]
