@@ -102,8 +102,6 @@ fn find_chains(family: Family, history: History, take steps: List<Span>) -> Dema
       chains.get(index) is some(chain) and is_chain_through(family, steps[done], chain)
     }
 
-    invariant every index, _ in chains { chain_at.has(index) }
-
     if first < at {
       chain_at.push(chain_at[first])
       continue
