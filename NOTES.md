@@ -91,6 +91,8 @@ yet, or has a folder that can't be searched for one.
   other runs are still pruned.
 
 ### Reading and removing
+- Like README.md's slips, anything else that no checksum could change is refused before any piece is read,
+  going by the family and the list as the command begins.
 - `--quick` reads a checkpoint's pieces at most once. If that shows a wrong checksum, it has the
   `damaged` note, even if it then goes.
 - Only `.removing-NUMBER` directly in a run is a leftover. The number has to be written as prune writes
